@@ -1,0 +1,27 @@
+// The stored data, and the rules that every change has to follow.
+import server/saved_state { Tx }
+import server/store
+import ./fleet { Operator }
+
+// The admin is a role of the accounts library.
+pub const admin_role = 1
+
+pub type State { pub operators: store.Table<Text, Operator> = store.Table() }
+
+pub State is store.Tables
+
+pub const database = saved_state.Database<State>.new()
+
+pub State is saved_state.Stored {
+  keeps_members = true
+
+  // This runs after every change, whichever route made it. If a rule is broken, nothing is saved.
+  fn rules(before: State, after: State, edit tx: Tx) {
+    // A new table won't compile until it's listed here.
+    State { operators } = after
+
+    is_admin = tx.role >= admin_role
+    by_admin = operators.all_changes(before.operators, (_, _, _) => is_admin)
+    tx.guard_rule("only the admin keeps the county's registers", by_admin)
+  }
+}
