@@ -14,3 +14,10 @@ pub fn log_in(name: Str) -> TestClient {
   as_user(name)
     .with_login(anonymous().post("/login", "name={name}&password={name}+password", :form))
 }
+
+pub fn hire(name: Str, job: Str) -> TestClient {
+  member = sign_up(name)
+  id = member.get("/me").text_at("id")
+  expect log_in("admin").put("/staff/{id}", job).status() == 200
+  member
+}

@@ -2,11 +2,15 @@
 import server/saved_state { Tx }
 import server/store
 import ./fleet { Operator }
+import ./jobs { Job }
 
 // The admin is a role of the accounts library.
 pub const admin_role = 1
 
-pub type State { pub operators: store.Table<Text, Operator> = store.Table() }
+pub type State {
+  pub operators: store.Table<Text, Operator> = store.Table(),
+  pub jobs: store.Table<Text, Job> = store.Table(),  // by member
+}
 
 pub State is store.Tables
 
@@ -18,10 +22,13 @@ pub State is saved_state.Stored {
   // This runs after every change, whichever route made it. If a rule is broken, nothing is saved.
   fn rules(before: State, after: State, edit tx: Tx) {
     // A new table won't compile until it's listed here.
-    State { operators } = after
+    State { operators, jobs } = after
 
     is_admin = tx.role >= admin_role
     by_admin = operators.all_changes(before.operators, (_, _, _) => is_admin)
+      and jobs.all_changes(before.jobs, (_, _, _) => is_admin)
     tx.guard_rule("only the admin keeps the county's registers", by_admin)
   }
 }
+
+pub fn State.job_of(self, member: Str) -> Job { @jobs.get(member) else :resident }
