@@ -1,6 +1,10 @@
-// Those who plow the county's roads.
+// Those who plow the county's roads, and their trucks.
 import json { Json }
-import ./text { Name }
+import ./text { Label, Name }
 
 pub type OperatorKind = county_garage | contractor
 pub data Operator is Json { name: Name, kind: OperatorKind }
+
+// A truck never changes hands, so that an old log still leads to whoever ran it then. One that's
+// sold is retired, and registered again under a new id.
+pub data Truck is Json { operator: Label, retired_at: Moment? }

@@ -12,3 +12,29 @@ test "only the admin registers an operator" {
     expect log_in("admin").put("/operators/acme", acme).text_at("kind") == "contractor"
   })
 }
+
+test "a truck belongs to one registered operator for good" {
+  with_server(() => {
+    admin = log_in("admin")
+    expect admin.put("/trucks/t1", `{"operator":"acme"}`).status() == 400
+    for id in ["acme", "zenith"] { expect admin.put("/operators/{id}", acme).status() == 200 }
+    expect admin.put("/trucks/t1", `{"operator":"acme"}`).status() == 200
+    expect admin.put("/trucks/t1", `{"operator":"zenith"}`).text_at("error") == "other_operator"
+
+    retired = `{"operator":"acme","retired_at":"2027-01-01T00:00:00Z"}`
+    expect admin.put("/trucks/t1", retired).status() == 200
+    expect admin.get("/trucks").text_at("items.0.retired_at") == "2027-01-01T00:00:00.000Z"
+  })
+}
+
+test "the fleet is listed in pages, and not to residents" {
+  with_server(() => {
+    admin = log_in("admin")
+    for id in ["acme", "zenith"] { expect admin.put("/operators/{id}", acme).status() == 200 }
+    cursor = admin.get("/operators?limit=1").text_at("next")
+    expect admin.get("/operators?cursor={cursor}").text_at("items.0.id") == "zenith"
+
+    ann = sign_up("ann")
+    for path in ["/operators", "/trucks"] { expect ann.get(path).status() == 403 }
+  })
+}

@@ -1,12 +1,10 @@
 // Who has which job.
 import error
-import format
-import json { Json }
 import server/http { Request, Response, SignedIn, Staff }
 import server/verbs { Verbs }
 import /src/jobs { Job }
 import /src/state { database }
-import ./paging { Page, Wanted }
+import ./paging { Listed, Page, Wanted, listed }
 
 pub fn add_routes(edit router: http.Router<Text>) {
   router.read("GET /me", show_self)
@@ -16,19 +14,13 @@ pub fn add_routes(edit router: http.Router<Text>) {
   router.write("PUT /staff/:id", set_job)
 }
 
-data Person is Json { id: Text, job: format.Flat<Job> }
-
-fn show_self(caller: SignedIn<Text>, request: Request) -> Person {
-  database.read(request, state => Person {
-    id: caller.id,
-    job: format.Flat(state.job_of(caller.id)),
-  })
+fn show_self(caller: SignedIn<Text>, request: Request) -> Listed<Job> {
+  database.read(request, state => listed(caller.id, state.job_of(caller.id)))
 }
 
-fn list_staff(_: Staff<Text>, request: Request, wanted: Wanted) -> Page<Person> {
+fn list_staff(_: Staff<Text>, request: Request, wanted: Wanted) -> Page<Listed<Job>> {
   database.read(request, state => {
-    Page.of(state.jobs.all()
-      .page(wanted.cursor, wanted.limit, (id, job) => Person { id, job: format.Flat(job) }))
+    Page.of(state.jobs.all().page(wanted.cursor, wanted.limit, (id, job) => listed(id, job)))
   })
 }
 
@@ -44,6 +36,6 @@ fn set_job(admin: Staff<Text>, request: Request, id: Str, job: Job) -> Response 
 
     // Or they could repeat an old request to see a reply that their new job doesn't allow.
     tx.withhold_stored_responses(id)
-    http.json_of(200, Person { id, job: format.Flat(job) })
+    http.json_of(200, listed(id, job))
   })
 }
