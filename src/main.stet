@@ -11,6 +11,7 @@ import server/members
 import server/saved_state
 import ./routes/accounts
 import ./routes/fleet
+import ./routes/map
 import ./routes/staff
 import ./state { admin_role, database }
 
@@ -18,6 +19,7 @@ fn add_routes(edit router: http.Router<Text>) {
   accounts.add_routes(edit router)
   fleet.add_routes(edit router)
   staff.add_routes(edit router)
+  map.add_routes(edit router)
   router.health("/healthz", () => true)
 }
 

@@ -3,6 +3,7 @@ import server/saved_state { Tx }
 import server/store
 import ./fleet { Operator, Truck }
 import ./jobs { Job }
+import ./tracking/roads { Road }
 
 // The admin is a role of the accounts library.
 pub const admin_role = 1
@@ -11,6 +12,7 @@ pub type State {
   pub operators: store.Table<Text, Operator> = store.Table(),
   pub jobs: store.Table<Text, Job> = store.Table(),  // by member
   pub trucks: store.Table<Text, Truck> = store.Table(),
+  pub roads: store.Table<Text, Road> = store.Table(),
 }
 
 pub State is store.Tables
@@ -23,12 +25,13 @@ pub State is saved_state.Stored {
   // This runs after every change, whichever route made it. If a rule is broken, nothing is saved.
   fn rules(before: State, after: State, edit tx: Tx) {
     // A new table won't compile until it's listed here.
-    State { operators, jobs, trucks } = after
+    State { operators, jobs, trucks, roads } = after
 
     is_admin = tx.role >= admin_role
     by_admin = operators.all_changes(before.operators, (_, _, _) => is_admin)
       and trucks.all_changes(before.trucks, (_, _, _) => is_admin)
       and jobs.all_changes(before.jobs, (_, _, _) => is_admin)
+      and roads.all_changes(before.roads, (_, _, _) => is_admin)
     tx.guard_rule("only the admin keeps the county's registers", by_admin)
 
     same_operator = trucks.all_changes(before.trucks, (_, was, now) => {

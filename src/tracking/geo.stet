@@ -1,0 +1,66 @@
+// Positions on the Earth, and flat geometry around one of them.
+import json { Json }
+
+pub type Latitude = F64 where -90.0 <= it <= 90.0
+pub type Longitude = F64 where -180.0 <= it <= 180.0
+
+// In degrees, as a GPS receiver gives them.
+pub data Position is Json { lat: Latitude, lon: Longitude }
+
+// Meters east and north of some origin.
+pub data Point { x: F64, y: F64 }
+
+pub const origin = Point { x: 0.0, y: 0.0 }
+pub const meters_per_degree = 111_195.0
+
+// Treats the Earth as flat around `center`, which is accurate to a few meters over a few
+// kilometers.
+pub fn Position.seen_from(self, center: Position) -> Point {
+  degrees_east = (@lon - center.lon + 180.0).floor_mod(360.0) - 180.0
+  Point {
+    x: degrees_east * meters_per_degree * center.lat.to_radians().cos(),
+    y: (@lat - center.lat) * meters_per_degree,
+  }
+}
+
+pub fn Position.distance_to(self, other: Position) -> F64 {
+  other.seen_from(self).distance_to(origin)
+}
+
+pub fn Point.distance_to(self, other: Point) -> F64 {
+  (dx, dy) = (other.x - @x, other.y - @y)
+  (dx * dx + dy * dy).sqrt()
+}
+
+// A straight line between two points, which are apart.
+pub data Line { start: Point, end: Point }
+
+pub fn Line.length(self) -> F64 { @start.distance_to(@end) }
+
+// Where a line comes nearest to a point: how far along it, from 0 to 1, and how far from the point.
+pub data Nearest { fraction: F64, distance: F64 }
+
+pub fn Line.nearest_to(self, point: Point) -> Nearest {
+  (dx, dy) = (@end.x - @start.x, @end.y - @start.y)
+  projected = ((point.x - @start.x) * dx + (point.y - @start.y) * dy) / (dx * dx + dy * dy)
+  fraction = projected.clamp(0.0, 1.0)
+  foot = Point { x: @start.x + fraction * dx, y: @start.y + fraction * dy }
+  Nearest { fraction, distance: foot.distance_to(point) }
+}
+
+// How far a point is to the right of someone going from start to end. It's negative on their left.
+pub fn Line.offset_of(self, point: Point) -> F64 {
+  (dx, dy) = (@end.x - @start.x, @end.y - @start.y)
+  ((point.x - @start.x) * dy - (point.y - @start.y) * dx) / @length()
+}
+
+pub type Heading = north | northeast | east | southeast | south | southwest | west | northwest
+pub Heading is Json
+
+pub fn Line.heading(self) -> Heading {
+  degrees = (@end.x - @start.x).atan2(@end.y - @start.y).to_degrees()
+  eighths = (degrees / 45.0).round().to_int() else panic("an angle is finite")
+  Heading.all[eighths.floor_mod(8)]
+}
+
+pub fn Heading.opposite(self) -> Heading { Heading.all[(Int(self) + 4) % 8] }

@@ -1,0 +1,15 @@
+// Helpers for drawing a map in meters east and north of one place in Minnesota.
+import ./geo { Position, meters_per_degree }
+import ./roads { Road }
+
+pub fn at(x: Int, y: Int) -> Position {
+  shrink = 45.0.to_radians().cos()
+  Position {
+    lat: 45.0 + F64(y) / meters_per_degree,
+    lon: -93.0 + F64(x) / (meters_per_degree * shrink),
+  }
+}
+
+pub fn road(points: [(Int, Int)]) -> Road {
+  Road { name: "A road", points: points.map(((x, y)) => at(x, y)) }
+}
