@@ -1,18 +1,29 @@
 // The stored data, and the rules that every change has to follow.
+import error
 import server/saved_state { Tx }
 import server/store
 import ./fleet { Operator, Truck }
 import ./jobs { Job }
-import ./tracking/roads { Road }
+import ./properties { Property, address_key }
+import ./tracking/roads { Placement, Road, Site }
 
 // The admin is a role of the accounts library.
 pub const admin_role = 1
+
+pub data PropertyIndexes { address: store.Index<Text> }
+
+pub PropertyIndexes is store.Indexes<Text, Property> {
+  fn add_keys(edit self, _id: Text, property: Property) {
+    @address.add_unique(address_key(property.address))
+  }
+}
 
 pub type State {
   pub operators: store.Table<Text, Operator> = store.Table(),
   pub jobs: store.Table<Text, Job> = store.Table(),  // by member
   pub trucks: store.Table<Text, Truck> = store.Table(),
   pub roads: store.Table<Text, Road> = store.Table(),
+  pub properties: store.Table<Text, Property, store.InMemory, PropertyIndexes> = store.Table(),
 }
 
 pub State is store.Tables
@@ -25,12 +36,13 @@ pub State is saved_state.Stored {
   // This runs after every change, whichever route made it. If a rule is broken, nothing is saved.
   fn rules(before: State, after: State, edit tx: Tx) {
     // A new table won't compile until it's listed here.
-    State { operators, jobs, trucks, roads } = after
+    State { operators, jobs, trucks, roads, properties } = after
 
     is_admin = tx.role >= admin_role
     by_admin = operators.all_changes(before.operators, (_, _, _) => is_admin)
       and trucks.all_changes(before.trucks, (_, _, _) => is_admin)
       and jobs.all_changes(before.jobs, (_, _, _) => is_admin)
+      and properties.all_changes(before.properties, (_, _, _) => is_admin)
       and roads.all_changes(before.roads, (_, _, _) => is_admin)
     tx.guard_rule("only the admin keeps the county's registers", by_admin)
 
@@ -43,3 +55,17 @@ pub State is saved_state.Stored {
 }
 
 pub fn State.job_of(self, member: Str) -> Job { @jobs.get(member) else :resident }
+
+// Fails with 409 unless the site is clearly on one side of a road on the map.
+pub fn State.place(self, site: Site) -> Placement {
+  road = @roads.get(site.road)
+    else fail error.conflict("That road isn't on the map.", code: "unknown_road")
+  road.place(site.location) catch reason {
+    fail match reason {
+      :far_from_road =>
+        error.conflict("The site is over 100 m from its road.", code: "far_from_road")
+      :side_unclear =>
+        error.conflict("The site is on its road's center line.", code: "side_unclear")
+    }
+  }
+}
