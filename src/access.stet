@@ -1,6 +1,7 @@
 // Who may do what. Handlers ask here, and don't test the caller themselves.
 import error
 import server/http
+import server/saved_state { Tx }
 import ./jobs { Job }
 import ./state { admin_role, State }
 
@@ -10,6 +11,13 @@ pub check Viewer { pub readonly id: Text, pub readonly job: Job, is_admin: Bool 
 pub fn viewer_for(state: State, caller: http.SignedIn<Text>) -> Viewer {
   Viewer { id: caller.id, job: state.job_of(caller.id), is_admin: caller.role >= admin_role }
 }
+
+// The same inside a change, where it's who the rules in state.stet see.
+pub fn writer_for(state: State, tx: Tx) -> Viewer {
+  Viewer { id: tx.user_id, job: state.job_of(tx.user_id), is_admin: tx.role >= admin_role }
+}
+
+pub fn Viewer.permit(self, job: Job) { allow_if(@job == job) }
 
 pub fn Viewer.permit_seeing_fleet(self) { allow_if(@is_admin or @job is not :resident) }
 

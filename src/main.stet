@@ -13,6 +13,7 @@ import ./routes/accounts
 import ./routes/fleet
 import ./routes/map
 import ./routes/staff
+import ./routes/storms
 import ./state { admin_role, database }
 
 fn add_routes(edit router: http.Router<Text>) {
@@ -20,6 +21,7 @@ fn add_routes(edit router: http.Router<Text>) {
   fleet.add_routes(edit router)
   staff.add_routes(edit router)
   map.add_routes(edit router)
+  storms.add_routes(edit router)
   router.health("/healthz", () => true)
 }
 

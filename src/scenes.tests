@@ -1,4 +1,5 @@
 // Helpers for the tests that run the real server on a simulated network, disk and clock.
+import json
 import server/scenarios { TestClient, anonymous, as_user }
 import ./main
 
@@ -20,4 +21,10 @@ pub fn hire(name: Str, job: Str) -> TestClient {
   id = member.get("/me").text_at("id")
   expect log_in("admin").put("/staff/{id}", job).status() == 200
   member
+}
+
+// A storm from one day of 2027 to another, each written as in "02-01".
+pub fn storm_body(from: Str, to: Str) -> Text {
+  period = json.object().put("from", "2027-{from}T00:00:00Z").put("to", "2027-{to}T00:00:00Z")
+  json.object().put("name", "A storm").object("period", period).finish()
 }

@@ -5,6 +5,8 @@ import server/store
 import ./fleet { Operator, Truck }
 import ./jobs { Job }
 import ./properties { Property, address_key }
+import ./storms { Storm }
+import ./tracking/period { Period }
 import ./tracking/roads { Placement, Road, Site }
 
 // The admin is a role of the accounts library.
@@ -18,12 +20,19 @@ pub PropertyIndexes is store.Indexes<Text, Property> {
   }
 }
 
+pub data StormIndexes { start: store.Index<Moment> }
+
+pub StormIndexes is store.Indexes<Text, Storm> {
+  fn add_keys(edit self, _id: Text, storm: Storm) { @start.add(storm.period.from) }
+}
+
 pub type State {
   pub operators: store.Table<Text, Operator> = store.Table(),
   pub jobs: store.Table<Text, Job> = store.Table(),  // by member
   pub trucks: store.Table<Text, Truck> = store.Table(),
   pub roads: store.Table<Text, Road> = store.Table(),
   pub properties: store.Table<Text, Property, store.InMemory, PropertyIndexes> = store.Table(),
+  pub storms: store.Table<Text, Storm, store.InMemory, StormIndexes> = store.Table(),
 }
 
 pub State is store.Tables
@@ -36,7 +45,7 @@ pub State is saved_state.Stored {
   // This runs after every change, whichever route made it. If a rule is broken, nothing is saved.
   fn rules(before: State, after: State, edit tx: Tx) {
     // A new table won't compile until it's listed here.
-    State { operators, jobs, trucks, roads, properties } = after
+    State { operators, jobs, trucks, roads, properties, storms } = after
 
     is_admin = tx.role >= admin_role
     by_admin = operators.all_changes(before.operators, (_, _, _) => is_admin)
@@ -51,6 +60,17 @@ pub State is saved_state.Stored {
     })
 
     tx.guard_rule("a truck stays with its operator", same_operator)
+
+    job = before.job_of(tx.user_id)
+    by_dispatcher = storms.all_changes(before.storms, (_, _, _) => job is :dispatcher)
+    tx.guard_rule("only a dispatcher declares a storm", by_dispatcher)
+
+    // Or the same damage could be claimed, and paid for, under each of two names.
+    are_apart = storms.all_changes(before.storms, (id, _, storm) => {
+      storm is some(saved) and not after.overlaps_other_storm(id, saved.period)
+    })
+
+    tx.guard_rule("storms don't overlap", are_apart)
   }
 }
 
@@ -68,4 +88,10 @@ pub fn State.place(self, site: Site) -> Placement {
         error.conflict("The site is on its road's center line.", code: "side_unclear")
     }
   }
+}
+
+pub fn State.overlaps_other_storm(self, id: Str, period: Period) -> Bool {
+  @storms.all()
+    .to_list()
+    .any(((other_id, other)) => other_id != id and other.period.overlaps(period))
 }
