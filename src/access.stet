@@ -21,6 +21,21 @@ pub fn Viewer.permit(self, job: Job) { allow_if(@job == job) }
 
 pub fn Viewer.permit_seeing_fleet(self) { allow_if(@is_admin or @job is not :resident) }
 
+// A dispatcher may upload for an operator that hands over its logs some other way.
+pub fn Viewer.permit_adding_to_log(self, state: State, truck: Str) {
+  allow_if(@job is :dispatcher or @runs(state, truck))
+  _ = error.found(state.trucks.get(truck))
+}
+
+pub fn Viewer.permit_seeing_log(self, state: State, truck: Str) {
+  allow_if(@job.is_county_staff() or @runs(state, truck))
+  _ = error.found(state.trucks.get(truck))
+}
+
+fn Viewer.runs(self, state: State, truck: Str) -> Bool {
+  state.trucks.get(truck) is some(known) and @job.speaks_for(known.operator)
+}
+
 fn allow_if(is_allowed: Bool) {
   if not is_allowed {
     fail error.forbidden("That isn't part of your job.", code: "not_your_job")

@@ -9,8 +9,10 @@ import server/config
 import server/http
 import server/members
 import server/saved_state
+import server/saved_state_disk
 import ./routes/accounts
 import ./routes/fleet
+import ./routes/logs
 import ./routes/map
 import ./routes/staff
 import ./routes/storms
@@ -22,6 +24,7 @@ fn add_routes(edit router: http.Router<Text>) {
   staff.add_routes(edit router)
   map.add_routes(edit router)
   storms.add_routes(edit router)
+  logs.add_routes(edit router)
   router.health("/healthz", () => true)
 }
 
@@ -37,7 +40,7 @@ pub fn main() {
 
   // Check the settings first, since opening the data may upgrade it, and that can't be undone.
   http_config.validate(host)
-  with saved_state.Store = database.open() {
+  with saved_state.Store = saved_state_disk.open(database) {
     members.add_admin_from_env("ADMIN_NAME", "ADMIN_PASSWORD", database, role: admin_role)
     cores.each(config.core_count(port), _ => {
       http.serve(

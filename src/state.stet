@@ -6,6 +6,7 @@ import ./fleet { Operator, Truck }
 import ./jobs { Job }
 import ./properties { Property, address_key }
 import ./storms { Storm }
+import ./tracking/logs { Fix, hour_of }
 import ./tracking/period { Period }
 import ./tracking/roads { Placement, Road, Site }
 
@@ -33,6 +34,8 @@ pub type State {
   pub roads: store.Table<Text, Road> = store.Table(),
   pub properties: store.Table<Text, Property, store.InMemory, PropertyIndexes> = store.Table(),
   pub storms: store.Table<Text, Storm, store.InMemory, StormIndexes> = store.Table(),
+  // by truck and hour
+  pub logs: store.Table<(Text, Moment), List<Fix>, store.OnDisk> = store.Table(),
 }
 
 pub State is store.Tables
@@ -45,7 +48,7 @@ pub State is saved_state.Stored {
   // This runs after every change, whichever route made it. If a rule is broken, nothing is saved.
   fn rules(before: State, after: State, edit tx: Tx) {
     // A new table won't compile until it's listed here.
-    State { operators, jobs, trucks, roads, properties, storms } = after
+    State { operators, jobs, trucks, roads, properties, storms, logs: _ } = after
 
     is_admin = tx.role >= admin_role
     by_admin = operators.all_changes(before.operators, (_, _, _) => is_admin)
@@ -94,4 +97,16 @@ pub fn State.overlaps_other_storm(self, id: Str, period: Period) -> Bool {
   @storms.all()
     .to_list()
     .any(((other_id, other)) => other_id != id and other.period.overlaps(period))
+}
+
+// A truck's fixes during a period, in order of time.
+pub fn State.log_during(self, truck: Str, period: Period) -> List<Fix> {
+  var fixes = List<Fix>()
+  for hour in @logs.all().from((truck, hour_of(period.from))).before((truck, period.to)) {
+    for fix in hour.value() {
+      if period.from <= fix.at < period.to { fixes.push(fix) }
+    }
+  }
+
+  fixes
 }

@@ -13,3 +13,6 @@ pub fn at(x: Int, y: Int) -> Position {
 pub fn road(points: [(Int, Int)]) -> Road {
   Road { name: "A road", points: points.map(((x, y)) => at(x, y)) }
 }
+
+// Counted from 2027-02-01 at 08:00 UTC.
+pub fn second(n: Int) -> Moment { Moment.from_seconds(1_801_468_800 + n) }

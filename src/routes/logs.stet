@@ -1,0 +1,74 @@
+// Uploading and reading a truck's log.
+import error
+import json { Json }
+import server/http { Request, Response, SignedIn }
+import server/verbs { Verbs }
+import /src/access
+import /src/state { database, State }
+import /src/tracking/geo { Latitude, Longitude, Position }
+import /src/tracking/logs { Blade, Fix, hour_of, max_fixes_per_hour, merged }
+import /src/tracking/period { Period }
+
+pub fn add_routes(edit router: http.Router<Text>) {
+  router.read("GET /trucks/:id/log", show_log)
+  router.with(http.Options { max_body: 2_000_000, cpu: 2s }, group => {
+    group.write("POST /trucks/:id/log", add_to_log)
+  })
+}
+
+data Entry { at: Moment, lat: Latitude, lon: Longitude, blade: Blade = :unknown }
+data Entries is Json { fixes: List<Entry> }
+
+// Allows for a truck whose clock is fast.
+const clock_allowance = 10m
+
+// Fixes may come in any order, and more than once. If one is refused, none are saved.
+fn add_to_log(caller: SignedIn<Text>, request: Request, id: Str, sent: Entries) -> Response {
+  fixes = sent.fixes.map(entry => {
+    Fix { at: entry.at, position: Position { lat: entry.lat, lon: entry.lon }, blade: entry.blade }
+  })
+
+  database.write(request, caller, (state, tx) => {
+    access.writer_for(state, tx).permit_adding_to_log(state, id)
+    is_past = fixes.all(fix => fix.at <= tx.now + clock_allowance)
+    error.check(is_past, "A fix is in the future.", code: "in_the_future")
+    for hour, batch in fixes.group_by(fix => hour_of(fix.at)) {
+      add_to_hour(edit state, id, hour, batch)
+    }
+
+    http.empty(204)
+  })
+}
+
+fn add_to_hour(edit state: State, truck: Str, hour: Moment, sent: [Fix]) {
+  fixes = merged(state.logs.get((truck, hour)) else [], sent) catch _ {
+    fail error.conflict("The log has a different fix for one of those times.", code: "log_differs")
+  }
+
+  if fixes.size > max_fixes_per_hour {
+    fail error.conflict(
+      "A log holds at most {max_fixes_per_hour} fixes for an hour.",
+      code: "log_full",
+    )
+  }
+
+  state.logs.put((truck, hour), fixes)
+}
+
+data Window is http.Query { from: Moment, to: Moment }
+  where from < to and to - from <= 24h, "must be a period of up to a day"
+
+fn show_log(caller: SignedIn<Text>, request: Request, id: Str, window: Window) -> Entries {
+  database.read(request, state => {
+    access.viewer_for(state, caller).permit_seeing_log(state, id)
+    log = state.log_during(id, Period { from: window.from, to: window.to })
+    Entries {
+      fixes: log.map(fix => Entry {
+        at: fix.at,
+        lat: fix.position.lat,
+        lon: fix.position.lon,
+        blade: fix.blade,
+      }),
+    }
+  })
+}

@@ -1,0 +1,32 @@
+// What a truck records: where it was, when, and whether its blade was down.
+import json { Json }
+import ./geo { Position }
+
+pub type Blade = down | up | unknown
+pub Blade is Json
+
+// One entry in a log.
+pub data Fix { at: Moment, position: Position, blade: Blade }
+
+// A log has another fix for that time.
+pub data Contradiction {}
+
+// Returns the fixes of both lists in order of time, with each once. A log is evidence, so a fix can
+// be sent again but can't be changed.
+pub fn merged(saved: [Fix], sent: [Fix]) -> List<Fix> {
+  var fixes = copy saved
+  fixes.extend(sent)
+  fixes.sort_by(fix => fix.at)
+  fixes.dedup()
+  for i in 1..fixes.size {
+    if fixes[i - 1].at == fixes[i].at { fail Contradiction {} }
+  }
+
+  fixes
+}
+
+// A log is stored in pieces of one hour. This is the start of the piece that a time is in.
+pub fn hour_of(moment: Moment) -> Moment { moment.round_down(1h) }
+
+// Ten a second.
+pub const max_fixes_per_hour = 36_000
