@@ -1,5 +1,7 @@
 // Helpers for drawing a map in meters east and north of one place in Minnesota.
 import ./geo { Position, meters_per_degree }
+import ./logs { Blade, Fix }
+import ./period { Period }
 import ./roads { Road }
 
 pub fn at(x: Int, y: Int) -> Position {
@@ -16,3 +18,9 @@ pub fn road(points: [(Int, Int)]) -> Road {
 
 // Counted from 2027-02-01 at 08:00 UTC.
 pub fn second(n: Int) -> Moment { Moment.from_seconds(1_801_468_800 + n) }
+
+pub fn seconds(from: Int, to: Int) -> Period { Period { from: second(from), to: second(to) } }
+
+pub fn fix(time: Int, x: Int, y: Int, blade: Blade = :down) -> Fix {
+  Fix { at: second(time), position: at(x, y), blade }
+}

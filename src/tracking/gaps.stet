@@ -1,0 +1,64 @@
+// What a log can't tell. None of this depends on the map, or on fitting a log to it.
+import ./geo { Position }
+import ./logs { Fix }
+import ./period { Period }
+
+// Any longer between two fixes is a gap.
+pub const max_silence = 2m
+
+// How far a fix may be from where the truck was, in meters.
+pub const position_error = 60.0
+
+// In meters a second. It's faster than any plow goes.
+const top_speed = 35.0
+
+// How far a truck can seem to have gone between two fixes that are this long apart, in meters.
+pub fn reach(time: Duration) -> F64 { top_speed * time.float_seconds() + 2.0 * position_error }
+
+// Whether a moment is between two fixes that are at most two minutes apart.
+pub spec fn is_logged(log: [Fix], moment: Moment) -> Bool {
+  any i in 1..log.size {
+    log[i - 1].at <= moment < log[i].at and log[i].at - log[i - 1].at <= 120s
+  }
+}
+
+pub spec fn is_fully_logged(log: [Fix], period: Period) -> Bool {
+  every moment: Moment {
+    if period.from <= moment < period.to { is_logged(log, moment) }
+  }
+}
+
+// The parts of a period in which a truck recorded nothing. That includes the time before its log
+// starts and after it ends, and all of the period if it has no log.
+pub fn silences(log: [Fix], period: Period) -> List<Period> {
+  claim if result.is_empty() { is_fully_logged(log, period) }
+
+  var found = List<Period>(), logged_until = period.from
+  for i in 1..log.size {
+    invariant if found.is_empty() {
+      every moment: Moment {
+        if period.from <= moment < logged_until { is_logged(log, moment) }
+      }
+    }
+
+    (from, to) = (log[i - 1].at, log[i].at)
+    if to - from > max_silence or to <= logged_until or from >= period.to { continue }
+    if from > logged_until { found.push(Period { from: logged_until, to: from }) }
+    logged_until = to
+  }
+
+  if logged_until < period.to { found.push(Period { from: logged_until, to: period.to }) }
+  found
+}
+
+// Whether two fixes are too far apart for both to be right.
+pub fn is_jump(first: Fix, second: Fix) -> Bool {
+  first.position.distance_to(second.position) > reach(second.at - first.at)
+}
+
+// Whether a truck had time, between two fixes, to come within `radius` meters of a place. It goes
+// by straight lines, so that a road that's missing from the map can't clear a truck.
+pub fn could_visit(first: Fix, second: Fix, place: Position, radius: F64) -> Bool {
+  by_way_of_place = place.distance_to(first.position) + place.distance_to(second.position)
+  by_way_of_place - 2.0 * radius <= reach(second.at - first.at)
+}
