@@ -37,6 +37,13 @@ pub data Line { start: Point, end: Point }
 
 pub fn Line.length(self) -> F64 { @start.distance_to(@end) }
 
+pub fn Line.point_at(self, fraction: F64) -> Point {
+  Point {
+    x: @start.x + fraction * (@end.x - @start.x),
+    y: @start.y + fraction * (@end.y - @start.y),
+  }
+}
+
 // Where a line comes nearest to a point: how far along it, from 0 to 1, and how far from the point.
 pub data Nearest { fraction: F64, distance: F64 }
 
@@ -44,8 +51,7 @@ pub fn Line.nearest_to(self, point: Point) -> Nearest {
   (dx, dy) = (@end.x - @start.x, @end.y - @start.y)
   projected = ((point.x - @start.x) * dx + (point.y - @start.y) * dy) / (dx * dx + dy * dy)
   fraction = projected.clamp(0.0, 1.0)
-  foot = Point { x: @start.x + fraction * dx, y: @start.y + fraction * dy }
-  Nearest { fraction, distance: foot.distance_to(point) }
+  Nearest { fraction, distance: @point_at(fraction).distance_to(point) }
 }
 
 // How far a point is to the right of someone going from start to end. It's negative on their left.

@@ -1,0 +1,141 @@
+// The roads around one place, as a graph of lanes that a truck can drive along.
+import ./gaps { position_error }
+import ./geo { Line, Point, Position, origin }
+import ./roads { Direction, Junction, Road }
+
+// Lengths along a lane are whole numbers, so that a spot is exactly before or after another.
+pub type Decimeters = Int
+
+pub fn decimeters(meters: F64) -> Decimeters {
+  (meters * 10.0).round().to_int() else panic("distances are on the Earth")
+}
+
+// One direction of a road's segment. Segment n has the lanes 2n, going forward, and 2n + 1.
+pub data Lane { line: Line, length: Decimeters, from: Junction, to: Junction, is_legal: Bool }
+
+pub fn lane_of(segment: Size, direction: Direction) -> Size {
+  2 * segment + if direction is :forward { 0 } else { 1 }
+}
+
+pub fn opposite(lane: Size) -> Size { lane ^ 1 }
+
+// Where a truck is, and so which way it faces.
+pub data Spot { lane: Size, offset: Decimeters }
+
+// In meters. It's farther than a truck can go between two fixes that have no gap between them.
+const radius = 6_000.0
+
+// Segments are found by the squares of this size that they pass near.
+const cell_size = 200.0
+
+pub type Network {
+  center: Position,
+  pub readonly lanes: List<Lane> = [],
+  exits: Map<Junction, List<Size>> = Map(),
+  cells: Map<(Int, Int), List<Size>> = Map(),
+}
+
+pub fn Network.around(center: Position) -> Network { Network { center } }
+
+pub fn Network.point_of(self, position: Position) -> Point { position.seen_from(@center) }
+
+pub fn Network.segment_count(self) -> Size { @lanes.size / 2 }
+
+// Adds all of a road's segments in order, or none if the whole road is far away.
+pub fn Network.add(edit self, road: Road) {
+  segments = road.segments(@center)
+  if segments.all(segment => segment.line.nearest_to(origin).distance > radius) { return }
+  for segment in segments {
+    (line, from, to) = (segment.line, segment.from, segment.to)
+    length = max(decimeters(line.length()), 1)
+    back = Line { start: line.end, end: line.start }
+    @add_to_cells(@segment_count(), line)
+    @add_lane(Lane { line, length, from, to, is_legal: true })
+    @add_lane(Lane { line: back, length, from: to, to: from, is_legal: not road.is_one_way })
+  }
+}
+
+fn Network.add_lane(edit self, take lane: Lane) {
+  if lane.is_legal { @exits.get_or_insert(lane.from, []).push(@lanes.size) }
+  @lanes.push(lane)
+}
+
+fn Network.add_to_cells(edit self, segment: Size, line: Line) {
+  (west, east) = cells_between(line.start.x, line.end.x)
+  (south, north) = cells_between(line.start.y, line.end.y)
+  for column in west..=east {
+    for row in south..=north {
+      middle = Point { x: F64(column) * cell_size, y: F64(row) * cell_size }
+      if line.nearest_to(middle).distance <= cell_size + position_error {
+        @cells.get_or_insert((column, row), []).push(segment)
+      }
+    }
+  }
+}
+
+// The first and last cell that are near the span between two coordinates, and within the radius.
+fn cells_between(a: F64, b: F64) -> (Int, Int) {
+  (
+    cell_at(max(min(a, b) - position_error, -radius)),
+    cell_at(min(max(a, b) + position_error, radius)),
+  )
+}
+
+fn cell_at(coordinate: F64) -> Int {
+  (coordinate / cell_size).round().to_int() else panic("distances are on the Earth")
+}
+
+// The lanes that a truck can take from the end of this one, including the way back.
+pub fn Network.exits_of(self, lane: Size) -> [Size] { @exits.get(@lanes[lane].to) else [] }
+
+// The same place, facing the other way. It's none on a one-way road.
+pub fn Network.turned(self, spot: Spot) -> Spot? {
+  lane = opposite(spot.lane)
+  if @lanes[lane].is_legal {
+    Spot { lane, offset: @lanes[lane].length - spot.offset }
+  } else {
+    none
+  }
+}
+
+pub fn Network.distance(self, spot: Spot, point: Point) -> F64 {
+  lane = @lanes[spot.lane]
+  lane.line.point_at(F64(spot.offset) / F64(lane.length)).distance_to(point)
+}
+
+// Where a truck may be if it reports this point: the nearest place on each stretch of road that's
+// close enough, facing each legal way.
+pub fn Network.spots_near(self, point: Point) -> List<Spot> {
+  var spots = List<Spot>()
+  for segment in @cells.get((cell_at(point.x), cell_at(point.y))) else return [] {
+    lane = lane_of(segment, :forward)
+    nearest = @lanes[lane].line.nearest_to(point)
+    if nearest.distance > position_error or @leads_nearer(lane, nearest.fraction, point) {
+      continue
+    }
+
+    spot = Spot {
+      lane,
+      offset: min(decimeters(nearest.fraction * @lanes[lane].line.length()), @lanes[lane].length),
+    }
+
+    spots.push(spot)
+    if @turned(spot) is some(back) { spots.push(back) }
+  }
+
+  spots
+}
+
+// Whether the road goes on from this end of a forward lane, and gets nearer to the point. Without
+// this, a finely drawn curve would give a spot for each of its points.
+fn Network.leads_nearer(self, lane: Size, fraction: F64, point: Point) -> Bool {
+  if fraction == 0.0 and @lanes.get(lane - 2) is some(before) and before.to == @lanes[lane].from {
+    return before.line.nearest_to(point).fraction < 1.0
+  }
+
+  if fraction == 1.0 and @lanes.get(lane + 2) is some(after) and after.from == @lanes[lane].to {
+    return after.line.nearest_to(point).fraction > 0.0
+  }
+
+  false
+}
