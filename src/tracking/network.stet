@@ -126,16 +126,21 @@ pub fn Network.spots_near(self, point: Point) -> List<Spot> {
   spots
 }
 
-// Whether the road goes on from this end of a forward lane, and gets nearer to the point. Without
-// this, a finely drawn curve would give a spot for each of its points.
+// Whether the road just bends at this end of a forward lane, and gets nearer to the point beyond
+// it. Without this, a finely drawn curve would give a spot for each of its points. A fork always
+// keeps its spot, since a truck that seems to be past it may have turned off there.
 fn Network.leads_nearer(self, lane: Size, fraction: F64, point: Point) -> Bool {
-  if fraction == 0.0 and @lanes.get(lane - 2) is some(before) and before.to == @lanes[lane].from {
-    return before.line.nearest_to(point).fraction < 1.0
+  if fraction == 0.0 and lane >= 2 and @is_plain_bend(lane - 2) {
+    return @lanes[lane - 2].line.nearest_to(point).fraction < 1.0
   }
 
-  if fraction == 1.0 and @lanes.get(lane + 2) is some(after) and after.from == @lanes[lane].to {
-    return after.line.nearest_to(point).fraction > 0.0
-  }
+  fraction == 1.0
+    and @is_plain_bend(lane)
+    and @lanes[lane + 2].line.nearest_to(point).fraction > 0.0
+}
 
-  false
+// Whether a forward lane leads on to the next segment, and to no other road.
+fn Network.is_plain_bend(self, lane: Size) -> Bool {
+  exits = @exits_of(lane)
+  exits.has(lane + 2) and exits.all(exit => exit == lane + 2 or exit == opposite(lane))
 }

@@ -17,7 +17,7 @@ pub data Route { start: Size, stretches: List<Stretch>, cost: Decimeters }
 
 pub fn Route.length(self) -> Decimeters { @stretches.sum(stretch => stretch.to - stretch.from) }
 
-pub const max_starts = 48
+pub const max_starts = 64
 
 // A search's first nodes stand for the starts, and the rest for the beginning of each lane.
 pub fn new_search(network: Network) -> graph.Search {
