@@ -56,8 +56,9 @@ pub fn Road.segments(self, center: Position) -> List<Segment> {
 // Where an object stands, and the road that it faces.
 pub data Site is Json { road: Label, location: Position }
 
-// Where a site is along its road. `side` and `heading` are for a truck going forward.
-pub data Placement { segment: Size, fraction: F64, side: Side, heading: Heading }
+// Where a site is along its road, and how many meters from it. `side` and `heading` are for a truck
+// going forward.
+pub data Placement { segment: Size, fraction: F64, setback: F64, side: Side, heading: Heading }
 
 pub type Misplaced = far_from_road | side_unclear
 
@@ -81,6 +82,7 @@ pub fn Road.place(self, location: Position) -> Placement {
   Placement {
     segment,
     fraction: nearest.fraction,
+    setback: nearest.distance,
     side: if offsets.sum() > 0.0 { :right } else { :left },
     heading: lines[segment].heading(),
   }

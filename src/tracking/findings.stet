@@ -1,0 +1,126 @@
+// What one truck's log says about one damaged object.
+import json { Json }
+import ./fitting { Crossing, Gate, fit }
+import ./gaps { could_visit, is_fully_logged, is_jump, max_silence, silences }
+import ./geo { Heading, Position }
+import ./logs { Blade, Fix }
+import ./network { Network }
+import ./period { Period }
+import ./roads { Direction, Placement, Side, side_when_going }
+
+// The truck went by at some time between two of its fixes. `side` is where the object was, as the
+// driver saw it. The blade is `unknown` unless all the fixes in that time agree.
+pub data Pass is Json {
+  from: Moment,
+  to: Moment,
+  direction: Direction,
+  heading: Heading,
+  side: Side,
+  blade: Blade,
+}
+
+pub type GapKind =
+  | silent    // Nothing was recorded.
+  | jumped    // The fixes are too far apart to be right.
+  | unfitted  // The truck was near the site, but its fixes don't fit the roads.
+
+pub data Gap is Json { from: Moment, to: Moment, kind: GapKind }
+
+// The strongest case against a truck comes first.
+pub type Verdict =
+  | likely     // It passed with the object on its right, and its blade may have been down.
+  | blade_up   // It passed with the object on its right, but only with its blade up.
+  | unknown    // It wasn't seen to do either, but its log has a gap.
+  | nearby     // Its log is whole and shows no pass, but it had time to make one between two fixes.
+  | far_side   // Its log is whole, and it only passed with the object on its left.
+  | elsewhere  // Its log is whole, and it was never within reach.
+
+pub Verdict is Json
+
+pub data Finding is Json { verdict: Verdict, passes: List<Pass>, gaps: List<Gap> }
+
+// A damaged object's place, and the roads around it.
+pub data Scene { location: Position, placement: Placement, network: Network, gate: Gate }
+
+// How much of a log to look at on each side of a period. The fit needs it to tell which way a truck
+// was going as the period began or ended.
+pub const margin = 10m
+
+// The log is in order of time.
+pub fn Scene.examine(self, log: [Fix], period: Period) -> Finding {
+  // A gap is never proof that a truck didn't pass.
+  claim if result.verdict is :far_side | :elsewhere { is_fully_logged(log, period) }
+
+  // The side of the road and the direction of travel always count.
+  claim (result.verdict is :likely) == result.passes.any(pass => {
+    ((@placement.side is :right) == (pass.direction is :forward)) and pass.blade is not :up
+  })
+
+  claim every pass in result.passes { pass.from < period.to and pass.to >= period.from }
+
+  fitted = fit(@network, @gate, log)
+  passes = fitted.crossings
+    .map(crossing => @pass_at(log, crossing))
+    .filter(pass => pass.from < period.to and pass.to >= period.from)
+  silent = silences(log, period)
+  (doubtful, came_near) = @check_legs(log, fitted.is_fitted, period)
+  verdict = verdict_on(
+    passes,
+    has_gaps: not silent.is_empty() or not doubtful.is_empty(),
+    came_near: came_near,
+  )
+  gaps = silent.map(gap => Gap { from: gap.from, to: gap.to, kind: :silent }) + doubtful
+  Finding { verdict, passes, gaps: gaps.sorted_by(gap => gap.from) }
+}
+
+fn verdict_on(passes: [Pass], has_gaps: Bool, came_near: Bool) -> Verdict {
+  if passes.any(pass => pass.side is :right and pass.blade is not :up) { return :likely }
+  if passes.any(pass => pass.side is :right) { return :blade_up }
+  if has_gaps { return :unknown }
+  if not passes.is_empty() { return :far_side }
+  if came_near { :nearby } else { :elsewhere }
+}
+
+fn Scene.pass_at(self, log: [Fix], crossing: Crossing) -> Pass {
+  Crossing { direction, first, last } = crossing
+  is_steady = log[first..=last].all(fix => fix.blade == log[first].blade)
+  Pass {
+    from: log[first].at,
+    to: log[last].at,
+    direction,
+    heading: @placement.heading_when_going(direction),
+    side: side_when_going(@placement.side, direction),
+    blade: if is_steady { log[first].blade } else { :unknown },
+  }
+}
+
+// Looks at each pair of fixes in the period that has no silence between them. Returns the gaps
+// among those, and whether the truck could have reached the site.
+fn Scene.check_legs(self, log: [Fix], is_fitted: [Bool], period: Period) -> (List<Gap>, Bool) {
+  var gaps = List<Gap>(), came_near = false
+  for i in 1..log.size {
+    (first, second) = (log[i - 1], log[i])
+    if second.at - first.at > max_silence or second.at <= period.from or first.at >= period.to {
+      continue
+    }
+
+    is_near = could_visit(first, second, @location, @placement.setback)
+    came_near = came_near or is_near
+    kind: GapKind = if is_jump(first, second) {
+      :jumped
+    } else if is_near and not is_fitted[i] {
+      :unfitted
+    } else {
+      continue
+    }
+
+    (from, to) = (max(first.at, period.from), min(second.at, period.to))
+    if edit gaps.last() is some(latest) and latest.to == from and latest.kind == kind {
+      latest.to = to
+    } else {
+      gaps.push(Gap { from, to, kind })
+    }
+  }
+
+  (gaps, came_near)
+}

@@ -1,0 +1,89 @@
+import ./sketch { at, fix, road, second, seconds }
+
+const oak = road([(-9000, 0), (9000, 0)])
+
+// The object is south of the origin, so on an eastbound truck's right. The period is 200 seconds.
+fn examined(log: [Fix], north: Int = -5) -> Finding {
+  location = at(0, north)
+  var network = Network.around(location)
+  network.add(oak)
+  network.add(road([(-9000, 200), (9000, 200)]))
+  placement = oak.place(location)
+  gate = Gate.on(network, placement.segment, placement.fraction)
+  Scene { location, placement, network, gate }.examine(log, seconds(0, 200))
+}
+
+// A fix every 20 seconds for the whole period. The truck is level with the site at 110 seconds.
+fn drive(speed: Int, north: Int = 0, blade: Blade = :down) -> List<Fix> {
+  List.filled_by(11, i => fix(i * 20, (i * 20 - 110) * speed, north, blade))
+}
+
+test "a truck with the object on its right and its blade down is likely" {
+  pass = Pass {
+    from: second(100),
+    to: second(120),
+    direction: :forward,
+    heading: :east,
+    side: :right,
+    blade: :down,
+  }
+
+  expect examined(drive(10)) == Finding { verdict: :likely, passes: [pass], gaps: [] }
+}
+
+test "changing the direction or the side changes the verdict" {
+  expect examined(drive(-10)).verdict == :far_side
+  expect examined(drive(10), north: 5).verdict == :far_side
+  expect examined(drive(-10), north: 5).verdict == :likely
+  expect examined(drive(-10), north: 5).passes[0].heading == :west
+}
+
+test "a blade only counts as up if it's up on both sides of the pass" {
+  var log = drive(10, blade: :up)
+  expect examined(log).verdict == :blade_up
+  log[each(5, 6)].blade = each(Blade.down, Blade.unknown)
+  expect examined(log).verdict == :likely and examined(log).passes[0].blade == :unknown
+}
+
+test "a pass before or after the period doesn't count" {
+  shift = each(-200s, 200s)
+  early_or_late = drive(10).map(entry => Fix { ..entry, at: entry.at + shift })
+  expect examined(early_or_late).passes == []
+}
+
+test "a whole log clears a truck only if it was out of reach" {
+  expect examined(drive(10, north: 2000)).verdict == :elsewhere
+  expect examined(drive(10, north: 200)).verdict == :nearby
+}
+
+test "a silence leaves a truck in doubt, however far away it seems to have been" {
+  log = each(drive(-10), drive(10, north: 90_000))
+  expect examined(log[..10]).verdict == :unknown
+  expect examined(log[..10]).gaps == [Gap { from: second(180), to: second(200), kind: :silent }]
+  expect examined([]).verdict == :unknown
+}
+
+test "a silence elsewhere doesn't hide a pass" {
+  expect examined(drive(10)[..9]).verdict == :likely
+}
+
+test "fixes that jump, or are off the map near the site, are gaps" {
+  var jumping = drive(10, north: 9000)
+  jumping[3].position = at(0, 50_000)
+  expect examined(jumping) == Finding {
+    verdict: :unknown,
+    passes: [],
+    gaps: [Gap { from: second(40), to: second(80), kind: :jumped }],
+  }
+
+  off_road = examined(drive(10, north: -100))
+  expect off_road.verdict == :unknown and off_road.gaps.map(gap => gap.kind) == [:unfitted]
+}
+
+type Index = Int where 0 <= it <= 10
+
+test "losing fixes never clears a truck that passed on the object's side" (lost: List<Index>) {
+  whole = drive(10)
+  log = List.filled_by(11, i => i).filter(i => not lost.has(i)).map(i => whole[i])
+  expect examined(log).verdict is :likely | :unknown
+}
