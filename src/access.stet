@@ -2,6 +2,7 @@
 import error
 import server/http
 import server/saved_state { Tx }
+import ./cases { Case }
 import ./jobs { Job }
 import ./state { admin_role, State }
 
@@ -34,6 +35,21 @@ pub fn Viewer.permit_seeing_log(self, state: State, truck: Str) {
 
 fn Viewer.runs(self, state: State, truck: Str) -> Bool {
   state.trucks.get(truck) is some(known) and @job.speaks_for(known.operator)
+}
+
+fn Viewer.may_see(self, case: Case) -> Bool { case.claimant == @id or @job.is_county_staff() }
+
+// A claim that the viewer may not see gets 404, as if it didn't exist.
+pub fn Viewer.case(self, state: State, id: Str) -> Case {
+  case = error.found(state.cases.get(id))
+  if not @may_see(case) { fail error.not_found() }
+  case
+}
+
+pub fn Viewer.own_case(self, state: State, id: Str) -> Case {
+  case = @case(state, id)
+  allow_if(case.claimant == @id)
+  case
 }
 
 fn allow_if(is_allowed: Bool) {

@@ -11,6 +11,7 @@ import server/members
 import server/saved_state
 import server/saved_state_disk
 import ./routes/accounts
+import ./routes/claims
 import ./routes/fleet
 import ./routes/logs
 import ./routes/map
@@ -25,6 +26,7 @@ fn add_routes(edit router: http.Router<Text>) {
   map.add_routes(edit router)
   storms.add_routes(edit router)
   logs.add_routes(edit router)
+  claims.add_routes(edit router)
   router.health("/healthz", () => true)
 }
 

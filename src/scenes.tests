@@ -2,6 +2,7 @@
 import json
 import server/scenarios { TestClient, anonymous, as_user }
 import ./main
+import ./tracking/sketch { at }
 
 pub fn with_server(scene: fn()) {
   scenarios.run(main.main, settings: ["ADMIN_NAME=admin", "ADMIN_PASSWORD=admin password"], scene)
@@ -48,12 +49,48 @@ pub fn set_up_county() -> County {
     expect admin.put("/trucks/{id}-1", json.object().put("operator", id).finish()).status() == 200
   }
 
+  dispatcher = hire("dana", `{"job":"dispatcher"}`)
+  expect dispatcher.put("/storms/feb-1", storm_body("02-01", "02-03")).status() == 200
+  load_map(admin)
   County {
     admin,
-    dispatcher: hire("dana", `{"job":"dispatcher"}`),
+    dispatcher,
     adjuster: hire("ada", `{"job":"adjuster"}`),
     supervisor: hire("sue", `{"job":"supervisor"}`),
     acme: hire("al", `{"job":"operator","operator":"acme"}`),
     garage: hire("gus", `{"job":"operator","operator":"garage"}`),
   }
+}
+
+// Oak Road runs east. Number 12 is on its south side, and 13 is across from it.
+fn load_map(admin: TestClient) {
+  oak = json.object()
+    .put("id", "oak")
+    .put("name", "Oak Road")
+    .put("points", [at(-9000, 0), at(9000, 0)])
+  expect admin.post("/roads", "\{\"roads\":[{oak.finish()}]}").status() == 200
+  for (number, north) in [(12, -5), (13, 5)] {
+    site = json.object().put("road", "oak").put("location", at(0, north))
+    property = json.object()
+      .put("id", "oak-{number}")
+      .put("address", "{number} Oak Road")
+      .object("site", site)
+    expect admin.post("/properties", "\{\"properties\":[{property.finish()}]}").status() == 200
+  }
+}
+
+// The period is the 200 seconds from `sketch.second(0)`.
+pub fn report_body(property: Str = "oak-12", kind: Str = "mailbox") -> Text {
+  """
+    \{"storm":"feb-1","property":"{property}","kind":"{kind}",
+     "period":\{"from":"2027-02-01T08:00:00Z","to":"2027-02-01T08:03:20Z"},
+     "description":"It's in the ditch.","amount_claimed":120.00,
+     "payee":\{"name":"Ann","contact":"555-0100"}}
+    """
+}
+
+// Returns the new claim's path.
+pub fn file_claim(resident: TestClient, property: Str = "oak-12", kind: Str = "mailbox") -> Text {
+  id = resident.post("/claims", report_body(property, kind)).text_at("id")
+  "/claims/{id}"
 }

@@ -2,6 +2,7 @@
 import error
 import server/saved_state { Tx }
 import server/store
+import ./cases { Case }
 import ./fleet { Operator, Truck }
 import ./jobs { Job }
 import ./properties { Property, address_key }
@@ -27,6 +28,15 @@ pub StormIndexes is store.Indexes<Text, Storm> {
   fn add_keys(edit self, _id: Text, storm: Storm) { @start.add(storm.period.from) }
 }
 
+pub data CaseIndexes { claimant: store.Index<Text>, storm: store.Index<Text> }
+
+pub CaseIndexes is store.Indexes<Text, Case> {
+  fn add_keys(edit self, _id: Text, case: Case) {
+    @claimant.add(case.claimant)
+    @storm.add(case.report.storm)
+  }
+}
+
 pub type State {
   pub operators: store.Table<Text, Operator> = store.Table(),
   pub jobs: store.Table<Text, Job> = store.Table(),  // by member
@@ -36,6 +46,7 @@ pub type State {
   pub storms: store.Table<Text, Storm, store.InMemory, StormIndexes> = store.Table(),
   // by truck and hour
   pub logs: store.Table<(Text, Moment), List<Fix>, store.OnDisk> = store.Table(),
+  pub cases: store.Table<Text, Case, store.InMemory, CaseIndexes> = store.Table(),
 }
 
 pub State is store.Tables
@@ -48,7 +59,7 @@ pub State is saved_state.Stored {
   // This runs after every change, whichever route made it. If a rule is broken, nothing is saved.
   fn rules(before: State, after: State, edit tx: Tx) {
     // A new table won't compile until it's listed here.
-    State { operators, jobs, trucks, roads, properties, storms, logs: _ } = after
+    State { operators, jobs, trucks, roads, properties, storms, logs: _, cases } = after
 
     is_admin = tx.role >= admin_role
     by_admin = operators.all_changes(before.operators, (_, _, _) => is_admin)
@@ -74,6 +85,15 @@ pub State is saved_state.Stored {
     })
 
     tx.guard_rule("storms don't overlap", are_apart)
+
+    is_as_filed = cases.all_changes(before.cases, (_, was, now) => match (was, now) {
+      (none, some(filed)) => filed.claimant == tx.user_id
+      (some(earlier), some(later)) =>
+        later.claimant == earlier.claimant and later.report == earlier.report
+      (_, none) => false
+    })
+
+    tx.guard_rule("a claim stays as its resident filed it", is_as_filed)
   }
 }
 

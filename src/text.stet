@@ -8,3 +8,6 @@ pub type Label = Text
     "must be 1 to 64 letters, digits, hyphens or underscores"
 
 pub type Name = Text where not it.is_blank() and it.size <= 200, "must have 1 to 200 bytes of text"
+
+pub type Note = Text
+  where not it.is_blank() and it.size <= 4_000, "must have 1 to 4,000 bytes of text"

@@ -1,0 +1,68 @@
+// A resident's claim. The code calls it a case, since `claim` is a word of the language.
+import json { Json }
+import server/store
+import ./properties { Property }
+import ./text { Label, Name, Note }
+import ./tracking/period { Period }
+import ./tracking/roads { Site }
+
+pub type Usd = Decimal(2)
+pub type Dollars = Usd where 0 <= it <= 1_000_000
+
+pub type ObjectKind = mailbox | fence
+pub ObjectKind is Json
+
+// Who to pay, and how to reach them.
+pub data Payee is Json { name: Name, contact: Name }
+
+// What the resident says. `period` is from when they last saw the object whole to when they found
+// it broken. A report never changes, so a resident withdraws a wrong one and files again.
+pub data Report is Json {
+  storm: Label,
+  property: Label,
+  kind: ObjectKind,
+  period: Period,
+  description: Note,
+  amount_claimed: Dollars,
+  payee: Payee,
+}
+
+// One object in one storm.
+pub type Damage = (Text, Text, Text)
+
+pub fn Report.damage(self) -> Damage { (@storm, @property, @kind.name) }
+
+pub data Withdrawal is Json { at: Moment }
+
+pub type Outcome = pending | withdrawn(Withdrawal)
+pub Outcome is Json { tag = :member("status") }
+
+pub type Case {
+  pub readonly claimant: Text,
+  pub readonly filed_at: Moment,
+  pub readonly report: Report,
+  pub readonly address: Name,
+  pub readonly site: Site,
+  pub readonly outcome: Outcome = :pending,
+}
+
+pub Case is store.Row
+
+pub fn Case.new(
+  claimant: Str,
+  filed_at: Moment,
+  take report: Report,
+  take property: Property,
+) -> Case {
+  Case { claimant, filed_at, report, address: property.address, site: property.site }
+}
+
+// Why a step can't be taken.
+pub table Refusal | message: Literal {
+  closed          | "The claim is closed."
+}
+
+pub fn Case.withdraw(edit self, now: Moment) {
+  if @outcome is not :pending { fail Refusal.closed }
+  @outcome = :withdrawn(Withdrawal { at: now })
+}

@@ -1,0 +1,76 @@
+// Filing, reading and withdrawing a claim.
+import error
+import server/http { Created, Reply, Request, Response, SignedIn }
+import server/verbs { Verbs }
+import /src/access
+import /src/cases { Case, Report }
+import /src/state { database, State }
+import ./paging { Page, Wanted }
+import ./views { CaseView, view }
+
+pub fn add_routes(edit router: http.Router<Text>) {
+  router.read("GET /claims", list_own)
+  router.read("GET /claims/:id", show)
+  router.write("POST /claims/:id/withdraw", withdraw)
+
+  // allow(mass-assignment): a Report has only what the resident says.
+  router.write("POST /claims", file)
+}
+
+const max_claims_per_member = 1_000
+
+fn file(caller: SignedIn<Text>, request: Request, report: Report) -> Response {
+  database.write(request, caller, (state, tx) => {
+    storm = error.check_field("storm", state.storms.get(report.storm), "isn't a declared storm")
+    property =
+      error.check_field("property", state.properties.get(report.property), "isn't in the register")
+    error.check(
+      storm.period.contains(report.period),
+      "The period has to be within the storm's.",
+      code: "outside_storm",
+    )
+    error.check(report.period.to <= tx.now, "The period hasn't ended.", code: "in_the_future")
+    check_room(state, tx.user_id, report)
+
+    (id, case) = (tx.new_id(), Case(tx.user_id, tx.now, report, property))
+    state.cases.insert(id, case)
+    Created(view(id, case)).respond()
+  })
+}
+
+// Someone else's claim for the same object doesn't stop this one, or a stranger could shut out the
+// owner by filing first.
+fn check_room(state: State, member: Str, report: Report) {
+  own = state.cases.all_with_key(it => it.claimant, member).values()
+  if own.any(case => case.report.damage() == report.damage() and case.outcome is :pending) {
+    fail error.conflict("You already have a claim for that damage.", code: "already_filed")
+  }
+
+  if own.size >= max_claims_per_member {
+    fail error.conflict("You have filed too many claims.", code: "too_many_claims")
+  }
+}
+
+// The latest comes first.
+fn list_own(caller: SignedIn<Text>, request: Request, wanted: Wanted) -> Page<CaseView> {
+  database.read(request, state => {
+    own = state.cases.all_with_key(it => it.claimant, caller.id).reversed()
+    Page.of(own.page(wanted.cursor, wanted.limit, (id, case) => view(id, case)))
+  })
+}
+
+fn show(caller: SignedIn<Text>, request: Request, id: Str) -> CaseView {
+  database.read(request, state => view(id, access.viewer_for(state, caller).case(state, id)))
+}
+
+fn withdraw(caller: SignedIn<Text>, request: Request, id: Str) -> Response {
+  database.write(request, caller, (state, tx) => {
+    var case = access.writer_for(state, tx).own_case(state, id)
+    case.withdraw(tx.now) catch refusal {
+      fail error.conflict("{refusal.message}", code: "{refusal}")
+    }
+
+    state.cases.put(id, case)
+    http.json_of(200, view(id, case))
+  })
+}
