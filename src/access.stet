@@ -52,6 +52,16 @@ pub fn Viewer.own_case(self, state: State, id: Str) -> Case {
   case
 }
 
+// A claim that the viewer has to do with because of their job, and not because it's theirs.
+pub fn Viewer.case_to_review(self, state: State, id: Str) -> Case {
+  case = @case(state, id)
+  if case.claimant == @id {
+    fail error.forbidden("That can't be done for your own claim.", code: "own_claim")
+  }
+
+  case
+}
+
 fn allow_if(is_allowed: Bool) {
   if not is_allowed {
     fail error.forbidden("That isn't part of your job.", code: "not_your_job")

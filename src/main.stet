@@ -12,6 +12,7 @@ import server/saved_state
 import server/saved_state_disk
 import ./routes/accounts
 import ./routes/claims
+import ./routes/evidence
 import ./routes/fleet
 import ./routes/logs
 import ./routes/map
@@ -27,6 +28,7 @@ fn add_routes(edit router: http.Router<Text>) {
   storms.add_routes(edit router)
   logs.add_routes(edit router)
   claims.add_routes(edit router)
+  evidence.add_routes(edit router)
   router.health("/healthz", () => true)
 }
 

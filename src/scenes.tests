@@ -2,7 +2,7 @@
 import json
 import server/scenarios { TestClient, anonymous, as_user }
 import ./main
-import ./tracking/sketch { at }
+import ./tracking/sketch { at, second }
 
 pub fn with_server(scene: fn()) {
   scenarios.run(main.main, settings: ["ADMIN_NAME=admin", "ADMIN_PASSWORD=admin password"], scene)
@@ -93,4 +93,20 @@ pub fn report_body(property: Str = "oak-12", kind: Str = "mailbox") -> Text {
 pub fn file_claim(resident: TestClient, property: Str = "oak-12", kind: Str = "mailbox") -> Text {
   id = resident.post("/claims", report_body(property, kind)).text_at("id")
   "/claims/{id}"
+}
+
+// Uploads a fix for every 20 seconds of the reported period. The truck goes east at `speed` meters
+// a second, with its blade down, and is level with number 12 after 110 seconds.
+pub fn drive(uploader: TestClient, truck: Str, speed: Int, north: Int = 0) {
+  fixes = List.filled_by(11, i => {
+    position = at((i * 20 - 110) * speed, north)
+    json.object()
+      .put("at", second(i * 20))
+      .put("lat", position.lat)
+      .put("lon", position.lon)
+      .put("blade", "down")
+      .finish()
+  })
+
+  expect uploader.post("/trucks/{truck}/log", "\{\"fixes\":[{fixes.join(",")}]}").status() == 204
 }

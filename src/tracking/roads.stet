@@ -91,3 +91,10 @@ pub fn Road.place(self, location: Position) -> Placement {
 pub fn Placement.heading_when_going(self, direction: Direction) -> Heading {
   if direction is :forward { @heading } else { @heading.opposite() }
 }
+
+// The direction in which a truck has the site on its right.
+pub fn Placement.near_side(self) -> Direction {
+  claim side_when_going(@side, result) is :right
+
+  if @side is :right { :forward } else { :backward }
+}

@@ -1,0 +1,45 @@
+// What the logs say about a claim.
+import json { Json }
+import server/http { Request, SignedIn }
+import server/verbs { Verbs }
+import /src/access
+import /src/evidence { Summary, examine_fleet, examine_truck, scene_of }
+import /src/state { database }
+import /src/tracking/findings { Finding }
+import /src/tracking/geo { Heading }
+import /src/tracking/roads { Direction }
+
+// For a route that may go through days of the whole fleet's logs.
+pub const reads_logs = http.Options { time_limit: 2m, cpu: 60s, memory: 1 << 30 }
+
+pub fn add_routes(edit router: http.Router<Text>) {
+  router.with(reads_logs, group => {
+    group.read("GET /claims/:id/evidence", show_fleet)
+    group.read("GET /claims/:id/evidence/:truck", show_truck)
+  })
+}
+
+// The way that a truck goes to have the object on its right.
+data NearSide { direction: Direction, heading: Heading }
+data Evidence is Json { near_side: NearSide, trucks: List<Summary> }
+
+fn show_fleet(caller: SignedIn<Text>, request: Request, id: Str) -> Evidence {
+  database.read(request, state => {
+    case = access.viewer_for(state, caller).case_to_review(state, id)
+    scene = scene_of(state, case)
+    direction = scene.placement.near_side()
+    Evidence {
+      near_side: NearSide { direction, heading: scene.placement.heading_when_going(direction) },
+      trucks: examine_fleet(state, case, scene),
+    }
+  })
+}
+
+fn show_truck(caller: SignedIn<Text>, request: Request, id: Str, truck: Str) -> Finding {
+  database.read(request, state => {
+    viewer = access.viewer_for(state, caller)
+    case = viewer.case_to_review(state, id)
+    viewer.permit_seeing_log(state, truck)
+    examine_truck(state, case, truck)
+  })
+}
