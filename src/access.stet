@@ -3,6 +3,7 @@ import error
 import server/http
 import server/saved_state { Tx }
 import ./cases { Case }
+import ./history { Entry }
 import ./jobs { Job }
 import ./state { admin_role, State }
 
@@ -37,12 +38,20 @@ fn Viewer.runs(self, state: State, truck: Str) -> Bool {
   state.trucks.get(truck) is some(known) and @job.speaks_for(known.operator)
 }
 
-fn Viewer.may_see(self, case: Case) -> Bool { case.claimant == @id or @job.is_county_staff() }
+// How a viewer is concerned with a claim. Staff are only claimants of their own.
+pub type Standing = claimant | county | operator
+
+pub fn Viewer.standing(self, case: Case) -> Standing? {
+  if case.claimant == @id { return :claimant }
+  if @job.is_county_staff() { return :county }
+  naming = try case.responsibility.naming()
+  if @job.speaks_for(naming.operator) { :operator } else { none }
+}
 
 // A claim that the viewer may not see gets 404, as if it didn't exist.
 pub fn Viewer.case(self, state: State, id: Str) -> Case {
   case = error.found(state.cases.get(id))
-  if not @may_see(case) { fail error.not_found() }
+  if @standing(case) is none { fail error.not_found() }
   case
 }
 
@@ -60,6 +69,22 @@ pub fn Viewer.case_to_review(self, state: State, id: Str) -> Case {
   }
 
   case
+}
+
+pub fn Viewer.case_for_county(self, state: State, id: Str) -> Case {
+  case = @case_to_review(state, id)
+  allow_if(@job.is_county_staff())
+  case
+}
+
+pub fn Viewer.case_to_work_on(self, state: State, id: Str, job: Job) -> Case {
+  @permit(job)
+  @case_to_review(state, id)
+}
+
+// An operator sees only the steps that were about its own trucks.
+pub fn Viewer.may_see_entry(self, entry: Entry) -> Bool {
+  @job.is_county_staff() or (entry.operator is some(operator) and @job.speaks_for(operator))
 }
 
 fn allow_if(is_allowed: Bool) {

@@ -1,7 +1,9 @@
 // A resident's claim. The code calls it a case, since `claim` is a word of the language.
 import json { Json }
 import server/store
+import ./naming { Examination, Grounds, Proposal, grounds_for }
 import ./properties { Property }
+import ./refusals { Refusal }
 import ./text { Label, Name, Note }
 import ./tracking/period { Period }
 import ./tracking/roads { Site }
@@ -32,6 +34,24 @@ pub type Damage = (Text, Text, Text)
 
 pub fn Report.damage(self) -> Damage { (@storm, @property, @kind.name) }
 
+const time_to_answer = 10 * 24h
+
+pub data Naming is Json { truck: Label, operator: Label, grounds: Grounds, answer_by: Moment }
+
+// Who has to answer for the damage. This moves on separately from the resident's outcome.
+pub type Responsibility =
+  | open  // A dispatcher has yet to name a truck.
+  | asked(Naming)
+
+pub Responsibility is Json { tag = :member("status") }
+
+pub fn Responsibility.naming(self) -> Naming? {
+  match self {
+    :open => none
+    :asked(naming) => naming
+  }
+}
+
 pub data Withdrawal is Json { at: Moment }
 
 pub type Outcome = pending | withdrawn(Withdrawal)
@@ -43,6 +63,7 @@ pub type Case {
   pub readonly report: Report,
   pub readonly address: Name,
   pub readonly site: Site,
+  pub readonly responsibility: Responsibility = :open,
   pub readonly outcome: Outcome = :pending,
 }
 
@@ -57,12 +78,29 @@ pub fn Case.new(
   Case { claimant, filed_at, report, address: property.address, site: property.site }
 }
 
-// Why a step can't be taken.
-pub table Refusal | message: Literal {
-  closed          | "The claim is closed."
-}
-
 pub fn Case.withdraw(edit self, now: Moment) {
   if @outcome is not :pending { fail Refusal.closed }
   @outcome = :withdrawn(Withdrawal { at: now })
+}
+
+// Whether it matters who is responsible, since the claim has been paid or still may be.
+fn Case.is_live(self) -> Bool { @outcome is not :withdrawn(_) }
+
+fn Case.check_unnamed(self) {
+  if not @is_live() { fail Refusal.closed }
+  if @responsibility.naming() is not none { fail Refusal.already_named }
+}
+
+pub fn Case.confirm(
+  edit self,
+  proposal: Proposal,
+  operator: Label,
+  examination: Examination,
+  now: Moment,
+) {
+  @check_unnamed()
+  if examination.site != @site { fail Refusal.site_moved }
+  grounds = grounds_for(proposal, examination)
+  @responsibility =
+    :asked(Naming { truck: proposal.truck, operator, grounds, answer_by: now + time_to_answer })
 }

@@ -2,8 +2,9 @@
 // from then on.
 import json { Json }
 import ./cases { Case }
+import ./naming { Examination }
 import ./state { State }
-import ./tracking/findings { Finding, Scene, Verdict, margin }
+import ./tracking/findings { Scene, Verdict, margin }
 import ./tracking/fitting { Gate }
 import ./tracking/logs { Fix }
 import ./tracking/network { Network }
@@ -28,9 +29,10 @@ fn log_around(state: State, truck: Str, period: Period) -> List<Fix> {
   state.log_during(truck, Period { from: period.from - margin, to: period.to + margin })
 }
 
-pub fn examine_truck(state: State, case: Case, truck: Str) -> Finding {
-  period = case.report.period
-  scene_of(state, case).examine(log_around(state, truck, period), period)
+pub fn examine_truck(state: State, case: Case, truck: Str) -> Examination {
+  (scene, period) = (scene_of(state, case), case.report.period)
+  finding = scene.examine(log_around(state, truck, period), period)
+  Examination { site: case.site, placement: scene.placement, finding }
 }
 
 // A truck's finding in brief. `nearest_meters` is from the site to its nearest fix, if it has any.

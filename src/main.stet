@@ -12,6 +12,7 @@ import server/saved_state
 import server/saved_state_disk
 import ./routes/accounts
 import ./routes/claims
+import ./routes/dispatch
 import ./routes/evidence
 import ./routes/fleet
 import ./routes/logs
@@ -29,6 +30,7 @@ fn add_routes(edit router: http.Router<Text>) {
   logs.add_routes(edit router)
   claims.add_routes(edit router)
   evidence.add_routes(edit router)
+  dispatch.add_routes(edit router)
   router.health("/healthz", () => true)
 }
 

@@ -2,11 +2,13 @@
 import error
 import server/saved_state { Tx }
 import server/store
-import ./cases { Case }
+import ./cases { Case, Naming }
 import ./fleet { Operator, Truck }
+import ./history { Entry, Step }
 import ./jobs { Job }
 import ./properties { Property, address_key }
 import ./storms { Storm }
+import ./text { Note }
 import ./tracking/logs { Fix, hour_of }
 import ./tracking/period { Period }
 import ./tracking/roads { Placement, Road, Site }
@@ -47,6 +49,7 @@ pub type State {
   // by truck and hour
   pub logs: store.Table<(Text, Moment), List<Fix>, store.OnDisk> = store.Table(),
   pub cases: store.Table<Text, Case, store.InMemory, CaseIndexes> = store.Table(),
+  pub history: store.Table<(Text, Int), Entry> = store.Table(),  // by claim, in order
 }
 
 pub State is store.Tables
@@ -59,7 +62,7 @@ pub State is saved_state.Stored {
   // This runs after every change, whichever route made it. If a rule is broken, nothing is saved.
   fn rules(before: State, after: State, edit tx: Tx) {
     // A new table won't compile until it's listed here.
-    State { operators, jobs, trucks, roads, properties, storms, logs: _, cases } = after
+    State { operators, jobs, trucks, roads, properties, storms, logs: _, cases, history } = after
 
     is_admin = tx.role >= admin_role
     by_admin = operators.all_changes(before.operators, (_, _, _) => is_admin)
@@ -94,6 +97,8 @@ pub State is saved_state.Stored {
     })
 
     tx.guard_rule("a claim stays as its resident filed it", is_as_filed)
+
+    tx.guard_rule("history is never rewritten", history.all_old_rows(before.history, _ => false))
   }
 }
 
@@ -129,4 +134,27 @@ pub fn State.log_during(self, truck: Str, period: Period) -> List<Fix> {
   }
 
   fixes
+}
+
+// Saves a claim after a step by staff or an operator, and adds the step to its history.
+pub fn State.record(
+  edit self,
+  tx: Tx,
+  id: Str,
+  case: Case,
+  step: Step,
+  about: Naming?,
+  note: Note?,
+) {
+  entry = Entry {
+    at: tx.now,
+    by: tx.user_id,
+    step,
+    truck: about?.truck,
+    operator: about?.operator,
+    note,
+  }
+
+  @cases.put(id, case)
+  @history.insert((id, @history.count_under(id)), entry)
 }

@@ -4,6 +4,7 @@ import server/http { Created, Reply, Request, Response, SignedIn }
 import server/verbs { Verbs }
 import /src/access
 import /src/cases { Case, Report }
+import /src/history { Entry }
 import /src/state { database, State }
 import ./paging { Page, Wanted }
 import ./views { CaseView, view }
@@ -11,6 +12,7 @@ import ./views { CaseView, view }
 pub fn add_routes(edit router: http.Router<Text>) {
   router.read("GET /claims", list_own)
   router.read("GET /claims/:id", show)
+  router.read("GET /claims/:id/history", show_history)
   router.write("POST /claims/:id/withdraw", withdraw)
 
   // allow(mass-assignment): a Report has only what the resident says.
@@ -34,7 +36,7 @@ fn file(caller: SignedIn<Text>, request: Request, report: Report) -> Response {
 
     (id, case) = (tx.new_id(), Case(tx.user_id, tx.now, report, property))
     state.cases.insert(id, case)
-    Created(view(id, case)).respond()
+    Created(view(access.writer_for(state, tx), id, case)).respond()
   })
 }
 
@@ -54,23 +56,36 @@ fn check_room(state: State, member: Str, report: Report) {
 // The latest comes first.
 fn list_own(caller: SignedIn<Text>, request: Request, wanted: Wanted) -> Page<CaseView> {
   database.read(request, state => {
+    viewer = access.viewer_for(state, caller)
     own = state.cases.all_with_key(it => it.claimant, caller.id).reversed()
-    Page.of(own.page(wanted.cursor, wanted.limit, (id, case) => view(id, case)))
+    Page.of(own.page(wanted.cursor, wanted.limit, (id, case) => view(viewer, id, case)))
   })
 }
 
 fn show(caller: SignedIn<Text>, request: Request, id: Str) -> CaseView {
-  database.read(request, state => view(id, access.viewer_for(state, caller).case(state, id)))
+  database.read(request, state => {
+    viewer = access.viewer_for(state, caller)
+    view(viewer, id, viewer.case(state, id))
+  })
+}
+
+fn show_history(caller: SignedIn<Text>, request: Request, id: Str, wanted: Wanted) -> Page<Entry> {
+  database.read(request, state => {
+    viewer = access.viewer_for(state, caller)
+    _ = viewer.case_to_review(state, id)
+    Page.of(state.history.all().under(id).page(wanted.cursor, wanted.limit, (_, entry) => {
+      if viewer.may_see_entry(entry) { some(entry) } else { none }
+    }))
+  })
 }
 
 fn withdraw(caller: SignedIn<Text>, request: Request, id: Str) -> Response {
   database.write(request, caller, (state, tx) => {
-    var case = access.writer_for(state, tx).own_case(state, id)
-    case.withdraw(tx.now) catch refusal {
-      fail error.conflict("{refusal.message}", code: "{refusal}")
-    }
+    viewer = access.writer_for(state, tx)
+    var case = viewer.own_case(state, id)
+    case.withdraw(tx.now) catch refusal { fail refusal.error() }
 
     state.cases.put(id, case)
-    http.json_of(200, view(id, case))
+    http.json_of(200, view(viewer, id, case))
   })
 }

@@ -25,7 +25,7 @@ data Evidence is Json { near_side: NearSide, trucks: List<Summary> }
 
 fn show_fleet(caller: SignedIn<Text>, request: Request, id: Str) -> Evidence {
   database.read(request, state => {
-    case = access.viewer_for(state, caller).case_to_review(state, id)
+    case = access.viewer_for(state, caller).case_for_county(state, id)
     scene = scene_of(state, case)
     direction = scene.placement.near_side()
     Evidence {
@@ -40,6 +40,6 @@ fn show_truck(caller: SignedIn<Text>, request: Request, id: Str, truck: Str) -> 
     viewer = access.viewer_for(state, caller)
     case = viewer.case_to_review(state, id)
     viewer.permit_seeing_log(state, truck)
-    examine_truck(state, case, truck)
+    examine_truck(state, case, truck).finding
   })
 }

@@ -1,6 +1,7 @@
-// What a reader is shown of a claim.
+// What each kind of reader is shown of a claim.
 import json { Json }
-import /src/cases { Case, Dollars, ObjectKind, Outcome, Payee }
+import /src/access { Viewer }
+import /src/cases { Case, Dollars, ObjectKind, Outcome, Payee, Responsibility }
 import /src/tracking/period { Period }
 import /src/tracking/roads { Site }
 
@@ -15,11 +16,13 @@ pub data CaseView is Json {
   period: Period,
   description: Text,
   amount_claimed: Dollars,
-  payee: Payee,
+  payee: Payee?,                    // hidden from the operator
+  responsibility: Responsibility?,  // hidden from the claimant
   outcome: Outcome,
 }
 
-pub fn view(id: Str, case: Case) -> CaseView {
+pub fn view(viewer: Viewer, id: Str, case: Case) -> CaseView {
+  standing = viewer.standing(case) else panic("the claim was found for this viewer")
   report = case.report
   CaseView {
     id,
@@ -32,7 +35,8 @@ pub fn view(id: Str, case: Case) -> CaseView {
     period: report.period,
     description: report.description,
     amount_claimed: report.amount_claimed,
-    payee: report.payee,
+    payee: if standing is :operator { none } else { report.payee },
+    responsibility: if standing is :claimant { none } else { case.responsibility },
     outcome: case.outcome,
   }
 }

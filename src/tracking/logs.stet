@@ -2,7 +2,13 @@
 import json { Json }
 import ./geo { Position }
 
-pub type Blade = down | up | unknown
+// `doubt` orders them by how unlikely a pass is to have done damage.
+pub table Blade | doubt: Int {
+  down          | 0
+  unknown       | 1
+  up            | 2
+}
+
 pub Blade is Json
 
 // One entry in a log.

@@ -1,0 +1,15 @@
+// The record of who did what to a claim.
+import json { Json }
+import ./text { Note }
+
+pub type Step = confirmed
+
+// `truck` and `operator` are the ones that the step was about, if any.
+pub data Entry is Json {
+  at: Moment,
+  by: Text,
+  step: Step,
+  truck: Text?,
+  operator: Text?,
+  note: Note?,
+}

@@ -1,0 +1,14 @@
+import error
+
+// Why a step can't be taken on a claim. The name is the error's code.
+pub table Refusal | message: Literal {
+  closed          | "The claim is closed."
+  already_named   | "A truck has already been named."
+  site_moved      | "The site has just been corrected. Look at the evidence again."
+  wrong_side      | "Going that way, the truck had the object on its left."
+  truck_elsewhere | "The truck's log is whole, and shows that it was elsewhere."
+  needs_direction | "The log shows no such pass, so say which way the truck went."
+  needs_note      | "The log doesn't make that truck likely, so add a note that says why it is."
+}
+
+pub fn Refusal.error(self) -> error.Error { error.conflict("{@message}", code: "{self}") }

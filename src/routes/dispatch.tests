@@ -1,0 +1,76 @@
+import json
+import server/scenarios
+import /src/scenes { drive, file_claim, set_up_county, sign_up, with_server }
+
+with scenarios
+
+test "a dispatcher confirms the likely truck, and its operator then sees the claim" {
+  with_server(() => {
+    (county, ann) = (set_up_county(), sign_up("ann"))
+    drive(county.acme, "acme-1", 10)
+    path = file_claim(ann)
+    expect county.adjuster.post("{path}/confirm", `{"truck":"acme-1"}`).status() == 403
+    expect county.dispatcher.post("{path}/confirm", `{"truck":"acme-9"}`).status() == 400
+
+    confirmed = county.dispatcher.post("{path}/confirm", `{"truck":"acme-1"}`)
+    expect confirmed.text_at("responsibility.operator") == "acme"
+    expect confirmed.text_at("responsibility.grounds.pass.heading") == "east"
+    expect county.dispatcher.post("{path}/confirm", `{"truck":"acme-1"}`).text_at("error")
+      == "already_named"
+
+    seen = county.acme.get(path)
+    expect seen.text_at("responsibility.status") == "asked" and not seen.contains("555-0100")
+    expect county.acme.get("{path}/evidence/acme-1").text_at("verdict") == "likely"
+    for rivals in ["evidence", "evidence/garage-1"] {
+      expect county.acme.get("{path}/{rivals}").status() == 403
+    }
+
+    expect county.garage.get(path).status() == 404
+    expect not ann.get(path).contains("acme")
+  })
+}
+
+test "a truck that was on the far side or elsewhere can't be named, whatever the dispatcher says" {
+  with_server(() => {
+    county = set_up_county()
+    drive(county.acme, "acme-1", -10)
+    drive(county.garage, "garage-1", 10, north: 5000)
+    path = file_claim(sign_up("ann"))
+    for (truck, refusal) in [("acme-1", "wrong_side"), ("garage-1", "truck_elsewhere")] {
+      body = json.object().put("truck", truck).put("direction", "forward").put("note", "A hunch.")
+      expect county.dispatcher.post("{path}/confirm", body.finish()).text_at("error") == refusal
+    }
+  })
+}
+
+test "a truck with a gap can be named, given a note and a direction that puts the object on its right" {
+  with_server(() => {
+    county = set_up_county()
+    path = file_claim(sign_up("ann"), "oak-13")
+    for (body, refusal) in [
+      (`{"truck":"acme-1","note":"It's their route."}`, "needs_direction"),
+      (`{"truck":"acme-1","direction":"forward","note":"It's their route."}`, "wrong_side"),
+      (`{"truck":"acme-1","direction":"backward"}`, "needs_note"),
+    ] {
+      expect county.dispatcher.post("{path}/confirm", body).text_at("error") == refusal
+    }
+
+    body = `{"truck":"acme-1","direction":"backward","note":"It's their route."}`
+    expect county.dispatcher.post("{path}/confirm", body).text_at("responsibility.grounds.verdict")
+      == "unknown"
+    expect county.acme.get("{path}/history").text_at("items.0.note") == "It's their route."
+  })
+}
+
+test "a dispatcher can't confirm a truck for their own claim, or a withdrawn one" {
+  with_server(() => {
+    (county, ann) = (set_up_county(), sign_up("ann"))
+    drive(county.acme, "acme-1", 10)
+    (own, withdrawn) = (file_claim(county.dispatcher), file_claim(ann))
+    expect ann.post("{withdrawn}/withdraw", "").status() == 200
+    for (path, refusal) in [(own, "own_claim"), (withdrawn, "closed")] {
+      expect county.dispatcher.post("{path}/confirm", `{"truck":"acme-1"}`).text_at("error")
+        == refusal
+    }
+  })
+}
