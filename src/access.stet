@@ -82,6 +82,11 @@ pub fn Viewer.case_to_work_on(self, state: State, id: Str, job: Job) -> Case {
   @case_to_review(state, id)
 }
 
+pub fn Viewer.case_to_answer(self, state: State, id: Str) -> Case {
+  allow_if(@job is :operator(_))
+  @case_to_review(state, id)
+}
+
 // An operator sees only the steps that were about its own trucks.
 pub fn Viewer.may_see_entry(self, entry: Entry) -> Bool {
   @job.is_county_staff() or (entry.operator is some(operator) and @job.speaks_for(operator))

@@ -42,15 +42,26 @@ pub data Naming is Json { truck: Label, operator: Label, grounds: Grounds, answe
 pub type Responsibility =
   | open  // A dispatcher has yet to name a truck.
   | asked(Naming)
+  | accepted(Naming)
+  | contested(Naming)
+  | upheld(Naming)  // by a supervisor
 
 pub Responsibility is Json { tag = :member("status") }
 
 pub fn Responsibility.naming(self) -> Naming? {
   match self {
     :open => none
-    :asked(naming) => naming
+    :asked(naming) | :accepted(naming) | :contested(naming) | :upheld(naming) => naming
   }
 }
+
+// An operator that lets its time run out is treated as if it had contested.
+pub fn Responsibility.is_disputed(self, now: Moment) -> Bool {
+  self is :contested(_) or (self is :asked(naming) and now >= naming.answer_by)
+}
+
+pub type Answer = accept | contest
+pub type Ruling = uphold | release
 
 pub data Withdrawal is Json { at: Moment }
 
@@ -64,6 +75,7 @@ pub type Case {
   pub readonly address: Name,
   pub readonly site: Site,
   pub readonly responsibility: Responsibility = :open,
+  pub readonly released: List<Text> = [],  // the trucks that a supervisor has released
   pub readonly outcome: Outcome = :pending,
 }
 
@@ -100,7 +112,31 @@ pub fn Case.confirm(
 ) {
   @check_unnamed()
   if examination.site != @site { fail Refusal.site_moved }
+  if @released.has(proposal.truck) { fail Refusal.truck_released }
   grounds = grounds_for(proposal, examination)
   @responsibility =
     :asked(Naming { truck: proposal.truck, operator, grounds, answer_by: now + time_to_answer })
+}
+
+pub fn Case.answer(edit self, answer: Answer) {
+  if not @is_live() { fail Refusal.closed }
+  :asked(naming) = @responsibility else fail Refusal.not_asked
+  @responsibility = if answer is :accept { :accepted(naming) } else { :contested(naming) }
+}
+
+// Returns the naming that was ruled on. A release sends the claim back to the dispatcher, so that
+// whoever is named next gets to answer too.
+pub fn Case.rule(edit self, ruling: Ruling, now: Moment) -> Naming {
+  if not @is_live() { fail Refusal.closed }
+  if not @responsibility.is_disputed(now) { fail Refusal.not_disputed }
+  naming = @responsibility.naming() else panic("a dispute is about a naming")
+  match ruling {
+    :uphold => @responsibility = :upheld(naming)
+    :release => {
+      @released.push(naming.truck)
+      @responsibility = :open
+    }
+  }
+
+  naming
 }

@@ -2,7 +2,7 @@
 import json { Json }
 import ./text { Note }
 
-pub type Step = confirmed
+pub type Step = confirmed | accepted | contested | upheld | released
 
 // `truck` and `operator` are the ones that the step was about, if any.
 pub data Entry is Json {

@@ -11,6 +11,7 @@ import server/members
 import server/saved_state
 import server/saved_state_disk
 import ./routes/accounts
+import ./routes/answers
 import ./routes/claims
 import ./routes/dispatch
 import ./routes/evidence
@@ -31,6 +32,7 @@ fn add_routes(edit router: http.Router<Text>) {
   claims.add_routes(edit router)
   evidence.add_routes(edit router)
   dispatch.add_routes(edit router)
+  answers.add_routes(edit router)
   router.health("/healthz", () => true)
 }
 

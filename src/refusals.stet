@@ -9,6 +9,9 @@ pub table Refusal | message: Literal {
   truck_elsewhere | "The truck's log is whole, and shows that it was elsewhere."
   needs_direction | "The log shows no such pass, so say which way the truck went."
   needs_note      | "The log doesn't make that truck likely, so add a note that says why it is."
+  truck_released  | "A supervisor has released that truck from this claim."
+  not_asked       | "The claim isn't waiting for an operator's answer."
+  not_disputed    | "Responsibility isn't contested, and no answer is overdue."
 }
 
 pub fn Refusal.error(self) -> error.Error { error.conflict("{@message}", code: "{self}") }

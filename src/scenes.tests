@@ -110,3 +110,13 @@ pub fn drive(uploader: TestClient, truck: Str, speed: Int, north: Int = 0) {
 
   expect uploader.post("/trucks/{truck}/log", "\{\"fixes\":[{fixes.join(",")}]}").status() == 204
 }
+
+// Files a claim for number 12, and has the dispatcher confirm acme-1.
+pub fn file_against_acme(county: County, resident: TestClient, kind: Str = "mailbox") -> Text {
+  drive(county.acme, "acme-1", 10)
+  path = file_claim(resident, kind: kind)
+  expect county.dispatcher.post("{path}/confirm", `{"truck":"acme-1"}`).status() == 200
+  path
+}
+
+pub const reasons = `{"note":"I have my reasons."}`

@@ -18,6 +18,7 @@ pub data CaseView is Json {
   amount_claimed: Dollars,
   payee: Payee?,                    // hidden from the operator
   responsibility: Responsibility?,  // hidden from the claimant
+  released_trucks: List<Text>?,     // only for county staff
   outcome: Outcome,
 }
 
@@ -37,6 +38,7 @@ pub fn view(viewer: Viewer, id: Str, case: Case) -> CaseView {
     amount_claimed: report.amount_claimed,
     payee: if standing is :operator { none } else { report.payee },
     responsibility: if standing is :claimant { none } else { case.responsibility },
+    released_trucks: if standing is :county { case.released } else { none },
     outcome: case.outcome,
   }
 }
