@@ -40,7 +40,8 @@ pub data Naming is Json { truck: Label, operator: Label, grounds: Grounds, answe
 
 // Who has to answer for the damage. This moves on separately from the resident's outcome.
 pub type Responsibility =
-  | open  // A dispatcher has yet to name a truck.
+  | open      // A dispatcher has yet to name a truck.
+  | no_truck  // A dispatcher found none to name, so the county answers for it.
   | asked(Naming)
   | accepted(Naming)
   | contested(Naming)
@@ -50,7 +51,7 @@ pub Responsibility is Json { tag = :member("status") }
 
 pub fn Responsibility.naming(self) -> Naming? {
   match self {
-    :open => none
+    :open | :no_truck => none
     :asked(naming) | :accepted(naming) | :contested(naming) | :upheld(naming) => naming
   }
 }
@@ -116,6 +117,22 @@ pub fn Case.confirm(
   grounds = grounds_for(proposal, examination)
   @responsibility =
     :asked(Naming { truck: proposal.truck, operator, grounds, answer_by: now + time_to_answer })
+}
+
+// Only a supervisor can set aside a truck that the logs make likely. A truck can still be named
+// afterward, as when a log comes late.
+pub fn Case.find_no_truck(edit self, examined_at: Site, likely_trucks: [Text]) {
+  @check_unnamed()
+  if examined_at != @site { fail Refusal.site_moved }
+  if likely_trucks.any(truck => not @released.has(truck)) { fail Refusal.truck_is_likely }
+  @responsibility = :no_truck
+}
+
+// The search for a truck starts again, since it was for the old site.
+pub fn Case.correct_site(edit self, take site: Site) {
+  @check_unnamed()
+  @site = site
+  @responsibility = :open
 }
 
 pub fn Case.answer(edit self, answer: Answer) {

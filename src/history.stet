@@ -2,7 +2,14 @@
 import json { Json }
 import ./text { Note }
 
-pub type Step = confirmed | accepted | contested | upheld | released
+pub type Step =
+  | corrected_site
+  | found_no_truck
+  | confirmed
+  | accepted
+  | contested
+  | upheld
+  | released
 
 // `truck` and `operator` are the ones that the step was about, if any.
 pub data Entry is Json {

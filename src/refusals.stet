@@ -10,6 +10,7 @@ pub table Refusal | message: Literal {
   needs_direction | "The log shows no such pass, so say which way the truck went."
   needs_note      | "The log doesn't make that truck likely, so add a note that says why it is."
   truck_released  | "A supervisor has released that truck from this claim."
+  truck_is_likely | "The logs show a likely truck, whose operator has to answer."
   not_asked       | "The claim isn't waiting for an operator's answer."
   not_disputed    | "Responsibility isn't contested, and no answer is overdue."
 }

@@ -1,16 +1,25 @@
 // The dispatcher's steps, which decide who has to answer a claim.
 import error
+import json { Json }
 import server/http { Request, Response, SignedIn }
 import server/verbs { Verbs }
 import /src/access
-import /src/evidence { examine_truck }
+import /src/evidence { examine_fleet, examine_truck, scene_of }
 import /src/naming { Proposal }
 import /src/state { database }
+import /src/text { Note }
+import /src/tracking/roads { Site }
+import ./answers { Reasons }
 import ./evidence as evidence_routes { reads_logs }
 import ./views { view }
 
 pub fn add_routes(edit router: http.Router<Text>) {
-  router.with(reads_logs, group => { group.write("POST /claims/:id/confirm", confirm) })
+  // allow(mass-assignment): a dispatcher gives the whole site.
+  router.write("POST /claims/:id/site", correct_site)
+  router.with(reads_logs, group => {
+    group.write("POST /claims/:id/confirm", confirm)
+    group.write("POST /claims/:id/no-truck", find_no_truck)
+  })
 }
 
 // The log is examined before the change, so that other writers don't wait for it. The change then
@@ -30,6 +39,41 @@ fn confirm(caller: SignedIn<Text>, request: Request, id: Str, proposal: Proposal
     }
 
     state.record(tx, id, case, :confirmed, case.responsibility.naming(), proposal.note)
+    http.json_of(200, view(viewer, id, case))
+  })
+}
+
+fn find_no_truck(caller: SignedIn<Text>, request: Request, id: Str, reasons: Reasons) -> Response {
+  (site, likely) = database.read(request, state => {
+    case = access.viewer_for(state, caller).case_to_work_on(state, id, :dispatcher)
+    fleet = examine_fleet(state, case, scene_of(state, case))
+    (case.site, fleet.filter(found => found.verdict is :likely).map(found => found.truck))
+  })
+
+  database.write(request, caller, (state, tx) => {
+    viewer = access.writer_for(state, tx)
+    var case = viewer.case_to_work_on(state, id, :dispatcher)
+    case.find_no_truck(site, likely) catch refusal { fail refusal.error() }
+    state.record(tx, id, case, :found_no_truck, none, reasons.note)
+    http.json_of(200, view(viewer, id, case))
+  })
+}
+
+data Correction is Json { site: Site, note: Note }
+
+// For damage that isn't where the register has the property, such as a fence along a side road.
+fn correct_site(
+  caller: SignedIn<Text>,
+  request: Request,
+  id: Str,
+  correction: Correction,
+) -> Response {
+  database.write(request, caller, (state, tx) => {
+    viewer = access.writer_for(state, tx)
+    var case = viewer.case_to_work_on(state, id, :dispatcher)
+    _ = state.place(correction.site)
+    case.correct_site(correction.site) catch refusal { fail refusal.error() }
+    state.record(tx, id, case, :corrected_site, none, correction.note)
     http.json_of(200, view(viewer, id, case))
   })
 }

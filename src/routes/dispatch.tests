@@ -1,6 +1,8 @@
 import json
+import tasks
 import server/scenarios
-import /src/scenes { drive, file_claim, set_up_county, sign_up, with_server }
+import /src/scenes { drive, file_claim, set_up_county, sign_up, reasons, with_server }
+import /src/tracking/sketch { at }
 
 with scenarios
 
@@ -72,5 +74,58 @@ test "a dispatcher can't confirm a truck for their own claim, or a withdrawn one
       expect county.dispatcher.post("{path}/confirm", `{"truck":"acme-1"}`).text_at("error")
         == refusal
     }
+  })
+}
+
+test "a dispatcher can't pass over a likely truck, unless a supervisor has released it" {
+  with_server(() => {
+    county = set_up_county()
+    path = file_claim(sign_up("ann"))
+    expect county.dispatcher.post("{path}/no-truck", reasons).text_at("responsibility.status")
+      == "no_truck"
+
+    // The log comes late.
+    drive(county.acme, "acme-1", 10)
+    expect county.dispatcher.post("{path}/no-truck", reasons).text_at("error") == "truck_is_likely"
+    expect county.dispatcher.post("{path}/confirm", `{"truck":"acme-1"}`).status() == 200
+    expect county.acme.post("{path}/contest", reasons).status() == 200
+    expect county.dispatcher.post("{path}/no-truck", reasons).text_at("error") == "already_named"
+    expect county.supervisor.post("{path}/release", reasons).status() == 200
+    expect county.dispatcher.post("{path}/no-truck", reasons).status() == 200
+  })
+}
+
+fn site_at(north: Int) -> Text {
+  json.encode(Correction {
+    site: Site { road: "oak", location: at(0, north) },
+    note: "I went to look.",
+  })
+}
+
+test "a corrected site is tested afresh, until a truck is named" {
+  with_server(() => {
+    county = set_up_county()
+    drive(county.garage, "garage-1", -10)
+    path = file_claim(sign_up("ann"), kind: "fence")
+    expect county.dispatcher.post("{path}/no-truck", reasons).status() == 200
+    expect county.dispatcher.post("{path}/site", site_at(0)).text_at("error") == "side_unclear"
+    expect county.dispatcher.post("{path}/site", site_at(8)).text_at("responsibility.status")
+      == "open"
+    expect county.dispatcher.post("{path}/confirm", `{"truck":"garage-1"}`).status() == 200
+    expect county.dispatcher.post("{path}/site", site_at(-8)).text_at("error") == "already_named"
+  })
+}
+
+test "a truck isn't confirmed for a site that's moved across the road at the same time" {
+  with_server(() => {
+    county = set_up_county()
+    drive(county.acme, "acme-1", 10)
+    path = file_claim(sign_up("ann"))
+    steps = [("confirm", `{"truck":"acme-1"}`), ("site", site_at(8))]
+    statuses = simulate(only: [], () => {
+      tasks.map_index(2, i => county.dispatcher.post("{path}/{steps[i].0}", steps[i].1).status())
+    })
+
+    expect statuses.sorted() == [200, 409]
   })
 }
