@@ -4,15 +4,10 @@ import server/store
 import ./naming { Examination, Grounds, Proposal, grounds_for }
 import ./properties { Property }
 import ./refusals { Refusal }
+import ./schedule { Dollars, ObjectKind }
 import ./text { Label, Name, Note }
 import ./tracking/period { Period }
 import ./tracking/roads { Site }
-
-pub type Usd = Decimal(2)
-pub type Dollars = Usd where 0 <= it <= 1_000_000
-
-pub type ObjectKind = mailbox | fence
-pub ObjectKind is Json
 
 // Who to pay, and how to reach them.
 pub data Payee is Json { name: Name, contact: Name }

@@ -18,6 +18,7 @@ import ./routes/evidence
 import ./routes/fleet
 import ./routes/logs
 import ./routes/map
+import ./routes/schedules
 import ./routes/staff
 import ./routes/storms
 import ./state { admin_role, database }
@@ -33,6 +34,7 @@ fn add_routes(edit router: http.Router<Text>) {
   evidence.add_routes(edit router)
   dispatch.add_routes(edit router)
   answers.add_routes(edit router)
+  schedules.add_routes(edit router)
   router.health("/healthz", () => true)
 }
 

@@ -120,3 +120,5 @@ pub fn file_against_acme(county: County, resident: TestClient, kind: Str = "mail
 }
 
 pub const reasons = `{"note":"I have my reasons."}`
+
+pub const usual_schedule = `{"mailbox_limit":75,"fence_per_foot":12.50,"fence_limit":600}`

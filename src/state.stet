@@ -1,5 +1,6 @@
 // The stored data, and the rules that every change has to follow.
 import error
+import time
 import server/saved_state { Tx }
 import server/store
 import ./cases { Case, Naming }
@@ -7,6 +8,7 @@ import ./fleet { Operator, Truck }
 import ./history { Entry, Step }
 import ./jobs { Job }
 import ./properties { Property, address_key }
+import ./schedule { Schedule }
 import ./storms { Storm }
 import ./text { Note }
 import ./tracking/logs { Fix, hour_of }
@@ -49,7 +51,8 @@ pub type State {
   // by truck and hour
   pub logs: store.Table<(Text, Moment), List<Fix>, store.OnDisk> = store.Table(),
   pub cases: store.Table<Text, Case, store.InMemory, CaseIndexes> = store.Table(),
-  pub history: store.Table<(Text, Int), Entry> = store.Table(),  // by claim, in order
+  pub history: store.Table<(Text, Int), Entry> = store.Table(),     // by claim, in order
+  pub schedules: store.Table<time.Date, Schedule> = store.Table(),  // by the day that each starts
 }
 
 pub State is store.Tables
@@ -62,12 +65,24 @@ pub State is saved_state.Stored {
   // This runs after every change, whichever route made it. If a rule is broken, nothing is saved.
   fn rules(before: State, after: State, edit tx: Tx) {
     // A new table won't compile until it's listed here.
-    State { operators, jobs, trucks, roads, properties, storms, logs: _, cases, history } = after
+    State {
+      operators,
+      jobs,
+      trucks,
+      roads,
+      properties,
+      storms,
+      logs: _,
+      cases,
+      history,
+      schedules,
+    } = after
 
     is_admin = tx.role >= admin_role
     by_admin = operators.all_changes(before.operators, (_, _, _) => is_admin)
       and trucks.all_changes(before.trucks, (_, _, _) => is_admin)
       and jobs.all_changes(before.jobs, (_, _, _) => is_admin)
+      and schedules.all_changes(before.schedules, (_, _, _) => is_admin)
       and properties.all_changes(before.properties, (_, _, _) => is_admin)
       and roads.all_changes(before.roads, (_, _, _) => is_admin)
     tx.guard_rule("only the admin keeps the county's registers", by_admin)

@@ -1,7 +1,8 @@
 // What each kind of reader is shown of a claim.
 import json { Json }
 import /src/access { Viewer }
-import /src/cases { Case, Dollars, ObjectKind, Outcome, Payee, Responsibility }
+import /src/cases { Case, Outcome, Payee, Responsibility }
+import /src/schedule { Dollars, ObjectKind }
 import /src/tracking/period { Period }
 import /src/tracking/roads { Site }
 
