@@ -4,7 +4,7 @@ import server/store
 import ./naming { Examination, Grounds, Proposal, grounds_for }
 import ./properties { Property }
 import ./refusals { Refusal }
-import ./schedule { Dollars, ObjectKind }
+import ./schedule { Assessment, Dollars, ObjectKind, Schedule }
 import ./text { Label, Name, Note }
 import ./tracking/period { Period }
 import ./tracking/roads { Site }
@@ -61,7 +61,10 @@ pub type Ruling = uphold | release
 
 pub data Withdrawal is Json { at: Moment }
 
-pub type Outcome = pending | withdrawn(Withdrawal)
+// It keeps the schedule, so that the amount can be explained after that has changed.
+pub data Payment is Json { at: Moment, amount: Dollars, assessment: Assessment, schedule: Schedule }
+
+pub type Outcome = pending | paid(Payment) | withdrawn(Withdrawal)
 pub Outcome is Json { tag = :member("status") }
 
 pub type Case {
@@ -151,4 +154,31 @@ pub fn Case.rule(edit self, ruling: Ruling, now: Moment) -> Naming {
   }
 
   naming
+}
+
+// Whether an adjuster may settle: an operator has answered or run out of time, or there's none to
+// ask. After a release that stays true, so that a dispute never makes the resident wait again.
+pub fn Case.is_answered(self, now: Moment) -> Bool {
+  not @released.is_empty() or match @responsibility {
+    :open => false
+    :asked(naming) => now >= naming.answer_by
+    :no_truck | :accepted(_) | :contested(_) | :upheld(_) => true
+  }
+}
+
+// `is_object_paid` says whether any claim for the same object and storm has been paid.
+pub fn Case.pay(
+  edit self,
+  schedule: Schedule,
+  assessment: Assessment,
+  is_object_paid: Bool,
+  now: Moment,
+) {
+  if @outcome is not :pending { fail Refusal.closed }
+  if is_object_paid { fail Refusal.already_paid }
+  if not @is_answered(now) { fail Refusal.not_answered }
+  amount = schedule.amount_due(@report.kind, @report.amount_claimed, assessment)
+    else fail Refusal.wrong_feet
+  if amount == 0 { fail Refusal.nothing_due }
+  @outcome = :paid(Payment { at: now, amount, assessment, schedule })
 }

@@ -10,6 +10,7 @@ pub type Step =
   | contested
   | upheld
   | released
+  | paid
 
 // `truck` and `operator` are the ones that the step was about, if any.
 pub data Entry is Json {

@@ -19,6 +19,7 @@ import ./routes/fleet
 import ./routes/logs
 import ./routes/map
 import ./routes/schedules
+import ./routes/settlement
 import ./routes/staff
 import ./routes/storms
 import ./state { admin_role, database }
@@ -35,6 +36,7 @@ fn add_routes(edit router: http.Router<Text>) {
   dispatch.add_routes(edit router)
   answers.add_routes(edit router)
   schedules.add_routes(edit router)
+  settlement.add_routes(edit router)
   router.health("/healthz", () => true)
 }
 

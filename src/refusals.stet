@@ -13,6 +13,10 @@ pub table Refusal | message: Literal {
   truck_is_likely | "The logs show a likely truck, whose operator has to answer."
   not_asked       | "The claim isn't waiting for an operator's answer."
   not_disputed    | "Responsibility isn't contested, and no answer is overdue."
+  not_answered    | "The claim is still with a dispatcher, or waiting for its operator's answer."
+  already_paid    | "That object has already been paid for in this storm."
+  wrong_feet      | "Give fence_feet for a fence, and not for a mailbox."
+  nothing_due     | "The schedule gives nothing for that claim."
 }
 
 pub fn Refusal.error(self) -> error.Error { error.conflict("{@message}", code: "{self}") }

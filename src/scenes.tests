@@ -51,6 +51,7 @@ pub fn set_up_county() -> County {
 
   dispatcher = hire("dana", `{"job":"dispatcher"}`)
   expect dispatcher.put("/storms/feb-1", storm_body("02-01", "02-03")).status() == 200
+  expect admin.put("/schedules/2026-10-01", usual_schedule).status() == 200
   load_map(admin)
   County {
     admin,
@@ -122,3 +123,5 @@ pub fn file_against_acme(county: County, resident: TestClient, kind: Str = "mail
 pub const reasons = `{"note":"I have my reasons."}`
 
 pub const usual_schedule = `{"mailbox_limit":75,"fence_per_foot":12.50,"fence_limit":600}`
+
+pub const repair = `{"repair_cost":95}`

@@ -3,7 +3,7 @@ import error
 import time
 import server/saved_state { Tx }
 import server/store
-import ./cases { Case, Naming }
+import ./cases { Case, Damage, Naming }
 import ./fleet { Operator, Truck }
 import ./history { Entry, Step }
 import ./jobs { Job }
@@ -51,8 +51,9 @@ pub type State {
   // by truck and hour
   pub logs: store.Table<(Text, Moment), List<Fix>, store.OnDisk> = store.Table(),
   pub cases: store.Table<Text, Case, store.InMemory, CaseIndexes> = store.Table(),
-  pub history: store.Table<(Text, Int), Entry> = store.Table(),     // by claim, in order
+  pub history: store.Table<(Text, Int), Entry> = store.Table(),  // by claim, in order
   pub schedules: store.Table<time.Date, Schedule> = store.Table(),  // by the day that each starts
+  pub paid: store.Table<Damage, Text> = store.Table(),  // the claim that each was paid on
 }
 
 pub State is store.Tables
@@ -76,6 +77,7 @@ pub State is saved_state.Stored {
       cases,
       history,
       schedules,
+      paid,
     } = after
 
     is_admin = tx.role >= admin_role
@@ -114,6 +116,15 @@ pub State is saved_state.Stored {
     tx.guard_rule("a claim stays as its resident filed it", is_as_filed)
 
     tx.guard_rule("history is never rewritten", history.all_old_rows(before.history, _ => false))
+
+    is_paid_once = paid.all_old_rows(before.paid, _ => false)
+      and cases.all_changes(before.cases, (id, _, now) => {
+        not (now is some(case)
+          and case.outcome is :paid(_)
+          and paid.get(case.report.damage()) != some(id))
+      })
+
+    tx.guard_rule("an object is paid for at most once in a storm", is_paid_once)
   }
 }
 
@@ -172,4 +183,11 @@ pub fn State.record(
 
   @cases.put(id, case)
   @history.insert((id, @history.count_under(id)), entry)
+}
+
+// The schedule that was in force on the day that a storm began, in UTC.
+pub fn State.schedule_for(self, storm: Str) -> Schedule? {
+  period = @storms.get(storm)?.period else panic("a claim's storm is never removed")
+  latest = @schedules.all().through(time.date(period.from)).reversed().limit(1).values()
+  latest.first()
 }

@@ -1,0 +1,125 @@
+import tasks
+import server/scenarios { day, wait }
+import /src/scenes {
+  file_against_acme, file_claim, reasons, repair, report_body, set_up_county, sign_up, storm_body,
+  usual_schedule, with_server,
+}
+
+with scenarios
+
+test "a claim is paid by the schedule, once its operator has answered" {
+  with_server(() => {
+    (county, ann) = (set_up_county(), sign_up("ann"))
+    unnamed = file_claim(ann, "oak-13")
+    path = file_against_acme(county, ann)
+    for early in [unnamed, path] {
+      expect county.adjuster.post("{early}/pay", repair).text_at("error") == "not_answered"
+    }
+
+    expect county.acme.post("{path}/accept", "").status() == 200
+    for other in [ann, county.supervisor] {
+      expect other.post("{path}/pay", repair).status() == 403
+    }
+
+    expect county.adjuster.post("{path}/pay", repair).status() == 200
+    expect ann.get(path).json_at("outcome.amount") == "75.00"
+
+    expect county.adjuster.post("{path}/pay", repair).text_at("error") == "closed"
+    expect ann.post("{path}/withdraw", "").text_at("error") == "closed"
+  })
+}
+
+test "a dispute doesn't hold up the resident, and goes on after they're paid" {
+  with_server(() => {
+    county = set_up_county()
+    path = file_against_acme(county, sign_up("ann"))
+    expect county.acme.post("{path}/contest", reasons).status() == 200
+    expect county.adjuster.post("{path}/pay", repair).text_at("responsibility.status")
+      == "contested"
+    expect county.supervisor.post("{path}/release", reasons).text_at("outcome.status") == "paid"
+    expect county.dispatcher.post("{path}/no-truck", reasons).status() == 200
+  })
+}
+
+test "a resident doesn't wait again when a second operator is asked" {
+  with_server(() => {
+    county = set_up_county()
+    path = file_against_acme(county, sign_up("ann"))
+    expect county.acme.post("{path}/contest", reasons).status() == 200
+    expect county.supervisor.post("{path}/release", reasons).status() == 200
+    second = `{"truck":"garage-1","direction":"forward","note":"It has no log."}`
+    expect county.dispatcher.post("{path}/confirm", second).status() == 200
+    expect county.adjuster.post("{path}/pay", repair).status() == 200
+  })
+}
+
+test "a silent operator holds up a resident for ten days at most" {
+  with_server(() => {
+    county = set_up_county()
+    path = file_against_acme(county, sign_up("ann"))
+    wait(10 * day - 1m)
+    expect county.adjuster.post("{path}/pay", repair).text_at("error") == "not_answered"
+    wait(1m)
+    expect county.adjuster.post("{path}/pay", repair).status() == 200
+  })
+}
+
+test "of two claims for one mailbox that are paid at the same time, one is refused" {
+  with_server(() => {
+    county = set_up_county()
+    paths = ["ann", "bo"].map(name => file_claim(sign_up(name)))
+    for path in paths {
+      expect county.dispatcher.post("{path}/no-truck", reasons).status() == 200
+    }
+
+    replies = simulate(
+      only: [],
+      () => tasks.map_index(2, i => county.adjuster.post("{paths[i]}/pay", repair)),
+    )
+    expect replies.map(reply => reply.status()).sorted() == [200, 409]
+    expect replies.any(reply => reply.contains("already_paid"))
+  })
+}
+
+test "a paid mailbox doesn't stop payment for the fence, the neighbor's mailbox or the next storm" {
+  with_server(() => {
+    (county, ann) = (set_up_county(), sign_up("ann"))
+    expect county.dispatcher.put("/storms/feb-9", storm_body("02-09", "02-10")).status() == 200
+    next_storm = report_body().replace("feb-1", "feb-9").replace("02-01", "02-09")
+    fence = `{"repair_cost":500,"fence_feet":8}`
+    for (report, assessment, amount) in [
+      (report_body(), repair, "75.00"),
+      (report_body(kind: "fence"), fence, "100.00"),
+      (report_body("oak-13"), `{"repair_cost":40.10}`, "40.10"),
+      (next_storm, repair, "75.00"),
+    ] {
+      id = ann.post("/claims", report).text_at("id")
+      expect county.dispatcher.post("/claims/{id}/no-truck", reasons).status() == 200
+      expect county.adjuster.post("/claims/{id}/pay", assessment).json_at("outcome.amount")
+        == amount
+    }
+  })
+}
+
+test "a claim is paid by the schedule in force when its storm began" {
+  with_server(() => {
+    county = set_up_county()
+    for (date, limit) in [("2027-02-01", "80"), ("2027-02-02", "85")] {
+      expect county.admin.put("/schedules/{date}", usual_schedule.replace("75", limit)).status()
+        == 200
+    }
+
+    path = file_claim(sign_up("ann"))
+    expect county.dispatcher.post("{path}/no-truck", reasons).status() == 200
+    expect county.adjuster.post("{path}/pay", repair).json_at("outcome.amount") == "80.00"
+  })
+}
+
+test "an adjuster can't pay their own claim" {
+  with_server(() => {
+    county = set_up_county()
+    path = file_claim(county.adjuster)
+    expect county.dispatcher.post("{path}/no-truck", reasons).status() == 200
+    expect county.adjuster.post("{path}/pay", repair).text_at("error") == "own_claim"
+  })
+}
