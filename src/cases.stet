@@ -64,7 +64,14 @@ pub data Withdrawal is Json { at: Moment }
 // It keeps the schedule, so that the amount can be explained after that has changed.
 pub data Payment is Json { at: Moment, amount: Dollars, assessment: Assessment, schedule: Schedule }
 
-pub type Outcome = pending | paid(Payment) | withdrawn(Withdrawal)
+// The service checks the first two reasons. The others are the adjuster's own judgment.
+pub type Reason = already_paid | ruled_out_by_logs | not_plow_damage | not_eligible
+
+pub Reason is Json
+
+pub data Denial is Json { at: Moment, reason: Reason, note: Note }
+
+pub type Outcome = pending | paid(Payment) | denied(Denial) | withdrawn(Withdrawal)
 pub Outcome is Json { tag = :member("status") }
 
 pub type Case {
@@ -95,7 +102,7 @@ pub fn Case.withdraw(edit self, now: Moment) {
 }
 
 // Whether it matters who is responsible, since the claim has been paid or still may be.
-fn Case.is_live(self) -> Bool { @outcome is not :withdrawn(_) }
+fn Case.is_live(self) -> Bool { @outcome is :pending | :paid(_) }
 
 fn Case.check_unnamed(self) {
   if not @is_live() { fail Refusal.closed }
@@ -181,4 +188,21 @@ pub fn Case.pay(
     else fail Refusal.wrong_feet
   if amount == 0 { fail Refusal.nothing_due }
   @outcome = :paid(Payment { at: now, amount, assessment, schedule })
+}
+
+// `ruled_out_at` is a site for which the logs rule out every truck, if one was found. A duplicate
+// needn't wait for an operator, since nothing that it said could get the claim paid.
+pub fn Case.deny(edit self, take denial: Denial, is_object_paid: Bool, ruled_out_at: Site?) {
+  if @outcome is not :pending { fail Refusal.closed }
+  match denial.reason {
+    :already_paid => if not is_object_paid { fail Refusal.not_paid }
+    :ruled_out_by_logs => if ruled_out_at != @site { fail Refusal.not_ruled_out }
+    :not_plow_damage | :not_eligible => {}
+  }
+
+  if denial.reason is not :already_paid and not @is_answered(denial.at) {
+    fail Refusal.not_answered
+  }
+
+  @outcome = :denied(denial)
 }

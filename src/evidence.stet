@@ -68,3 +68,8 @@ pub fn examine_fleet(state: State, case: Case, scene: Scene) -> List<Summary> {
     (Int(summary.verdict), -summary.blade_down_passes, summary.nearest_meters else Int.max_value())
   })
 }
+
+// With no trucks in the register there's no evidence either way.
+pub fn rules_out_every_truck(fleet: [Summary]) -> Bool {
+  not fleet.is_empty() and fleet.all(summary => summary.verdict is :far_side | :elsewhere)
+}

@@ -11,6 +11,7 @@ pub type Step =
   | upheld
   | released
   | paid
+  | denied
 
 // `truck` and `operator` are the ones that the step was about, if any.
 pub data Entry is Json {

@@ -17,6 +17,8 @@ pub table Refusal | message: Literal {
   already_paid    | "That object has already been paid for in this storm."
   wrong_feet      | "Give fence_feet for a fence, and not for a mailbox."
   nothing_due     | "The schedule gives nothing for that claim."
+  not_paid        | "That object hasn't been paid for in this storm."
+  not_ruled_out   | "The logs don't rule out every truck. A gap isn't proof that one didn't pass."
 }
 
 pub fn Refusal.error(self) -> error.Error { error.conflict("{@message}", code: "{self}") }

@@ -1,8 +1,8 @@
 import tasks
 import server/scenarios { day, wait }
 import /src/scenes {
-  file_against_acme, file_claim, reasons, repair, report_body, set_up_county, sign_up, storm_body,
-  usual_schedule, with_server,
+  drive, file_against_acme, file_claim, reasons, repair, report_body, set_up_county, sign_up,
+  storm_body, usual_schedule, with_server,
 }
 
 with scenarios
@@ -121,5 +121,55 @@ test "an adjuster can't pay their own claim" {
     path = file_claim(county.adjuster)
     expect county.dispatcher.post("{path}/no-truck", reasons).status() == 200
     expect county.adjuster.post("{path}/pay", repair).text_at("error") == "own_claim"
+  })
+}
+
+fn denial(reason: Str) -> Text {
+  json.object().put("reason", reason).put("note", "Sorry.").finish()
+}
+
+test "the logs deny a claim only once every truck's is whole, and rules it out" {
+  with_server(() => {
+    (county, ann) = (set_up_county(), sign_up("ann"))
+    path = file_claim(ann)
+    drive(county.acme, "acme-1", -10)
+    expect county.dispatcher.post("{path}/no-truck", reasons).status() == 200
+    by_logs = denial("ruled_out_by_logs")
+    expect county.adjuster.post("{path}/deny", by_logs).text_at("error") == "not_ruled_out"
+
+    drive(county.garage, "garage-1", 10, north: 5000)
+    expect county.adjuster.post("{path}/deny", by_logs).status() == 200
+    expect ann.get(path).text_at("outcome.reason") == "ruled_out_by_logs"
+    expect county.adjuster.post("{path}/pay", repair).text_at("error") == "closed"
+  })
+}
+
+test "a duplicate is denied at once, and any other claim after its operator has answered" {
+  with_server(() => {
+    county = set_up_county()
+    first = file_against_acme(county, sign_up("ann"))
+    second = file_claim(sign_up("bo"))
+    expect county.adjuster.post("{first}/deny", denial("not_eligible")).text_at("error")
+      == "not_answered"
+    expect county.adjuster.post("{second}/deny", denial("already_paid")).text_at("error")
+      == "not_paid"
+
+    expect county.acme.post("{first}/accept", "").status() == 200
+    expect county.adjuster.post("{first}/pay", repair).status() == 200
+    expect county.adjuster.post("{first}/deny", denial("already_paid")).text_at("error") == "closed"
+    expect county.adjuster.post("{second}/deny", denial("already_paid")).status() == 200
+  })
+}
+
+test "denying a stranger's claim leaves the owner's to be paid" {
+  with_server(() => {
+    county = set_up_county()
+    (strangers, owners) = (file_claim(sign_up("bo")), file_claim(sign_up("ann")))
+    for path in [strangers, owners] {
+      expect county.dispatcher.post("{path}/no-truck", reasons).status() == 200
+    }
+
+    expect county.adjuster.post("{strangers}/deny", denial("not_eligible")).status() == 200
+    expect county.adjuster.post("{owners}/pay", repair).status() == 200
   })
 }
