@@ -48,6 +48,10 @@ pub fn Viewer.standing(self, case: Case) -> Standing? {
   if @job.speaks_for(naming.operator) { :operator } else { none }
 }
 
+pub fn Viewer.permit_listing_claims(self) { allow_if(@job is not :resident) }
+
+pub fn Viewer.may_review(self, case: Case) -> Bool { @standing(case) is some(:county | :operator) }
+
 // A claim that the viewer may not see gets 404, as if it didn't exist.
 pub fn Viewer.case(self, state: State, id: Str) -> Case {
   case = error.found(state.cases.get(id))

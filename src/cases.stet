@@ -1,6 +1,7 @@
 // A resident's claim. The code calls it a case, since `claim` is a word of the language.
 import json { Json }
 import server/store
+import ./jobs { Employer, Job }
 import ./naming { Examination, Grounds, Proposal, grounds_for }
 import ./properties { Property }
 import ./refusals { Refusal }
@@ -205,4 +206,29 @@ pub fn Case.deny(edit self, take denial: Denial, is_object_paid: Bool, ruled_out
   }
 
   @outcome = :denied(denial)
+}
+
+// Each job that has a step to take, and from when. One that only has to wait for time to pass is
+// listed already, so nothing has to run when an answer becomes overdue.
+pub fn Case.waits_for(self) -> List<(Job, Moment)> {
+  var waits = List<(Job, Moment)>()
+  if not @is_live() { return waits }
+  match @responsibility {
+    :open => waits.push((:dispatcher, @filed_at))
+    :asked(naming) => {
+      waits.push((:operator(Employer { operator: naming.operator }), @filed_at))
+      waits.push((:supervisor, naming.answer_by))
+    }
+    :contested(_) => waits.push((:supervisor, @filed_at))
+    :no_truck | :accepted(_) | :upheld(_) => {}
+  }
+
+  if @outcome is not :pending { return waits }
+  if @is_answered(@filed_at) {
+    waits.push((:adjuster, @filed_at))
+  } else if @responsibility is :asked(naming) {
+    waits.push((:adjuster, naming.answer_by))
+  }
+
+  waits
 }

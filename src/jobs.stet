@@ -13,3 +13,14 @@ pub fn Job.is_county_staff(self) -> Bool { self is :dispatcher | :adjuster | :su
 pub fn Job.speaks_for(self, operator: Str) -> Bool {
   self is :operator(employer) and employer.operator == operator
 }
+
+// Those who have the same desk share one queue of claims.
+pub fn Job.desk(self) -> Text {
+  match self {
+    :resident => "resident"
+    :dispatcher => "dispatcher"
+    :adjuster => "adjuster"
+    :supervisor => "supervisor"
+    :operator(employer) => "operator {employer.operator}"
+  }
+}

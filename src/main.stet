@@ -18,6 +18,7 @@ import ./routes/evidence
 import ./routes/fleet
 import ./routes/logs
 import ./routes/map
+import ./routes/queues
 import ./routes/schedules
 import ./routes/settlement
 import ./routes/staff
@@ -37,6 +38,7 @@ fn add_routes(edit router: http.Router<Text>) {
   answers.add_routes(edit router)
   schedules.add_routes(edit router)
   settlement.add_routes(edit router)
+  queues.add_routes(edit router)
   router.health("/healthz", () => true)
 }
 

@@ -32,12 +32,17 @@ pub StormIndexes is store.Indexes<Text, Storm> {
   fn add_keys(edit self, _id: Text, storm: Storm) { @start.add(storm.period.from) }
 }
 
-pub data CaseIndexes { claimant: store.Index<Text>, storm: store.Index<Text> }
+pub data CaseIndexes {
+  claimant: store.Index<Text>,
+  storm: store.Index<Text>,
+  waiting: store.Index<(Text, Moment)>,
+}
 
 pub CaseIndexes is store.Indexes<Text, Case> {
   fn add_keys(edit self, _id: Text, case: Case) {
     @claimant.add(case.claimant)
     @storm.add(case.report.storm)
+    for (job, since) in case.waits_for() { @waiting.add((job.desk(), since)) }
   }
 }
 
