@@ -37,6 +37,8 @@ pub fn cheapest_routes(
 
   // For each target, the cost so far and the node that it's reached from.
   var best: List<(Decimeters, Size?)> = List.filled(targets.size, (max_cost + 1, none))
+
+  // allow(slow-guard): there are at most `max_starts` to check.
   search.start(List.filled_by(starts.size, i => graph.Step { to: i, cost: u32(starts[i].cost) }))
   while search.next() is some((node, cost)) {
     if best.all(((lowest, _)) => lowest <= cost) { break }

@@ -1,0 +1,192 @@
+#!/usr/bin/env python3
+# Runs a county's storm through the built server, with the largest requests that it takes. PROGRAM is
+# the server's path, and PORT is a free port. Set TRUCKS and HOURS to try a larger fleet or storm.
+import http.client
+import json
+import math
+import os
+import random
+import socket
+import subprocess
+import time
+from datetime import datetime, timezone
+
+PORT = int(os.environ["PORT"])
+TRUCKS = int(os.environ.get("TRUCKS", 20))
+HOURS = int(os.environ.get("HOURS", 24))
+STORM_START = int(time.time()) // 3600 * 3600 - 32 * 24 * 3600
+STORM_HOURS = 31 * 24
+BLOCK = 400  # meters
+BLOCKS = 50  # from the middle of the county to each edge
+MAX_BODY = 2_000_000
+
+
+def start():
+    settings = {"ADMIN_NAME": "admin", "ADMIN_PASSWORD": "the admin's password"}
+    server = subprocess.Popen([os.environ["PROGRAM"]], env={**os.environ, **settings})
+    while server.poll() is None:
+        try:
+            socket.create_connection(("127.0.0.1", PORT)).close()
+            return server
+        except ConnectionRefusedError:
+            time.sleep(0.05)
+    raise AssertionError("the server didn't start")
+
+
+def call(token, method, path, body=None):
+    """Returns the response's JSON, and fails unless it's a success."""
+    headers = {"Content-Type": "application/json"}
+    if token:
+        headers["Authorization"] = f"Bearer {token}"
+    connection = http.client.HTTPConnection("127.0.0.1", PORT, timeout=120)
+    connection.request(method, path, None if body is None else json.dumps(body), headers)
+    response = connection.getresponse()
+    text = response.read()
+    connection.close()
+    assert response.status < 300, (method, path, response.status, text[:300])
+    return json.loads(text) if text else None
+
+
+def timed(token, method, path, body=None):
+    began = time.time()
+    reply = call(token, method, path, body)
+    print(f"{time.time() - began:6.2f} s  {method} {path}", flush=True)
+    return reply
+
+
+def upload(token, path, field, rows):
+    """Sends the rows in bodies that are as large as allowed."""
+    batch, size = [], 100
+    for row in rows:
+        length = len(json.dumps(row)) + 2
+        if size + length > MAX_BODY:
+            call(token, "POST", path, {field: batch})
+            batch, size = [], 100
+        batch.append(row)
+        size += length
+    call(token, "POST", path, {field: batch})
+
+
+def hire(admin, name, job):
+    member = call(None, "POST", "/join", {"name": name, "password": f"{name}'s long password"})
+    call(admin, "PUT", f"/staff/{member['id']}", job)
+    return member["token"]
+
+
+def at(x, y):
+    lon = -93 + x / 111_195 / math.cos(math.radians(45))
+    return {"lat": round(45 + y / 111_195, 7), "lon": round(lon, 7)}
+
+
+def moment(seconds):
+    return datetime.fromtimestamp(STORM_START + seconds, timezone.utc).isoformat()
+
+
+def roads():
+    """A grid 40 km square, with a road for each side of a block, and one road of 10,000 points."""
+    for i in range(-BLOCKS, BLOCKS):
+        for j in range(-BLOCKS, BLOCKS + 1):
+            steps = [i * BLOCK + k * BLOCK // 8 for k in range(9)]
+            yield {"id": f"e{i}_{j}", "name": "Street", "points": [at(s, j * BLOCK) for s in steps]}
+            yield {"id": f"n{i}_{j}", "name": "Avenue", "points": [at(j * BLOCK, s) for s in steps]}
+    trail = [at(k - 5000, 1000 + 30 * math.sin(k / 50)) for k in range(10_000)]
+    yield {"id": "trail", "name": "Trail", "points": trail}
+
+
+def properties():
+    for i in range(-BLOCKS, BLOCKS):
+        for j in range(-BLOCKS, BLOCKS + 1):
+            site = {"road": f"e{i}_{j}", "location": at(i * BLOCK + 200, j * BLOCK - 6)}
+            yield {"id": f"p{i}_{j}", "address": f"{i} Street {j}", "site": site}
+
+
+def drive(rng, home, seconds, interval, passes):
+    """Wanders within 4 blocks of home at 10 m/s, and counts the real passes of property p0_0."""
+    (x, y), (dx, dy) = home, (1, 0)
+    for second in range(seconds + 1):
+        if x % BLOCK == 0 and y % BLOCK == 0:
+            ways = [(dx, dy), (-dy, dx), (dy, -dx)]
+            off = lambda a, b: max(abs(x + a * BLOCK - home[0]), abs(y + b * BLOCK - home[1]))
+            dx, dy = rng.choice([way for way in ways if off(*way) <= 4 * BLOCK])
+        if second % interval == 0:
+            position = at(x + rng.gauss(0, 10), y + rng.gauss(0, 10))
+            yield {"at": moment(second), **position, "blade": "down"}
+        if (x, y) == (200, 0) and second < seconds:
+            passes.append("east" if dx > 0 else "west")
+        x, y = x + 10 * dx, y + 10 * dy
+
+
+def parked(rng):
+    """A full hour, at ten fixes a second, a block away from the site."""
+    for tenth in range(36_000):
+        yield {"at": moment(tenth / 10), **at(rng.gauss(200, 10), rng.gauss(400, 10)), "blade": "up"}
+
+
+def run_storm():
+    global server
+    rng = random.Random(1)
+    admin = call(None, "POST", "/login", {"name": "admin", "password": "the admin's password"})["token"]
+    call(admin, "PUT", "/operators/acme", {"name": "Acme", "kind": "contractor"})
+    dispatcher = hire(admin, "dana", {"job": "dispatcher"})
+    adjuster = hire(admin, "ada", {"job": "adjuster"})
+    operator = hire(admin, "al", {"job": "operator", "operator": "acme"})
+    resident = hire(admin, "ann", {"job": "resident"})
+    schedule = {"mailbox_limit": 75, "fence_per_foot": 12.5, "fence_limit": 600}
+    call(admin, "PUT", "/schedules/2020-01-01", schedule)
+    upload(admin, "/roads", "roads", roads())
+    upload(admin, "/properties", "properties", properties())
+    period = {"from": moment(0), "to": moment(STORM_HOURS * 3600)}
+    call(dispatcher, "PUT", "/storms/big", {"name": "The big one", "period": period})
+
+    # The first four trucks work the site's own neighborhood, and report at different rates.
+    real_passes = {}
+    for n in range(TRUCKS):
+        truck = f"t{n}"
+        far_home = (rng.choice([-1, 1]) * rng.randrange(5, 45) * BLOCK, rng.randrange(-45, 45) * BLOCK)
+        home, interval = ((0, 0), [1, 5, 15, 30][n]) if n < 4 else (far_home, 10)
+        call(admin, "PUT", f"/trucks/{truck}", {"operator": "acme"})
+        fixes = drive(rng, home, HOURS * 3600, interval, real_passes.setdefault(truck, []))
+        upload(operator, f"/trucks/{truck}/log", "fixes", fixes)
+    call(admin, "PUT", "/trucks/parked", {"operator": "acme"})
+    upload(operator, "/trucks/parked/log", "fixes", parked(rng))
+
+    # One upload may also touch as many pieces of a log as it has fixes.
+    call(admin, "PUT", "/trucks/sparse", {"operator": "acme"})
+    sparse = ({"at": moment(-600 * n), "lat": 0, "lon": 0} for n in range(40_000))
+    upload(operator, "/trucks/sparse/log", "fixes", sparse)
+
+    report = {
+        "storm": "big", "property": "p0_0", "kind": "mailbox", "period": period,
+        "description": "x" * 4000, "amount_claimed": 1_000_000,
+        "payee": {"name": "x" * 200, "contact": "x" * 200},
+    }
+    claim = "/claims/" + call(resident, "POST", "/claims", report)["id"]
+    fleet = timed(dispatcher, "GET", f"{claim}/evidence")["trucks"]
+    likely = {found["truck"] for found in fleet if found["verdict"] == "likely"}
+    assert likely == {truck for truck, passes in real_passes.items() if "east" in passes}, likely
+    assert all(found["verdict"] == "unknown" for found in fleet[len(likely):]), "every log ends early"
+    for truck in ["t0", "t1", "t2", "t3"]:
+        found = timed(dispatcher, "GET", f"{claim}/evidence/{truck}")["passes"]
+        assert [each["heading"] for each in found] == real_passes[truck], truck
+
+    day = f"from={moment(0)[:19]}Z&to={moment(24 * 3600)[:19]}Z"
+    assert len(timed(operator, "GET", f"/trucks/t0/log?{day}")["fixes"]) == 24 * 3600
+    timed(dispatcher, "POST", f"{claim}/confirm", {"truck": fleet[0]["truck"]})
+    call(operator, "POST", f"{claim}/contest", {"note": "x" * 4000})
+    call(adjuster, "POST", f"{claim}/pay", {"repair_cost": 1_000_000})
+
+    # It's all still there after a kill.
+    server.kill()
+    server.wait()
+    server = start()
+    assert call(resident, "GET", claim)["outcome"]["amount"] == 75
+    assert timed(dispatcher, "GET", f"{claim}/evidence")["trucks"] == fleet
+    server.terminate()
+    assert server.wait(30) == 0
+
+
+server = start()
+try:
+    run_storm()
+finally:
+    server.kill()
