@@ -11,7 +11,7 @@ import ./properties { Property, address_key }
 import ./schedule { Schedule }
 import ./storms { Storm }
 import ./text { Note }
-import ./tracking/logs { Fix, hour_of }
+import ./tracking/logs { Fix, piece_of }
 import ./tracking/period { Period }
 import ./tracking/roads { Placement, Road, Site }
 
@@ -53,7 +53,7 @@ pub type State {
   pub roads: store.Table<Text, Road> = store.Table(),
   pub properties: store.Table<Text, Property, store.InMemory, PropertyIndexes> = store.Table(),
   pub storms: store.Table<Text, Storm, store.InMemory, StormIndexes> = store.Table(),
-  // by truck and hour
+  // by truck and piece
   pub logs: store.Table<(Text, Moment), List<Fix>, store.OnDisk> = store.Table(),
   pub cases: store.Table<Text, Case, store.InMemory, CaseIndexes> = store.Table(),
   pub history: store.Table<(Text, Int), Entry> = store.Table(),  // by claim, in order
@@ -158,8 +158,8 @@ pub fn State.overlaps_other_storm(self, id: Str, period: Period) -> Bool {
 // A truck's fixes during a period, in order of time.
 pub fn State.log_during(self, truck: Str, period: Period) -> List<Fix> {
   var fixes = List<Fix>()
-  for hour in @logs.all().from((truck, hour_of(period.from))).before((truck, period.to)) {
-    for fix in hour.value() {
+  for piece in @logs.all().from((truck, piece_of(period.from))).before((truck, period.to)) {
+    for fix in piece.value() {
       if period.from <= fix.at < period.to { fixes.push(fix) }
     }
   }

@@ -117,9 +117,9 @@ def drive(rng, home, seconds, interval, passes):
 
 
 def parked(rng):
-    """A full hour, at ten fixes a second, a block away from the site."""
-    for tenth in range(36_000):
-        yield {"at": moment(tenth / 10), **at(rng.gauss(200, 10), rng.gauss(400, 10)), "blade": "up"}
+    """An hour at the most fixes that a log takes, a block away from the site."""
+    for half in range(7_200):
+        yield {"at": moment(half / 2), **at(rng.gauss(200, 10), rng.gauss(400, 10)), "blade": "up"}
 
 
 def run_storm():

@@ -6,7 +6,7 @@ import server/verbs { Verbs }
 import /src/access
 import /src/state { database, State }
 import /src/tracking/geo { Latitude, Longitude, Position }
-import /src/tracking/logs { Blade, Fix, hour_of, max_fixes_per_hour, merged }
+import /src/tracking/logs { Blade, Fix, piece_of, max_fixes_per_piece, merged }
 import /src/tracking/period { Period }
 
 pub fn add_routes(edit router: http.Router<Text>) {
@@ -32,27 +32,27 @@ fn add_to_log(caller: SignedIn<Text>, request: Request, id: Str, sent: Entries) 
     access.writer_for(state, tx).permit_adding_to_log(state, id)
     is_past = fixes.all(fix => fix.at <= tx.now + clock_allowance)
     error.check(is_past, "A fix is in the future.", code: "in_the_future")
-    for hour, batch in fixes.group_by(fix => hour_of(fix.at)) {
-      add_to_hour(edit state, id, hour, batch)
+    for piece, batch in fixes.group_by(fix => piece_of(fix.at)) {
+      add_to_piece(edit state, id, piece, batch)
     }
 
     http.empty(204)
   })
 }
 
-fn add_to_hour(edit state: State, truck: Str, hour: Moment, sent: [Fix]) {
-  fixes = merged(state.logs.get((truck, hour)) else [], sent) catch _ {
+fn add_to_piece(edit state: State, truck: Str, piece: Moment, sent: [Fix]) {
+  fixes = merged(state.logs.get((truck, piece)) else [], sent) catch _ {
     fail error.conflict("The log has a different fix for one of those times.", code: "log_differs")
   }
 
-  if fixes.size > max_fixes_per_hour {
+  if fixes.size > max_fixes_per_piece {
     fail error.conflict(
-      "A log holds at most {max_fixes_per_hour} fixes for an hour.",
+      "A log holds at most {max_fixes_per_piece} fixes for each ten minutes.",
       code: "log_full",
     )
   }
 
-  state.logs.put((truck, hour), fixes)
+  state.logs.put((truck, piece), fixes)
 }
 
 data Window is http.Query { from: Moment, to: Moment }

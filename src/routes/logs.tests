@@ -60,3 +60,16 @@ test "uploads at the same time lose no fixes" {
     expect county.acme.get(morning).int_at("fixes.size") == 3
   })
 }
+
+test "a log takes two fixes a second, and no more" {
+  with_server(() => {
+    county = set_up_county()
+    times = List.filled_by(
+      1_200,
+      i => "09:{(i / 120).zero_pad(2)}:{(i / 2 % 60).zero_pad(2)}.{i % 2 * 5}",
+    )
+    expect upload(county.acme, times.map(time => time[..])).status() == 204
+    expect upload(county.acme, ["09:09:59.9"]).text_at("error") == "log_full"
+    expect upload(county.acme, ["09:10:00"]).status() == 204
+  })
+}

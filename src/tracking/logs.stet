@@ -31,8 +31,9 @@ pub fn merged(saved: [Fix], sent: [Fix]) -> List<Fix> {
   fixes
 }
 
-// A log is stored in pieces of one hour. This is the start of the piece that a time is in.
-pub fn hour_of(moment: Moment) -> Moment { moment.round_down(1h) }
+// A log is stored in pieces of ten minutes, since adding a fix rewrites its whole piece. This is
+// the start of the piece that a time is in.
+pub fn piece_of(moment: Moment) -> Moment { moment.round_down(10m) }
 
-// Ten a second.
-pub const max_fixes_per_hour = 36_000
+// Two a second. At that rate, a truck's log for the longest storm still fits in a request's memory.
+pub const max_fixes_per_piece = 1_200
