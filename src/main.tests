@@ -1,0 +1,139 @@
+// Tests of the whole server: crashes, every route as every kind of caller, and generated requests.
+import json
+import tasks
+import server/access_test { Customer }
+import server/request_search
+import server/scenarios { Reply, TestClient }
+import ./scenes {
+  County, drive, file_against_acme, file_claim, log_in, reasons, repair, report_body, set_up_county,
+  sign_up, with_server,
+}
+
+with scenarios
+
+fn pay(county: County, path: Str) -> Reply {
+  county.adjuster.with_header("idempotency-key", path).post("{path}/pay", repair)
+}
+
+// This runs many times, each with a different crash, power loss or disk fault.
+test "whatever fails, a payment that was acknowledged is kept, and retries pay an object once" {
+  set_time_limit(5m)
+  with_server(() => {
+    county = set_up_county()
+    paths = ["ann", "bo"].map(name => file_claim(sign_up(name)))
+    for path in paths {
+      expect county.dispatcher.post("{path}/no-truck", reasons).status() == 200
+    }
+
+    replies = simulate(() => tasks.map_index(2, i => pay(county, paths[i])))
+
+    retries = paths.map(path => pay(county, path).status())
+    expect retries.sorted() == [200, 409]
+    for i, path in paths {
+      if replies[i].end is :status(200) { expect retries[i] == 200 }
+      is_paid = retries[i] == 200
+      expect county.adjuster.get(path).text_at("outcome.status")
+        == if is_paid { "paid" } else { "pending" }
+      expect county.adjuster.get("{path}/history").int_at("items.size")
+        == if is_paid { 2 } else { 1 }
+    }
+  })
+}
+
+test "a neighbor can't tell that Ann has filed a claim, or been paid" {
+  with_server(() => {
+    (county, ann, bo) = (set_up_county(), sign_up("ann"), sign_up("bo"))
+    path = file_against_acme(county, ann)
+    expect county.acme.post("{path}/accept", "").status() == 200
+    expect pay(county, path).status() == 200
+
+    for rest in ["", "/history", "/evidence", "/evidence/acme-1"] {
+      expect bo.get("{path}{rest}").body == bo.get("/claims/none{rest}").body
+    }
+
+    expect bo.post("/claims", report_body()).status() == 201
+  })
+}
+
+fn with_county(scene: fn()) {
+  with_server(() => {
+    _ = set_up_county()
+    scene()
+  })
+}
+
+// A resident with claims at several stages, and the staff who have worked on them.
+fn set_up_resident(name: Str) -> Customer {
+  (resident, spare) = (sign_up(name), log_in(name))
+  (admin, dispatcher, adjuster) = (log_in("admin"), log_in("dana"), log_in("ada"))
+  (supervisor, operator) = (log_in("sue"), log_in("al"))
+  drive(operator, "acme-1", 10)
+  for (minute, blade) in [(1, "up"), (2, "unknown")] {
+    fix = json.object()
+      .put("at", "2027-02-02T00:0{minute}:00Z")
+      .put("lat", 45)
+      .put("lon", -93)
+      .put("blade", blade)
+    expect operator.post("/trucks/acme-1/log", "\{\"fixes\":[{fix.finish()}]}").status() == 204
+  }
+
+  confirm = `{"truck":"acme-1"}`
+  deny = `{"reason":"not_eligible","note":"It isn't theirs."}`
+  for steps in [
+    [
+      (dispatcher, "confirm", confirm),
+      (operator, "contest", reasons),
+      (supervisor, "uphold", reasons),
+      (adjuster, "deny", deny),
+    ],
+    [
+      (dispatcher, "confirm", confirm),
+      (operator, "contest", reasons),
+      (supervisor, "release", reasons),
+      (resident, "withdraw", ""),
+    ],
+  ] {
+    path = file_as(resident, name, "oak-12", "fence")
+    for (person, step, body) in steps { expect person.post("{path}/{step}", body).status() == 200 }
+  }
+
+  unnamed = file_as(resident, name, "oak-13", "mailbox")
+  expect dispatcher.post("{unnamed}/no-truck", reasons).status() == 200
+
+  // The first resident gets it.
+  asked = file_as(resident, name, "oak-12", "mailbox")
+  expect dispatcher.post("{asked}/confirm", confirm).status() == 200
+
+  Customer {
+    people: [resident],
+    staff: [dispatcher, adjuster, supervisor, operator, admin],
+    staff_only: [
+      "/staff/*",
+      "/operators/*",
+      "/trucks/*",
+      "/queue",
+      "/storms/:id/*",
+      "POST /roads",
+      "POST /properties",
+      "PUT /schedules/*",
+      "/claims/:id/* except /claims/:id /claims/:id/withdraw",
+    ],
+    leavers: [(spare, spare.new_request("POST", "/logout", ""))],
+  }
+}
+
+fn file_as(resident: TestClient, name: Str, property: Str, kind: Str) -> Text {
+  id = resident.post("/claims", report_body(property, kind).replace("Ann", name)).text_at("id")
+  "/claims/{id}"
+}
+
+test "each route keeps residents apart, and out of the staff's work" {
+  set_time_limit(10m)
+  access_test.run(with_county, set_up_resident)
+}
+
+// This fails if a request breaks a rule in state.stet, causes a panic or gets a 500.
+test "no sequence of requests breaks a rule" (seed: request_search.Seed) {
+  set_time_limit(10m)
+  request_search.run(with_county, seed, set_up_resident)
+}
