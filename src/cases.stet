@@ -182,6 +182,20 @@ pub fn Case.pay(
   is_object_paid: Bool,
   now: Moment,
 ) {
+  // A dispute never holds up the resident, whether it's waiting for a supervisor or has been ruled
+  // on.
+  spec is_past_operator = (old @responsibility) is :contested(_) | :upheld(_)
+    or ((old @responsibility) is :asked(naming) and now >= naming.answer_by)
+    or not (old @released).is_empty()
+  spec due = schedule.amount_due((old @report).kind, (old @report).amount_claimed, assessment)
+  claim if (old @outcome) is :pending
+      and is_past_operator
+      and not is_object_paid
+      and due is some(owed)
+      and owed > 0 {
+    succeeds and @outcome is :paid(payment) and payment.amount == owed
+  }
+
   if @outcome is not :pending { fail Refusal.closed }
   if is_object_paid { fail Refusal.already_paid }
   if not @is_answered(now) { fail Refusal.not_answered }

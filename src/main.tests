@@ -129,7 +129,9 @@ fn file_as(resident: TestClient, name: Str, property: Str, kind: Str) -> Text {
 
 test "each route keeps residents apart, and out of the staff's work" {
   set_time_limit(10m)
-  access_test.run(with_county, set_up_resident)
+
+  // Filing works once for each object, which this test can't follow. routes/claims.tests covers it.
+  access_test.run(with_county, set_up_resident, [:untested("POST /claims")])
 }
 
 // This fails if a request breaks a rule in state.stet, causes a panic or gets a 500.

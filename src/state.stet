@@ -3,6 +3,7 @@ import error
 import time
 import server/saved_state { Tx }
 import server/store
+import ./case_rules
 import ./cases { Case, Damage, Naming }
 import ./fleet { Operator, Truck }
 import ./history { Entry, Step }
@@ -111,25 +112,96 @@ pub State is saved_state.Stored {
 
     tx.guard_rule("storms don't overlap", are_apart)
 
-    is_as_filed = cases.all_changes(before.cases, (_, was, now) => match (was, now) {
-      (none, some(filed)) => filed.claimant == tx.user_id
-      (some(earlier), some(later)) =>
-        later.claimant == earlier.claimant and later.report == earlier.report
+    tx.guard_rule("history is never rewritten", history.all_old_rows(before.history, _ => false))
+
+    // `keeps_rule` guards a rule, and the line after it has it proved for every route as well.
+    is_as_filed = cases.all_changes(before.cases, (_, was, saved) => match (was, saved) {
+      (none, some(case)) => case_rules.is_new_from(case, tx.user_id)
+      (some(earlier), some(case)) => case_rules.is_as_filed(earlier, case)
       (_, none) => false
     })
 
-    tx.guard_rule("a claim stays as its resident filed it", is_as_filed)
+    kept_as_filed = tx.keeps_rule("a claim stays as its resident filed it", is_as_filed)
+    proved require kept_as_filed
 
-    tx.guard_rule("history is never rewritten", history.all_old_rows(before.history, _ => false))
+    is_final = after.all_edited_cases(before, (was, case) => case_rules.keeps_settlement(was, case))
+    kept_final = tx.keeps_rule("a settlement never changes", is_final)
+    proved require kept_final
+
+    has_waited = after.all_edited_cases(
+      before,
+      (was, case) => case_rules.waits_for_operator(was, case, tx.now),
+    )
+    kept_waiting = tx.keeps_rule("the operator gets its chance to answer", has_waited)
+    proved require kept_waiting
+
+    is_payable =
+      after.all_edited_cases(before, (was, case) => case_rules.stays_payable(was, case, tx.now))
+    kept_payable = tx.keeps_rule("a dispute never holds up the resident", is_payable)
+    proved require kept_payable
+
+    by_right_person = after.all_edited_cases(
+      before,
+      (was, case) => case_rules.is_by_right_person(was, case, tx.user_id, job),
+    )
+    kept_right_person =
+      tx.keeps_rule("each step is taken by the person whose job it is", by_right_person)
+    proved require kept_right_person
+
+    is_by_schedule = after.all_edited_cases(before, (was, case) => {
+      :paid(payment) = case.outcome else return true
+      was.outcome is :paid(_)
+        or (before.schedule_for(case.report.storm) is some(schedule)
+          and case_rules.is_within_schedule(case, payment, schedule))
+    })
+
+    kept_schedule = tx.keeps_rule("nobody is paid more than the schedule allows", is_by_schedule)
+    proved require kept_schedule
 
     is_paid_once = paid.all_old_rows(before.paid, _ => false)
-      and cases.all_changes(before.cases, (id, _, now) => {
-        not (now is some(case)
-          and case.outcome is :paid(_)
-          and paid.get(case.report.damage()) != some(id))
+      and cases.all_changes(before.cases, (id, was, saved) => {
+        is_paid_now = saved?.outcome is some(:paid(_)) and was?.outcome is not some(:paid(_))
+        not is_paid_now or (saved is some(case) and paid.get(case.report.damage()) == some(id))
       })
 
-    tx.guard_rule("an object is paid for at most once in a storm", is_paid_once)
+    kept_paid_once = tx.keeps_rule("an object is paid for at most once in a storm", is_paid_once)
+    proved require kept_paid_once
+
+    if not tx.skips_proof {
+      proved require if before.lists_every_payment() { after.lists_every_payment() }
+    }
+  }
+}
+
+inline fn State.all_edited_cases(self, before: State, rule: fn(Case, Case) -> Bool) -> Bool {
+  @cases.all_changes(before.cases, (_, was, saved) => match (was, saved) {
+    (some(earlier), some(case)) => rule(earlier, case)
+    else => true
+  })
+}
+
+// Each claim that has been paid is the one that `paid` lists for its object and storm. That's true
+// of a new store, and the rules have it proved for every change.
+spec fn State.lists_every_payment(self) -> Bool {
+  every id: Text {
+    if @cases.row(id) is some(case) and case.outcome is :paid(_) {
+      @paid.row(case.report.damage()) == some(id)
+    }
+  }
+}
+
+pub proof fn new_store_lists_every_payment() { claim State {}.lists_every_payment() }
+
+pub proof fn no_object_is_paid_twice(state: State, first_id: Text, second_id: Text) {
+  require state.lists_every_payment()
+  claim if state.cases.row(first_id) is some(first)
+      and state.cases.row(second_id) is some(second)
+      and first.outcome is :paid(_)
+      and second.outcome is :paid(_)
+      and first.report.storm == second.report.storm
+      and first.report.property == second.report.property
+      and first.report.kind == second.report.kind {
+    first_id == second_id
   }
 }
 

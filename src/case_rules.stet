@@ -1,0 +1,78 @@
+// How a stored claim may change, whichever route changes it. `State.rules` applies these to the
+// claim as it was and as it would be saved. They're written apart from Case's own methods, which
+// they check.
+import ./cases { Case, Payment }
+import ./jobs { Job }
+import ./schedule { Schedule }
+
+pub fn is_new_from(case: Case, member: Str) -> Bool {
+  case.claimant == member
+    and case.outcome is :pending
+    and case.responsibility is :open
+    and case.released.is_empty()
+}
+
+pub fn is_as_filed(was: Case, case: Case) -> Bool {
+  case.claimant == was.claimant and case.report == was.report
+}
+
+pub fn keeps_settlement(was: Case, case: Case) -> Bool {
+  was.outcome is :pending or case.outcome == was.outcome
+}
+
+pub fn is_within_schedule(case: Case, payment: Payment, schedule: Schedule) -> Bool {
+  amount = payment.amount
+  amount <= case.report.amount_claimed
+    and amount <= payment.assessment.repair_cost
+    and match case.report.kind {
+      :mailbox => amount <= schedule.mailbox_limit
+      :fence => payment.assessment.fence_feet is some(feet)
+        and amount <= schedule.fence_per_foot * feet
+        and amount <= schedule.fence_limit
+    }
+}
+
+// A claim isn't settled while it's with a dispatcher for the first time, or while its first
+// operator still has time to answer, unless it's denied as a duplicate.
+pub fn waits_for_operator(was: Case, case: Case, now: Moment) -> Bool {
+  is_settled_now = was.outcome is :pending
+    and (case.outcome is :paid(_)
+      or (case.outcome is :denied(denial) and denial.reason is not :already_paid))
+  is_too_soon = was.released.is_empty()
+    and (was.responsibility is :open
+      or (was.responsibility is :asked(naming) and now < naming.answer_by))
+  not (is_settled_now and is_too_soon)
+}
+
+// Once a naming has been contested or ruled on, nothing takes the claim out of an adjuster's reach.
+pub fn stays_payable(was: Case, case: Case, now: Moment) -> Bool {
+  was_disputed = was.responsibility is :contested(_) | :upheld(_) or not was.released.is_empty()
+  not was_disputed or case.is_answered(now)
+}
+
+// `member` made the change, and has the job `job`.
+pub fn is_by_right_person(was: Case, case: Case, member: Str, job: Job) -> Bool {
+  if member == was.claimant {
+    return case.responsibility == was.responsibility
+      and case.site == was.site
+      and case.released == was.released
+      and (case.outcome == was.outcome or case.outcome is :withdrawn(_))
+  }
+
+  (case.outcome == was.outcome or (job is :adjuster and case.outcome is :paid(_) | :denied(_)))
+    and (case.site == was.site or job is :dispatcher)
+    and (case.released == was.released or job is :supervisor)
+    and (case.responsibility == was.responsibility or may_set_responsibility(was, case, job))
+}
+
+fn may_set_responsibility(was: Case, case: Case, job: Job) -> Bool {
+  match (was.responsibility, case.responsibility) {
+    (:open | :no_truck, :open | :no_truck | :asked(_)) => job is :dispatcher
+    (:asked(asked), :accepted(answered) | :contested(answered)) =>
+      answered == asked and job.speaks_for(asked.operator)
+    (:asked(disputed) | :contested(disputed), :upheld(upheld)) =>
+      upheld == disputed and job is :supervisor
+    (:asked(_) | :contested(_), :open) => job is :supervisor
+    else => false
+  }
+}

@@ -1,0 +1,164 @@
+// These break each rule in `State.rules` on purpose. The routes never do, so nothing else would
+// notice if a rule were weakened or removed.
+import ./cases { Payee, Report }
+import ./jobs { Employer }
+import ./naming { Examination, Proposal }
+import ./schedule { Assessment }
+import ./tracking/findings { Finding }
+import ./tracking/sketch { at, road, second, seconds }
+
+const usual = Schedule { mailbox_limit: 75, fence_per_foot: 10, fence_limit: 600 }
+const now = second(1000)
+
+fn filed(claimant: Str, property: Str = "oak-12") -> Case {
+  payee = Payee { name: claimant, contact: "555-0100" }
+  report = Report {
+    storm: "feb-1",
+    property,
+    kind: :mailbox,
+    period: seconds(0, 200),
+    description: "Gone.",
+    amount_claimed: 120,
+    payee,
+  }
+
+  Case(claimant, now, report, Property {
+    address: "12 Oak Road",
+    site: Site { road: "oak", location: at(0, -5) },
+  })
+}
+
+fn asked(claimant: Str) -> Case {
+  var case = filed(claimant)
+  placement = road([(-100, 0), (100, 0)]).place(case.site.location)
+  examination = Examination {
+    site: case.site,
+    placement,
+    finding: Finding { verdict: :likely, passes: [], gaps: [] },
+  }
+
+  case.confirm(Proposal { truck: "acme-1", direction: none, note: none }, "acme", examination, now)
+  case
+}
+
+fn contested(claimant: Str) -> Case {
+  var case = asked(claimant)
+  case.answer(:contest)
+  case
+}
+
+// Pays a claim without asking whether its object has been paid for.
+fn pay(edit state: State, id: Str, schedule: Schedule = usual, when: Moment = now) {
+  var case = state.cases.get(id) else panic("the test added it")
+  case.pay(schedule, Assessment { repair_cost: 100, fence_feet: none }, false, when)
+  state.cases.put(id, case)
+  if not state.paid.has(case.report.damage()) { state.paid.put(case.report.damage(), id) }
+}
+
+// A county whose one claim has the id "c".
+fn county_with(case: Case) -> State {
+  var state = State {}
+  for (member, job) in [("dana", Job.dispatcher), ("ada", Job.adjuster), ("sue", Job.supervisor)] {
+    state.jobs.put(member, job)
+  }
+
+  for operator in ["acme", "garage"] { state.jobs.put(operator, :operator(Employer { operator })) }
+  state.trucks.put("acme-1", Truck { operator: "acme", retired_at: none })
+  state.storms.put("feb-1", Storm { name: "A storm", period: seconds(0, 500) })
+  state.schedules.put(time.date(second(0)), usual)
+  state.cases.put("c", case)
+  state
+}
+
+// The name of the rule that refuses an edit, or "" if none does.
+fn refusal(before: State, member: Str, make_edit: fn(edit State)) -> Text {
+  var after = copy before
+  var tx = saved_state.fake_tx(member, now, if member == "admin" { admin_role } else { 0 })
+  make_edit(edit after)
+  saved_state.run_rules(before, after, edit tx)
+  if tx.broken_rule is some(broken) { "{broken}" } else { "" }
+}
+
+test "an object is paid for at most once in a storm" {
+  var state = county_with(contested("ann"))
+  state.cases.put("twin", contested("bo"))
+  expect refusal(state, "ada", after => pay(edit after, "c")) == ""
+  pay(edit state, "c")
+  expect refusal(state, "ada", after => pay(edit after, "twin")).contains("at most once")
+  expect refusal(state, "ada", after => after.paid.clear()).contains("at most once")
+}
+
+test "nobody is paid more than the schedule allows, and a settlement never changes" {
+  var state = county_with(contested("ann"))
+  generous = Schedule { ..usual, mailbox_limit: 75.01 }
+  expect refusal(state, "ada", after => pay(edit after, "c", generous)).contains("schedule")
+  pay(edit state, "c")
+  expect refusal(state, "ada", after => after.cases.put("c", contested("ann")))
+    .contains("never changes")
+}
+
+test "the operator gets its chance to answer, and its dispute doesn't hold up the resident" {
+  too_soon =
+    refusal(county_with(asked("ann")), "ada", after => pay(edit after, "c", when: now + 240h))
+  expect too_soon.contains("chance to answer")
+  reopened =
+    refusal(county_with(contested("ann")), "sue", after => after.cases.put("c", filed("ann")))
+  expect reopened.contains("holds up")
+}
+
+test "each step is taken by the person whose job it is, and not on their own claim" {
+  for member in ["ann", "dana", "ada", "sue", "acme", "garage", "admin"] {
+    expect (refusal(county_with(filed("ann")), member, after => after.cases.put("c", asked("ann")))
+        == "")
+      == (member == "dana")
+    expect (refusal(
+      county_with(asked("ann")),
+      member,
+      after => after.cases.put("c", contested("ann")),
+    ) == "") == (member == "acme")
+
+    disputed = county_with(contested("ann"))
+    var ruled = contested("ann"), withdrawn = contested("ann")
+    _ = ruled.rule(each(:uphold, :release), now)
+    withdrawn.withdraw(now)
+    expect (refusal(disputed, member, after => after.cases.put("c", ruled)) == "")
+      == (member == "sue")
+    expect (refusal(disputed, member, after => after.cases.put("c", withdrawn)) == "")
+      == (member == "ann")
+    expect (refusal(disputed, member, after => pay(edit after, "c")) == "") == (member == "ada")
+  }
+
+  expect refusal(county_with(contested("ada")), "ada", after => pay(edit after, "c"))
+    .contains("whose job")
+}
+
+test "a claim stays as its resident filed it" {
+  state = county_with(filed("ann"))
+  expect refusal(state, "bo", after => after.cases.put("new", filed("bo"))) == ""
+  expect refusal(state, "bo", after => after.cases.put("new", filed("ann")))
+    .contains("as its resident")
+  expect refusal(state, "ann", after => after.cases.put("c", filed("ann", "oak-13")))
+    .contains("as its resident")
+  expect refusal(state, "ann", after => after.cases.remove("c")).contains("as its resident")
+}
+
+test "the registers, the storms and the history keep their rules" {
+  var state = county_with(filed("ann"))
+  state.history.put(("c", 0), Entry {
+    at: now,
+    by: "dana",
+    step: :confirmed,
+    truck: none,
+    operator: none,
+    note: none,
+  })
+
+  expect refusal(state, "admin", after => after.history.clear()).contains("history")
+  expect refusal(state, "ada", after => after.schedules.clear()).contains("only the admin")
+  sold = Truck { operator: "garage", retired_at: none }
+  expect refusal(state, "admin", after => after.trucks.put("acme-1", sold)).contains("stays with")
+
+  storm = Storm { name: "The same again", period: seconds(499, 900) }
+  expect refusal(state, "ada", after => after.storms.put("b", storm)).contains("only a dispatcher")
+  expect refusal(state, "dana", after => after.storms.put("b", storm)).contains("overlap")
+}
