@@ -73,3 +73,16 @@ test "a log takes two fixes a second, and no more" {
     expect upload(county.acme, ["09:10:00"]).status() == 204
   })
 }
+
+test "a fix timed to the microsecond can be sent again after a restart" {
+  with_server(() => {
+    county = set_up_county()
+    for _ in 0..2 {
+      expect upload(county.acme, ["09:00:00.000100", "09:00:00.000200"]).status() == 204
+      kill()
+      start([])
+    }
+
+    expect county.acme.get(morning).int_at("fixes.size") == 2
+  })
+}

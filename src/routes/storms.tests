@@ -1,4 +1,4 @@
-import server/scenarios
+import server/scenarios { kill, start }
 import /src/scenes { hire, sign_up, storm_body, with_server }
 
 with scenarios
@@ -24,5 +24,16 @@ test "a storm ends after it starts, and within 31 days" {
     expect dana.put("/storms/a", storm_body("02-01", "02-01")).status() == 400
     expect dana.put("/storms/a", storm_body("01-01", "02-02")).status() == 400
     expect dana.put("/storms/a", storm_body("01-01", "02-01")).status() == 200
+  })
+}
+
+test "a period of under a millisecond can be read back after a restart" {
+  with_server(() => {
+    dana = hire("dana", `{"job":"dispatcher"}`)
+    period = `{"from":"2027-02-01T00:00:00.000100Z","to":"2027-02-01T00:00:00.000200Z"}`
+    expect dana.put("/storms/a", `{"name":"Brief","period":` + period + "}").status() == 200
+    kill()
+    start([])
+    expect dana.get("/storms").int_at("items.size") == 1
   })
 }
