@@ -28,11 +28,11 @@ pub data Gap is Json { from: Moment, to: Moment, kind: GapKind }
 
 // The strongest case against a truck comes first.
 pub type Verdict =
-  | likely     // It passed with the object on its right, and its blade may have been down.
-  | blade_up   // It passed with the object on its right, but only with its blade up.
-  | unknown    // It wasn't seen to do either, but its log has a gap.
-  | nearby     // Its log is whole and shows no pass, but it had time to make one between two fixes.
-  | far_side   // Its log is whole, and it only passed with the object on its left.
+  | likely  // It passed with the object on its right, and its blade may have been down.
+  | blade_up  // It passed with the object on its right, but only with its blade up.
+  | unknown  // It wasn't seen to do either, but its log has a gap.
+  | nearby  // Its log is whole, but once it came near enough to pass unseen between two fixes.
+  | far_side  // Its log is whole, and each time it came near it passed with the object on its left.
   | elsewhere  // Its log is whole, and it was never within reach.
 
 pub Verdict is Json
@@ -46,7 +46,7 @@ pub data Scene { location: Position, placement: Placement, network: Network, gat
 // was going as the period began or ended.
 pub const margin = 10m
 
-// The log is in order of time.
+// The log is in order of time, and no two of its fixes have the same time.
 pub fn Scene.examine(self, log: [Fix], period: Period) -> Finding {
   // A gap is never proof that a truck didn't pass.
   claim if result.verdict is :far_side | :elsewhere { is_fully_logged(log, period) }
@@ -63,22 +63,24 @@ pub fn Scene.examine(self, log: [Fix], period: Period) -> Finding {
     .map(crossing => @pass_at(log, crossing))
     .filter(pass => pass.from < period.to and pass.to >= period.from)
   silent = silences(log, period)
-  (doubtful, came_near) = @check_legs(log, fitted.is_fitted, period)
-  verdict = verdict_on(
-    passes,
-    has_gaps: not silent.is_empty() or not doubtful.is_empty(),
-    came_near: came_near,
-  )
+  (doubtful, visits) = @check_legs(log, fitted.is_fitted, period)
+  has_gaps = not silent.is_empty() or not doubtful.is_empty()
+  verdict = verdict_on(passes, has_gaps, visits)
   gaps = silent.map(gap => Gap { from: gap.from, to: gap.to, kind: :silent }) + doubtful
   Finding { verdict, passes, gaps: gaps.sorted_by(gap => gap.from) }
 }
 
-fn verdict_on(passes: [Pass], has_gaps: Bool, came_near: Bool) -> Verdict {
+fn verdict_on(passes: [Pass], has_gaps: Bool, visits: [Period]) -> Verdict {
   if passes.any(pass => pass.side is :right and pass.blade is not :up) { return :likely }
   if passes.any(pass => pass.side is :right) { return :blade_up }
   if has_gaps { return :unknown }
-  if not passes.is_empty() { return :far_side }
-  if came_near { :nearby } else { :elsewhere }
+
+  // A pass on the far side says nothing about another time that the truck came near.
+  if visits.any(visit => passes.all(pass => pass.to <= visit.from or pass.from >= visit.to)) {
+    return :nearby
+  }
+
+  if passes.is_empty() { :elsewhere } else { :far_side }
 }
 
 fn Scene.pass_at(self, log: [Fix], crossing: Crossing) -> Pass {
@@ -95,9 +97,14 @@ fn Scene.pass_at(self, log: [Fix], crossing: Crossing) -> Pass {
 }
 
 // Looks at each pair of fixes in the period that has no silence between them. Returns the gaps
-// among those, and whether the truck could have reached the site.
-fn Scene.check_legs(self, log: [Fix], is_fitted: [Bool], period: Period) -> (List<Gap>, Bool) {
-  var gaps = List<Gap>(), came_near = false
+// among those, and the truck's visits, which are the times when it was within reach of the site.
+fn Scene.check_legs(
+  self,
+  log: [Fix],
+  is_fitted: [Bool],
+  period: Period,
+) -> (List<Gap>, List<Period>) {
+  var gaps = List<Gap>(), visits = List<Period>()
   for i in 1..log.size {
     (first, second) = (log[i - 1], log[i])
     if second.at - first.at > max_silence or second.at <= period.from or first.at >= period.to {
@@ -105,7 +112,10 @@ fn Scene.check_legs(self, log: [Fix], is_fitted: [Bool], period: Period) -> (Lis
     }
 
     is_near = could_visit(first, second, @location, @placement.setback)
-    came_near = came_near or is_near
+    if is_near {
+      add_visit(edit visits, Period { from: first.at, to: second.at })
+    }
+
     kind: GapKind = if is_jump(first, second) {
       :jumped
     } else if is_near and not is_fitted[i] {
@@ -122,5 +132,14 @@ fn Scene.check_legs(self, log: [Fix], is_fitted: [Bool], period: Period) -> (Lis
     }
   }
 
-  (gaps, came_near)
+  (gaps, visits)
+}
+
+// A short break doesn't end a visit, since a rough log flickers in and out of reach.
+fn add_visit(edit visits: List<Period>, visit: Period) {
+  if edit visits.last() is some(latest) and visit.from - latest.to <= max_silence {
+    latest.to = visit.to
+  } else {
+    visits.push(visit)
+  }
 }

@@ -3,14 +3,14 @@ import ./sketch { at, fix, road, second, seconds }
 const oak = road([(-9000, 0), (9000, 0)])
 
 // The object is south of the origin, so on an eastbound truck's right. The period is 200 seconds.
-fn examined(log: [Fix], north: Int = -5) -> Finding {
+fn examined(log: [Fix], north: Int = -5, until: Int = 200) -> Finding {
   location = at(0, north)
   var network = Network.around(location)
   network.add(oak)
   network.add(road([(-9000, 200), (9000, 200)]))
   placement = oak.place(location)
   gate = Gate.on(network, placement.segment, placement.fraction)
-  Scene { location, placement, network, gate }.examine(log, seconds(0, 200))
+  Scene { location, placement, network, gate }.examine(log, seconds(0, until))
 }
 
 // A fix every 20 seconds for the whole period. The truck is level with the site at 110 seconds.
@@ -54,6 +54,14 @@ test "a pass before or after the period doesn't count" {
 test "a whole log clears a truck only if it was out of reach" {
   expect examined(drive(10, north: 2000)).verdict == :elsewhere
   expect examined(drive(10, north: 200)).verdict == :nearby
+}
+
+test "a pass on the far side doesn't clear a truck that came near again later" {
+  // It goes west past the site, turns, comes back to within 200 meters, and turns away again.
+  xs = [300, -300, -900, -1500, -1900, -2200, -1900, -1500, -900, -500, -200, -500]
+  log = List.filled_by(xs.size, i => fix(i * 40, xs[i], 0))
+  expect examined(log, until: 200).verdict == :far_side
+  expect examined(log, until: 440).verdict == :nearby
 }
 
 test "a silence leaves a truck in doubt, however far away it seems to have been" {
