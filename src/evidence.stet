@@ -69,7 +69,8 @@ pub fn examine_fleet(state: State, case: Case, scene: Scene) -> List<Summary> {
   })
 }
 
-// With no trucks in the register there's no evidence either way.
+// A pass on the far side isn't enough to refuse a resident, since its direction comes from a fit,
+// which can be wrong. With no trucks in the register there's no evidence either way.
 pub fn rules_out_every_truck(fleet: [Summary]) -> Bool {
-  not fleet.is_empty() and fleet.all(summary => summary.verdict is :far_side | :elsewhere)
+  not fleet.is_empty() and fleet.all(summary => summary.verdict is :elsewhere)
 }
