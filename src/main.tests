@@ -64,7 +64,9 @@ fn with_county(scene: fn()) {
 
 // A resident with claims at several stages, and the staff who have worked on them.
 fn set_up_resident(name: Str) -> Customer {
-  (resident, spare) = (sign_up(name), log_in(name))
+  same = json.object().put("old_password", "{name} password").put("new_password", "{name} password")
+  expect sign_up(name).post("/password", same.finish()).status() == 200
+  (resident, spare) = (log_in(name), log_in(name))
   (admin, dispatcher, adjuster) = (log_in("admin"), log_in("dana"), log_in("ada"))
   (supervisor, operator) = (log_in("sue"), log_in("al"))
   drive(operator, "acme-1", 10)
@@ -98,6 +100,8 @@ fn set_up_resident(name: Str) -> Customer {
   }
 
   unnamed = file_as(resident, name, "oak-13", "mailbox")
+  correction = `{"site":{"road":"oak","location":{"lat":45.0001,"lon":-93}},"note":"I looked."}`
+  expect dispatcher.post("{unnamed}/site", correction).status() == 200
   expect dispatcher.post("{unnamed}/no-truck", reasons).status() == 200
 
   // The first resident gets it.
