@@ -45,9 +45,13 @@ pub fn waits_for_operator(was: Case, case: Case, now: Moment) -> Bool {
 }
 
 // Once a naming has been contested or ruled on, nothing takes the claim out of an adjuster's reach.
-pub fn stays_payable(was: Case, case: Case, now: Moment) -> Bool {
-  was_disputed = was.responsibility is :contested(_) | :upheld(_) or not was.released.is_empty()
-  not was_disputed or case.is_answered(now)
+pub fn stays_payable(was: Case, case: Case) -> Bool {
+  not has_been_disputed(was) or has_been_disputed(case)
+}
+
+// `Case.pay` claims that such a claim doesn't have to wait.
+fn has_been_disputed(case: Case) -> Bool {
+  case.responsibility is :contested(_) | :upheld(_) or not case.released.is_empty()
 }
 
 // `member` made the change, and has the job `job`.

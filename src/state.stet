@@ -135,8 +135,7 @@ pub State is saved_state.Stored {
     kept_waiting = tx.keeps_rule("the operator gets its chance to answer", has_waited)
     proved require kept_waiting
 
-    is_payable =
-      after.all_edited_cases(before, (was, case) => case_rules.stays_payable(was, case, tx.now))
+    is_payable = after.all_edited_cases(before, (was, case) => case_rules.stays_payable(was, case))
     kept_payable = tx.keeps_rule("a dispute never holds up the resident", is_payable)
     proved require kept_payable
 

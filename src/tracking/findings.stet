@@ -56,6 +56,10 @@ pub fn Scene.examine(self, log: [Fix], period: Period) -> Finding {
     ((@placement.side is :right) == (pass.direction is :forward)) and pass.blade is not :up
   })
 
+  claim if result.verdict is :blade_up {
+    result.passes.any(pass => (@placement.side is :right) == (pass.direction is :forward))
+  }
+
   claim every pass in result.passes { pass.from < period.to and pass.to >= period.from }
 
   fitted = fit(@network, @gate, log)
