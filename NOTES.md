@@ -25,3 +25,39 @@ SPEC.md is a short brief, so these were decided without the county.
    responsible never holds up the resident.
 6. Each step is taken only by the person whose job it is, and never on their own claim.
 7. A resident's claim is seen only by them, county staff and the operator that has to answer it.
+
+## Other rules
+- Anyone may sign up, and claim for any property. An account has one job, and can't be deleted.
+- A claim's period has to be in the past, and within its storm's. A storm lasts at most 31 days, and
+  once it has claims it can only grow.
+- A member has one pending claim for each object and storm, and 1,000 claims in all. They may file again
+  after a withdrawal or a denial.
+- Another member's claim for the same object doesn't stop one from being filed. The first to be paid
+  wins.
+- A property keeps its id for good: loading another address under that id makes it the same object.
+  Addresses are unique, ignoring case, spacing, commas and periods.
+- A site is 1 to 100 m from its road's center line. A claim starts with its property's site, which a
+  dispatcher can correct while no truck is named. If the map changes so that a site no longer fits, its
+  evidence gets 409.
+- Roads, properties, trucks and operators can be replaced, but not removed.
+- A fix can be sent again, but not changed or removed, or be over ten minutes in the future. A log holds
+  1,200 fixes for each ten minutes, and is read a day at a time.
+- An upload of roads, properties or fixes may be 2 MB, and is saved whole or not at all.
+- A gap is a silence, a jump that's too fast to be real, or fixes near the site that don't fit the roads.
+  A truck with no log is all gap, unless it was retired before the period.
+- A pass has the times of the fixes on each side of it, and counts if those overlap the period. Where two
+  routes fit equally well, only one is reported.
+- Evidence is worked out afresh each time. A late log doesn't undo a naming, or reopen a claim that had no
+  truck, but a dispatcher can still name one for that claim.
+- A dispatcher can't find that there's no truck while one is likely, unless a supervisor has released it.
+  A released truck can't be named again for that claim.
+- An operator may still answer after its ten days, until a supervisor rules. An acceptance or an upheld
+  naming is final.
+- Responsibility goes on being decided after a payment, but not after a denial or a withdrawal.
+- A claim is denied as `ruled_out_by_logs` only if every truck is `elsewhere`. The service doesn't check
+  `not_plow_damage` or `not_eligible`.
+- A claim is paid by the latest schedule that's dated on or before its storm's first day, in UTC. One that
+  would get nothing has to be denied instead.
+- A resident sees the outcome and a denial's note, but not who was named, the evidence or the history. An
+  operator doesn't see the payee, and loses sight of a claim once its truck is released. The admin sees no
+  claims without a job.
