@@ -2,7 +2,9 @@
 import json
 import server/scenarios { TestClient, anonymous, as_user }
 import ./main
-import ./tracking/sketch { at, second }
+import ./tracking/logs { Fix }
+import ./tracking/roads { Site }
+import ./tracking/sketch { at, fix, road, second }
 
 pub fn with_server(scene: fn()) {
   scenarios.run(main.main, settings: ["ADMIN_NAME=admin", "ADMIN_PASSWORD=admin password"], scene)
@@ -65,51 +67,55 @@ pub fn set_up_county() -> County {
 
 // Oak Road runs east. Number 12 is on its south side, and 13 is across from it.
 fn load_map(admin: TestClient) {
-  oak = json.object()
-    .put("id", "oak")
-    .put("name", "Oak Road")
-    .put("points", [at(-9000, 0), at(9000, 0)])
-  expect admin.post("/roads", "\{\"roads\":[{oak.finish()}]}").status() == 200
+  load_road(admin, "oak", "Oak Road", [(-9000, 0), (9000, 0)])
   for (number, north) in [(12, -5), (13, 5)] {
-    site = json.object().put("road", "oak").put("location", at(0, north))
-    property = json.object()
-      .put("id", "oak-{number}")
-      .put("address", "{number} Oak Road")
-      .object("site", site)
-    expect admin.post("/properties", "\{\"properties\":[{property.finish()}]}").status() == 200
+    load_property(admin, "oak-{number}", "{number} Oak Road", Site { road: "oak", location: at(0, north) })
   }
 }
 
-// The period is the 200 seconds from `sketch.second(0)`.
-pub fn report_body(property: Str = "oak-12", kind: Str = "mailbox") -> Text {
+pub fn load_road(admin: TestClient, id: Str, name: Str, points: [(Int, Int)]) {
+  drawn = json.object().put("id", id).put("name", name).put("points", road(points).points)
+  expect admin.post("/roads", "\{\"roads\":[{drawn.finish()}]}").status() == 200
+}
+
+pub fn load_property(admin: TestClient, id: Str, address: Str, site: Site) {
+  property = json.object().put("id", id).put("address", address).put("site", site)
+  expect admin.post("/properties", "\{\"properties\":[{property.finish()}]}").status() == 200
+}
+
+// The period is from `sketch.second(0)` to `sketch.second(until)`.
+pub fn report_body(property: Str = "oak-12", kind: Str = "mailbox", until: Int = 200) -> Text {
   """
     \{"storm":"feb-1","property":"{property}","kind":"{kind}",
-     "period":\{"from":"2027-02-01T08:00:00Z","to":"2027-02-01T08:03:20Z"},
+     "period":\{"from":"2027-02-01T08:00:00Z","to":"{second(until)}"},
      "description":"It's in the ditch.","amount_claimed":120.00,
      "payee":\{"name":"Ann","contact":"555-0100"}}
     """
 }
 
 // Returns the new claim's path.
-pub fn file_claim(resident: TestClient, property: Str = "oak-12", kind: Str = "mailbox") -> Text {
-  id = resident.post("/claims", report_body(property, kind)).text_at("id")
+pub fn file_claim(resident: TestClient, property: Str = "oak-12", kind: Str = "mailbox", until: Int = 200) -> Text {
+  id = resident.post("/claims", report_body(property, kind, until)).text_at("id")
   "/claims/{id}"
+}
+
+pub fn upload_log(uploader: TestClient, truck: Str, log: [Fix]) {
+  fixes = log.map(entry => {
+    json.object()
+      .put("at", entry.at)
+      .put("lat", entry.position.lat)
+      .put("lon", entry.position.lon)
+      .put("blade", entry.blade)
+      .finish()
+  })
+
+  expect uploader.post("/trucks/{truck}/log", "\{\"fixes\":[{fixes.join(",")}]}").status() == 204
 }
 
 // Uploads a fix for every 20 seconds of the reported period. The truck goes east at `speed` meters
 // a second, with its blade down, and is level with number 12 after 110 seconds.
 pub fn drive(uploader: TestClient, truck: Str, speed: Int, north: Int = 0) {
-  fixes = List.filled_by(11, i => {
-    position = at((i * 20 - 110) * speed, north)
-    json.object()
-      .put("at", second(i * 20))
-      .put("lat", position.lat)
-      .put("lon", position.lon)
-      .put("blade", "down")
-      .finish()
-  })
-
-  expect uploader.post("/trucks/{truck}/log", "\{\"fixes\":[{fixes.join(",")}]}").status() == 204
+  upload_log(uploader, truck, List.filled_by(11, i => fix(i * 20, (i * 20 - 110) * speed, north)))
 }
 
 // Files a claim for number 12, and has the dispatcher confirm acme-1.
