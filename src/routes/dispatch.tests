@@ -1,8 +1,11 @@
 import json
 import tasks
 import server/scenarios
-import /src/scenes { drive, file_claim, set_up_county, sign_up, reasons, with_server }
-import /src/tracking/sketch { at }
+import /src/scenes {
+  County, drive, file_claim, load_property, load_road, set_up_county, sign_up, reasons, upload_log,
+  with_server,
+}
+import /src/tracking/sketch { at, fix }
 
 with scenarios
 
@@ -61,6 +64,50 @@ test "a truck with a gap can be named, given a note and a direction that puts th
     expect county.dispatcher.post("{path}/confirm", body).text_at("responsibility.grounds.verdict")
       == "unknown"
     expect county.acme.get("{path}/history").text_at("items.0.note") == "It's their route."
+  })
+}
+
+// A crescent leaves Oak Road at -100 meters and rejoins it at 100. Its mailbox is on the inside, so
+// on an eastbound truck's right. Returns a claim for that mailbox, over 420 seconds.
+fn file_on_crescent(county: County) -> Text {
+  load_road(county.admin, "oak", "Oak Road", [(-9000, 0), (-100, 0), (100, 0), (9000, 0)])
+  load_road(county.admin, "elm", "Elm Crescent", [(-100, 0), (-100, 100), (100, 100), (100, 0)])
+  load_property(county.admin, "elm-1", "1 Elm Crescent", Site { road: "elm", location: at(0, 94) })
+  file_claim(sign_up("ann"), "elm-1", until: 420)
+}
+
+test "a truck that plowed a crescent both ways, with a fix each minute, can be made to answer" {
+  with_server(() => {
+    county = set_up_county()
+    path = file_on_crescent(county)
+
+    // On the way back it passes between two fixes, which Oak Road joins by a shorter route.
+    points = [(848, 0), (368, 0), (-12, 100), (-392, 0), (-528, 0), (-100, 52), (232, 0), (712, 0)]
+    upload_log(county.acme, "acme-1", List.filled_by(8, i => fix(i * 60, points[i].0, points[i].1)))
+
+    found = county.dispatcher.get("{path}/evidence/acme-1")
+    expect found.text_at("verdict") == "nearby"
+    expect found.json_at("passes")
+      == `[{"from":"2027-02-01T08:01:00.000Z","to":"2027-02-01T08:02:00.000Z","direction":"backward","heading":"west","side":"left","blade":"down"}]`
+    expect found.int_at("gaps.size") == 0
+
+    // The garage's truck has no log, so it comes first.
+    fleet = county.dispatcher.get("{path}/evidence")
+    expect fleet.text_at("trucks.1.truck") == "acme-1"
+      and fleet.text_at("trucks.1.verdict") == "nearby"
+
+    for (body, refusal) in [
+      (`{"truck":"acme-1","note":"It came back."}`, "needs_direction"),
+      (`{"truck":"acme-1","direction":"forward"}`, "needs_note"),
+      (`{"truck":"acme-1","direction":"backward","note":"It came back."}`, "wrong_side"),
+    ] {
+      expect county.dispatcher.post("{path}/confirm", body).text_at("error") == refusal
+    }
+
+    body = `{"truck":"acme-1","direction":"forward","note":"It came back."}`
+    expect county.dispatcher.post("{path}/confirm", body).text_at("responsibility.grounds.verdict")
+      == "nearby"
+    expect county.acme.get(path).text_at("responsibility.status") == "asked"
   })
 }
 
