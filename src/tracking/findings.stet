@@ -46,10 +46,23 @@ pub data Scene { location: Position, placement: Placement, network: Network, gat
 // was going as the period began or ended.
 pub const margin = 10m
 
+// Whether a truck was within reach, during a period, between fixes that are over 20 seconds apart.
+spec fn Scene.is_sparse_leg(self, first: Fix, second: Fix, period: Period) -> Bool {
+  first.at < period.to
+    and second.at > period.from
+    and second.at - first.at > 20s
+    and could_visit(first, second, @location, @placement.setback)
+}
+
 // The log is in order of time, and no two of its fixes have the same time.
 pub fn Scene.examine(self, log: [Fix], period: Period) -> Finding {
   // A gap is never proof that a truck didn't pass.
   claim if result.verdict is :far_side | :elsewhere { is_fully_logged(log, period) }
+
+  // Nor is a truck cleared if it could have passed unseen between two fixes over 20 seconds apart.
+  claim if result.verdict is :far_side | :elsewhere {
+    every i in 1..log.size { not @is_sparse_leg(log[i - 1], log[i], period) }
+  }
 
   // The side of the road and the direction of travel always count.
   claim (result.verdict is :likely) == result.passes.any(pass => {

@@ -1,16 +1,21 @@
+import ./roads { Road }
 import ./sketch { at, fix, road, second, seconds }
+import ./town_drives { Turn, drive_through_town, town }
 
 const oak = road([(-9000, 0), (9000, 0)])
 
+// The object faces the first road.
+fn scene_at(location: Position, roads: [Road]) -> Scene {
+  var network = Network.around(location)
+  for drawn in roads { network.add(drawn) }
+  placement = roads[0].place(location)
+  gate = Gate.on(network, placement.segment, placement.fraction)
+  Scene { location, placement, network, gate }
+}
+
 // The object is south of the origin, so on an eastbound truck's right. The period is 200 seconds.
 fn examined(log: [Fix], north: Int = -5, until: Int = 200) -> Finding {
-  location = at(0, north)
-  var network = Network.around(location)
-  network.add(oak)
-  network.add(road([(-9000, 200), (9000, 200)]))
-  placement = oak.place(location)
-  gate = Gate.on(network, placement.segment, placement.fraction)
-  Scene { location, placement, network, gate }.examine(log, seconds(0, until))
+  scene_at(at(0, north), [oak, road([(-9000, 200), (9000, 200)])]).examine(log, seconds(0, until))
 }
 
 // A fix every 20 seconds for the whole period. The truck is level with the site at 110 seconds.
@@ -94,4 +99,19 @@ test "losing fixes never clears a truck that passed on the object's side" (lost:
   whole = drive(10)
   log = List.filled_by(11, i => i).filter(i => not lost.has(i)).map(i => whole[i])
   expect examined(log).verdict is :likely | :unknown
+}
+
+test "a truck that really passed on the object's side is never cleared, however seldom it logs" (
+  turns: List<Turn>,
+  seed: u64,
+) {
+  (north, near_side) = each((-5, Direction.forward), (5, Direction.backward))
+  scene = scene_at(at(0, north), town())
+  for interval in 10..=130 by 10 {
+    driven = drive_through_town(turns, interval, seed)
+    if driven.passes.has(near_side) {
+      finding = scene.examine(driven.log, seconds(0, driven.seconds))
+      expect finding.verdict is not :far_side | :elsewhere
+    }
+  }
 }

@@ -1,6 +1,6 @@
-import random
 import ./roads { Road }
 import ./sketch { at, fix, road }
+import ./town_drives { Turn, drive_through_town, town }
 
 // The site is beside the origin, on the first road.
 fn fitted(roads: [Road], log: [Fix]) -> Fit {
@@ -92,46 +92,13 @@ test "no route is guessed across a silence, or where the roads don't connect" {
   expect fitted([oak, apart], log) == Fit { crossings: [], is_fitted: [false, true, false, true] }
 }
 
-// A grid of streets 200 m apart, with the site halfway along a block of the first.
-fn town() -> List<Road> {
-  var roads = List<Road>()
-  for row in [0, -2, -1, 1, 2] {
-    roads.push(road(List.filled_by(6, i => (i * 200 - 500, row * 200))))
-  }
-
-  for column in 0..6 {
-    roads.push(road(List.filled_by(5, i => (column * 200 - 500, i * 200 - 400))))
-  }
-
-  roads
-}
-
-type Turn = straight | left | right
 type Interval = Int where 1 <= it <= 15
 
-// The simulated truck knows its own route, so this doesn't depend on how a log is fitted.
 test "a noisy log of any drive through a town gives the drive's passes" (
   turns: List<Turn>,
   interval: Interval,
   seed: u64,
 ) {
-  var rng = random.new(seed), log = List<Fix>(), expected = List<Direction>()
-  var x = -300, y = 0, dx = 1, dy = 0, time = 0
-  for turn in [Turn.straight] + turns {
-    if turn is :left { (dx, dy) = (-dy, dx) } else if turn is :right { (dx, dy) = (dy, -dx) }
-    while (x + 200 * dx).abs() > 500 or (y + 200 * dy).abs() > 400 { (dx, dy) = (-dy, dx) }
-    for _ in 0..20 {
-      if time % interval == 0 {
-        log.push(fix(time, x + rng.below(41) - 20, y + rng.below(41) - 20))
-      }
-
-      (x, y, time) = (x + 10 * dx, y + 10 * dy, time + 1)
-      if x == 0 and y == 0 {
-        expected.push(if dx > 0 { :forward } else { :backward })
-      }
-    }
-  }
-
-  log.push(fix(time, x, y))
-  expect fitted(town(), log).crossings.map(crossing => crossing.direction) == expected
+  drive = drive_through_town(turns, interval, seed)
+  expect fitted(town(), drive.log).crossings.map(crossing => crossing.direction) == drive.passes
 }
