@@ -18,13 +18,15 @@ SPEC.md is a short brief, so these were decided without the county.
 
 ## Rules that must always hold
 1. A gap in a truck's log is never taken as proof that it didn't pass.
-2. No truck is named unless it was going the way that puts the damage on its own side of the road.
+2. A truck is named only as going the way that has the object on its right.
 3. One damaged object is paid for at most once per storm.
 4. Nobody is paid more than the schedule allows, and a settlement never changes.
 5. The operator gets its chance to answer before a claim is settled, and a dispute over who is
    responsible never holds up the resident.
 6. Each step is taken only by the person whose job it is, and never on their own claim.
 7. A resident's claim is seen only by them, county staff and the operator that has to answer it.
+8. A truck is never cleared as `far_side` if it was within reach between two fixes over 20 seconds apart
+   during the period.
 
 ## Other rules
 - Anyone may sign up, and claim for any property. An account has one job, and can't be deleted.
@@ -47,6 +49,8 @@ SPEC.md is a short brief, so these were decided without the county.
   A truck with no log is all gap, unless it was retired before the period.
 - A pass has the times of the fixes on each side of it, and counts if those overlap the period. Where two
   routes fit equally well, only one is reported.
+- The 20 seconds that `far_side` needs apply to two fixes if any of the time between them is in the period.
+  They don't if the later fix is at the period's very start, or the earlier one at its very end.
 - Evidence is worked out afresh each time. A late log doesn't undo a naming, or reopen a claim that had no
   truck, but a dispatcher can still name one for that claim.
 - A dispatcher can't find that there's no truck while one is likely, unless a supervisor has released it.

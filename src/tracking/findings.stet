@@ -28,11 +28,11 @@ pub data Gap is Json { from: Moment, to: Moment, kind: GapKind }
 
 // The strongest case against a truck comes first.
 pub type Verdict =
-  | likely  // It passed with the object on its right, and its blade may have been down.
-  | blade_up  // It passed with the object on its right, but only with its blade up.
-  | unknown  // It wasn't seen to do either, but its log has a gap.
-  | nearby  // Its log is whole, but once it came near enough to pass unseen between two fixes.
-  | far_side  // Its log is whole, and each time it came near it passed with the object on its left.
+  | likely     // It passed with the object on its right, and its blade may have been down.
+  | blade_up   // It passed with the object on its right, but only with its blade up.
+  | unknown    // It wasn't seen to do either, but its log has a gap.
+  | nearby     // Its log is whole, but once it came near enough to pass unseen between two fixes.
+  | far_side   // Its log is whole, and dense each time it came near. It had the object on its left.
   | elsewhere  // Its log is whole, and it was never within reach.
 
 pub Verdict is Json
@@ -45,6 +45,10 @@ pub data Scene { location: Position, placement: Placement, network: Network, gat
 // How much of a log to look at on each side of a period. The fit needs it to tell which way a truck
 // was going as the period began or ended.
 pub const margin = 10m
+
+// The fit takes the shortest way between two fixes, so it can miss a pass. To clear a truck as
+// `far_side`, its fixes have to be at most this far apart wherever it was within reach.
+const max_dense_interval = 20s
 
 // Whether a truck was within reach, during a period, between fixes that are over 20 seconds apart.
 spec fn Scene.is_sparse_leg(self, first: Fix, second: Fix, period: Period) -> Bool {
@@ -80,17 +84,18 @@ pub fn Scene.examine(self, log: [Fix], period: Period) -> Finding {
     .map(crossing => @pass_at(log, crossing))
     .filter(pass => pass.from < period.to and pass.to >= period.from)
   silent = silences(log, period)
-  (doubtful, visits) = @check_legs(log, fitted.is_fitted, period)
+  Legs { doubtful, visits, is_dense } = @check_legs(log, fitted.is_fitted, period)
   has_gaps = not silent.is_empty() or not doubtful.is_empty()
-  verdict = verdict_on(passes, has_gaps, visits)
+  verdict = verdict_on(passes, has_gaps, visits, is_dense)
   gaps = silent.map(gap => Gap { from: gap.from, to: gap.to, kind: :silent }) + doubtful
   Finding { verdict, passes, gaps: gaps.sorted_by(gap => gap.from) }
 }
 
-fn verdict_on(passes: [Pass], has_gaps: Bool, visits: [Period]) -> Verdict {
+fn verdict_on(passes: [Pass], has_gaps: Bool, visits: [Period], is_dense: Bool) -> Verdict {
   if passes.any(pass => pass.side is :right and pass.blade is not :up) { return :likely }
   if passes.any(pass => pass.side is :right) { return :blade_up }
   if has_gaps { return :unknown }
+  if not is_dense { return :nearby }
 
   // A pass on the far side says nothing about another time that the truck came near.
   if visits.any(visit => passes.all(pass => pass.to <= visit.from or pass.from >= visit.to)) {
@@ -113,22 +118,31 @@ fn Scene.pass_at(self, log: [Fix], crossing: Crossing) -> Pass {
   }
 }
 
-// Looks at each pair of fixes in the period that has no silence between them. Returns the gaps
-// among those, and the truck's visits, which are the times when it was within reach of the site.
-fn Scene.check_legs(
-  self,
-  log: [Fix],
-  is_fitted: [Bool],
-  period: Period,
-) -> (List<Gap>, List<Period>) {
-  var gaps = List<Gap>(), visits = List<Period>()
+// What the legs of a log show. A leg is the time between one fix and the next.
+data Legs {
+  doubtful: List<Gap>,   // the gaps, apart from silences
+  visits: List<Period>,  // the times when the truck was within reach of the site
+  is_dense: Bool,        // whether every leg within reach is at most `max_dense_interval`
+}
+
+// Looks at each leg that overlaps the period.
+fn Scene.check_legs(self, log: [Fix], is_fitted: [Bool], period: Period) -> Legs {
+  claim if result.is_dense {
+    every i in 1..log.size { not @is_sparse_leg(log[i - 1], log[i], period) }
+  }
+
+  var gaps = List<Gap>(), visits = List<Period>(), is_dense = true
   for i in 1..log.size {
-    (first, second) = (log[i - 1], log[i])
-    if second.at - first.at > max_silence or second.at <= period.from or first.at >= period.to {
-      continue
+    invariant if is_dense {
+      every j in 1..i { not @is_sparse_leg(log[j - 1], log[j], period) }
     }
 
+    (first, second) = (log[i - 1], log[i])
+    if second.at <= period.from or first.at >= period.to { continue }
+
     is_near = could_visit(first, second, @location, @placement.setback)
+    if is_near and second.at - first.at > max_dense_interval { is_dense = false }
+    if second.at - first.at > max_silence { continue }
     if is_near {
       add_visit(edit visits, Period { from: first.at, to: second.at })
     }
@@ -149,7 +163,7 @@ fn Scene.check_legs(
     }
   }
 
-  (gaps, visits)
+  Legs { doubtful: gaps, visits, is_dense }
 }
 
 // A short break doesn't end a visit, since a rough log flickers in and out of reach.

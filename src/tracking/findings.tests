@@ -64,9 +64,71 @@ test "a whole log clears a truck only if it was out of reach" {
 test "a pass on the far side doesn't clear a truck that came near again later" {
   // It goes west past the site, turns, comes back to within 200 meters, and turns away again.
   xs = [300, -300, -900, -1500, -1900, -2200, -1900, -1500, -900, -500, -200, -500]
-  log = List.filled_by(xs.size, i => fix(i * 40, xs[i], 0))
+
+  // Those are 40 seconds apart, and it also logs halfway between them.
+  log = List.filled_by(2 * xs.size - 1, i => fix(i * 20, (xs[i / 2] + xs[(i + 1) / 2]) / 2, 0))
   expect examined(log, until: 200).verdict == :far_side
   expect examined(log, until: 440).verdict == :nearby
+}
+
+// The object is south of Main at 3000 meters, so on a westbound truck's left.
+fn examined_on_main(log: [Fix], period: Period = seconds(0, 420)) -> Finding {
+  main_road = road([(-9000, 0), (-100, 0), (100, 0), (9000, 0)])
+  crescent = road([(-100, 0), (-100, 100), (100, 100), (100, 0)])
+  scene_at(at(3000, -6), [main_road, crescent]).examine(log, period)
+}
+
+// The truck is level with that object at 210 seconds. It logs nothing at the `lost` times.
+fn westbound(interval: Int, until: Int = 420, lost: [Int] = []) -> List<Fix> {
+  times = List.filled_by(until / interval + 1, i => i * interval)
+  times.filter(time => not lost.has(time)).map(time => fix(time, 5100 - 10 * time, 0))
+}
+
+fn passed_on_left(verdict: Verdict, from: Int, to: Int) -> Finding {
+  pass = Pass {
+    from: second(from),
+    to: second(to),
+    direction: :backward,
+    heading: :west,
+    side: :left,
+    blade: :down,
+  }
+
+  Finding { verdict, passes: [pass], gaps: [] }
+}
+
+test "a pass on the far side clears a truck that logs every 20 seconds, but not any less often" {
+  expect examined_on_main(westbound(20)) == passed_on_left(:far_side, 200, 220)
+  expect examined_on_main(westbound(21)) == passed_on_left(:nearby, 189, 210)
+
+  var late = westbound(20)
+  late[9].at += 1ms
+  expect examined_on_main(late) == passed_on_left(:nearby, 200, 220)
+}
+
+test "lost fixes stop a truck being cleared only where it was within reach" {
+  expect examined_on_main(westbound(20, lost: [each(180, 240)]))
+    == passed_on_left(:nearby, 200, 220)
+  expect examined_on_main(westbound(20, lost: [20, 40])) == passed_on_left(:far_side, 200, 220)
+}
+
+test "lost fixes stop a truck being cleared only if they reach into the period" {
+  log = westbound(20, lost: [180, 240])
+  expect examined_on_main(log, seconds(200, 220)) == passed_on_left(:far_side, 200, 220)
+  for period in [seconds(199, 220), seconds(200, 221)] {
+    expect examined_on_main(log, period) == passed_on_left(:nearby, 200, 220)
+  }
+}
+
+test "no other verdict needs a fix every 20 seconds" {
+  expect examined_on_main(westbound(60, until: 360)).verdict == :unknown
+  for (blade, verdict) in [(Blade.down, Verdict.likely), (Blade.up, Verdict.blade_up)] {
+    eastbound = List.filled_by(8, i => fix(i * 60, 900 + i * 600, 0, blade))
+    expect examined_on_main(eastbound).verdict == verdict
+  }
+
+  parked = List.filled_by(5, i => fix(i * 120, -5000, 0))
+  expect examined_on_main(parked).verdict == :elsewhere
 }
 
 test "a silence leaves a truck in doubt, however far away it seems to have been" {
