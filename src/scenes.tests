@@ -69,7 +69,10 @@ pub fn set_up_county() -> County {
 fn load_map(admin: TestClient) {
   load_road(admin, "oak", "Oak Road", [(-9000, 0), (9000, 0)])
   for (number, north) in [(12, -5), (13, 5)] {
-    load_property(admin, "oak-{number}", "{number} Oak Road", Site { road: "oak", location: at(0, north) })
+    load_property(admin, "oak-{number}", "{number} Oak Road", Site {
+      road: "oak",
+      location: at(0, north),
+    })
   }
 }
 
@@ -94,7 +97,12 @@ pub fn report_body(property: Str = "oak-12", kind: Str = "mailbox", until: Int =
 }
 
 // Returns the new claim's path.
-pub fn file_claim(resident: TestClient, property: Str = "oak-12", kind: Str = "mailbox", until: Int = 200) -> Text {
+pub fn file_claim(
+  resident: TestClient,
+  property: Str = "oak-12",
+  kind: Str = "mailbox",
+  until: Int = 200,
+) -> Text {
   id = resident.post("/claims", report_body(property, kind, until)).text_at("id")
   "/claims/{id}"
 }
