@@ -33,8 +33,9 @@ pub fn grounds_for(proposal: Proposal, examination: Examination) -> Grounds {
       and verdict is not :elsewhere
   }
 
-  // A gap never shields a truck.
-  claim if verdict is :unknown and proposal.direction == near_side and proposal.note is not none {
+  // Neither a gap nor a log that's too sparse to clear a truck ever shields it.
+  spec is_in_doubt = verdict is :unknown | :nearby
+  claim if is_in_doubt and proposal.direction == near_side and proposal.note is not none {
     succeeds
   }
 
