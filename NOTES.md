@@ -1,20 +1,7 @@
 # Notes
 
 ## Open questions
-SPEC.md is a short brief, so these were decided without the county.
-
-- **What is one damaged object?** It's the mailbox, or the fence, of one property in the county's
-  register. Two mailboxes at one address count as one, and a fence that two properties share counts
-  once for each. The adjuster has to check that the claimant owns it.
-- **Can a plow do damage on its left?** Traffic is taken to keep right, and plows to throw snow to the
-  right. A pass with the object on the truck's left never makes it likely, even on a one-way road.
-- **What if an operator never answers?** After 10 days, silence is treated like a contest: it goes to
-  a supervisor, and the adjuster may settle.
-- **What does the schedule pay?** The brief gives no amounts, so the county enters them: a limit for a
-  mailbox, and a rate per foot and a limit for a fence. There's no deadline for filing.
-- **How rough is a log?** A position is taken to be within 60 m of the truck, and a truck to go no
-  faster than 35 m/s (78 mph). More than two minutes between positions is a gap. These haven't been
-  tried on real plow logs.
+None.
 
 ## Rules that must always hold
 1. A gap in a truck's log is never taken as proof that it didn't pass.
@@ -29,6 +16,17 @@ SPEC.md is a short brief, so these were decided without the county.
    during the period.
 
 ## Other rules
+- One damaged object is the mailbox, or the fence, of one property in the county's register. Two mailboxes
+  at one address count as one, and a fence that two properties share counts once for each. The adjuster has
+  to check that the claimant owns it.
+- A plow does damage only on its right, since traffic keeps right and plows throw snow that way. A pass with
+  the object on the truck's left never makes it likely, even on a one-way road.
+- After 10 days, an operator's silence is treated like a contest: it goes to a supervisor, and the adjuster
+  may settle.
+- The county enters the schedule's amounts: a limit for a mailbox, and a rate per foot and a limit for a
+  fence. There's no deadline for filing.
+- A position is taken to be within 60 m of the truck, and a truck to go no faster than 35 m/s (78 mph). More
+  than two minutes between positions is a gap. These figures haven't been tried on real plow logs.
 - Anyone may sign up, and claim for any property. An account has one job, and can't be deleted.
 - A claim's period has to be in the past, and within its storm's. A storm lasts at most 31 days, and
   once it has claims it can only grow.
