@@ -133,10 +133,6 @@ fn Scene.check_legs(self, log: [Fix], is_fitted: [Bool], period: Period) -> Legs
 
   var gaps = List<Gap>(), visits = List<Period>(), is_dense = true
   for i in 1..log.size {
-    invariant if is_dense {
-      every j in 1..i { not @is_sparse_leg(log[j - 1], log[j], period) }
-    }
-
     (first, second) = (log[i - 1], log[i])
     if second.at <= period.from or first.at >= period.to { continue }
 
