@@ -50,12 +50,32 @@ pub const margin = 10m
 // `far_side`, its fixes have to be at most this far apart wherever it was within reach.
 const max_dense_interval = 20s
 
-// Whether a truck was within reach, during a period, between fixes that are over 20 seconds apart.
+// Whether any of the time between two fixes is in a period.
+spec fn is_during(first: Fix, second: Fix, period: Period) -> Bool {
+  first.at < period.to and second.at > period.from
+}
+
+// Whether a truck was within reach between two fixes, during a period.
+spec fn Scene.is_near_leg(self, first: Fix, second: Fix, period: Period) -> Bool {
+  is_during(first, second, period) and could_visit(first, second, @location, @placement.setback)
+}
+
+// The same, between fixes that are over 20 seconds apart.
 spec fn Scene.is_sparse_leg(self, first: Fix, second: Fix, period: Period) -> Bool {
-  first.at < period.to
-    and second.at > period.from
-    and second.at - first.at > 20s
-    and could_visit(first, second, @location, @placement.setback)
+  @is_near_leg(first, second, period) and second.at - first.at > 20s
+}
+
+// Whether two fixes that have no silence between them still can't be trusted, during a period.
+spec fn Scene.is_doubtful_leg(
+  self,
+  first: Fix,
+  second: Fix,
+  is_fitted: Bool,
+  period: Period,
+) -> Bool {
+  is_during(first, second, period)
+    and second.at - first.at <= 120s
+    and (is_jump(first, second) or (@is_near_leg(first, second, period) and not is_fitted))
 }
 
 // The log is in order of time, and no two of its fixes have the same time.
@@ -68,13 +88,32 @@ pub fn Scene.examine(self, log: [Fix], period: Period) -> Finding {
     every i in 1..log.size { not @is_sparse_leg(log[i - 1], log[i], period) }
   }
 
+  // A jump is a gap too, and so is a stretch within reach that wasn't fitted to the roads.
+  spec is_fitted = fit(@network, @gate, log).is_fitted
+  claim every i in 1..log.size {
+    if @is_doubtful_leg(log[i - 1], log[i], is_fitted.get(i) else false, period) {
+      not result.gaps.is_empty()
+    }
+  }
+
+  claim if not result.gaps.is_empty() { result.verdict is :likely | :blade_up | :unknown }
+
+  // A truck that's `elsewhere` was never within reach.
+  claim if result.verdict is :elsewhere {
+    result.passes.is_empty()
+      and every i in 1..log.size { not @is_near_leg(log[i - 1], log[i], period) }
+  }
+
   // The side of the road and the direction of travel always count.
   claim (result.verdict is :likely) == result.passes.any(pass => {
     ((@placement.side is :right) == (pass.direction is :forward)) and pass.blade is not :up
   })
 
-  claim if result.verdict is :blade_up {
-    result.passes.any(pass => (@placement.side is :right) == (pass.direction is :forward))
+  claim (result.verdict is :likely | :blade_up)
+    == result.passes.any(pass => (@placement.side is :right) == (pass.direction is :forward))
+
+  claim every pass in result.passes {
+    (pass.side is :right) == ((@placement.side is :right) == (pass.direction is :forward))
   }
 
   claim every pass in result.passes { pass.from < period.to and pass.to >= period.from }
@@ -92,6 +131,8 @@ pub fn Scene.examine(self, log: [Fix], period: Period) -> Finding {
 }
 
 fn verdict_on(passes: [Pass], has_gaps: Bool, visits: [Period], is_dense: Bool) -> Verdict {
+  claim if result is :elsewhere { is_dense and visits.is_empty() and passes.is_empty() }
+
   if passes.any(pass => pass.side is :right and pass.blade is not :up) { return :likely }
   if passes.any(pass => pass.side is :right) { return :blade_up }
   if has_gaps { return :unknown }
@@ -129,6 +170,16 @@ data Legs {
 fn Scene.check_legs(self, log: [Fix], is_fitted: [Bool], period: Period) -> Legs {
   claim if result.is_dense {
     every i in 1..log.size { not @is_sparse_leg(log[i - 1], log[i], period) }
+  }
+
+  claim if result.is_dense and result.visits.is_empty() {
+    every i in 1..log.size { not @is_near_leg(log[i - 1], log[i], period) }
+  }
+
+  claim if result.doubtful.is_empty() {
+    every i in 1..log.size {
+      not @is_doubtful_leg(log[i - 1], log[i], is_fitted.get(i) else false, period)
+    }
   }
 
   var gaps = List<Gap>(), visits = List<Period>(), is_dense = true

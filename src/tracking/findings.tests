@@ -177,3 +177,37 @@ test "a truck that really passed on the object's side is never cleared, however 
     }
   }
 }
+
+// How long after the fix before it a fix comes, and whether it's 10 km from where the truck is.
+data Report { after: Delay, is_wild: Bool }
+type Delay = Int where 1 <= it <= 5
+
+test "the gaps that are listed are just the silences and the jumps, for a truck that's far away" (
+  reports: List<Report>,
+) {
+  var log: List<Fix> = [fix(-30, 0, 20_000)], kinds = Map<Int, GapKind?>()
+  var time = -30, was_wild = false
+  for report in reports {
+    wait = report.after * 30
+    kind: GapKind? = if wait > 120 {
+      :silent
+    } else if report.is_wild != was_wild {
+      :jumped
+    } else {
+      none
+    }
+
+    for covered in time..time + wait by 30 { kinds[covered] = kind }
+    (time, was_wild) = (time + wait, report.is_wild)
+    log.push(fix(time, 0, if report.is_wild { 30_000 } else { 20_000 }))
+  }
+
+  finding = examined(log, until: 300)
+  for start in -60..360 by 30 {
+    expected: GapKind? = if 0 <= start < 300 { kinds.get(start) else some(:silent) } else { none }
+    listed = finding.gaps.first_where(gap => gap.from <= second(start) < gap.to)
+    expect listed?.kind == expected
+  }
+
+  expect finding.verdict == if finding.gaps.is_empty() { :elsewhere } else { :unknown }
+}
