@@ -1,5 +1,7 @@
 // What a log can't tell. None of this depends on the map, or on fitting a log to it.
-import ./geo { Position }
+part proofs/gaps
+
+import ./geo { Point, Position, detour_is_no_shorter, origin }
 import ./logs { Fix }
 import ./period { Period }
 
@@ -53,12 +55,23 @@ pub fn silences(log: [Fix], period: Period) -> List<Period> {
 
 // Whether two fixes are too far apart for both to be right.
 pub fn is_jump(first: Fix, second: Fix) -> Bool {
+  // It would have had to go over 35 m/s, even if each fix were 60 m out.
+  spec seconds = (second.at - first.at).float_seconds()
+  claim result == (first.position.distance_to(second.position) > 35.0 * seconds + 120.0)
+
   first.position.distance_to(second.position) > reach(second.at - first.at)
 }
 
 // Whether a truck had time, between two fixes, to come within `radius` meters of a place. It goes
 // by straight lines, so that a road that's missing from the map can't clear a truck.
 pub fn could_visit(first: Fix, second: Fix, place: Position, radius: F64) -> Bool {
+  // It could at 35 m/s, if each fix were 60 m out. proofs/gaps.stet shows that this misses no
+  // visit.
+  spec seconds = (second.at - first.at).float_seconds()
+  claim result
+    == (place.distance_to(first.position) + place.distance_to(second.position) - 2.0 * radius
+      <= 35.0 * seconds + 120.0)
+
   by_way_of_place = place.distance_to(first.position) + place.distance_to(second.position)
   by_way_of_place - 2.0 * radius <= reach(second.at - first.at)
 }

@@ -1,4 +1,6 @@
 // Positions on the Earth, and flat geometry around one of them.
+part proofs/geo
+
 import json { Json }
 
 pub type Latitude = F64 where -90.0 <= it <= 90.0
