@@ -39,6 +39,8 @@ None.
 - A site is 1 to 100 m from its road's center line. A claim starts with its property's site, which a
   dispatcher can correct while no truck is named. If the map changes so that a site no longer fits, its
   evidence gets 409.
+- A site doesn't fit where its road is drawn over itself the other way, as when a dead end is drawn out
+  and back. Neither direction is the near side there, so it gets `side_unclear` until the road is redrawn.
 - Roads, properties, trucks and operators can be replaced, but not removed.
 - A fix can be sent again, but not changed or removed, or be over ten minutes in the future. A log holds
   1,200 fixes for each ten minutes, and is read a day at a time.

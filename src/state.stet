@@ -214,8 +214,10 @@ pub fn State.place(self, site: Site) -> Placement {
     fail match reason {
       :far_from_road =>
         error.conflict("The site is over 100 m from its road.", code: "far_from_road")
-      :side_unclear =>
-        error.conflict("The site is on its road's center line.", code: "side_unclear")
+      :side_unclear => error.conflict(
+        "The site is on its road's center line, or the road is drawn over itself there.",
+        code: "side_unclear",
+      )
     }
   }
 }

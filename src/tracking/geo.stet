@@ -49,6 +49,8 @@ pub fn Line.point_at(self, fraction: F64) -> Point {
 // Where a line comes nearest to a point: how far along it, from 0 to 1, and how far from the point.
 pub data Nearest { fraction: F64, distance: F64 }
 
+pub fn Nearest.is_between_ends(self) -> Bool { 0.0 < @fraction < 1.0 }
+
 pub fn Line.nearest_to(self, point: Point) -> Nearest {
   (dx, dy) = (@end.x - @start.x, @end.y - @start.y)
   projected = ((point.x - @start.x) * dx + (point.y - @start.y) * dy) / (dx * dx + dy * dy)

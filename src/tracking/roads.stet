@@ -65,6 +65,9 @@ pub type Misplaced = far_from_road | side_unclear
 const max_setback = 100.0
 const min_setback = 1.0
 
+// Distances that differ by no more than this many meters count as equal.
+const tie = 0.001
+
 pub fn Road.place(self, location: Position) -> Placement {
   lines = @segments(location).map(segment => segment.line)
   segment = lines.find_min_by(line => line.nearest_to(origin).distance)
@@ -72,20 +75,48 @@ pub fn Road.place(self, location: Position) -> Placement {
   nearest = lines[segment].nearest_to(origin)
   if nearest.distance > max_setback { fail Misplaced.far_from_road }
 
-  // Outside a bend, two pieces are equally near. At a sharp one, either alone can give the wrong
-  // side.
-  offsets = lines
-    .filter(line => line.nearest_to(origin).distance.is_near(nearest.distance, 0.001))
-    .map(line => line.offset_of(origin))
-  if offsets.all(offset => offset.abs() < min_setback) { fail Misplaced.side_unclear }
-
+  tied = lines.filter(line => line.nearest_to(origin).distance.is_near(nearest.distance, tie))
   Placement {
     segment,
     fraction: nearest.fraction,
     setback: nearest.distance,
-    side: if offsets.sum() > 0.0 { :right } else { :left },
+    side: if nearest.is_between_ends() {
+      side_beside(lines[segment], tied)
+    } else {
+      side_at_bend(tied)
+    },
     heading: lines[segment].heading(),
   }
+}
+
+// The origin's side of a piece that it's beside. `tied` are the pieces that are as near to it. If
+// one runs the other way, as where a road is drawn out and back, neither direction is the near
+// side.
+fn side_beside(piece: Line, tied: [Line]) -> Side {
+  offset = piece.offset_of(origin)
+  is_retraced = tied.any(line => {
+    line.nearest_to(origin).is_between_ends() and line.offset_of(origin) * offset < 0.0
+  })
+
+  if is_retraced { fail Misplaced.side_unclear }
+  if offset >= min_setback {
+    :right
+  } else if offset <= -min_setback {
+    :left
+  } else {
+    fail Misplaced.side_unclear
+  }
+}
+
+// Outside a bend, two pieces are equally near. At a sharp one, either alone can give the wrong
+// side. If they cancel out, the road turns straight back.
+fn side_at_bend(tied: [Line]) -> Side {
+  offsets = tied.map(line => line.offset_of(origin))
+  if offsets.all(offset => offset.abs() < min_setback) or offsets.sum().abs() <= tie {
+    fail Misplaced.side_unclear
+  }
+
+  if offsets.sum() > 0.0 { :right } else { :left }
 }
 
 pub fn Placement.heading_when_going(self, direction: Direction) -> Heading {
