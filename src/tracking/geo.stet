@@ -58,8 +58,30 @@ pub fn Line.nearest_to(self, point: Point) -> Nearest {
   Nearest { fraction, distance: @point_at(fraction).distance_to(point) }
 }
 
+// Whether a point is near enough to be on the Earth's flat map.
+pub spec fn Point.is_on_map(self) -> Bool { @x.abs() <= 1e8 and @y.abs() <= 1e8 }
+
+// Whether a line is on that map, and at least a millimeter long.
+pub spec fn Line.is_measurable(self) -> Bool {
+  @start.is_on_map() and @end.is_on_map() and @length() >= 0.001
+}
+
+// Whether a point is on the right of someone going from start to end. Going east, with x growing,
+// that's where y is less.
+pub spec fn Line.has_on_right(self, point: Point) -> Bool {
+  (point.y - @start.y) * (@end.x - @start.x) < (point.x - @start.x) * (@end.y - @start.y)
+}
+
+pub spec fn Line.has_on_left(self, point: Point) -> Bool {
+  (point.y - @start.y) * (@end.x - @start.x) > (point.x - @start.x) * (@end.y - @start.y)
+}
+
 // How far a point is to the right of someone going from start to end. It's negative on their left.
 pub fn Line.offset_of(self, point: Point) -> F64 {
+  spec is_measurable = @is_measurable() and point.is_on_map()
+  claim if is_measurable and result >= 1.0 { @has_on_right(point) }
+  claim if is_measurable and result <= -1.0 { @has_on_left(point) }
+
   (dx, dy) = (@end.x - @start.x, @end.y - @start.y)
   ((point.x - @start.x) * dy - (point.y - @start.y) * dx) / @length()
 }

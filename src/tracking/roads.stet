@@ -69,6 +69,19 @@ const min_setback = 1.0
 const tie = 0.001
 
 pub fn Road.place(self, location: Position) -> Placement {
+  // Unless it's off the end of its piece of road, a site is on the side that a driver there sees.
+  spec pieces = @segments(location)
+  claim if succeeds {
+    pieces.get(result.segment) is some(piece)
+      and if 0.0 < result.fraction < 1.0 and piece.line.is_measurable() {
+        if result.side is :right {
+          piece.line.has_on_right(origin)
+        } else {
+          piece.line.has_on_left(origin)
+        }
+      }
+  }
+
   lines = @segments(location).map(segment => segment.line)
   segment = lines.find_min_by(line => line.nearest_to(origin).distance)
     else panic("a road has two different points")
