@@ -53,6 +53,8 @@ None.
   They don't if the later fix is at the period's very start, or the earlier one at its very end.
 - Evidence is worked out afresh each time. A late log doesn't undo a naming, or reopen a claim that had no
   truck, but a dispatcher can still name one for that claim.
+- A naming's direction is by the road as it was drawn then, and isn't changed if it's redrawn. A
+  confirmation that's under way as the road is redrawn may get 409 `road_redrawn`, and can be sent again.
 - A dispatcher can't find that there's no truck while one is likely, unless a supervisor has released it.
   A released truck can't be named again for that claim.
 - An operator may still answer after its ten days, until a supervisor rules. An acceptance or an upheld

@@ -1,9 +1,11 @@
 // How a stored claim may change, whichever route changes it. `State.rules` applies these to the
 // claim as it was and as it would be saved. They're written apart from Case's own methods, which
 // they check.
-import ./cases { Case, Payment }
+import ./cases { Case, Naming, Payment }
+import ./fleet { Truck }
 import ./jobs { Job }
 import ./schedule { Schedule }
+import ./tracking/roads { Road, Site }
 
 pub fn is_new_from(case: Case, member: Str) -> Bool {
   case.claimant == member
@@ -30,6 +32,25 @@ pub fn is_within_schedule(case: Case, payment: Payment, schedule: Schedule) -> B
         and amount <= schedule.fence_per_foot * feet
         and amount <= schedule.fence_limit
     }
+}
+
+// The naming that a change makes, if it makes one. An answer or a ruling only passes one on.
+pub fn new_naming(was: Case, case: Case) -> Naming? {
+  naming = try case.responsibility.naming()
+  if was.responsibility.naming() == naming and was.site == case.site { none } else { naming }
+}
+
+// `road` is the site's. A site on the right of a truck going forward is on the left of one going
+// backward.
+pub fn is_on_near_side(naming: Naming, site: Site, road: Road) -> Bool {
+  side = road.place(site.location).side catch _ { return false }
+  (naming.grounds.direction is :forward) == (side is :right)
+    and naming.grounds.verdict is not :far_side | :elsewhere
+}
+
+// `truck` is the one that's named.
+pub fn asks_its_operator(naming: Naming, truck: Truck, now: Moment) -> Bool {
+  naming.operator == truck.operator and naming.answer_by == now + 240h
 }
 
 // A claim isn't settled while it's with a dispatcher for the first time, or while its first

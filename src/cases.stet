@@ -8,7 +8,7 @@ import ./refusals { Refusal }
 import ./schedule { Assessment, Dollars, ObjectKind, Schedule }
 import ./text { Label, Name, Note }
 import ./tracking/period { Period }
-import ./tracking/roads { Site }
+import ./tracking/roads { Placement, Site }
 
 // Who to pay, and how to reach them.
 pub data Payee is Json { name: Name, contact: Name }
@@ -110,15 +110,18 @@ fn Case.check_unnamed(self) {
   if @responsibility.naming() is not none { fail Refusal.already_named }
 }
 
+// `placement` is the site's, on the map as it is now.
 pub fn Case.confirm(
   edit self,
   proposal: Proposal,
   operator: Label,
   examination: Examination,
+  placement: Placement,
   now: Moment,
 ) {
   @check_unnamed()
   if examination.site != @site { fail Refusal.site_moved }
+  if examination.placement != placement { fail Refusal.road_redrawn }
   if @released.has(proposal.truck) { fail Refusal.truck_released }
   grounds = grounds_for(proposal, examination)
   @responsibility =

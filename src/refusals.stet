@@ -5,6 +5,7 @@ pub table Refusal | message: Literal {
   closed          | "The claim is closed."
   already_named   | "A truck has already been named."
   site_moved      | "The site has just been corrected. Look at the evidence again."
+  road_redrawn    | "The site's road has just been redrawn. Look at the evidence again."
   wrong_side      | "Going that way, the truck had the object on its left."
   truck_elsewhere | "The truck's log is whole, and shows that it was elsewhere."
   needs_direction | "The log shows no such pass, so say which way the truck went."

@@ -128,6 +128,25 @@ pub State is saved_state.Stored {
     kept_final = tx.keeps_rule("a settlement never changes", is_final)
     proved require kept_final
 
+    is_near_side = after.all_edited_cases(before, (was, case) => {
+      naming = case_rules.new_naming(was, case) else return true
+      before.roads.get(case.site.road) is some(road)
+        and case_rules.is_on_near_side(naming, case.site, road)
+    })
+
+    kept_near_side =
+      tx.keeps_rule("a truck is named only with the object on its right", is_near_side)
+    proved require kept_near_side
+
+    is_asked = after.all_edited_cases(before, (was, case) => {
+      naming = case_rules.new_naming(was, case) else return true
+      before.trucks.get(naming.truck) is some(truck)
+        and case_rules.asks_its_operator(naming, truck, tx.now)
+    })
+
+    kept_asked = tx.keeps_rule("a named truck's own operator is given ten days", is_asked)
+    proved require kept_asked
+
     has_waited = after.all_edited_cases(
       before,
       (was, case) => case_rules.waits_for_operator(was, case, tx.now),

@@ -28,16 +28,25 @@ fn filed(claimant: Str, property: Str = "oak-12") -> Case {
   })
 }
 
-fn asked(claimant: Str) -> Case {
+const oak = road([(-100, 0), (100, 0)])
+
+// Names a truck without asking whose it is, or what the county's map says.
+fn asked(claimant: Str, drawn: Road = oak, truck: Str = "acme-1", when: Moment = now) -> Case {
   var case = filed(claimant)
-  placement = road([(-100, 0), (100, 0)]).place(case.site.location)
+  placement = drawn.place(case.site.location)
   examination = Examination {
     site: case.site,
     placement,
     finding: Finding { verdict: :likely, passes: [], gaps: [] },
   }
 
-  case.confirm(Proposal { truck: "acme-1", direction: none, note: none }, "acme", examination, now)
+  case.confirm(
+    Proposal { truck, direction: none, note: none },
+    "acme",
+    examination,
+    placement,
+    when,
+  )
   case
 }
 
@@ -64,6 +73,8 @@ fn county_with(case: Case) -> State {
 
   for operator in ["acme", "garage"] { state.jobs.put(operator, :operator(Employer { operator })) }
   state.trucks.put("acme-1", Truck { operator: "acme", retired_at: none })
+  state.trucks.put("garage-1", Truck { operator: "garage", retired_at: none })
+  state.roads.put("oak", oak)
   state.storms.put("feb-1", Storm { name: "A storm", period: seconds(0, 500) })
   state.schedules.put(time.date(second(0)), usual)
   state.cases.put("c", case)
@@ -95,6 +106,26 @@ test "nobody is paid more than the schedule allows, and a settlement never chang
   pay(edit state, "c")
   expect refusal(state, "ada", after => after.cases.put("c", contested("ann")))
     .contains("never changes")
+}
+
+test "a truck is named only with the object on its right, and its own operator gets ten days" {
+  state = county_with(filed("ann"))
+  expect refusal(state, "dana", after => after.cases.put("c", asked("ann"))) == ""
+  for (case, rule) in [
+    (asked("ann", road([(100, 0), (-100, 0)])), "on its right"),
+    (asked("ann", truck: "garage-1"), "own operator"),
+    (asked("ann", truck: "acme-9"), "own operator"),
+    (asked("ann", when: now - 1s), "ten days"),
+    (asked("ann", when: now + 1s), "ten days"),
+  ] {
+    expect refusal(state, "dana", after => after.cases.put("c", case)).contains(rule)
+  }
+}
+
+test "a naming stands, and can be answered, after its road is redrawn the other way" {
+  var state = county_with(asked("ann"))
+  state.roads.put("oak", road([(100, 0), (-100, 0)]))
+  expect refusal(state, "acme", after => after.cases.put("c", contested("ann"))) == ""
 }
 
 test "the operator gets its chance to answer, and its dispute doesn't hold up the resident" {

@@ -23,18 +23,20 @@ pub fn add_routes(edit router: http.Router<Text>) {
 }
 
 // The log is examined before the change, so that other writers don't wait for it. The change then
-// checks that the site is the same.
+// checks that the site, and its place on the road, are the same.
 fn confirm(caller: SignedIn<Text>, request: Request, id: Str, proposal: Proposal) -> Response {
-  (truck, examination) = database.read(request, state => {
+  examination = database.read(request, state => {
     case = access.viewer_for(state, caller).case_to_work_on(state, id, :dispatcher)
-    truck = error.check_field("truck", state.trucks.get(proposal.truck), "isn't registered")
-    (truck, examine_truck(state, case, proposal.truck))
+    _ = error.check_field("truck", state.trucks.get(proposal.truck), "isn't registered")
+    examine_truck(state, case, proposal.truck)
   })
 
   database.write(request, caller, (state, tx) => {
     viewer = access.writer_for(state, tx)
     var case = viewer.case_to_work_on(state, id, :dispatcher)
-    case.confirm(proposal, truck.operator, examination, tx.now) catch refusal {
+    truck = state.trucks.get(proposal.truck) else panic("a truck is never removed")
+    placement = state.place(case.site)
+    case.confirm(proposal, truck.operator, examination, placement, tx.now) catch refusal {
       fail refusal.error()
     }
 

@@ -163,6 +163,28 @@ test "a corrected site is tested afresh, until a truck is named" {
   })
 }
 
+test "a truck isn't confirmed by the old map while its road is redrawn the other way" {
+  with_server(() => {
+    county = set_up_county()
+    drive(county.acme, "acme-1", 10)
+    path = file_claim(sign_up("ann"))
+    confirm = `{"truck":"acme-1"}`
+    _ = simulate(only: [], () => tasks.map_index(2, i => {
+      if i == 0 {
+        return load_road(county.admin, "oak", "Oak Road", [(9000, 0), (-9000, 0)])
+      }
+
+      reply = county.dispatcher.post("{path}/confirm", confirm)
+      if reply.status() == 200 { return }
+      expect reply.text_at("error") == "road_redrawn"
+      retry = county.dispatcher.post("{path}/confirm", confirm)
+      expect retry.text_at("responsibility.grounds.direction") == "backward"
+    }))
+
+    expect county.acme.get(path).text_at("responsibility.grounds.pass.heading") == "east"
+  })
+}
+
 test "a truck isn't confirmed for a site that's moved across the road at the same time" {
   with_server(() => {
     county = set_up_county()
