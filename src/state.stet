@@ -1,4 +1,6 @@
 // The stored data, and the rules that every change has to follow.
+part stored_logs
+
 import error
 import time
 import server/saved_state { Tx }
@@ -79,7 +81,7 @@ pub State is saved_state.Stored {
       roads,
       properties,
       storms,
-      logs: _,
+      logs,
       cases,
       history,
       schedules,
@@ -111,6 +113,19 @@ pub State is saved_state.Stored {
     })
 
     tx.guard_rule("storms don't overlap", are_apart)
+
+    by_keeper = logs.all_changes(before.logs, ((id, _), _, _) => {
+      before.trucks.get(id) is some(truck)
+        and (job is :dispatcher or job.speaks_for(truck.operator))
+    })
+
+    tx.guard_rule("only a dispatcher or its operator adds to a truck's log", by_keeper)
+
+    only_grows = logs.all_changes(before.logs, ((_, start), was, saved) => {
+      saved is some(piece) and is_in_order(start, piece) and keeps_fixes(was else [], piece)
+    })
+
+    tx.guard_rule("a log is in order, and its fixes never change", only_grows)
 
     tx.guard_rule("history is never rewritten", history.all_old_rows(before.history, _ => false))
 
@@ -245,18 +260,6 @@ pub fn State.overlaps_other_storm(self, id: Str, period: Period) -> Bool {
   @storms.all()
     .to_list()
     .any(((other_id, other)) => other_id != id and other.period.overlaps(period))
-}
-
-// A truck's fixes during a period, in order of time.
-pub fn State.log_during(self, truck: Str, period: Period) -> List<Fix> {
-  var fixes = List<Fix>()
-  for piece in @logs.all().from((truck, piece_of(period.from))).before((truck, period.to)) {
-    for fix in piece.value() {
-      if period.from <= fix.at < period.to { fixes.push(fix) }
-    }
-  }
-
-  fixes
 }
 
 // Saves a claim after a step by staff or an operator, and adds the step to its history.

@@ -5,7 +5,7 @@ import ./jobs { Employer }
 import ./naming { Examination, Proposal }
 import ./schedule { Assessment }
 import ./tracking/findings { Finding }
-import ./tracking/sketch { at, road, second, seconds }
+import ./tracking/sketch { at, fix, road, second, seconds }
 
 const usual = Schedule { mailbox_limit: 75, fence_per_foot: 10, fence_limit: 600 }
 const now = second(1000)
@@ -192,4 +192,32 @@ test "the registers, the storms and the history keep their rules" {
   storm = Storm { name: "The same again", period: seconds(499, 900) }
   expect refusal(state, "ada", after => after.storms.put("b", storm)).contains("only a dispatcher")
   expect refusal(state, "dana", after => after.storms.put("b", storm)).contains("overlap")
+}
+
+test "a log only grows, in order, and by a dispatcher or the truck's operator" {
+  var state = county_with(filed("ann"))
+  key: (Text, Moment) = ("acme-1", second(0))
+  (first, middle, last) = (fix(0, 0, 0), fix(5, 50, 0), fix(599, 100, 0))
+  state.logs.put(key, [middle])
+  for member in ["ann", "dana", "ada", "sue", "acme", "garage", "admin"] {
+    expect (refusal(state, member, after => after.logs.put(key, [first, middle, last])) == "")
+      == (member is "dana" | "acme")
+  }
+
+  spoiled: List<List<Fix>> = [
+    [first, last],
+    [Fix { ..middle, blade: :up }],
+    [middle, first],
+    [middle, middle],
+    [fix(-1, 0, 0), middle],
+    [middle, fix(600, 0, 0)],
+  ]
+
+  for piece in spoiled {
+    expect refusal(state, "acme", after => after.logs.put(key, piece)).contains("in order")
+  }
+
+  expect refusal(state, "acme", after => after.logs.remove(key)).contains("never change")
+  expect refusal(state, "acme", after => after.logs.put(("acme-1", second(1)), [middle]))
+    .contains("in order")
 }
