@@ -1,6 +1,7 @@
 // A resident's claim. The code calls it a case, since `claim` is a word of the language.
 import json { Json }
 import server/store
+import ./evidence { RuledOut }
 import ./jobs { Employer, Job }
 import ./naming { Examination, Grounds, Proposal, grounds_for }
 import ./properties { Property }
@@ -84,6 +85,12 @@ pub type Case {
   pub readonly responsibility: Responsibility = :open,
   pub readonly released: List<Text> = [],  // the trucks that a supervisor has released
   pub readonly outcome: Outcome = :pending,
+}
+  // There's no other way to be denied by the logs.
+  claim every method except [deny] { @is_denied_by_logs() == (old self).is_denied_by_logs() }
+
+spec fn Case.is_denied_by_logs(self) -> Bool {
+  @outcome is :denied(denial) and denial.reason is :ruled_out_by_logs
 }
 
 pub Case is store.Row
@@ -208,13 +215,20 @@ pub fn Case.pay(
   @outcome = :paid(Payment { at: now, amount, assessment, schedule })
 }
 
-// `ruled_out_at` is a site for which the logs rule out every truck, if one was found. A duplicate
-// needn't wait for an operator, since nothing that it said could get the claim paid.
-pub fn Case.deny(edit self, take denial: Denial, is_object_paid: Bool, ruled_out_at: Site?) {
+// A duplicate needn't wait for an operator, since nothing that it said could get the claim paid.
+pub fn Case.deny(edit self, take denial: Denial, is_object_paid: Bool, ruled_out: RuledOut?) {
+  // The logs deny a claim only if they were examined for its own site and period.
+  claim if @is_denied_by_logs() and not (old self).is_denied_by_logs() {
+    ruled_out is some(found) and found.site == @site and found.period == @report.period
+  }
+
   if @outcome is not :pending { fail Refusal.closed }
   match denial.reason {
     :already_paid => if not is_object_paid { fail Refusal.not_paid }
-    :ruled_out_by_logs => if ruled_out_at != @site { fail Refusal.not_ruled_out }
+    :ruled_out_by_logs => {
+      found = ruled_out else fail Refusal.not_ruled_out
+      if found.site != @site or found.period != @report.period { fail Refusal.not_ruled_out }
+    }
     :not_plow_damage | :not_eligible => {}
   }
 

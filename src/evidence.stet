@@ -2,16 +2,26 @@
 // from then on.
 import json { Json }
 import ./cases { Case }
+import ./fleet { Truck }
 import ./naming { Examination }
 import ./state { State }
 import ./tracking/findings { Scene, Verdict, margin }
 import ./tracking/fitting { Gate }
+import ./tracking/gaps { could_visit, is_fully_logged, is_jump }
+import ./tracking/geo { Position }
 import ./tracking/logs { Fix }
 import ./tracking/network { Network }
 import ./tracking/period { Period }
+import ./tracking/roads { Site }
 
 // Fails with 409 if the map has changed so that the site is no longer beside its road.
 pub fn scene_of(state: State, case: Case) -> Scene {
+  claim if succeeds {
+    identical(result.location, case.site.location)
+      and state.place(case.site) returns placed
+      and identical(result.placement, placed)
+  }
+
   placement = state.place(case.site)
   var network = Network.around(case.site.location)
 
@@ -26,6 +36,8 @@ pub fn scene_of(state: State, case: Case) -> Scene {
 }
 
 fn log_around(state: State, truck: Str, period: Period) -> List<Fix> {
+  claim state.is_log_of(truck, period, result)
+
   state.log_during(truck, Period { from: period.from - margin, to: period.to + margin })
 }
 
@@ -46,22 +58,21 @@ pub data Summary is Json {
 
 // Every truck that was in service, with the strongest case first.
 pub fn examine_fleet(state: State, case: Case, scene: Scene) -> List<Summary> {
+  spec place = scene.location
+  spec radius = scene.placement.setback
+  claim if result.all(summary => summary.verdict is :elsewhere) {
+    is_fleet_accounted_for(state, place, radius, case.report.period)
+  }
+
   period = case.report.period
   var summaries = List<Summary>()
-  for (id, truck) in state.trucks.all().to_list() {
-    log = log_around(state, id, period)
-    if log.is_empty() and truck.retired_at is some(retired) and retired <= period.from { continue }
-    finding = scene.examine(log, period)
-    nearest = log.map(fix => scene.location.distance_to(fix.position)).min_by(meters => meters)
-    summaries.push(Summary {
-      truck: id,
-      operator: truck.operator,
-      verdict: finding.verdict,
-      blade_down_passes: finding.passes.count(pass => pass.side is :right and pass.blade is :down),
-      nearest_meters: nearest.map(
-        meters => meters.round().to_int() else panic("it's on the Earth")
-      ),
-    })
+  trucks = state.trucks.all().to_list()
+  for done, (id, truck) in trucks {
+    invariant if summaries.all(summary => summary.verdict is :elsewhere) {
+      every row in trucks[..done] { is_accounted_for(state, row.0, row.1, place, radius, period) }
+    }
+
+    if summarize(state, scene, id, truck, period) is some(summary) { summaries.push(summary) }
   }
 
   summaries.sorted_by(summary => {
@@ -69,8 +80,78 @@ pub fn examine_fleet(state: State, case: Case, scene: Scene) -> List<Summary> {
   })
 }
 
+// It's none for a truck that was out of service.
+fn summarize(state: State, scene: Scene, id: Text, truck: Truck, period: Period) -> Summary? {
+  claim if result is none or result?.verdict is some(:elsewhere) {
+    is_accounted_for(state, id, truck, scene.location, scene.placement.setback, period)
+  }
+
+  log = log_around(state, id, period)
+  if log.is_empty() and truck.retired_at is some(retired) and retired <= period.from { return none }
+  finding = scene.examine(log, period)
+  prove if finding.verdict is :elsewhere {
+    is_alibi(log, scene.location, scene.placement.setback, period)
+  }
+
+  nearest = log.map(fix => scene.location.distance_to(fix.position)).min_by(meters => meters)
+  Summary {
+    truck: id,
+    operator: truck.operator,
+    verdict: finding.verdict,
+    blade_down_passes: finding.passes.count(pass => pass.side is :right and pass.blade is :down),
+    nearest_meters: nearest.map(meters => meters.round().to_int() else panic("it's on the Earth")),
+  }
+}
+
+// That the logs rule out every truck, for this site and period. Only `rule_out_fleet` makes one.
+pub type RuledOut { pub readonly site: Site, pub readonly period: Period }
+
 // A pass on the far side isn't enough to refuse a resident, since its direction comes from a fit,
 // which can be wrong. With no trucks in the register there's no evidence either way.
-pub fn rules_out_every_truck(fleet: [Summary]) -> Bool {
-  not fleet.is_empty() and fleet.all(summary => summary.verdict is :elsewhere)
+pub fn rule_out_fleet(state: State, case: Case) -> RuledOut? {
+  claim if succeeds and result is some(found) {
+    identical(found.site, case.site)
+      and state.place(found.site) returns placed
+      and is_fleet_accounted_for(state, found.site.location, placed.setback, found.period)
+  }
+
+  fleet = examine_fleet(state, case, scene_of(state, case))
+  if fleet.is_empty() or fleet.any(summary => summary.verdict is not :elsewhere) { return none }
+  RuledOut { site: case.site, period: case.report.period }
+}
+
+// Whether no truck in the register can have come within `radius` meters of a place in a period.
+spec fn is_fleet_accounted_for(state: State, place: Position, radius: F64, period: Period) -> Bool {
+  every id: Text {
+    if state.trucks.row(id) is some(truck) {
+      is_accounted_for(state, id, truck, place, radius, period)
+    }
+  }
+}
+
+// Its own stored log is an alibi, or it had been retired and logged nothing.
+spec fn is_accounted_for(
+  state: State,
+  id: Text,
+  truck: Truck,
+  place: Position,
+  radius: F64,
+  period: Period,
+) -> Bool {
+  spec was_retired = truck.retired_at is some(retired) and retired <= period.from
+  any log: List<Fix> {
+    state.is_log_of(id, period, log)
+      and (is_alibi(log, place, radius, period) or (was_retired and log.is_empty()))
+  }
+}
+
+// The log has no silence or jump in the period, and never leaves time to get to the place.
+spec fn is_alibi(log: [Fix], place: Position, radius: F64, period: Period) -> Bool {
+  is_fully_logged(log, period) and every i in 1..log.size {
+    (first, second) = (log[i - 1], log[i])
+    if first.at < period.to and second.at > period.from {
+      not could_visit(first, second, place, radius)
+        and not (second.at - first.at <= 120s and is_jump(first, second))
+    }
+  }
 }

@@ -5,7 +5,7 @@ import server/http { Request, Response, SignedIn }
 import server/verbs { Verbs }
 import /src/access
 import /src/cases { Denial, Reason }
-import /src/evidence { examine_fleet, rules_out_every_truck, scene_of }
+import /src/evidence { rule_out_fleet }
 import /src/schedule { Assessment }
 import /src/state { database }
 import /src/text { Note }
@@ -41,18 +41,16 @@ fn pay(caller: SignedIn<Text>, request: Request, id: Str, assessment: Assessment
 data Decision is Json { reason: Reason, note: Note }
 
 fn deny(caller: SignedIn<Text>, request: Request, id: Str, decision: Decision) -> Response {
-  ruled_out_at = database.read(request, state => {
+  ruled_out = database.read(request, state => {
     case = access.viewer_for(state, caller).case_to_work_on(state, id, :adjuster)
-    is_ruled_out = decision.reason is :ruled_out_by_logs
-      and rules_out_every_truck(examine_fleet(state, case, scene_of(state, case)))
-    if is_ruled_out { some(case.site) } else { none }
+    if decision.reason is :ruled_out_by_logs { rule_out_fleet(state, case) } else { none }
   })
 
   database.write(request, caller, (state, tx) => {
     viewer = access.writer_for(state, tx)
     var case = viewer.case_to_work_on(state, id, :adjuster)
     denial = Denial { at: tx.now, reason: decision.reason, note: decision.note }
-    case.deny(denial, state.paid.has(case.report.damage()), ruled_out_at) catch refusal {
+    case.deny(denial, state.paid.has(case.report.damage()), ruled_out) catch refusal {
       fail refusal.error()
     }
 
