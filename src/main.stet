@@ -25,13 +25,13 @@ import ./routes/staff
 import ./routes/storms
 import ./state { admin_role, database }
 
-fn add_routes(edit router: http.Router<Text>) {
+fn add_routes(edit router: http.Router<Text>, has_log_routes: Bool) {
   accounts.add_routes(edit router)
   fleet.add_routes(edit router)
   staff.add_routes(edit router)
   map.add_routes(edit router)
   storms.add_routes(edit router)
-  logs.add_routes(edit router)
+  if has_log_routes { logs.add_routes(edit router) }
   claims.add_routes(edit router)
   evidence.add_routes(edit router)
   dispatch.add_routes(edit router)
@@ -46,7 +46,10 @@ fn sign_in(request: http.SignInRequest) -> auth.SignIn<Text> {
   members.identify_caller(request, database.members())
 }
 
-pub fn main() {
+pub fn main() { serve(has_log_routes: true) }
+
+// Only privacy.tests leaves out the routes for logs, and it says why.
+pub fn serve(has_log_routes: Bool) {
   system.private_file_modes()  // so that this machine's other users can't read what it saves
   host = settings.host("HOST") else "127.0.0.1"
   port = settings.port("PORT") else 8080
@@ -63,7 +66,7 @@ pub fn main() {
         http_config,
         sign_in,
         http.coded_errors,
-        add_routes,
+        router => add_routes(edit router, has_log_routes),
         store: database.upkeep(),
       )
     })
