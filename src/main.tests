@@ -134,8 +134,8 @@ fn file_as(resident: TestClient, name: Str, property: Str, kind: Str) -> Text {
 test "each route keeps residents apart, and out of the staff's work" {
   set_time_limit(10m)
 
-  // Filing works once for each object, which this test can't follow. routes/claims.tests covers it.
-  access_test.run(with_county, set_up_resident, [:untested("POST /claims")])
+  // A payee's name is only text, so a resident may type one that another has used.
+  access_test.run(with_county, set_up_resident, [:shared_input("POST /claims", "name")])
 }
 
 // This fails if a request breaks a rule in state.stet, causes a panic or gets a 500.
