@@ -38,6 +38,20 @@ fn Viewer.runs(self, state: State, truck: Str) -> Bool {
   state.trucks.get(truck) is some(known) and @job.speaks_for(known.operator)
 }
 
+// A claim is seen only by its resident, county staff and the operator that has to answer it. This
+// calls none of the code that it checks.
+pub spec fn may_see(viewer: Viewer, case: Case) -> Bool {
+  case.claimant == viewer.id or match viewer.job {
+    :resident => false
+    :dispatcher | :adjuster | :supervisor => true
+    :operator(employer) => match case.responsibility {
+      :open | :no_truck => false
+      :asked(naming) | :accepted(naming) | :contested(naming) | :upheld(naming) =>
+        naming.operator == employer.operator
+    }
+  }
+}
+
 // How a viewer is concerned with a claim. Staff are only claimants of their own.
 pub type Standing = claimant | county | operator
 
@@ -50,10 +64,14 @@ pub fn Viewer.standing(self, case: Case) -> Standing? {
 
 pub fn Viewer.permit_listing_claims(self) { allow_if(@job is not :resident) }
 
+pub fn Viewer.has_filed(self, case: Case) -> Bool { case.claimant == @id }
+
 pub fn Viewer.may_review(self, case: Case) -> Bool { @standing(case) is some(:county | :operator) }
 
 // A claim that the viewer may not see gets 404, as if it didn't exist.
 pub fn Viewer.case(self, state: State, id: Str) -> Case {
+  claim succeeds == (state.cases.row(id) is some(saved) and may_see(self, saved))
+
   case = error.found(state.cases.get(id))
   if @standing(case) is none { fail error.not_found() }
   case
@@ -61,7 +79,7 @@ pub fn Viewer.case(self, state: State, id: Str) -> Case {
 
 pub fn Viewer.own_case(self, state: State, id: Str) -> Case {
   case = @case(state, id)
-  allow_if(case.claimant == @id)
+  allow_if(@has_filed(case))
   case
 }
 

@@ -10,6 +10,7 @@ import server/http
 import server/members
 import server/saved_state
 import server/saved_state_disk
+import ./privacy
 import ./routes/accounts
 import ./routes/answers
 import ./routes/claims

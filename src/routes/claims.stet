@@ -58,7 +58,9 @@ fn list_own(caller: SignedIn<Text>, request: Request, wanted: Wanted) -> Page<Ca
   database.read(request, state => {
     viewer = access.viewer_for(state, caller)
     own = state.cases.all_with_key(it => it.claimant, caller.id).reversed()
-    Page.of(own.page(wanted.cursor, wanted.limit, (id, case) => view(viewer, id, case)))
+    Page.of(own.page(wanted.cursor, wanted.limit, (id, case) => {
+      if viewer.has_filed(case) { some(view(viewer, id, case)) } else { none }
+    }))
   })
 }
 

@@ -1,6 +1,6 @@
 // What each kind of reader is shown of a claim.
 import json { Json }
-import /src/access { Viewer }
+import /src/access { Viewer, may_see }
 import /src/cases { Case, Outcome, Payee, Responsibility }
 import /src/schedule { Dollars, ObjectKind }
 import /src/tracking/period { Period }
@@ -24,6 +24,16 @@ pub data CaseView is Json {
 }
 
 pub fn view(viewer: Viewer, id: Str, case: Case) -> CaseView {
+  // Every route that shows a claim has to prove this, whether it shows one or a list.
+  proved require may_see(viewer, case)
+
+  // A resident isn't told who was named, and an operator isn't told who is to be paid.
+  spec is_own = case.claimant == viewer.id
+  spec is_operator = not is_own and viewer.job is :operator(_)
+  claim (result.responsibility is none) == is_own
+  claim (result.payee is none) == is_operator
+  claim (result.released_trucks is none) == (is_own or is_operator)
+
   standing = viewer.standing(case) else panic("the claim was found for this viewer")
   report = case.report
   CaseView {
