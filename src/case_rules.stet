@@ -5,6 +5,7 @@ import ./cases { Case, Naming, Payment }
 import ./fleet { Truck }
 import ./jobs { Job }
 import ./schedule { Schedule }
+import ./tracking/period { Period }
 import ./tracking/roads { Road, Site }
 
 pub fn is_new_from(case: Case, member: Str) -> Bool {
@@ -16,6 +17,10 @@ pub fn is_new_from(case: Case, member: Str) -> Bool {
 
 pub fn is_as_filed(was: Case, case: Case) -> Bool {
   case.claimant == was.claimant and case.report == was.report
+}
+
+pub fn is_within(part: Period, whole: Period) -> Bool {
+  part.from >= whole.from and part.to <= whole.to
 }
 
 pub fn keeps_settlement(was: Case, case: Case) -> Bool {

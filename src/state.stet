@@ -114,6 +114,25 @@ pub State is saved_state.Stored {
 
     tx.guard_rule("storms don't overlap", are_apart)
 
+    // With these two as well, each moment of a claim's period is in its own storm and no other.
+    is_in_storm = cases.all_changes(before.cases, (_, was, saved) => match (was, saved) {
+      (none, some(case)) => storms.get(case.report.storm) is some(storm)
+        and case_rules.is_within(case.report.period, storm.period)
+      else => true
+    })
+
+    kept_in_storm = tx.keeps_rule("a claim is filed for a time within its storm", is_in_storm)
+    proved require kept_in_storm
+
+    keeps_claims = storms.all_changes(before.storms, (id, was, saved) => match (was, saved) {
+      (some(earlier), some(storm)) => before.cases.count_by(it => it.storm, id) == 0
+        or case_rules.is_within(earlier.period, storm.period)
+      else => true
+    })
+
+    kept_claims = tx.keeps_rule("a storm that has claims only grows", keeps_claims)
+    proved require kept_claims
+
     by_keeper = logs.all_changes(before.logs, ((id, _), _, _) => {
       before.trucks.get(id) is some(truck)
         and (job is :dispatcher or job.speaks_for(truck.operator))

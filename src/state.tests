@@ -221,3 +221,17 @@ test "a log only grows, in order, and by a dispatcher or the truck's operator" {
   expect refusal(state, "acme", after => after.logs.put(("acme-1", second(1)), [middle]))
     .contains("in order")
 }
+
+test "a claim's period is within its storm, which can't then shrink" {
+  var state = county_with(filed("ann"))
+  (period, holds_claim) =
+    each((seconds(0, 200), true), (seconds(1, 500), false), (seconds(0, 199), false))
+  shrunk = Storm { name: "A storm", period }
+  expect refusal(state, "dana", after => after.storms.put("feb-1", shrunk)).contains("only grows")
+
+  state.cases.clear()
+  expect refusal(state, "dana", after => after.storms.put("feb-1", shrunk)) == ""
+  state.storms.put("feb-1", shrunk)
+  broken = refusal(state, "bo", after => after.cases.put("new", filed("bo")))
+  expect if holds_claim { broken == "" } else { broken.contains("within its storm") }
+}
