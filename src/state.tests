@@ -3,7 +3,7 @@
 import ./cases { Payee, Report }
 import ./jobs { Employer }
 import ./naming { Examination, Proposal }
-import ./schedule { Assessment }
+import ./schedule { Assessment, Usd }
 import ./tracking/findings { Finding }
 import ./tracking/sketch { at, fix, road, second, seconds }
 
@@ -234,4 +234,29 @@ test "a claim's period is within its storm, which can't then shrink" {
   state.storms.put("feb-1", shrunk)
   broken = refusal(state, "bo", after => after.cases.put("new", filed("bo")))
   expect if holds_claim { broken == "" } else { broken.contains("within its storm") }
+}
+
+// Days after the storm's first.
+type Day = Int where -4 <= it <= 4
+
+// The rule on payments calls `schedule_for` too, so it wouldn't notice a slip there.
+test "a storm's schedule is the latest that's dated on or before its first day" (days: List<Day>) {
+  var state = county_with(filed("ann"))
+  midnight = second(-8 * 3_600)
+  start = each(midnight, midnight + 24h - 1ms)
+  state.storms.put("feb-1", Storm {
+    name: "A storm",
+    period: Period { from: start, to: start + 48h },
+  })
+
+  state.schedules.clear()
+  for day in days {
+    state.schedules.put(time.date(midnight + 24h * day), Schedule {
+      ..usual,
+      fence_limit: Usd(100 + day),
+    })
+  }
+
+  latest = days.filter(day => day <= 0).max()
+  expect state.schedule_for("feb-1")?.fence_limit == latest.map(day => Usd(100 + day))
 }
