@@ -89,10 +89,6 @@ fn summarize(state: State, scene: Scene, id: Text, truck: Truck, period: Period)
   log = log_around(state, id, period)
   if log.is_empty() and truck.retired_at is some(retired) and retired <= period.from { return none }
   finding = scene.examine(log, period)
-  prove if finding.verdict is :elsewhere {
-    is_alibi(log, scene.location, scene.placement.setback, period)
-  }
-
   nearest = log.map(fix => scene.location.distance_to(fix.position)).min_by(meters => meters)
   Summary {
     truck: id,

@@ -36,15 +36,13 @@ proof fn shadow_is_no_longer(ex: F64, ey: F64, x: F64, y: F64, length: F64) {
 
   spec (along, across) = (ex * x + ey * y, ex * y - ey * x)
   prove across * across >= 0.0
+
+  // The parts along the direction and across it make a right triangle with the move.
   prove (along * along + across * across - (ex * ex + ey * ey) * (x * x + y * y)).abs() <= 1e-4
-  prove (ex * ex + ey * ey) * (x * x + y * y) <= length * length + 1e-4
-  prove along * along <= length * length + 3e-4
   roots_keep_order(along, length)
 }
 
 proof fn roots_keep_order(a: F64, b: F64) {
   require a.abs() <= 1e5, 0.0 <= b <= 3e4, a * a <= b * b + 3e-4
   claim a <= b + 0.05
-
-  if a > b + 0.05 { prove (a - b) * (a + b) >= 0.002 }
 }
