@@ -111,6 +111,34 @@ test "a truck that plowed a crescent both ways, with a fix each minute, can be m
   })
 }
 
+test "a truck that plowed round the loop at the end of a court can be made to answer" {
+  with_server(() => {
+    county = set_up_county()
+    loop_points = [(0, 500), (12, 488), (24, 500), (12, 512), (0, 500)]
+    load_road(county.admin, "ash", "Ash Court", [(-900, 500), (0, 500)])
+    load_road(county.admin, "ash-loop", "Ash Court", loop_points)
+    load_property(county.admin, "ash-1", "1 Ash Court", Site {
+      road: "ash-loop",
+      location: at(22, 490),
+    })
+
+    // It goes counterclockwise, with the mailbox on its right, and logs where it is every second.
+    way_in = List.filled_by(100, i => (i * 5 - 500, 500))
+    round = List.filled_by(16, i => {
+      ((x0, y0), (x1, y1)) = (loop_points[i / 4], loop_points[i / 4 + 1])
+      (x0 + (x1 - x0) * (i % 4) / 4, y0 + (y1 - y0) * (i % 4) / 4)
+    })
+
+    points = way_in + round + [(0, 500)] + way_in.reversed()
+    log = List.filled_by(points.size, i => fix(i, points[i].0, points[i].1))
+    upload_log(county.acme, "acme-1", log)
+
+    path = file_claim(sign_up("ann"), "ash-1")
+    body = `{"truck":"acme-1","direction":"forward","note":"It's their route."}`
+    expect county.dispatcher.post("{path}/confirm", body).status() == 200
+  })
+}
+
 test "a dispatcher can't confirm a truck for their own claim, or a withdrawn one" {
   with_server(() => {
     (county, ann) = (set_up_county(), sign_up("ann"))
