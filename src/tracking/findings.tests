@@ -1,6 +1,6 @@
 import ./roads { Road }
 import ./sketch { at, fix, road, second, seconds }
-import ./town_drives { Turn, drive_through_town, town }
+import ./town_drives { Turn, drive_along, drive_through_town, town }
 
 const oak = road([(-9000, 0), (9000, 0)])
 
@@ -176,6 +176,62 @@ test "a truck that really passed on the object's side is never cleared, however 
       expect finding.verdict is not :far_side | :elsewhere
     }
   }
+}
+
+type DenseInterval = Int where 1 <= it <= 20
+
+// The verdict on a drive, for a period that its log covers. The object is south of the origin, and
+// faces the first road.
+fn verdict_for(roads: [Road], way: [(Int, Int)], interval: Int, seed: u64) -> Verdict {
+  log = drive_along(way, interval, seed)
+  scene_at(at(0, -5), roads)
+    .examine(log, Period { from: log[0].at, to: log[log.size - 1].at }).verdict
+}
+
+fn drawn_either_way(points: [(Int, Int)]) -> Road {
+  road(if each(false, true) { points.reversed() } else { copy points })
+}
+
+type LoopSize = Int where 5 <= it <= 100
+
+test "a truck that went round a loop with the object on its right is never cleared" (
+  width: LoopSize,
+  height: LoopSize,
+  interval: DenseInterval,
+  seed: u64,
+) {
+  ring = [(-width, 0), (width, 0), (width, height), (-width, height), (-width, 0)]
+  way = [(-900, 0)] + copy ring[..] + [(-900, 0)]
+  roads = [drawn_either_way(ring), road([(-2000, 0), (-width, 0)])]
+  expect verdict_for(roads, way, interval, seed) is not :far_side | :elsewhere
+}
+
+// At 0, it's the same road under a second id.
+type Offset = Int where -40 <= it <= 40
+
+test "a road that runs beside the object's own never clears a truck that plowed that both ways" (
+  north: Offset,
+  is_joined: Bool,
+  interval: DenseInterval,
+  seed: u64,
+) {
+  ends = if is_joined { 0 } else { north }
+  roads = [
+    road([(-2000, 0), (-400, 0), (200, 0), (2000, 0)]),
+    drawn_either_way([(-400, ends), (-380, north), (180, north), (200, ends)]),
+  ]
+
+  // It keeps to the right.
+  way = [(-900, -2), (200, -2), (200, 2), (-900, 2)]
+  expect verdict_for(roads, way, interval, seed) is not :far_side | :elsewhere
+}
+
+test "a noisy log still clears a truck that drove through a town on the far side" (
+  interval: DenseInterval,
+  seed: u64,
+) {
+  way = [(500, 400), (500, 0), (-500, 0), (-500, -400)]
+  expect verdict_for(town(), way, interval, seed) == :far_side
 }
 
 // How long after the fix before it a fix comes, and whether it's 10 km from where the truck is.

@@ -1,5 +1,5 @@
-// A simulated truck in a town. It knows its own route, so a test of what it really passed doesn't
-// depend on how a log is fitted.
+// Simulated trucks. Each knows its own route, so a test of what it really passed doesn't depend on
+// how a log is fitted.
 import random
 import ./logs { Fix }
 import ./roads { Direction, Road }
@@ -45,4 +45,24 @@ pub fn drive_through_town(turns: [Turn], interval: Int, seed: u64) -> Drive {
 
   log.push(fix(time, x, y))
   Drive { log, passes, seconds: time }
+}
+
+// The truck goes 5 meters a second from each point to the next, and logs a noisy position every
+// `interval` seconds.
+pub fn drive_along(points: [(Int, Int)], interval: Int, seed: u64) -> List<Fix> {
+  var rng = random.new(seed), log = List<Fix>()
+  var time = rng.below(interval), clock = 0
+  for i in 1..points.size {
+    ((x0, y0), (x1, y1)) = (points[i - 1], points[i])
+    duration = ((x1 - x0).pow(2) + (y1 - y0).pow(2)).isqrt().ceil_div(5)
+    while time < clock + duration {
+      (x, y) = (x0 + (x1 - x0) * (time - clock) / duration, y0 + (y1 - y0) * (time - clock) / duration)
+      log.push(fix(time, x + rng.below(21) - 10, y + rng.below(21) - 10))
+      time += interval
+    }
+
+    clock += duration
+  }
+
+  log
 }
