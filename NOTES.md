@@ -49,6 +49,8 @@ None.
   A truck with no log is all gap, unless it was retired before the period.
 - A pass has the times of the fixes on each side of it, and counts if those overlap the period. Where two
   routes fit equally well, only one is reported.
+- A route fits nearly as well as the best one, and so stops a truck being `far_side`, if it's worse by less
+  than 250 m of driving. Turning round counts as 150 m. Its pass isn't listed.
 - The 20 seconds that `far_side` needs apply to two fixes if any of the time between them is in the period.
   They don't if the later fix is at the period's very start, or the earlier one at its very end.
 - Evidence is worked out afresh each time. A late log doesn't undo a naming, or reopen a claim that had no

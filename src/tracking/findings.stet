@@ -31,7 +31,7 @@ pub type Verdict =
   | likely     // It passed with the object on its right, and its blade may have been down.
   | blade_up   // It passed with the object on its right, but only with its blade up.
   | unknown    // It wasn't seen to do either, but its log has a gap.
-  | nearby     // Its log is whole, but once it came near enough to pass unseen between two fixes.
+  | nearby     // Its log is whole, but once it came near enough to pass unseen.
   | far_side   // Its log is whole, and dense each time it came near. It had the object on its left.
   | elsewhere  // Its log is whole, and it was never within reach.
 
@@ -119,13 +119,12 @@ pub fn Scene.examine(self, log: [Fix], period: Period) -> Finding {
   claim every pass in result.passes { pass.from < period.to and pass.to >= period.from }
 
   fitted = fit(@network, @gate, log)
-  passes = fitted.crossings
-    .map(crossing => @pass_at(log, crossing))
-    .filter(pass => pass.from < period.to and pass.to >= period.from)
+  passes = @passes_during(period, log, fitted.crossings)
   silent = silences(log, period)
   Legs { doubtful, visits, is_dense } = @check_legs(log, fitted.is_fitted, period)
   has_gaps = not silent.is_empty() or not doubtful.is_empty()
-  verdict = verdict_on(passes, has_gaps, visits, is_dense)
+  var verdict = verdict_on(passes, has_gaps, visits, is_dense)
+  if verdict is :far_side and @may_have_passed_near_side(log, period) { verdict = :nearby }
   gaps = silent.map(gap => Gap { from: gap.from, to: gap.to, kind: :silent }) + doubtful
   Finding { verdict, passes, gaps: gaps.sorted_by(gap => gap.from) }
 }
@@ -144,6 +143,24 @@ fn verdict_on(passes: [Pass], has_gaps: Bool, visits: [Period], is_dense: Bool) 
   }
 
   if passes.is_empty() { :elsewhere } else { :far_side }
+}
+
+// Even a dense log may not tell which way a truck went round a small loop, or which of two roads it
+// was on where they run side by side.
+fn Scene.may_have_passed_near_side(self, log: [Fix], period: Period) -> Bool {
+  fitted = fit(@network, @gate, log, suspected: @placement.near_side())
+  @passes_during(period, log, fitted.crossings).any(pass => pass.side is :right)
+}
+
+inline fn Scene.passes_during(
+  self,
+  period: Period,
+  log: [Fix],
+  crossings: [Crossing],
+) -> List<Pass> {
+  crossings
+    .map(crossing => @pass_at(log, crossing))
+    .filter(pass => pass.from < period.to and pass.to >= period.from)
 }
 
 fn Scene.pass_at(self, log: [Fix], crossing: Crossing) -> Pass {

@@ -10,7 +10,9 @@ import ./geo { origin, Point }
 import ./logs { Fix }
 import ./network { Decimeters, Network, Spot, decimeters, lane_of }
 import ./roads { Direction }
-import ./routing { Route, Start, cheapest_routes, max_starts, new_search, turn_cost }
+import ./routing {
+  Route, Start, cheapest_routes, cheapest_routes_via, max_starts, new_search, turn_cost,
+}
 
 // A line across the road beside the site, just after `offset` along the segment's forward lane.
 pub data Gate { segment: Size, offset: Decimeters }
@@ -18,6 +20,13 @@ pub data Gate { segment: Size, offset: Decimeters }
 pub fn Gate.on(network: Network, segment: Size, fraction: F64) -> Gate {
   lane = network.lanes[lane_of(segment, :forward)]
   Gate { segment, offset: min(decimeters(fraction * lane.line.length()), lane.length - 1) }
+}
+
+// The last spot before the gate, for a truck that's going one way.
+fn Gate.spot(self, network: Network, direction: Direction) -> Spot {
+  lane = lane_of(@segment, direction)
+  offset = if direction is :forward { @offset } else { network.lanes[lane].length - 1 - @offset }
+  Spot { lane, offset }
 }
 
 // The truck went through the gate between the fixes at these two indexes.
@@ -36,6 +45,10 @@ const lead_in = 300.0
 const max_guesses = max_starts / 4
 const max_extra_cost: Decimeters = 6_000
 
+// A route that costs this much more than the best one may still be the real one. It's less than two
+// turns, or a truck could be made to double back through any gate that it passed.
+const benefit_of_doubt: Decimeters = 2 * turn_cost - 500
+
 // What has happened on the way to a guess.
 type Event = crossed(Crossing) | ignored(Size)
 
@@ -47,15 +60,19 @@ type Fitter {
   network: read Network,
   gate: Gate,
   log: [Fix],
+  suspected: Direction?,
   search: graph.Search,
   trails: List<(Event, Size?)> = [],  // each with the index of the one before it
   fit: Fit,
 }
 
 // The log is in order of time. Only its parts near the network's center are fitted.
-pub fn fit(network: Network, gate: Gate, log: [Fix]) -> Fit {
+//
+// Each crossing in the `suspected` direction gets the benefit of the doubt. That finds one that the
+// best route leaves out, if another route fits nearly as well.
+pub fn fit(network: Network, gate: Gate, log: [Fix], suspected: Direction? = none) -> Fit {
   nothing = Fit { crossings: [], is_fitted: List.filled(log.size, false) }
-  var fitter = Fitter { network, gate, log, search: new_search(network), fit: nothing }
+  var fitter = Fitter { network, gate, log, suspected, search: new_search(network), fit: nothing }
   var start = 0
   while start < log.size { start = fitter.follow(start) + 1 }
   fitter.fit
@@ -133,27 +150,58 @@ fn Fitter.advance(edit self, guesses: [Guess], next: Size) -> List<Guess> {
   }
 
   origins = @with_turns(guesses)
-  lowest = origins.map(guess => guess.cost).min() else panic("there's always a guess")
-  starts = origins.map(guess => Start { spot: guess.spot, cost: guess.cost - lowest })
-  max_cost = origins.map(guess => guess.cost - lowest + @max_length(guess, next) + turn_cost).max()
-    else panic("there's always a guess")
-
   var moved = List<Guess>()
-  for i, found in cheapest_routes(@network, edit @search, starts, targets, max_cost) {
+  for i, found in @routes_between(origins, targets, next) {
     route = found else continue
     from = origins[route.start]
-    if route.length() > @max_length(from, next) { continue }
     var trail = from.trail
     for direction in @crossings_on(route) {
       trail =
         @extend_trail(trail, :crossed(Crossing { direction, first: from.arrived, last: next }))
     }
 
-    cost = lowest + route.cost + @misfit(targets[i], point)
+    cost = route.cost + @misfit(targets[i], point)
     moved.push(Guess { spot: targets[i], cost, arrived: next, seen: next, trail })
   }
 
   cheapest(moved)
+}
+
+// The cheapest route to each target, unless it's too long to drive by the fix at `next`. Its cost
+// includes its origin's.
+fn Fitter.routes_between(edit self, origins: [Guess], targets: [Spot], next: Size) -> List<Route?> {
+  lowest = origins.map(guess => guess.cost).min() else panic("there's always a guess")
+  starts = origins.map(guess => Start { spot: guess.spot, cost: guess.cost - lowest })
+  max_cost = origins.map(guess => guess.cost - lowest + @max_length(guess, next) + turn_cost).max()
+    else panic("there's always a guess")
+
+  var best: List<Route?> = List.filled(targets.size, none)
+  direct = cheapest_routes(@network, edit @search, starts, targets, max_cost)
+  @keep_cheaper(edit best, direct, origins, next, added_cost: lowest)
+  if @suspected is some(direction) {
+    via = @gate.spot(@network, direction)
+    passing = cheapest_routes_via(@network, edit @search, starts, via, targets, max_cost)
+    @keep_cheaper(edit best, passing, origins, next, added_cost: lowest - benefit_of_doubt)
+  }
+
+  best
+}
+
+fn Fitter.keep_cheaper(
+  self,
+  edit best: [Route?],
+  take routes: List<Route?>,
+  origins: [Guess],
+  next: Size,
+  added_cost: Decimeters,
+) {
+  for i, found in take routes {
+    var route = found else continue
+    route.cost += added_cost
+    if route.length() > @max_length(origins[route.start], next) { continue }
+    if best[i] is some(known) and known.cost <= route.cost { continue }
+    best[i] = route
+  }
 }
 
 fn Fitter.max_length(self, from: Guess, next: Size) -> Decimeters {
@@ -171,17 +219,11 @@ fn Fitter.with_turns(self, guesses: [Guess]) -> List<Guess> {
 }
 
 fn Fitter.crossings_on(self, route: Route) -> List<Direction> {
-  forward = lane_of(@gate.segment, :forward)
-  backward = lane_of(@gate.segment, :backward)
-  offset_backward = @network.lanes[forward].length - 1 - @gate.offset
   var directions = List<Direction>()
   for stretch in route.stretches {
-    if stretch.lane == forward and stretch.from <= @gate.offset < stretch.to {
-      directions.push(:forward)
-    }
-
-    if stretch.lane == backward and stretch.from <= offset_backward < stretch.to {
-      directions.push(:backward)
+    for direction in Direction.all {
+      Spot { lane, offset } = @gate.spot(@network, direction)
+      if stretch.lane == lane and stretch.from <= offset < stretch.to { directions.push(direction) }
     }
   }
 

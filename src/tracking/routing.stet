@@ -64,6 +64,28 @@ pub fn cheapest_routes(
   })
 }
 
+// The same, but each route has to drive on from the spot `via`.
+pub fn cheapest_routes_via(
+  network: Network,
+  edit search: graph.Search,
+  starts: [Start],
+  via: Spot,
+  targets: [Spot],
+  max_cost: Decimeters,
+) -> List<Route?> {
+  require starts.size <= max_starts
+
+  there = cheapest_routes(network, edit search, starts, [via], max_cost)[0]
+    else return List.filled(targets.size, none)
+  step = Stretch { lane: via.lane, from: via.offset, to: via.offset + 1 }
+  beyond = Start { spot: Spot { lane: via.lane, offset: step.to }, cost: there.cost + 1 }
+  cheapest_routes(network, edit search, [beyond], targets, max_cost).map(found => {
+    onward = try found
+    stretches = copy there.stretches + [step] + copy onward.stretches
+    Route { start: there.start, stretches, cost: onward.cost }
+  })
+}
+
 fn spot_of(starts: [Start], node: Size) -> Spot {
   if node < max_starts { starts[node].spot } else { Spot { lane: node - max_starts, offset: 0 } }
 }

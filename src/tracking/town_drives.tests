@@ -56,7 +56,8 @@ pub fn drive_along(points: [(Int, Int)], interval: Int, seed: u64) -> List<Fix> 
     ((x0, y0), (x1, y1)) = (points[i - 1], points[i])
     duration = ((x1 - x0).pow(2) + (y1 - y0).pow(2)).isqrt().ceil_div(5)
     while time < clock + duration {
-      (x, y) = (x0 + (x1 - x0) * (time - clock) / duration, y0 + (y1 - y0) * (time - clock) / duration)
+      (x, y) =
+        (x0 + (x1 - x0) * (time - clock) / duration, y0 + (y1 - y0) * (time - clock) / duration)
       log.push(fix(time, x + rng.below(21) - 10, y + rng.below(21) - 10))
       time += interval
     }
