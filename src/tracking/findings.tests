@@ -56,6 +56,17 @@ test "a pass before or after the period doesn't count" {
   expect examined(early_or_late).passes == []
 }
 
+test "a truck that waits short of the site doesn't pass it until it moves on" {
+  // It waits for ten minutes with its blade resting on the road, and then lifts it and drives on.
+  waiting = List.filled_by(30, i => fix(i * 20, -200, 0))
+  log = waiting + List.filled_by(5, i => fix(600 + i * 20, -200 + i * 300, 0, :up))
+  expect examined(log, until: 300) == Finding { verdict: :nearby, passes: [], gaps: [] }
+
+  whole = examined(log, until: 680)
+  expect whole.verdict == :blade_up
+  expect whole.passes.map(pass => (pass.from, pass.to)) == [(second(600), second(620))]
+}
+
 test "a whole log clears a truck only if it was out of reach" {
   expect examined(drive(10, north: 2000)).verdict == :elsewhere
   expect examined(drive(10, north: 200)).verdict == :nearby
