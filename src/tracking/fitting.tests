@@ -102,3 +102,31 @@ test "a noisy log of any drive through a town gives the drive's passes" (
   drive = drive_through_town(turns, interval, seed)
   expect fitted(town(), drive.log).crossings.map(crossing => crossing.direction) == drive.passes
 }
+
+// A truck goes on by some meters, and then stands for some more fixes.
+data Move { meters: Stride, waits: Waits }
+type Stride = Int where 1 <= it <= 200
+type Waits = Int where 0 <= it <= 20
+
+test "however a truck stops and starts, its pass is timed by the fixes around the site" (
+  moves: List<Move>,
+  direction: Direction,
+) {
+  // How far past the site each fix is. None is level with it.
+  var past: List<Int> = [-401]
+  for move in moves {
+    if past[past.size - 1] > 400 { break }
+    past.grow_by(1 + move.waits, past[past.size - 1] + 2 * move.meters.ceil_div(2))
+  }
+
+  while past[past.size - 1] < 400 { past.push(past[past.size - 1] + 100) }
+  sign = if direction is :forward { 1 } else { -1 }
+  log = List.filled_by(past.size, i => fix(i * 10, past[i] * sign, 0))
+  crossings = fitted([oak], log).crossings
+  expect crossings.map(crossing => crossing.direction) == [direction]
+
+  // Only a fix that's within its error of the site leaves any doubt about which side it's on.
+  Crossing { first, last, .. } = crossings[0]
+  expect past[first] < 0 < past[last]
+  expect past[first + 1..last].all(meters => meters.abs() <= 60)
+}
