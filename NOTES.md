@@ -47,8 +47,9 @@ None.
 - An upload of roads, properties or fixes may be 2 MB, and is saved whole or not at all.
 - A gap is a silence, a jump that's too fast to be real, or fixes near the site that don't fit the roads.
   A truck with no log is all gap, unless it was retired before the period.
-- A pass has the times of the fixes on each side of it, and counts if those overlap the period. Where two
-  routes fit equally well, only one is reported.
+- A pass has the times of the fixes on each side of it, and counts if those overlap the period. If the
+  truck stood within 60 m of the site, the pass may take in all of that time. Where two routes fit equally
+  well, only one is reported.
 - A route fits nearly as well as the best one, and so stops a truck being `far_side`, if it's worse by less
   than 250 m of driving. Turning round counts as 150 m. Its pass isn't listed.
 - The 20 seconds that `far_side` needs apply to two fixes if any of the time between them is in the period.

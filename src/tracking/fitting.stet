@@ -156,8 +156,8 @@ fn Fitter.advance(edit self, guesses: [Guess], next: Size) -> List<Guess> {
     from = origins[route.start]
     var trail = from.trail
     for direction in @crossings_on(route) {
-      trail =
-        @extend_trail(trail, :crossed(Crossing { direction, first: from.arrived, last: next }))
+      crossing = Crossing { direction, first: @last_fix_before_gate(from), last: next }
+      trail = @extend_trail(trail, :crossed(crossing))
     }
 
     cost = route.cost + @misfit(targets[i], point)
@@ -228,6 +228,17 @@ fn Fitter.crossings_on(self, route: Route) -> List<Direction> {
   }
 
   directions
+}
+
+// For a truck that goes through the gate as it leaves a guess's spot. While it seemed to stand
+// there it may already have crept through, but not by a fix that's well short of the gate.
+fn Fitter.last_fix_before_gate(self, from: Guess) -> Size {
+  gate = @gate.spot(@network, :forward)
+  for index in reverse from.arrived..=from.seen {
+    if @network.distance(gate, @point(index)) > position_error { return index }
+  }
+
+  from.arrived
 }
 
 // The guesses that are worth keeping, best first.
