@@ -67,6 +67,23 @@ test "a truck with a gap can be named, given a note and a direction that puts th
   })
 }
 
+test "a truck that had been retired can't be named, unless it has a log" {
+  with_server(() => {
+    county = set_up_county()
+    path = file_claim(sign_up("ann"))
+    retired = `{"operator":"acme","retired_at":"2026-06-01T00:00:00Z"}`
+    expect county.admin.put("/trucks/acme-1", retired).status() == 200
+
+    body = `{"truck":"acme-1","direction":"forward","note":"It's their route."}`
+    refused = county.dispatcher.post("{path}/confirm", body)
+    expect refused.status() == 409 and refused.text_at("error") == "truck_retired"
+    expect county.dispatcher.get("{path}/evidence/acme-1").text_at("error") == "truck_retired"
+
+    drive(county.acme, "acme-1", 10)
+    expect county.dispatcher.post("{path}/confirm", body).status() == 200
+  })
+}
+
 // A crescent leaves Oak Road at -100 meters and rejoins it at 100. Its mailbox is on the inside, so
 // on an eastbound truck's right. Returns a claim for that mailbox, over 420 seconds.
 fn file_on_crescent(county: County) -> Text {
