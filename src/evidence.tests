@@ -133,3 +133,16 @@ test "the logs rule out a fleet just if each truck's own story clears it" (
 ) {
   expect_ruling(fleet, from, from + length)
 }
+
+test "a truck gets the same verdict alone as with its fleet, and none if it's left out of that" (
+  fleet: Fleet,
+  from: Start,
+  length: Length,
+) {
+  (state, case) = (county_with(fleet), filed_for(from, from + length))
+  summaries = examine_fleet(state, case, scene_of(state, case))
+  for id in state.trucks.all().keys() {
+    alone = some(examine_truck(state, case, id).finding.verdict) catch _ { none }
+    expect alone == summaries.first_where(summary => summary.truck == id)?.verdict
+  }
+}
