@@ -46,7 +46,8 @@ None.
   1,200 fixes for each ten minutes, and is read a day at a time.
 - An upload of roads, properties or fixes may be 2 MB, and is saved whole or not at all.
 - A gap is a silence, a jump that's too fast to be real, or fixes near the site that don't fit the roads.
-  A truck with no log is all gap, unless it was retired before the period.
+  A truck with no log is all gap, unless it was retired before the period. It's then left out of the
+  evidence, and naming it or asking for its own evidence gets 409 `truck_retired`.
 - A pass has the times of the fixes on each side of it, and counts if those overlap the period. If the
   truck stood within 60 m of the site, the pass may take in all of that time. Where two routes fit equally
   well, only one is reported.

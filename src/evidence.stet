@@ -4,6 +4,7 @@ import json { Json }
 import ./cases { Case }
 import ./fleet { Truck }
 import ./naming { Examination }
+import ./refusals { Refusal }
 import ./state { State }
 import ./tracking/findings { Scene, Verdict, margin }
 import ./tracking/fitting { Gate }
@@ -41,10 +42,18 @@ fn log_around(state: State, truck: Str, period: Period) -> List<Fix> {
   state.log_during(truck, Period { from: period.from - margin, to: period.to + margin })
 }
 
-pub fn examine_truck(state: State, case: Case, truck: Str) -> Examination {
+// A log counts for more than the register, which may be wrong about when a truck was retired.
+fn was_out_of_service(truck: Truck, log: [Fix], period: Period) -> Bool {
+  log.is_empty() and truck.retired_at is some(retired) and retired <= period.from
+}
+
+// The truck has to be in the register. Fails with 409 if it was out of service.
+pub fn examine_truck(state: State, case: Case, id: Str) -> Examination {
   (scene, period) = (scene_of(state, case), case.report.period)
-  finding = scene.examine(log_around(state, truck, period), period)
-  Examination { site: case.site, placement: scene.placement, finding }
+  truck = state.trucks.get(id) else panic("the truck is registered")
+  log = log_around(state, id, period)
+  if was_out_of_service(truck, log, period) { fail Refusal.truck_retired.error() }
+  Examination { site: case.site, placement: scene.placement, finding: scene.examine(log, period) }
 }
 
 // A truck's finding in brief. `nearest_meters` is from the site to its nearest fix, if it has any.
@@ -87,7 +96,7 @@ fn summarize(state: State, scene: Scene, id: Text, truck: Truck, period: Period)
   }
 
   log = log_around(state, id, period)
-  if log.is_empty() and truck.retired_at is some(retired) and retired <= period.from { return none }
+  if was_out_of_service(truck, log, period) { return none }
   finding = scene.examine(log, period)
   nearest = log.map(fix => scene.location.distance_to(fix.position)).min_by(meters => meters)
   Summary {

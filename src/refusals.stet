@@ -8,6 +8,7 @@ pub table Refusal | message: Literal {
   road_redrawn    | "The site's road has just been redrawn. Look at the evidence again."
   wrong_side      | "Going that way, the truck had the object on its left."
   truck_elsewhere | "The truck's log is whole, and shows that it was elsewhere."
+  truck_retired   | "That truck had been retired, and has no log for the period."
   needs_direction | "The log shows no such pass, so say which way the truck went."
   needs_note      | "The log doesn't make that truck likely, so add a note that says why it is."
   truck_released  | "A supervisor has released that truck from this claim."
