@@ -51,3 +51,17 @@ test "a property is beside a road, has its own address, and is found by the star
     expect found.int_at("items.size") == 1 and found.text_at("items.0.id") == "p2"
   })
 }
+
+test "one house can't be registered twice, with and without the periods in its address" {
+  with_server(() => {
+    admin = log_in("admin")
+    expect admin.post("/roads", oak(`[{"lat":45,"lon":-93},{"lat":45,"lon":-92.99}]`)).status()
+      == 200
+    expect load(admin, [("p1", "12 N.W. Oak Rd", -5)]).status() == 200
+
+    refused = load(admin, [("p2", "12 NW Oak Rd", -5)])
+    expect refused.status() == 409 and refused.text_at("error") == "address_taken"
+    expect admin.get("/properties?address=12+nw+o").text_at("items.0.id") == "p1"
+    expect load(admin, [("p1", "12 NW Oak Rd", -5)]).status() == 200
+  })
+}
