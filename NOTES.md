@@ -35,7 +35,9 @@ None.
 - Another member's claim for the same object doesn't stop one from being filed. The first to be paid
   wins.
 - A property keeps its id for good: loading another address under that id makes it the same object.
-  Addresses are unique, ignoring case, spacing, commas and periods.
+- Addresses are unique, ignoring case, spacing, commas and periods, except between two digits. So "12 N Ash
+  St" has to be spelled "12 North Ash St" if there's a "12 Nash St". Two properties that already share an
+  address stay two objects, and loading either gets `address_taken` until one has another address.
 - A site is 1 to 100 m from its road's center line. A claim starts with its property's site, which a
   dispatcher can correct while no truck is named. If the map changes so that a site no longer fits, its
   evidence gets 409.

@@ -8,9 +8,21 @@ import ./tracking/roads { Site }
 // `site` is where the property meets its road, which is usually where its mailbox stands.
 pub data Property is Json { address: Name, site: Site }
 
-// Addresses that differ only in case, spacing, commas or periods have the same key.
+// Addresses that differ only in case, spacing, commas or periods have the same key. Those still end
+// a number, so that 1 23rd Street isn't 12 3rd Street.
 pub fn address_key(address: Str) -> Text {
-  unicode.lower(address).replace(",", " ").replace(".", " ").words().list().join(" ")
+  var key = "", is_in_number = false
+  for character in unicode.nfd(unicode.name_key(address)).chars {
+    if is_in_number and not character.is_digit() { key.push(' ') }
+    is_in_number = character.is_digit()
+    if not is_separator(character) { key.push_char(character) }
+  }
+
+  key.trim_end()
 }
 
-expect address_key(" 12  OAK Rd., Elmo") == "12 oak rd elmo"
+fn is_separator(character: Char) -> Bool {
+  character is ',' | '.' or character.is_space() or unicode.is_default_ignorable(character)
+}
+
+expect address_key(" 12  OAK Rd., Elmo") == "12 oakrdelmo"

@@ -24,8 +24,10 @@ pub const admin_role = 1
 pub data PropertyIndexes { address: store.Index<Text> }
 
 pub PropertyIndexes is store.Indexes<Text, Property> {
+  // A rule keeps addresses apart, and not `add_unique`, since the store has to open even if an
+  // earlier release let two spellings of one in.
   fn add_keys(edit self, _id: Text, property: Property) {
-    @address.add_unique(address_key(property.address))
+    @address.add(address_key(property.address))
   }
 }
 
@@ -96,6 +98,13 @@ pub State is saved_state.Stored {
       and properties.all_changes(before.properties, (_, _, _) => is_admin)
       and roads.all_changes(before.roads, (_, _, _) => is_admin)
     tx.guard_rule("only the admin keeps the county's registers", by_admin)
+
+    // Or one mailbox would be two objects, and could be paid for twice.
+    have_own_addresses = properties.all_changes(before.properties, (_, _, saved) => {
+      saved is some(property) and after.count_at(property.address) == 1
+    })
+
+    tx.guard_rule("a property has an address of its own", have_own_addresses)
 
     same_operator = trucks.all_changes(before.trucks, (_, was, now) => {
       was is none or now?.operator == was?.operator
@@ -258,6 +267,11 @@ pub proof fn no_object_is_paid_twice(state: State, first_id: Text, second_id: Te
 }
 
 pub fn State.job_of(self, member: Str) -> Job { @jobs.get(member) else :resident }
+
+// How many properties have an address, however it's spelled.
+pub fn State.count_at(self, address: Str) -> Int {
+  @properties.count_by(it => it.address, address_key(address))
+}
 
 // Fails with 409 unless the site is clearly on one side of a road on the map.
 pub fn State.place(self, site: Site) -> Placement {

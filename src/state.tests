@@ -194,6 +194,15 @@ test "the registers, the storms and the history keep their rules" {
   expect refusal(state, "dana", after => after.storms.put("b", storm)).contains("overlap")
 }
 
+test "a property has an address of its own" {
+  var state = county_with(filed("ann"))
+  site = Site { road: "oak", location: at(0, -5) }
+  state.properties.put("p1", Property { address: "12 N.W. Oak Rd", site })
+  twin = Property { address: "12 NW Oak Rd", site }
+  expect refusal(state, "admin", after => after.properties.put("p1", twin)) == ""
+  expect refusal(state, "admin", after => after.properties.put("p2", twin)).contains("of its own")
+}
+
 test "a log only grows, in order, and by a dispatcher or the truck's operator" {
   var state = county_with(filed("ann"))
   key: (Text, Moment) = ("acme-1", second(0))

@@ -61,12 +61,11 @@ fn put_properties(admin: Staff<Text>, request: Request, sent: SentProperties) ->
         fail error.with_field(e, "properties[{index}].site")
       }
 
-      if state.properties.has_conflict(row.id, property) {
+      state.properties.put(row.id, property)
+      if state.count_at(property.address) > 1 {
         taken = error.conflict("Another property has that address.", code: "address_taken")
         fail error.with_field(taken, "properties[{index}].address")
       }
-
-      state.properties.put(row.id, property)
     }
 
     http.json_of(200, Saved { saved: sent.properties.size })
