@@ -70,6 +70,19 @@ pub fn waits_for_operator(was: Case, case: Case, now: Moment) -> Bool {
   not (is_settled_now and is_too_soon)
 }
 
+// A ruling lets a claim be settled, so it has to wait for the operator too.
+pub fn rules_only_on_dispute(was: Case, case: Case, now: Moment) -> Bool {
+  is_ruled_now = case.released != was.released
+    or (was.responsibility is :asked(_) and case.responsibility is :upheld(_) | :open)
+  is_disputed = was.responsibility is :contested(_)
+    or (was.responsibility is :asked(naming) and now >= naming.answer_by)
+  is_disputed or not is_ruled_now
+}
+
+pub fn is_denied_as_duplicate(case: Case) -> Bool {
+  case.outcome is :denied(denial) and denial.reason is :already_paid
+}
+
 // Once a naming has been contested or ruled on, nothing takes the claim out of an adjuster's reach.
 pub fn stays_payable(was: Case, case: Case) -> Bool {
   not has_been_disputed(was) or has_been_disputed(case)

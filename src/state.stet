@@ -190,12 +190,21 @@ pub State is saved_state.Stored {
     kept_asked = tx.keeps_rule("a named truck's own operator is given ten days", is_asked)
     proved require kept_asked
 
-    has_waited = after.all_edited_cases(
-      before,
-      (was, case) => case_rules.waits_for_operator(was, case, tx.now),
-    )
+    has_waited = after.all_edited_cases(before, (was, case) => {
+      case_rules.waits_for_operator(was, case, tx.now)
+        and case_rules.rules_only_on_dispute(was, case, tx.now)
+    })
+
     kept_waiting = tx.keeps_rule("the operator gets its chance to answer", has_waited)
     proved require kept_waiting
+
+    is_duplicate = after.all_edited_cases(before, (_, case) => {
+      not case_rules.is_denied_as_duplicate(case) or before.paid.has(case.report.damage())
+    })
+
+    kept_duplicate =
+      tx.keeps_rule("a claim is a duplicate only if its object has been paid for", is_duplicate)
+    proved require kept_duplicate
 
     is_payable = after.all_edited_cases(before, (was, case) => case_rules.stays_payable(was, case))
     kept_payable = tx.keeps_rule("a dispute never holds up the resident", is_payable)

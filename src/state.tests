@@ -1,6 +1,6 @@
 // These break each rule in `State.rules` on purpose. The routes never do, so nothing else would
 // notice if a rule were weakened or removed.
-import ./cases { Payee, Report }
+import ./cases { Denial, Payee, Report }
 import ./jobs { Employer }
 import ./naming { Examination, Proposal }
 import ./schedule { Assessment, Usd }
@@ -135,6 +135,25 @@ test "the operator gets its chance to answer, and its dispute doesn't hold up th
   reopened =
     refusal(county_with(contested("ann")), "sue", after => after.cases.put("c", filed("ann")))
   expect reopened.contains("holds up")
+}
+
+test "a supervisor can't cut short the operator's ten days by ruling" {
+  for (named_at, is_overdue) in [(now - 240h, true), (now - 240h + 1ms, false)] {
+    var case = asked("ann", when: named_at)
+    state = county_with(case)
+    _ = case.rule(each(:uphold, :release), now + 240h)
+    broken = refusal(state, "sue", after => after.cases.put("c", case))
+    expect if is_overdue { broken == "" } else { broken.contains("chance to answer") }
+  }
+}
+
+test "a claim is denied as a duplicate only if its object has been paid for" {
+  var state = county_with(filed("ann")), denied = filed("ann")
+  denied.deny(Denial { at: now, reason: :already_paid, note: "Bo was paid." }, true, none)
+  expect refusal(state, "ada", after => after.cases.put("c", denied)).contains("duplicate")
+  state.cases.put("twin", contested("bo"))
+  pay(edit state, "twin")
+  expect refusal(state, "ada", after => after.cases.put("c", denied)) == ""
 }
 
 test "each step is taken by the person whose job it is, and not on their own claim" {
