@@ -1,7 +1,25 @@
 # Notes
 
 ## Open questions
-None.
+1. **Should a log that comes after a claim count as much as one that came before?** An operator can fill
+   its truck's gap with made-up fixes far away. The truck is then `elsewhere` and can't be named, and the
+   claim can be denied by the logs. Nothing records who sent a fix, or when. That could be recorded and
+   shown, or a late log could be kept from clearing a truck.
+2. **Should a dispatcher be able to name a `far_side` truck, with a note?** One that doubles back past the
+   site and turns again, staying within about 60 m of it, is usually `far_side` even with a fix every
+   second. Today it can't be named.
+3. **Should a doubtful pass still make a truck `likely`?** It does today, and only a supervisor can set that
+   truck aside. On a small loop the direction can be a guess. A truck that's parked beside the site for
+   hours can also seem to pass, if its fixes scatter by 15 m or more. Those could be `nearby` instead.
+4. **Should a faulty map be refused?** It isn't today. Where a road is drawn twice, under two ids or a few
+   centimeters from itself, a truck that passed may be `nearby` and not `likely`. Where its line doubles
+   back for a meter beside a site, the compass heading can be reversed.
+5. **Should a truck have a date that it went into service?** It has none, so one that's bought after a
+   storm is `unknown` for it. It can be named, and it stops every denial by the logs for that storm.
+6. **Should a release last after the site is corrected?** It does, though the supervisor ruled on the old
+   site, and the truck may be likely at the new one.
+7. **Does it matter that an operator can count a claim's earlier steps?** Its history's cursor gives that
+   number away, and so hints that another truck was released. It doesn't say whose.
 
 ## Rules that must always hold
 1. A gap in a truck's log is never taken as proof that it didn't pass.
