@@ -43,12 +43,16 @@ pub data County {
   garage: TestClient,
 }
 
-pub fn set_up_county() -> County {
+pub fn set_up_county(trucks: [Str] = ["acme-1", "garage-1"]) -> County {
   admin = log_in("admin")
   for (id, kind) in [("acme", "contractor"), ("garage", "county_garage")] {
     operator = json.object().put("name", id).put("kind", kind).finish()
     expect admin.put("/operators/{id}", operator).status() == 200
-    expect admin.put("/trucks/{id}-1", json.object().put("operator", id).finish()).status() == 200
+  }
+
+  for id in trucks {
+    truck = json.object().put("operator", id.cut('-').0).finish()
+    expect admin.put("/trucks/{id}", truck).status() == 200
   }
 
   dispatcher = hire("dana", `{"job":"dispatcher"}`)
@@ -63,6 +67,13 @@ pub fn set_up_county() -> County {
     acme: hire("al", `{"job":"operator","operator":"acme"}`),
     garage: hire("gus", `{"job":"operator","operator":"garage"}`),
   }
+}
+
+// A county whose only truck is acme-1, with number 12's mailbox 6 meters from the road.
+pub fn set_up_one_truck() -> County {
+  county = set_up_county(["acme-1"])
+  load_property(county.admin, "oak-12", "12 Oak Road", Site { road: "oak", location: at(0, -6) })
+  county
 }
 
 // Oak Road runs east. Number 12 is on its south side, and 13 is across from it.
@@ -126,6 +137,11 @@ pub fn drive(uploader: TestClient, truck: Str, speed: Int, north: Int = 0) {
   upload_log(uploader, truck, List.filled_by(11, i => fix(i * 20, (i * 20 - 110) * speed, north)))
 }
 
+// Each has a fix every minute for ten minutes. One truck stays 8 km west of number 12, and the other
+// plows past it after five and a half minutes.
+pub const parked_log = List.filled_by(11, i => fix(i * 60, -8_000, 0))
+pub const eastbound_log = List.filled_by(11, i => fix(i * 60, i * 600 - 3_300, 0))
+
 // Files a claim for number 12, and has the dispatcher confirm acme-1.
 pub fn file_against_acme(county: County, resident: TestClient, kind: Str = "mailbox") -> Text {
   drive(county.acme, "acme-1", 10)
@@ -135,6 +151,8 @@ pub fn file_against_acme(county: County, resident: TestClient, kind: Str = "mail
 }
 
 pub const reasons = `{"note":"I have my reasons."}`
+
+pub const denial_by_logs = `{"reason":"ruled_out_by_logs","note":"No plow came near."}`
 
 pub const usual_schedule = `{"mailbox_limit":75,"fence_per_foot":12.50,"fence_limit":600}`
 

@@ -1,5 +1,9 @@
-import server/scenarios
-import /src/scenes { drive, file_claim, set_up_county, sign_up, with_server }
+import server/scenarios { kill, start }
+import /src/scenes {
+  County, denial_by_logs, drive, eastbound_log, file_claim, parked_log, reasons, set_up_county,
+  set_up_one_truck, sign_up, upload_log, with_server,
+}
+import /src/tracking/sketch { fix }
 
 with scenarios
 
@@ -57,5 +61,95 @@ test "a claim's evidence is closed to its resident, even one who works for the c
       expect resident.get("{path}/evidence").status() == 403
       expect resident.get("{path}/evidence/acme-1").status() == 403
     }
+  })
+}
+
+// Both routes give acme-1 these verdicts.
+fn expect_verdict(county: County, path: Str, verdict: Str, with_late_fixes: Str? = none) {
+  for (route, place) in [("evidence", "trucks.0."), ("evidence/acme-1", "")] {
+    found = county.dispatcher.get("{path}/{route}")
+    expect found.text_at("{place}verdict") == verdict
+    if with_late_fixes is some(weaker) {
+      expect found.text_at("{place}with_late_fixes") == weaker
+    } else {
+      expect not found.contains("with_late_fixes")
+    }
+  }
+}
+
+const witnessed = `{"truck":"acme-1","direction":"forward","note":"A neighbor saw it."}`
+
+test "an operator can't clear its truck by a log that it sends after the claim is filed" {
+  with_server(() => {
+    county = set_up_one_truck()
+    path = file_claim(sign_up("ann"), until: 600)
+    upload_log(county.acme, "acme-1", parked_log)
+    expect_verdict(county, path, "unknown", with_late_fixes: "elsewhere")
+    expect county.dispatcher.get("{path}/evidence/acme-1").json_at("gaps")
+      == `[{"from":"2027-02-01T08:00:00.000Z","to":"2027-02-01T08:10:00.000Z","kind":"silent"}]`
+    expect not county.dispatcher.get("{path}/evidence").contains("nearest_meters")
+
+    expect county.dispatcher.post("{path}/no-truck", reasons).status() == 200
+    refused = county.adjuster.post("{path}/deny", denial_by_logs)
+    expect refused.status() == 409 and refused.text_at("error") == "not_ruled_out"
+    expect county.dispatcher.post("{path}/confirm", witnessed).status() == 200
+  })
+}
+
+test "a dispatcher vouches for a late log by sending it again" {
+  with_server(() => {
+    county = set_up_one_truck()
+    path = file_claim(sign_up("ann"), until: 600)
+    for sender in [county.acme, county.dispatcher, county.acme] {
+      upload_log(sender, "acme-1", parked_log)
+    }
+
+    expect_verdict(county, path, "elsewhere")
+    refused = county.dispatcher.post("{path}/confirm", witnessed)
+    expect refused.status() == 409 and refused.text_at("error") == "truck_elsewhere"
+    expect county.dispatcher.post("{path}/no-truck", reasons).status() == 200
+    expect county.adjuster.post("{path}/deny", denial_by_logs).status() == 200
+  })
+}
+
+test "a log is late only for the claims that were filed before it, even after a restart" {
+  with_server(() => {
+    county = set_up_one_truck()
+    first = file_claim(sign_up("ann"), until: 600)
+    upload_log(county.acme, "acme-1", parked_log)
+    later = file_claim(sign_up("bo"), until: 600)
+    kill()
+    start([])
+
+    expect_verdict(county, first, "unknown", with_late_fixes: "elsewhere")
+    expect_verdict(county, later, "elsewhere")
+  })
+}
+
+test "a late log still counts against its truck" {
+  with_server(() => {
+    county = set_up_one_truck()
+    path = file_claim(sign_up("ann"), until: 600)
+    upload_log(county.acme, "acme-1", eastbound_log)
+    expect_verdict(county, path, "likely")
+  })
+}
+
+test "an operator can't erase a pass by adding fixes after the claim is filed" {
+  with_server(() => {
+    county = set_up_one_truck()
+    upload_log(county.acme, "acme-1", eastbound_log)
+    path = file_claim(sign_up("ann"), until: 600)
+    upload_log(county.acme, "acme-1", List.filled_by(5, i => fix(310 + i * 10, -8_000, 0)))
+
+    expect_verdict(county, path, "likely", with_late_fixes: "unknown")
+    found = county.dispatcher.get("{path}/evidence/acme-1")
+    expect found.int_at("passes.size") == 1 and found.int_at("gaps.size") == 0
+    expect found.text_at("passes.0.from") == "2027-02-01T08:05:00.000Z"
+    expect found.text_at("passes.0.to") == "2027-02-01T08:06:00.000Z"
+    expect county.dispatcher.get("{path}/evidence").int_at("trucks.0.blade_down_passes") == 1
+
+    refused = county.dispatcher.post("{path}/no-truck", reasons)
+    expect refused.status() == 409 and refused.text_at("error") == "truck_is_likely"
   })
 }
