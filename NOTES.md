@@ -1,10 +1,10 @@
 # Notes
 
 ## Open questions
-1. **Should a log that comes after a claim count as much as one that came before?** An operator can fill
-   its truck's gap with made-up fixes far away. The truck is then `elsewhere` and can't be named, and the
-   claim can be denied by the logs. Nothing records who sent a fix, or when. That could be recorded and
-   shown, or a late log could be kept from clearing a truck.
+1. **Should a verdict that rests on late fixes be kept once it's been reached?** A truck is judged just
+   twice, with all of its late fixes and with none. So an operator whose late log made its truck `likely`
+   can send more fixes that erase that pass, and bring it back to what it was without any, such as
+   `unknown`. Rule 9 is read as allowing that. A dispatcher can keep the pass by sending that log again.
 2. **Should a dispatcher be able to name a `far_side` truck, with a note?** One that doubles back past the
    site and turns again, staying within about 60 m of it, is usually `far_side` even with a fix every
    second. Today it can't be named.
@@ -32,6 +32,8 @@
 7. A resident's claim is seen only by them, county staff and the operator that has to answer it.
 8. A truck is never cleared as `far_side` if it was within reach between two fixes over 20 seconds apart
    during the period.
+9. Nothing that an operator sends after a claim is filed weakens its truck's verdict for that claim, unless
+   a dispatcher has sent it too. The verdict is at least what it would be had none of that been sent.
 
 ## Other rules
 - One damaged object is the mailbox, or the fence, of one property in the county's register. Two mailboxes
@@ -64,6 +66,9 @@
 - Roads, properties, trucks and operators can be replaced, but not removed.
 - A fix can be sent again, but not changed or removed, or be over ten minutes in the future. A log holds
   1,200 fixes for each ten minutes, and is read a day at a time.
+- Whether a fix is late goes by the order in which it and the claim were saved, and not by the clock. A
+  dispatcher vouches only for the fixes that they send, and for good. Fixes that were stored before the
+  service kept track of this aren't late for any claim.
 - An upload of roads, properties or fixes may be 2 MB, and is saved whole or not at all.
 - A gap is a silence, a jump that's too fast to be real, or fixes near the site that don't fit the roads.
   A truck with no log is all gap, unless it was retired before the period. It's then left out of the

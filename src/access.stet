@@ -29,6 +29,9 @@ pub fn Viewer.permit_adding_to_log(self, state: State, truck: Str) {
   _ = error.found(state.trucks.get(truck))
 }
 
+// Whether the fixes that the viewer sends count as on time, even for claims that are already filed.
+pub fn Viewer.vouches_for_fixes(self) -> Bool { @job is :dispatcher }
+
 pub fn Viewer.permit_seeing_log(self, state: State, truck: Str) {
   allow_if(@job.is_county_staff() or @runs(state, truck))
   _ = error.found(state.trucks.get(truck))

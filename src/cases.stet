@@ -8,6 +8,7 @@ import ./properties { Property }
 import ./refusals { Refusal }
 import ./schedule { Assessment, Dollars, ObjectKind, Schedule }
 import ./text { Label, Name, Note }
+import ./tracking/logs { Fix }
 import ./tracking/period { Period }
 import ./tracking/roads { Placement, Site }
 
@@ -85,6 +86,10 @@ pub type Case {
   pub readonly responsibility: Responsibility = :open,
   pub readonly released: List<Text> = [],  // the trucks that a supervisor has released
   pub readonly outcome: Outcome = :pending,
+
+  // How many claims were filed before it. It's 0 for one that's older than this field, which is
+  // right for `is_late`, since every fix that has a count came after that claim.
+  pub readonly earlier_claims: Size = 0,
 }
   // There's no other way to be denied by the logs.
   claim every method except [deny] { @is_denied_by_logs() == (old self).is_denied_by_logs() }
@@ -100,9 +105,20 @@ pub fn Case.new(
   filed_at: Moment,
   take report: Report,
   take property: Property,
+  earlier_claims: Size,
 ) -> Case {
-  Case { claimant, filed_at, report, address: property.address, site: property.site }
+  Case {
+    claimant,
+    filed_at,
+    report,
+    address: property.address,
+    site: property.site,
+    earlier_claims,
+  }
 }
+
+// Whether a fix was first saved after this claim was filed, and no dispatcher has sent it.
+pub fn Case.is_late(self, fix: Fix) -> Bool { @earlier_claims < fix.late_for }
 
 pub fn Case.withdraw(edit self, now: Moment) {
   if @outcome is not :pending { fail Refusal.closed }

@@ -1,12 +1,12 @@
 // Tests a claim against the stored map and logs. Nothing is cached, so a log that comes late counts
-// from then on.
+// against its truck from then on.
 import json { Json }
 import ./cases { Case }
 import ./fleet { Truck }
 import ./naming { Examination }
 import ./refusals { Refusal }
 import ./state { State }
-import ./tracking/findings { Scene, Verdict, margin }
+import ./tracking/findings { Finding, Scene, Verdict, margin }
 import ./tracking/fitting { Gate }
 import ./tracking/gaps { could_visit, is_fully_logged, is_jump }
 import ./tracking/geo { Position }
@@ -47,22 +47,56 @@ fn was_out_of_service(truck: Truck, log: [Fix], period: Period) -> Bool {
   log.is_empty() and truck.retired_at is some(retired) and retired <= period.from
 }
 
-// The truck has to be in the register. Fails with 409 if it was out of service.
-pub fn examine_truck(state: State, case: Case, id: Str) -> Examination {
-  (scene, period) = (scene_of(state, case), case.report.period)
-  truck = state.trucks.get(id) else panic("the truck is registered")
-  log = log_around(state, id, period)
-  if was_out_of_service(truck, log, period) { fail Refusal.truck_retired.error() }
-  Examination { site: case.site, placement: scene.placement, finding: scene.examine(log, period) }
+// `nearest_meters` is from the site to the nearest of the fixes that were judged, if there are any.
+data Judgment { finding: Finding, nearest_meters: Int?, with_late_fixes: Verdict? = none }
+
+// It's none if the truck was out of service.
+fn judge_log(scene: Scene, truck: Truck, log: [Fix], period: Period) -> Judgment? {
+  if was_out_of_service(truck, log, period) { return none }
+  nearest = log.map(fix => scene.location.distance_to(fix.position)).min_by(meters => meters)
+  Judgment {
+    finding: scene.examine(log, period),
+    nearest_meters: nearest.map(meters => meters.round().to_int() else panic("it's on the Earth")),
+  }
 }
 
-// A truck's finding in brief. `nearest_meters` is from the site to its nearest fix, if it has any.
+// Judges a truck with and without its late fixes, and gives the stronger judgment, so that an
+// operator can't clear its own truck once it's been claimed against. A tie uses the whole log.
+fn judge(scene: Scene, case: Case, truck: Truck, log: [Fix]) -> Judgment? {
+  period = case.report.period
+  whole = try judge_log(scene, truck, log, period)
+  verdict = whole.finding.verdict
+
+  // A long log near the site is slow to fit, and no verdict is stronger than `likely`.
+  if verdict is :likely or not log.any(fix => case.is_late(fix)) { return whole }
+  timely =
+    judge_log(scene, truck, log.filter(fix => not case.is_late(fix)), period) else return whole
+  if not timely.finding.verdict.is_stronger_than(verdict) { return whole }
+  Judgment { ..timely, with_late_fixes: verdict }
+}
+
+// The truck has to be in the register. Fails with 409 if it was out of service.
+pub fn examine_truck(state: State, case: Case, id: Str) -> Examination {
+  scene = scene_of(state, case)
+  truck = state.trucks.get(id) else panic("the truck is registered")
+  judgment = judge(scene, case, truck, log_around(state, id, case.report.period))
+    else fail Refusal.truck_retired.error()
+  Examination {
+    site: case.site,
+    placement: scene.placement,
+    finding: judgment.finding,
+    with_late_fixes: judgment.with_late_fixes,
+  }
+}
+
+// A truck's judgment in brief.
 pub data Summary is Json {
   truck: Text,
   operator: Text,
   verdict: Verdict,
   blade_down_passes: Int,  // with the object on its right
   nearest_meters: Int?,
+  with_late_fixes: Verdict?,
 }
 
 // Every truck that was in service, with the strongest case first.
@@ -81,7 +115,7 @@ pub fn examine_fleet(state: State, case: Case, scene: Scene) -> List<Summary> {
       every row in trucks[..done] { is_accounted_for(state, row.0, row.1, place, radius, period) }
     }
 
-    if summarize(state, scene, id, truck, period) is some(summary) { summaries.push(summary) }
+    if summarize(state, scene, case, id, truck) is some(summary) { summaries.push(summary) }
   }
 
   summaries.sorted_by(summary => {
@@ -90,21 +124,20 @@ pub fn examine_fleet(state: State, case: Case, scene: Scene) -> List<Summary> {
 }
 
 // It's none for a truck that was out of service.
-fn summarize(state: State, scene: Scene, id: Text, truck: Truck, period: Period) -> Summary? {
+fn summarize(state: State, scene: Scene, case: Case, id: Text, truck: Truck) -> Summary? {
   claim if result is none or result?.verdict is some(:elsewhere) {
-    is_accounted_for(state, id, truck, scene.location, scene.placement.setback, period)
+    is_accounted_for(state, id, truck, scene.location, scene.placement.setback, case.report.period)
   }
 
-  log = log_around(state, id, period)
-  if was_out_of_service(truck, log, period) { return none }
-  finding = scene.examine(log, period)
-  nearest = log.map(fix => scene.location.distance_to(fix.position)).min_by(meters => meters)
+  judgment = try judge(scene, case, truck, log_around(state, id, case.report.period))
+  finding = judgment.finding
   Summary {
     truck: id,
     operator: truck.operator,
     verdict: finding.verdict,
     blade_down_passes: finding.passes.count(pass => pass.side is :right and pass.blade is :down),
-    nearest_meters: nearest.map(meters => meters.round().to_int() else panic("it's on the Earth")),
+    nearest_meters: judgment.nearest_meters,
+    with_late_fixes: judgment.with_late_fixes,
   }
 }
 

@@ -87,7 +87,7 @@ fn filed_for(from: Int, to: Int) -> Case {
   }
 
   site = Site { road: "oak", location: at(0, -5) }
-  Case("ann", second(3_000), report, Property { address: "12 Oak Road", site })
+  Case("ann", second(3_000), report, Property { address: "12 Oak Road", site }, 0)
 }
 
 fn expect_ruling(fleet: [Story], from: Int, to: Int) {

@@ -137,8 +137,8 @@ pub fn drive(uploader: TestClient, truck: Str, speed: Int, north: Int = 0) {
   upload_log(uploader, truck, List.filled_by(11, i => fix(i * 20, (i * 20 - 110) * speed, north)))
 }
 
-// Each has a fix every minute for ten minutes. One truck stays 8 km west of number 12, and the other
-// plows past it after five and a half minutes.
+// Each has a fix every minute for ten minutes. One truck stays 8 km west of number 12, and the
+// other plows past it after five and a half minutes.
 pub const parked_log = List.filled_by(11, i => fix(i * 60, -8_000, 0))
 pub const eastbound_log = List.filled_by(11, i => fix(i * 60, i * 600 - 3_300, 0))
 

@@ -22,10 +22,8 @@ fn filed(claimant: Str, property: Str = "oak-12") -> Case {
     payee,
   }
 
-  Case(claimant, now, report, Property {
-    address: "12 Oak Road",
-    site: Site { road: "oak", location: at(0, -5) },
-  })
+  site = Site { road: "oak", location: at(0, -5) }
+  Case(claimant, now, report, Property { address: "12 Oak Road", site }, 0)
 }
 
 const oak = road([(-100, 0), (100, 0)])

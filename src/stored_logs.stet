@@ -82,7 +82,7 @@ fn is_in_order(start: Moment, piece: [Fix]) -> Bool {
 fn keeps_fixes(was: [Fix], piece: [Fix]) -> Bool {
   var kept = 0
   for fix in piece {
-    if was.get(kept) == fix { kept += 1 }
+    if was.get(kept) is some(earlier) and earlier.says_same_as(fix) { kept += 1 }
   }
 
   kept == was.size

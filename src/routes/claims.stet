@@ -34,7 +34,7 @@ fn file(caller: SignedIn<Text>, request: Request, report: Report) -> Response {
     error.check(report.period.to <= tx.now, "The period hasn't ended.", code: "in_the_future")
     check_room(state, tx.user_id, report)
 
-    (id, case) = (tx.new_id(), Case(tx.user_id, tx.now, report, property))
+    (id, case) = (tx.new_id(), Case(tx.user_id, tx.now, report, property, state.cases.size()))
     state.cases.insert(id, case)
     Created(view(access.writer_for(state, tx), id, case)).respond()
   })

@@ -100,7 +100,8 @@ test "a truck that plowed a crescent both ways, with a fix each minute, can be m
 
     // On the way back it passes between two fixes, which Oak Road joins by a shorter route.
     points = [(848, 0), (368, 0), (-12, 100), (-392, 0), (-528, 0), (-100, 52), (232, 0), (712, 0)]
-    upload_log(county.acme, "acme-1", List.filled_by(8, i => fix(i * 60, points[i].0, points[i].1)))
+    log = List.filled_by(8, i => fix(i * 60, points[i].0, points[i].1))
+    upload_log(county.dispatcher, "acme-1", log)
 
     found = county.dispatcher.get("{path}/evidence/acme-1")
     expect found.text_at("verdict") == "nearby"

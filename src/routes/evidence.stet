@@ -1,11 +1,12 @@
 // What the logs say about a claim.
+import format
 import json { Json }
 import server/http { Request, SignedIn }
 import server/verbs { Verbs }
 import /src/access
 import /src/evidence { Summary, examine_fleet, examine_truck, scene_of }
 import /src/state { database }
-import /src/tracking/findings { Finding }
+import /src/tracking/findings { Finding, Verdict }
 import /src/tracking/geo { Heading }
 import /src/tracking/roads { Direction }
 
@@ -35,11 +36,14 @@ fn show_fleet(caller: SignedIn<Text>, request: Request, id: Str) -> Evidence {
   })
 }
 
-fn show_truck(caller: SignedIn<Text>, request: Request, id: Str, truck: Str) -> Finding {
+data TruckEvidence is Json { finding: format.Flat<Finding>, with_late_fixes: Verdict? }
+
+fn show_truck(caller: SignedIn<Text>, request: Request, id: Str, truck: Str) -> TruckEvidence {
   database.read(request, state => {
     viewer = access.viewer_for(state, caller)
     case = viewer.case_to_review(state, id)
     viewer.permit_seeing_log(state, truck)
-    examine_truck(state, case, truck).finding
+    found = examine_truck(state, case, truck)
+    TruckEvidence { finding: format.Flat(found.finding), with_late_fixes: found.with_late_fixes }
   })
 }

@@ -1,3 +1,4 @@
+import tasks
 import server/scenarios { kill, start }
 import /src/scenes {
   County, denial_by_logs, drive, eastbound_log, file_claim, parked_log, reasons, set_up_county,
@@ -27,12 +28,12 @@ test "each side of the road has its own likely truck" {
   })
 }
 
-test "a truck with no log stays in doubt until its log comes" {
+test "a truck with no log stays in doubt until a dispatcher sends its log" {
   with_server(() => {
     county = set_up_county()
     path = "{file_claim(sign_up("ann"))}/evidence/acme-1"
     expect county.dispatcher.get(path).text_at("verdict") == "unknown"
-    drive(county.acme, "acme-1", 10, north: 5000)
+    drive(county.dispatcher, "acme-1", 10, north: 5000)
     expect county.dispatcher.get(path).text_at("verdict") == "elsewhere"
   })
 }
@@ -123,6 +124,23 @@ test "a log is late only for the claims that were filed before it, even after a 
 
     expect_verdict(county, first, "unknown", with_late_fixes: "elsewhere")
     expect_verdict(county, later, "elsewhere")
+  })
+}
+
+test "a log that's sent as a claim is filed is late either whole or not at all" {
+  with_server(() => {
+    (county, ann) = (set_up_one_truck(), sign_up("ann"))
+    _ = simulate(only: [], () => tasks.map_index(3, i => match i {
+      0 => _ = file_claim(ann, until: 600)
+      1 => upload_log(county.acme, "acme-1", parked_log)
+      else => upload_log(county.dispatcher, "acme-1", parked_log[..6])
+    }))
+
+    // What the dispatcher sent is on time in any order.
+    found =
+      county.dispatcher.get("/claims/{ann.get("/claims").text_at("items.0.id")}/evidence/acme-1")
+    expect found.body is `{"verdict":"elsewhere","passes":[],"gaps":[]}`
+      | `{"verdict":"unknown","passes":[],"gaps":[{"from":"2027-02-01T08:05:00.000Z","to":"2027-02-01T08:10:00.000Z","kind":"silent"}],"with_late_fixes":"elsewhere"}`
   })
 }
 

@@ -24,12 +24,17 @@ const clock_allowance = 10m
 
 // Fixes may come in any order, and more than once. If one is refused, none are saved.
 fn add_to_log(caller: SignedIn<Text>, request: Request, id: Str, sent: Entries) -> Response {
-  fixes = sent.fixes.map(entry => {
-    Fix { at: entry.at, position: Position { lat: entry.lat, lon: entry.lon }, blade: entry.blade }
-  })
-
   database.write(request, caller, (state, tx) => {
-    access.writer_for(state, tx).permit_adding_to_log(state, id)
+    sender = access.writer_for(state, tx)
+    sender.permit_adding_to_log(state, id)
+    late_for = if sender.vouches_for_fixes() { 0 } else { state.cases.size() }
+    fixes = sent.fixes.map(entry => Fix {
+      at: entry.at,
+      position: Position { lat: entry.lat, lon: entry.lon },
+      blade: entry.blade,
+      late_for,
+    })
+
     is_past = fixes.all(fix => fix.at <= tx.now + clock_allowance)
     error.check(is_past, "A fix is in the future.", code: "in_the_future")
     for piece, batch in fixes.group_by(fix => piece_of(fix.at)) {

@@ -131,13 +131,13 @@ fn denial(reason: Str) -> Text {
 test "the logs deny a claim only once every truck's is whole, and rules it out" {
   with_server(() => {
     (county, ann) = (set_up_county(), sign_up("ann"))
-    path = file_claim(ann)
     drive(county.acme, "acme-1", 10, north: -5000)
+    path = file_claim(ann)
     expect county.dispatcher.post("{path}/no-truck", reasons).status() == 200
     by_logs = denial("ruled_out_by_logs")
     expect county.adjuster.post("{path}/deny", by_logs).text_at("error") == "not_ruled_out"
 
-    drive(county.garage, "garage-1", 10, north: 5000)
+    drive(county.dispatcher, "garage-1", 10, north: 5000)
     expect county.adjuster.post("{path}/deny", by_logs).status() == 200
     expect ann.get(path).text_at("outcome.reason") == "ruled_out_by_logs"
     expect county.adjuster.post("{path}/pay", repair).text_at("error") == "closed"
@@ -148,9 +148,9 @@ test "the logs don't deny a claim if a truck came near, even on the far side" {
   north = each(0, 200)
   with_server(() => {
     county = set_up_county()
-    path = file_claim(sign_up("ann"))
     drive(county.acme, "acme-1", -10, north)
     drive(county.garage, "garage-1", 10, north: 5000)
+    path = file_claim(sign_up("ann"))
     expect county.dispatcher.post("{path}/no-truck", reasons).status() == 200
     expect county.adjuster.post("{path}/deny", denial("ruled_out_by_logs")).text_at("error")
       == "not_ruled_out"

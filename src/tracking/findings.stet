@@ -37,6 +37,8 @@ pub type Verdict =
 
 pub Verdict is Json
 
+pub fn Verdict.is_stronger_than(self, other: Verdict) -> Bool { Int(self) < Int(other) }
+
 pub data Finding is Json { verdict: Verdict, passes: List<Pass>, gaps: List<Gap> }
 
 // A damaged object's place, and the roads around it.

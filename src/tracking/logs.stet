@@ -11,23 +11,29 @@ pub table Blade | doubt: Int {
 
 pub Blade is Json
 
-// One entry in a log.
-pub data Fix { at: Moment, position: Position, blade: Blade }
+// One entry in a log. It's late for the first `late_for` claims that were ever filed. That's a
+// count and not a time, since a clock can be set back, or give two changes the same time.
+pub data Fix { at: Moment, position: Position, blade: Blade, late_for: Size = 0 }
+
+pub fn Fix.says_same_as(self, other: Fix) -> Bool {
+  @at == other.at and @position == other.position and @blade == other.blade
+}
 
 // A log has another fix for that time.
 pub data Contradiction {}
 
 // Returns the fixes of both lists in order of time, with each once. A log is evidence, so a fix can
-// be sent again but can't be changed.
+// be sent again but can't be changed. Of its copies, the one that's late for fewest claims is kept.
 pub fn merged(saved: [Fix], sent: [Fix]) -> List<Fix> {
   var fixes = copy saved
   fixes.extend(sent)
-  fixes.sort_by(fix => fix.at)
-  fixes.dedup()
+  fixes.sort_by(fix => (fix.at, fix.late_for))
   for i in 1..fixes.size {
-    if fixes[i - 1].at == fixes[i].at { fail Contradiction {} }
+    (first, second) = (fixes[i - 1], fixes[i])
+    if first.at == second.at and not first.says_same_as(second) { fail Contradiction {} }
   }
 
+  fixes.dedup_by(fix => fix.at)
   fixes
 }
 

@@ -14,6 +14,12 @@ test "a merged log has each fix once and in order, however they arrive" (
   expect log == Set.of(first + later).keys().sorted().map(tick => fix_at(tick))
 }
 
+test "a fix that's sent again is late for no more claims than either copy" {
+  (saved, sent) = (each(0..3), each(0..3))
+  expect merged([Fix { ..fix_at(1), late_for: saved }], [Fix { ..fix_at(1), late_for: sent }])
+    == [Fix { ..fix_at(1), late_for: min(saved, sent) }]
+}
+
 test "a fix can't be changed" {
   expect merged([fix_at(1), fix_at(2)], [fix_at(1, :up)]) fails Contradiction {}
 }
