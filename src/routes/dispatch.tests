@@ -2,8 +2,8 @@ import json
 import tasks
 import server/scenarios
 import /src/scenes {
-  County, drive, file_claim, load_property, load_road, set_up_county, sign_up, reasons, upload_log,
-  with_server,
+  County, drive, file_claim, load_property, load_road, set_up_county, set_up_one_truck, sign_up,
+  reasons, upload_log, with_server,
 }
 import /src/tracking/sketch { at, fix }
 
@@ -154,6 +154,35 @@ test "a truck that plowed round the loop at the end of a court can be made to an
     path = file_claim(sign_up("ann"), "ash-1")
     body = `{"truck":"acme-1","direction":"forward","note":"It's their route."}`
     expect county.dispatcher.post("{path}/confirm", body).status() == 200
+  })
+}
+
+test "a truck that doubled back past a mailbox can be named, though it's far_side" {
+  with_server(() => {
+    county = set_up_one_truck()
+
+    // It goes from 300 meters east to 40 west, back to 40 east, and then west for good.
+    upload_log(county.dispatcher, "acme-1", List.filled_by(601, i => {
+      east = if i <= 68 { 300 - i * 5 } else { 40 - (i - 84).abs() * 5 }
+      fix(i, east, 0)
+    }))
+
+    path = file_claim(sign_up("ann"), until: 600)
+    expect county.dispatcher.get("{path}/evidence/acme-1").text_at("verdict") == "far_side"
+    for (body, refusal) in [
+      (`{"truck":"acme-1","note":"It came back."}`, "needs_direction"),
+      (`{"truck":"acme-1","direction":"forward"}`, "needs_note"),
+      (`{"truck":"acme-1","direction":"backward","note":"It came back."}`, "wrong_side"),
+    ] {
+      refused = county.dispatcher.post("{path}/confirm", body)
+      expect refused.status() == 409 and refused.text_at("error") == refusal
+    }
+
+    body = `{"truck":"acme-1","direction":"forward","note":"It came back."}`
+    expect county.dispatcher.post("{path}/confirm", body).status() == 200
+    expect county.acme.get(path).json_at("responsibility.grounds")
+      == `{"verdict":"far_side","direction":"forward"}`
+    expect county.acme.post("{path}/contest", reasons).status() == 200
   })
 }
 
