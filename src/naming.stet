@@ -39,9 +39,10 @@ pub fn grounds_for(proposal: Proposal, examination: Examination) -> Grounds {
       and verdict is not :elsewhere
   }
 
-  // Neither a gap nor a log that's too sparse to clear a truck ever shields it.
-  spec is_in_doubt = verdict is :unknown | :nearby
-  claim if is_in_doubt and proposal.direction == near_side and proposal.note is not none {
+  // A log shields a truck only if it was never within reach. Any other may have passed unseen.
+  claim if verdict is not :elsewhere
+      and proposal.direction == near_side
+      and proposal.note is not none {
     succeeds
   }
 
