@@ -5,20 +5,17 @@
    twice, with all of its late fixes and with none. So an operator whose late log made its truck `likely`
    can send more fixes that erase that pass, and bring it back to what it was without any, such as
    `unknown`. Rule 9 is read as allowing that. A dispatcher can keep the pass by sending that log again.
-2. **Should a dispatcher be able to name a `far_side` truck, with a note?** One that doubles back past the
-   site and turns again, staying within about 60 m of it, is usually `far_side` even with a fix every
-   second. Today it can't be named.
-3. **Should a doubtful pass still make a truck `likely`?** It does today, and only a supervisor can set that
+2. **Should a doubtful pass still make a truck `likely`?** It does today, and only a supervisor can set that
    truck aside. On a small loop the direction can be a guess. A truck that's parked beside the site for
    hours can also seem to pass, if its fixes scatter by 15 m or more. Those could be `nearby` instead.
-4. **Should a faulty map be refused?** It isn't today. Where a road is drawn twice, under two ids or a few
+3. **Should a faulty map be refused?** It isn't today. Where a road is drawn twice, under two ids or a few
    centimeters from itself, a truck that passed may be `nearby` and not `likely`. Where its line doubles
    back for a meter beside a site, the compass heading can be reversed.
-5. **Should a truck have a date that it went into service?** It has none, so one that's bought after a
+4. **Should a truck have a date that it went into service?** It has none, so one that's bought after a
    storm is `unknown` for it. It can be named, and it stops every denial by the logs for that storm.
-6. **Should a release last after the site is corrected?** It does, though the supervisor ruled on the old
+5. **Should a release last after the site is corrected?** It does, though the supervisor ruled on the old
    site, and the truck may be likely at the new one.
-7. **Does it matter that an operator can count a claim's earlier steps?** Its history's cursor gives that
+6. **Does it matter that an operator can count a claim's earlier steps?** Its history's cursor gives that
    number away, and so hints that another truck was released. It doesn't say whose.
 
 ## Rules that must always hold
@@ -30,7 +27,7 @@
    responsible never holds up the resident.
 6. Each step is taken only by the person whose job it is, and never on their own claim.
 7. A resident's claim is seen only by them, county staff and the operator that has to answer it.
-8. A truck is never cleared as `far_side` if it was within reach between two fixes over 20 seconds apart
+8. A truck is never `far_side` if it was within reach between two fixes over 20 seconds apart
    during the period.
 9. Nothing that an operator sends after a claim is filed weakens its truck's verdict for that claim, unless
    a dispatcher has sent it too. The verdict is at least what it would be had none of that been sent.

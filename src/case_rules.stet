@@ -50,7 +50,7 @@ pub fn new_naming(was: Case, case: Case) -> Naming? {
 pub fn is_on_near_side(naming: Naming, site: Site, road: Road) -> Bool {
   side = road.place(site.location).side catch _ { return false }
   (naming.grounds.direction is :forward) == (side is :right)
-    and naming.grounds.verdict is not :far_side | :elsewhere
+    and naming.grounds.verdict is not :elsewhere
 }
 
 // `truck` is the one that's named.

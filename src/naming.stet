@@ -21,8 +21,8 @@ pub data Examination {
 // the strongest one that was found with the object on the truck's right.
 pub data Grounds is Json { verdict: Verdict, direction: Direction, pass: Pass? }
 
-// A likely truck needs nothing more. Any other needs a note, and one that wasn't seen to pass needs
-// a direction too.
+// A likely truck needs nothing more. Any other needs a note, and one that wasn't seen to pass with
+// the object on its right needs a direction too.
 pub fn grounds_for(proposal: Proposal, examination: Examination) -> Grounds {
   spec verdict = examination.finding.verdict
   spec near_side = if examination.placement.side is :right {
@@ -35,7 +35,6 @@ pub fn grounds_for(proposal: Proposal, examination: Examination) -> Grounds {
   claim if succeeds {
     result.direction == near_side
       and (verdict is :likely | :blade_up or proposal.direction == near_side)
-      and verdict is not :far_side
       and verdict is not :elsewhere
   }
 
@@ -50,8 +49,7 @@ pub fn grounds_for(proposal: Proposal, examination: Examination) -> Grounds {
   direction = examination.placement.near_side()
   match finding.verdict {
     :likely | :blade_up => {}
-    :unknown | :nearby => if proposal.direction is none { fail Refusal.needs_direction }
-    :far_side => fail Refusal.wrong_side
+    :unknown | :nearby | :far_side => if proposal.direction is none { fail Refusal.needs_direction }
     :elsewhere => fail Refusal.truck_elsewhere
   }
 

@@ -35,14 +35,18 @@ test "a dispatcher confirms the likely truck, and its operator then sees the cla
   })
 }
 
-test "a truck that was on the far side or elsewhere can't be named, whatever the dispatcher says" {
+test "a truck can't be named for its pass on the far side, or at all if it was elsewhere" {
   with_server(() => {
     county = set_up_county()
     drive(county.acme, "acme-1", -10)
     drive(county.garage, "garage-1", 10, north: 5000)
     path = file_claim(sign_up("ann"))
-    for (truck, refusal) in [("acme-1", "wrong_side"), ("garage-1", "truck_elsewhere")] {
-      body = json.object().put("truck", truck).put("direction", "forward").put("note", "A hunch.")
+    for (truck, direction, refusal) in [
+      ("acme-1", "backward", "wrong_side"),
+      ("garage-1", "forward", "truck_elsewhere"),
+      ("garage-1", "backward", "truck_elsewhere"),
+    ] {
+      body = json.object().put("truck", truck).put("direction", direction).put("note", "A hunch.")
       expect county.dispatcher.post("{path}/confirm", body.finish()).text_at("error") == refusal
     }
   })
