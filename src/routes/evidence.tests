@@ -54,6 +54,45 @@ test "a truck is left out only if it had been retired, and has no log" {
   })
 }
 
+// Registers acme-2 as going into service at a time on the storm's first day, as in "08:10:00".
+fn buy_truck(county: County, time: Str) {
+  truck = json.object().put("operator", "acme").put("in_service_at", "2027-02-01T{time}Z")
+  expect county.admin.put("/trucks/acme-2", truck.finish()).status() == 200
+}
+
+test "a truck that went into service after the period isn't a suspect" {
+  with_server(() => {
+    county = set_up_one_truck()
+    upload_log(county.dispatcher, "acme-1", parked_log)
+    buy_truck(county, "08:10:00")
+    path = file_claim(sign_up("ann"), until: 600)
+
+    expect not county.dispatcher.get("{path}/evidence").contains("acme-2")
+    for refused in [
+      county.dispatcher.post("{path}/confirm", witnessed.replace("acme-1", "acme-2")),
+      county.dispatcher.get("{path}/evidence/acme-2"),
+    ] {
+      expect refused.status() == 409 and refused.text_at("error") == "truck_not_in_service"
+    }
+
+    expect county.dispatcher.post("{path}/no-truck", reasons).status() == 200
+    expect county.adjuster.post("{path}/deny", denial_by_logs).status() == 200
+  })
+}
+
+test "a new truck is a suspect if it went into service before the period ended, or has a log" {
+  with_server(() => {
+    county = set_up_one_truck()
+    path = "{file_claim(sign_up("ann"), until: 600)}/evidence/acme-2"
+    buy_truck(county, "08:09:59")
+    expect county.dispatcher.get(path).text_at("verdict") == "unknown"
+
+    buy_truck(county, "08:10:00")
+    upload_log(county.acme, "acme-2", eastbound_log)
+    expect county.dispatcher.get(path).text_at("verdict") == "likely"
+  })
+}
+
 test "a claim's evidence is closed to its resident, even one who works for the county" {
   with_server(() => {
     county = set_up_county()

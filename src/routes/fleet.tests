@@ -1,3 +1,4 @@
+import json
 import server/scenarios { anonymous }
 import /src/scenes { log_in, sign_up, with_server }
 
@@ -24,6 +25,22 @@ test "a truck belongs to one registered operator for good" {
     retired = `{"operator":"acme","retired_at":"2027-01-01T00:00:00Z"}`
     expect admin.put("/trucks/t1", retired).status() == 200
     expect admin.get("/trucks").text_at("items.0.retired_at") == "2027-01-01T00:00:00.000Z"
+  })
+}
+
+test "a truck goes into service before it's retired" {
+  with_server(() => {
+    admin = log_in("admin")
+    expect admin.put("/operators/acme", acme).status() == 200
+    for (day, status) in [("01", 200), ("02", 400), ("03", 400)] {
+      truck = json.object()
+        .put("operator", "acme")
+        .put("in_service_at", "2027-01-{day}T00:00:00Z")
+        .put("retired_at", "2027-01-02T00:00:00Z")
+      expect admin.put("/trucks/t1", truck.finish()).status() == status
+    }
+
+    expect admin.get("/trucks").text_at("items.0.in_service_at") == "2027-01-01T00:00:00.000Z"
   })
 }
 
