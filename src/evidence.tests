@@ -20,19 +20,26 @@ type Story =
   | passes_after(Minute)  // on the far side, before its next fix
   | retired_at(Minute)    // with no log
   | retired_but_visits_at(Minute)
+  | bought_at(Minute)  // with no log
+  | bought_and_starts_at(Minute)
+  | bought_later_but_visits_at(Minute)
 
 fn log_of(story: Story) -> List<Fix> {
   List.filled_by(41, minute => minute).filter_map(minute => {
     parked = fix(minute * 60, 9_000, 0)
     match story {
       :away => parked
-      :no_log | :retired_at(_) => none
-      :starts_at(start) => if minute >= start { parked } else { none }
+      :no_log | :retired_at(_) | :bought_at(_) => none
+      :starts_at(start) | :bought_and_starts_at(start) => if minute >= start {
+        parked
+      } else {
+        none
+      }
       :ends_at(end) => if minute <= end { parked } else { none }
       :loses_one_at(lost) => if minute == lost { none } else { parked }
       :loses_two_at(lost) => if lost <= minute <= lost + 1 { none } else { parked }
       :wild_at(wild) => if minute == wild { fix(minute * 60, 59_000, 0) } else { parked }
-      :visits_at(there) | :retired_but_visits_at(there) =>
+      :visits_at(there) | :retired_but_visits_at(there) | :bought_later_but_visits_at(there) =>
         fix(minute * 60, min(100 + (minute - there).abs() * 1_500, 9_000), 0)
       :passes_after(last) =>
         fix(minute * 60, (750 + (last - minute) * 1_500).clamp(-9_000, 9_000), 0)
@@ -48,9 +55,22 @@ fn is_cleared(story: Story, from: Int, to: Int) -> Bool {
     :starts_at(start) => start <= from
     :ends_at(end) => end >= to
     :loses_two_at(lost) => lost + 2 <= from or lost - 1 >= to
-    :wild_at(odd) | :visits_at(odd) | :retired_but_visits_at(odd) => odd < from or odd > to
+    :wild_at(odd)
+      | :visits_at(odd)
+      | :retired_but_visits_at(odd)
+      | :bought_later_but_visits_at(odd) => odd < from or odd > to
     :passes_after(last) => last + 1 < from or last >= to  // A pass lasts up to and including a fix.
+    :retired_at(_) | :bought_at(_) => is_left_out(story, from, to)
+    :bought_and_starts_at(start) => start <= from or is_left_out(story, from, to)
+  }
+}
+
+// Whether the truck wasn't in service at any time from minute `from` to minute `to`.
+fn is_left_out(story: Story, from: Int, to: Int) -> Bool {
+  match story {
     :retired_at(retired) => retired <= from
+    :bought_at(bought) | :bought_and_starts_at(bought) => bought >= to
+    else => false
   }
 }
 
@@ -65,8 +85,14 @@ fn county_with(fleet: [Story]) -> State {
       else => none
     }
 
+    in_service_at = match story {
+      :bought_at(minute) | :bought_and_starts_at(minute) => some(second(minute * 60))
+      :bought_later_but_visits_at(_) => some(second(41 * 60))
+      else => none
+    }
+
     id = "t".repeat(i + 1)
-    state.trucks.put(id, Truck { operator: "acme", retired_at })
+    state.trucks.put(id, Truck { operator: "acme", in_service_at, retired_at })
     for start, piece in log_of(story).group_by(entry => piece_of(entry.at)) {
       state.logs.put((id, start), piece)
     }
@@ -92,9 +118,10 @@ fn filed_for(from: Int, to: Int) -> Case {
 
 fn expect_ruling(fleet: [Story], from: Int, to: Int) {
   (state, case) = (county_with(fleet), filed_for(from, to))
-  has_log = fleet.any(story => story is not :retired_at(_))
+  in_service = fleet.count(story => not is_left_out(story, from, to))
+  expect examine_fleet(state, case, scene_of(state, case)).size == in_service
   expect (rule_out_fleet(state, case) is not none)
-    == (has_log and fleet.all(story => is_cleared(story, from, to)))
+    == (in_service > 0 and fleet.all(story => is_cleared(story, from, to)))
 }
 
 test "one truck stops a denial by the logs just if its gap or visit touches the period" {
@@ -111,6 +138,9 @@ test "one truck stops a denial by the logs just if its gap or visit touches the 
       :passes_after(minute),
       :retired_at(minute),
       :retired_but_visits_at(minute),
+      :bought_at(minute),
+      :bought_and_starts_at(minute),
+      :bought_later_but_visits_at(minute),
     ]
 
     for story in stories { expect_ruling([:away, story, :away], from, to) }
@@ -119,7 +149,7 @@ test "one truck stops a denial by the logs just if its gap or visit touches the 
 
 test "the logs rule nothing out if no truck was in service" {
   expect rule_out_fleet(county_with([]), filed_for(10, 20)) is none
-  expect rule_out_fleet(county_with([:retired_at(0)]), filed_for(10, 20)) is none
+  expect rule_out_fleet(county_with([:retired_at(0), :bought_at(20)]), filed_for(10, 20)) is none
 }
 
 type Fleet = List<Story> where it.size <= 4

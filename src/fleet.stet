@@ -7,4 +7,4 @@ pub data Operator is Json { name: Name, kind: OperatorKind }
 
 // A truck never changes hands, so that an old log still leads to whoever ran it then. One that's
 // sold is retired, and registered again under a new id.
-pub data Truck is Json { operator: Label, retired_at: Moment? }
+pub data Truck is Json { operator: Label, in_service_at: Moment? = none, retired_at: Moment? }
