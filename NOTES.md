@@ -11,15 +11,13 @@
 3. **Should a faulty map be refused?** It isn't today. Where a road is drawn twice, under two ids or a few
    centimeters from itself, a truck that passed may be `nearby` and not `likely`. Where its line doubles
    back for a meter beside a site, the compass heading can be reversed.
-4. **Should a truck have a date that it went into service?** It has none, so one that's bought after a
-   storm is `unknown` for it. It can be named, and it stops every denial by the logs for that storm.
-5. **Should a release last after the site is corrected?** It does, though the supervisor ruled on the old
+4. **Should a release last after the site is corrected?** It does, though the supervisor ruled on the old
    site, and the truck may be likely at the new one.
-6. **Does it matter that an operator can count a claim's earlier steps?** Its history's cursor gives that
+5. **Does it matter that an operator can count a claim's earlier steps?** Its history's cursor gives that
    number away, and so hints that another truck was released. It doesn't say whose.
 
 ## Rules that must always hold
-1. A gap in a truck's log is never taken as proof that it didn't pass.
+1. A gap in the log of a truck that was in service is never taken as proof that it didn't pass.
 2. A truck is named only as going the way that has the object on its right.
 3. One damaged object is paid for at most once per storm.
 4. Nobody is paid more than the schedule allows, and a settlement never changes.
@@ -68,8 +66,12 @@
   service kept track of this aren't late for any claim.
 - An upload of roads, properties or fixes may be 2 MB, and is saved whole or not at all.
 - A gap is a silence, a jump that's too fast to be real, or fixes near the site that don't fit the roads.
-  A truck with no log is all gap, unless it was retired before the period. It's then left out of the
-  evidence, and naming it or asking for its own evidence gets 409 `truck_retired`.
+  A truck with no log is all gap, unless it was out of service.
+- A truck is out of service if it was retired at or before the period's start, or went into service at or
+  after its end. It's left out of the evidence, and naming it or asking for its own evidence gets 409
+  `truck_retired` or `truck_not_in_service`.
+- A log counts for more than the register. A fix in the period, or within ten minutes of it, keeps a truck
+  in the evidence, unless it's one that a new truck logged from its `in_service_at` on.
 - A pass has the times of the fixes on each side of it, and counts if those overlap the period. If the
   truck stood within 60 m of the site, the pass may take in all of that time. Where two routes fit equally
   well, only one is reported.

@@ -42,17 +42,22 @@ fn log_around(state: State, truck: Str, period: Period) -> List<Fix> {
   state.log_during(truck, Period { from: period.from - margin, to: period.to + margin })
 }
 
-// A log counts for more than the register, which may be wrong about when a truck was retired.
-fn was_out_of_service(truck: Truck, log: [Fix], period: Period) -> Bool {
-  log.is_empty() and truck.retired_at is some(retired) and retired <= period.from
+// Why a truck is left out of the evidence, if it is. A log counts for more than the register, which
+// may have its dates wrong. But what a new truck logs once it's in service agrees with the
+// register.
+fn absence(truck: Truck, log: [Fix], period: Period) -> Refusal? {
+  if truck.retired_at is some(retired) and retired <= period.from and log.is_empty() {
+    return :truck_retired
+  }
+
+  start = try truck.in_service_at
+  if start >= period.to and log.all(fix => fix.at >= start) { :truck_not_in_service } else { none }
 }
 
 // `nearest_meters` is from the site to the nearest of the fixes that were judged, if there are any.
 data Judgment { finding: Finding, nearest_meters: Int?, with_late_fixes: Verdict? = none }
 
-// It's none if the truck was out of service.
-fn judge_log(scene: Scene, truck: Truck, log: [Fix], period: Period) -> Judgment? {
-  if was_out_of_service(truck, log, period) { return none }
+fn judge_log(scene: Scene, log: [Fix], period: Period) -> Judgment {
   nearest = log.map(fix => scene.location.distance_to(fix.position)).min_by(meters => meters)
   Judgment {
     finding: scene.examine(log, period),
@@ -62,25 +67,27 @@ fn judge_log(scene: Scene, truck: Truck, log: [Fix], period: Period) -> Judgment
 
 // Judges a truck with and without its late fixes, and gives the stronger judgment, so that an
 // operator can't clear its own truck once it's been claimed against. A tie uses the whole log.
-fn judge(scene: Scene, case: Case, truck: Truck, log: [Fix]) -> Judgment? {
+fn judge(scene: Scene, case: Case, truck: Truck, log: [Fix]) -> Judgment {
   period = case.report.period
-  whole = try judge_log(scene, truck, log, period)
+  whole = judge_log(scene, log, period)
   verdict = whole.finding.verdict
 
   // A long log near the site is slow to fit, and no verdict is stronger than `likely`.
   if verdict is :likely or not log.any(fix => case.is_late(fix)) { return whole }
-  timely =
-    judge_log(scene, truck, log.filter(fix => not case.is_late(fix)), period) else return whole
+  timely_log = log.filter(fix => not case.is_late(fix))
+  if absence(truck, timely_log, period) is not none { return whole }
+  timely = judge_log(scene, timely_log, period)
   if not timely.finding.verdict.is_stronger_than(verdict) { return whole }
   Judgment { ..timely, with_late_fixes: verdict }
 }
 
 // The truck has to be in the register. Fails with 409 if it was out of service.
 pub fn examine_truck(state: State, case: Case, id: Str) -> Examination {
-  scene = scene_of(state, case)
+  (scene, period) = (scene_of(state, case), case.report.period)
   truck = state.trucks.get(id) else panic("the truck is registered")
-  judgment = judge(scene, case, truck, log_around(state, id, case.report.period))
-    else fail Refusal.truck_retired.error()
+  log = log_around(state, id, period)
+  if absence(truck, log, period) is some(refusal) { fail refusal.error() }
+  judgment = judge(scene, case, truck, log)
   Examination {
     site: case.site,
     placement: scene.placement,
@@ -129,7 +136,9 @@ fn summarize(state: State, scene: Scene, case: Case, id: Text, truck: Truck) -> 
     is_accounted_for(state, id, truck, scene.location, scene.placement.setback, case.report.period)
   }
 
-  judgment = try judge(scene, case, truck, log_around(state, id, case.report.period))
+  log = log_around(state, id, case.report.period)
+  if absence(truck, log, case.report.period) is not none { return none }
+  judgment = judge(scene, case, truck, log)
   finding = judgment.finding
   Summary {
     truck: id,
@@ -167,7 +176,7 @@ spec fn is_fleet_accounted_for(state: State, place: Position, radius: F64, perio
   }
 }
 
-// Its own stored log is an alibi, or it had been retired and logged nothing.
+// Its own stored log is an alibi, or it was out of service and logged nothing in the period.
 spec fn is_accounted_for(
   state: State,
   id: Text,
@@ -177,9 +186,12 @@ spec fn is_accounted_for(
   period: Period,
 ) -> Bool {
   spec was_retired = truck.retired_at is some(retired) and retired <= period.from
+  spec was_not_bought = truck.in_service_at is some(start) and start >= period.to
   any log: List<Fix> {
     state.is_log_of(id, period, log)
-      and (is_alibi(log, place, radius, period) or (was_retired and log.is_empty()))
+      and (is_alibi(log, place, radius, period)
+        or (was_retired and log.is_empty())
+        or (was_not_bought and every fix in log { fix.at >= period.to }))
   }
 }
 

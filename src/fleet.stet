@@ -8,3 +8,11 @@ pub data Operator is Json { name: Name, kind: OperatorKind }
 // A truck never changes hands, so that an old log still leads to whoever ran it then. One that's
 // sold is retired, and registered again under a new id.
 pub data Truck is Json { operator: Label, in_service_at: Moment? = none, retired_at: Moment? }
+  where is_in_order(in_service_at, retired_at), "must go into service before it's retired"
+
+fn is_in_order(in_service_at: Moment?, retired_at: Moment?) -> Bool {
+  match (in_service_at, retired_at) {
+    (some(start), some(end)) => start < end
+    else => true
+  }
+}

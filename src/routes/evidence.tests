@@ -93,6 +93,17 @@ test "a new truck is a suspect if it went into service before the period ended, 
   })
 }
 
+test "a fix just outside the period makes a new truck a suspect only if it belies the register" {
+  (time, status) = each((-1, 200), (659, 200), (660, 409))
+  with_server(() => {
+    county = set_up_one_truck()
+    buy_truck(county, "08:11:00")
+    upload_log(county.acme, "acme-2", [fix(time, -8_000, 0)])
+    path = file_claim(sign_up("ann"), until: 600)
+    expect county.dispatcher.get("{path}/evidence/acme-2").status() == status
+  })
+}
+
 test "a claim's evidence is closed to its resident, even one who works for the county" {
   with_server(() => {
     county = set_up_county()
