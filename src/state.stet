@@ -155,6 +155,20 @@ pub State is saved_state.Stored {
 
     tx.guard_rule("a log is in order, and its fixes never change", only_grows)
 
+    // With these two, `Case.is_late` can be trusted, whichever route saves a fix or a claim.
+    claim_count = before.cases.size()
+    is_marked = logs.all_changes(before.logs, (_, was, saved) => {
+      marks_late_fixes(was else [], saved else [], job is :dispatcher, claim_count)
+    })
+
+    tx.guard_rule("a fix is late for earlier claims until a dispatcher sends it", is_marked)
+
+    is_counted = cases.all_changes(before.cases, (_, was, saved) => {
+      saved is none or saved?.earlier_claims == (was?.earlier_claims else claim_count)
+    })
+
+    tx.guard_rule("a claim keeps its place in the order of filing", is_counted)
+
     tx.guard_rule("history is never rewritten", history.all_old_rows(before.history, _ => false))
 
     // `keeps_rule` guards a rule, and the line after it has it proved for every route as well.

@@ -10,7 +10,7 @@ import ./tracking/sketch { at, fix, road, second, seconds }
 const usual = Schedule { mailbox_limit: 75, fence_per_foot: 10, fence_limit: 600 }
 const now = second(1000)
 
-fn filed(claimant: Str, property: Str = "oak-12") -> Case {
+fn filed(claimant: Str, property: Str = "oak-12", earlier_claims: Size = 0) -> Case {
   payee = Payee { name: claimant, contact: "555-0100" }
   report = Report {
     storm: "feb-1",
@@ -23,7 +23,7 @@ fn filed(claimant: Str, property: Str = "oak-12") -> Case {
   }
 
   site = Site { road: "oak", location: at(0, -5) }
-  Case(claimant, now, report, Property { address: "12 Oak Road", site }, 0)
+  Case(claimant, now, report, Property { address: "12 Oak Road", site }, earlier_claims)
 }
 
 const oak = road([(-100, 0), (100, 0)])
@@ -182,8 +182,8 @@ test "each step is taken by the person whose job it is, and not on their own cla
 
 test "a claim stays as its resident filed it" {
   state = county_with(filed("ann"))
-  expect refusal(state, "bo", after => after.cases.put("new", filed("bo"))) == ""
-  expect refusal(state, "bo", after => after.cases.put("new", filed("ann")))
+  expect refusal(state, "bo", after => after.cases.put("new", filed("bo", earlier_claims: 1))) == ""
+  expect refusal(state, "bo", after => after.cases.put("new", filed("ann", earlier_claims: 1)))
     .contains("as its resident")
   expect refusal(state, "ann", after => after.cases.put("c", filed("ann", "oak-13")))
     .contains("as its resident")
@@ -222,6 +222,7 @@ test "a property has an address of its own" {
 
 test "a log only grows, in order, and by a dispatcher or the truck's operator" {
   var state = county_with(filed("ann"))
+  state.cases.clear()  // so that no fix is late
   key: (Text, Moment) = ("acme-1", second(0))
   (first, middle, last) = (fix(0, 0, 0), fix(5, 50, 0), fix(599, 100, 0))
   state.logs.put(key, [middle])
@@ -246,6 +247,32 @@ test "a log only grows, in order, and by a dispatcher or the truck's operator" {
   expect refusal(state, "acme", after => after.logs.remove(key)).contains("never change")
   expect refusal(state, "acme", after => after.logs.put(("acme-1", second(1)), [middle]))
     .contains("in order")
+}
+
+test "a new fix is late for every claim so far, and only a dispatcher makes one on time" {
+  var state = county_with(filed("ann"))
+  state.cases.put("d", filed("bo", earlier_claims: 1))
+  key: (Text, Moment) = ("acme-1", second(0))
+  state.logs.put(key, [Fix { ..fix(5, 0, 0), late_for: 1 }])
+
+  (member, kept, added) = (each("acme", "dana"), each(0..4), each(0..4))
+  piece = [Fix { ..fix(0, 0, 0), late_for: added }, Fix { ..fix(5, 0, 0), late_for: kept }]
+  broken = refusal(state, member, after => after.logs.put(key, piece))
+  is_right = if member == "dana" {
+    added is 0 | 2 and kept is 0 | 1
+  } else {
+    added == 2 and kept == 1
+  }
+
+  expect if is_right { broken == "" } else { broken.contains("late for earlier claims") }
+}
+
+test "a claim keeps its place in the order of filing" {
+  state = county_with(filed("ann"))
+  for (id, earlier_claims) in [("new", 0), ("new", 2), ("c", 1)] {
+    case = filed("ann", earlier_claims: earlier_claims)
+    expect refusal(state, "ann", after => after.cases.put(id, case)).contains("order of filing")
+  }
 }
 
 test "a claim's period is within its storm, which can't then shrink" {

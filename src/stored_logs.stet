@@ -87,3 +87,20 @@ fn keeps_fixes(was: [Fix], piece: [Fix]) -> Bool {
 
   kept == was.size
 }
+
+// Whether each fix is still late for the same claims, or if it's new, for all that have been filed.
+// A dispatcher may also make one late for none. `piece` has all of the fixes in `was`.
+fn marks_late_fixes(was: [Fix], piece: [Fix], is_dispatcher: Bool, claim_count: Size) -> Bool {
+  var kept = 0
+  for fix in piece {
+    var late_for = claim_count
+    if was.get(kept) is some(earlier) and earlier.at == fix.at {
+      late_for = earlier.late_for
+      kept += 1
+    }
+
+    if fix.late_for != late_for and not (is_dispatcher and fix.late_for == 0) { return false }
+  }
+
+  true
+}
