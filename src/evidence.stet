@@ -68,6 +68,13 @@ fn judge_log(scene: Scene, log: [Fix], period: Period) -> Judgment {
 // Judges a truck with and without its late fixes, and gives the stronger judgment, so that an
 // operator can't clear its own truck once it's been claimed against. A tie uses the whole log.
 fn judge(scene: Scene, case: Case, truck: Truck, log: [Fix]) -> Judgment {
+  // Late fixes count against a truck, and never for it. The strongest verdict is numbered 0.
+  claim Int(result.finding.verdict) <= Int(scene.examine(log, case.report.period).verdict)
+  claim if not is_excused(truck, on_time(log, case), case.report.period) {
+    Int(result.finding.verdict)
+      <= Int(scene.examine(on_time(log, case), case.report.period).verdict)
+  }
+
   period = case.report.period
   whole = judge_log(scene, log, period)
   verdict = whole.finding.verdict
@@ -111,15 +118,14 @@ pub fn examine_fleet(state: State, case: Case, scene: Scene) -> List<Summary> {
   spec place = scene.location
   spec radius = scene.placement.setback
   claim if result.all(summary => summary.verdict is :elsewhere) {
-    is_fleet_accounted_for(state, place, radius, case.report.period)
+    is_fleet_accounted_for(state, case, place, radius)
   }
 
-  period = case.report.period
   var summaries = List<Summary>()
   trucks = state.trucks.all().to_list()
   for done, (id, truck) in trucks {
     invariant if summaries.all(summary => summary.verdict is :elsewhere) {
-      every row in trucks[..done] { is_accounted_for(state, row.0, row.1, place, radius, period) }
+      every row in trucks[..done] { is_accounted_for(state, case, row.0, row.1, place, radius) }
     }
 
     if summarize(state, scene, case, id, truck) is some(summary) { summaries.push(summary) }
@@ -133,7 +139,7 @@ pub fn examine_fleet(state: State, case: Case, scene: Scene) -> List<Summary> {
 // It's none for a truck that was out of service.
 fn summarize(state: State, scene: Scene, case: Case, id: Text, truck: Truck) -> Summary? {
   claim if result is none or result?.verdict is some(:elsewhere) {
-    is_accounted_for(state, id, truck, scene.location, scene.placement.setback, case.report.period)
+    is_accounted_for(state, case, id, truck, scene.location, scene.placement.setback)
   }
 
   log = log_around(state, id, case.report.period)
@@ -158,8 +164,9 @@ pub type RuledOut { pub readonly site: Site, pub readonly period: Period }
 pub fn rule_out_fleet(state: State, case: Case) -> RuledOut? {
   claim if succeeds and result is some(found) {
     identical(found.site, case.site)
+      and found.period == case.report.period
       and state.place(found.site) returns placed
-      and is_fleet_accounted_for(state, found.site.location, placed.setback, found.period)
+      and is_fleet_accounted_for(state, case, found.site.location, placed.setback)
   }
 
   fleet = examine_fleet(state, case, scene_of(state, case))
@@ -167,32 +174,44 @@ pub fn rule_out_fleet(state: State, case: Case) -> RuledOut? {
   RuledOut { site: case.site, period: case.report.period }
 }
 
-// Whether no truck in the register can have come within `radius` meters of a place in a period.
-spec fn is_fleet_accounted_for(state: State, place: Position, radius: F64, period: Period) -> Bool {
+// Whether no truck in the register can have come within `radius` meters of a place in a claim's
+// period.
+spec fn is_fleet_accounted_for(state: State, case: Case, place: Position, radius: F64) -> Bool {
   every id: Text {
     if state.trucks.row(id) is some(truck) {
-      is_accounted_for(state, id, truck, place, radius, period)
+      is_accounted_for(state, case, id, truck, place, radius)
     }
   }
 }
 
-// Its own stored log is an alibi, or it was out of service and logged nothing in the period.
+// Its own stored log clears it, both with and without the fixes that are late.
 spec fn is_accounted_for(
   state: State,
+  case: Case,
   id: Text,
   truck: Truck,
   place: Position,
   radius: F64,
-  period: Period,
 ) -> Bool {
-  spec was_retired = truck.retired_at is some(retired) and retired <= period.from
-  spec was_not_bought = truck.in_service_at is some(start) and start >= period.to
+  spec period = case.report.period
   any log: List<Fix> {
+    spec timely = on_time(log, case)
     state.is_log_of(id, period, log)
-      and (is_alibi(log, place, radius, period)
-        or (was_retired and log.is_empty())
-        or (was_not_bought and every fix in log { fix.at >= period.to }))
+      and (is_alibi(log, place, radius, period) or is_excused(truck, log, period))
+      and (is_alibi(timely, place, radius, period) or is_excused(truck, timely, period))
   }
+}
+
+spec fn on_time(log: [Fix], case: Case) -> [Fix] {
+  log.filter(fix => fix.late_for <= case.earlier_claims)
+}
+
+// It had been retired and logged nothing, or it went into service and began to log only afterward.
+spec fn is_excused(truck: Truck, log: [Fix], period: Period) -> Bool {
+  spec was_retired = truck.retired_at is some(retired) and retired <= period.from
+  spec was_bought_later = truck.in_service_at is some(start) and start >= period.to
+  (was_retired and log.is_empty())
+    or (was_bought_later and every fix in log { fix.at >= period.to })
 }
 
 // The log has no silence or jump in the period, and never leaves time to get to the place.
