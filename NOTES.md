@@ -5,16 +5,6 @@
    twice, with all of its late fixes and with none. So an operator whose late log made its truck `likely`
    can send more fixes that erase that pass, and bring it back to what it was without any, such as
    `unknown`. Rule 9 is read as allowing that. A dispatcher can keep the pass by sending that log again.
-2. **Should a doubtful pass still make a truck `likely`?** It does today, and only a supervisor can set that
-   truck aside. On a small loop the direction can be a guess. A truck that's parked beside the site for
-   hours can also seem to pass, if its fixes scatter by 15 m or more. Those could be `nearby` instead.
-3. **Should a faulty map be refused?** It isn't today. Where a road is drawn twice, under two ids or a few
-   centimeters from itself, a truck that passed may be `nearby` and not `likely`. Where its line doubles
-   back for a meter beside a site, the compass heading can be reversed.
-4. **Should a release last after the site is corrected?** It does, though the supervisor ruled on the old
-   site, and the truck may be likely at the new one.
-5. **Does it matter that an operator can count a claim's earlier steps?** Its history's cursor gives that
-   number away, and so hints that another truck was released. It doesn't say whose.
 
 ## Rules that must always hold
 1. A gap in the log of a truck that was in service is never taken as proof that it didn't pass.
@@ -58,6 +48,7 @@
   evidence gets 409.
 - A site doesn't fit where its road is drawn over itself the other way, as when a dead end is drawn out
   and back. Neither direction is the near side there, so it gets `side_unclear` until the road is redrawn.
+- A faulty map, such as one with a road drawn twice, isn't refused. README.md says what that can do.
 - Roads, properties, trucks and operators can be replaced, but not removed.
 - A fix can be sent again, but not changed or removed, or be over ten minutes in the future. A log holds
   1,200 fixes for each ten minutes, and is read a day at a time.
@@ -75,6 +66,8 @@
 - A pass has the times of the fixes on each side of it, and counts if those overlap the period. If the
   truck stood within 60 m of the site, the pass may take in all of that time. Where two routes fit equally
   well, only one is reported.
+- A doubtful pass still makes a truck `likely`, as on a small loop, or when a truck is parked beside the site
+  and its fixes scatter. Its operator can contest.
 - A route fits nearly as well as the best one, and so stops a truck being `far_side`, if it's worse by less
   than 250 m of driving. Turning round counts as 150 m. Its pass isn't listed.
 - The 20 seconds that `far_side` needs apply to two fixes if any of the time between them is in the period.
@@ -84,7 +77,7 @@
 - A naming's direction is by the road as it was drawn then, and isn't changed if it's redrawn. A
   confirmation that's under way as the road is redrawn may get 409 `road_redrawn`, and can be sent again.
 - A dispatcher can't find that there's no truck while one is likely, unless a supervisor has released it.
-  A released truck can't be named again for that claim.
+  A released truck can't be named again for that claim, wherever its site is moved.
 - An operator may still answer after its ten days, until a supervisor rules. An acceptance or an upheld
   naming is final.
 - Responsibility goes on being decided after a payment, but not after a denial or a withdrawal.
@@ -95,3 +88,4 @@
 - A resident sees the outcome and a denial's note, but not who was named, the evidence or the history. An
   operator doesn't see the payee, and loses sight of a claim once its truck is released. The admin sees no
   claims without a job.
+- An operator may learn how many steps a claim has had, from its history's cursor.
