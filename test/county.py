@@ -171,6 +171,13 @@ def run_storm():
 
     day = f"from={moment(0)[:19]}Z&to={moment(24 * 3600)[:19]}Z"
     assert len(timed(operator, "GET", f"/trucks/t0/log?{day}")["fixes"]) == 24 * 3600
+
+    # Late fixes hide all of a truck's passes. The fit steps over a single one, so it takes two at a time.
+    alibi = [{"at": moment(n + 0.5), "lat": 0, "lon": 0} for n in range(0, 24 * 3600, 2)]
+    upload(operator, "/trucks/t1/log", "fixes", alibi)
+    fleet = [{**each, "with_late_fixes": "unknown"} if each["truck"] == "t1" else each for each in fleet]
+    assert timed(dispatcher, "GET", f"{claim}/evidence")["trucks"] == fleet
+
     timed(dispatcher, "POST", f"{claim}/confirm", {"truck": fleet[0]["truck"]})
     call(operator, "POST", f"{claim}/contest", {"note": "x" * 4000})
     call(adjuster, "POST", f"{claim}/pay", {"repair_cost": 1_000_000})
