@@ -43,8 +43,7 @@ fn log_around(state: State, truck: Str, period: Period) -> List<Fix> {
 }
 
 // Why a truck is left out of the evidence, if it is. A log counts for more than the register, which
-// may have its dates wrong. But what a new truck logs once it's in service agrees with the
-// register.
+// may have its dates wrong. What a new truck logs once it's in service casts no doubt on them.
 fn absence(truck: Truck, log: [Fix], period: Period) -> Refusal? {
   if truck.retired_at is some(retired) and retired <= period.from and log.is_empty() {
     return :truck_retired

@@ -234,6 +234,7 @@ test "a log only grows, in order, and by a dispatcher or the truck's operator" {
   spoiled: List<List<Fix>> = [
     [first, last],
     [Fix { ..middle, blade: :up }],
+    [Fix { ..middle, position: last.position }],
     [middle, first],
     [middle, middle],
     [fix(-1, 0, 0), middle],

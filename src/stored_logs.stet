@@ -78,11 +78,13 @@ fn is_in_order(start: Moment, piece: [Fix]) -> Bool {
     and every i in 1..piece.size { piece[i - 1].at < piece[i].at }
 }
 
-// Both are in order of time.
+// Both are in order of time. `marks_late_fixes` checks the one field that may change.
 fn keeps_fixes(was: [Fix], piece: [Fix]) -> Bool {
   var kept = 0
   for fix in piece {
-    if was.get(kept) is some(earlier) and earlier.says_same_as(fix) { kept += 1 }
+    if was.get(kept) is some(earlier) and Fix { ..earlier, late_for: fix.late_for } == fix {
+      kept += 1
+    }
   }
 
   kept == was.size

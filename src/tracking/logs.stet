@@ -15,10 +15,6 @@ pub Blade is Json
 // count and not a time, since a clock can be set back, or give two changes the same time.
 pub data Fix { at: Moment, position: Position, blade: Blade, late_for: Size = 0 }
 
-pub fn Fix.says_same_as(self, other: Fix) -> Bool {
-  @at == other.at and @position == other.position and @blade == other.blade
-}
-
 // A log has another fix for that time.
 pub data Contradiction {}
 
@@ -30,7 +26,8 @@ pub fn merged(saved: [Fix], sent: [Fix]) -> List<Fix> {
   fixes.sort_by(fix => (fix.at, fix.late_for))
   for i in 1..fixes.size {
     (first, second) = (fixes[i - 1], fixes[i])
-    if first.at == second.at and not first.says_same_as(second) { fail Contradiction {} }
+    is_same = first.position == second.position and first.blade == second.blade
+    if first.at == second.at and not is_same { fail Contradiction {} }
   }
 
   fixes.dedup_by(fix => fix.at)

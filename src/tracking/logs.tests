@@ -22,4 +22,6 @@ test "a fix that's sent again is late for no more claims than either copy" {
 
 test "a fix can't be changed" {
   expect merged([fix_at(1), fix_at(2)], [fix_at(1, :up)]) fails Contradiction {}
+  moved = Fix { ..fix_at(1), position: at(9, 9), late_for: each(0, 1) }
+  expect merged([fix_at(1), fix_at(2)], [moved]) fails Contradiction {}
 }
