@@ -1,10 +1,10 @@
 # Notes
 
 ## Open questions
-1. **Should a verdict that rests on late fixes be kept once it's been reached?** A truck is judged just
-   twice, with all of its late fixes and with none. So an operator whose late log made its truck `likely`
-   can send more fixes that erase that pass, and bring it back to what it was without any, such as
-   `unknown`. Rule 9 is read as allowing that. A dispatcher can keep the pass by sending that log again.
+1. **Does it matter that a claimant who has a job can work out that their claim was billed?** They can't see
+   its bill, but they do see `billed` in the history of that bill's other claims, and their claim's line uses
+   up the cap on bills that they can see. Either can tell them which operator answered for it. Both follow
+   from the rules for bills, so they're left as they are.
 
 ## Rules that must always hold
 1. A gap in the log of a truck that was in service is never taken as proof that it didn't pass.
@@ -19,6 +19,12 @@
    during the period.
 9. Nothing that an operator sends after a claim is filed weakens its truck's verdict for that claim, unless
    a dispatcher has sent it too. The verdict is at least what it would be had none of that been sent.
+10. No claim is on two live bills, or billed for more than was paid, or to anyone but the operator that's
+    finally responsible.
+11. No bill charges past the cap that was in force when it was made, or is repaid more than its total.
+12. A bill's lines never change.
+13. A bill is seen only by county staff and its operator, and never by anyone who filed a claim that's on it.
+14. Every dollar paid is in exactly one part of the costs.
 
 ## Other rules
 - One damaged object is the mailbox, or the fence, of one property in the county's register. Two mailboxes
@@ -55,6 +61,9 @@
 - Whether a fix is late goes by the order in which it and the claim were saved, and not by the clock. A
   dispatcher vouches only for the fixes that they send, and for good. Fixes that were stored before the
   service kept track of this aren't late for any claim.
+- A truck is judged just twice, with all of its late fixes and with none. So if only a late log made it
+  `likely`, more late fixes can bring it back to what it was without any, such as `unknown`. A dispatcher
+  keeps the pass by sending that log again.
 - An upload of roads, properties or fixes may be 2 MB, and is saved whole or not at all.
 - A gap is a silence, a jump that's too fast to be real, or fixes near the site that don't fit the roads.
   A truck with no log is all gap, unless it was out of service.
@@ -89,3 +98,16 @@
   operator doesn't see the payee, and loses sight of a claim once its truck is released. The admin sees no
   claims without a job.
 - An operator may learn how many steps a claim has had, from its history's cursor.
+- A bill's lines go by the time on each payment, and then by the order in which the claims were saved.
+- A cap is set with the rest of its operator, so a `PUT` that leaves it out removes it. Staff, the admin and
+  the operator's own members see it. A cap or a repayment may be over the 1,000,000 that limits a claim.
+- What a cap cut from a line isn't billed later, even if the cap is raised or another bill is voided, unless
+  that line's own bill is voided.
+- A bill stays in force if its contractor becomes a garage. A garage's claims are billable if it becomes a
+  contractor, however old they are.
+- A reference has 1 to 200 bytes, and has to match exactly, case and spaces included.
+- A step on a bill is refused for the wrong job (403), then a hidden or unknown bill (404), then a bad body
+  (400), and only then with a 409. A void bill stays hidden from those whose claims were on it.
+- `GET /bills?operator=` gets 404 for an unknown operator. An operator that asks for another's gets none.
+- A claim's history doesn't have the note for voiding its bill, since some who read it can't see that bill.
+- The costs count other people's claims on a bill that's hidden from the caller. Repayments don't change them.
