@@ -2,6 +2,7 @@
 import error
 import server/http
 import server/saved_state { Tx }
+import ./bills { Bill }
 import ./cases { Case }
 import ./history { Entry }
 import ./jobs { Job }
@@ -115,6 +116,19 @@ pub fn Viewer.case_to_answer(self, state: State, id: Str) -> Case {
 // An operator sees only the steps that were about its own trucks.
 pub fn Viewer.may_see_entry(self, entry: Entry) -> Bool {
   @job.is_county_staff() or (entry.operator is some(operator) and @job.speaks_for(operator))
+}
+
+// Whoever filed one of a bill's claims is kept from it, whatever their job.
+pub fn Viewer.may_read(self, state: State, bill: Bill) -> Bool {
+  (@job.is_county_staff() or @job.speaks_for(bill.operator))
+    and not bill.lines.any(line => state.cases.read(line.case, case => @has_filed(case)) == true)
+}
+
+// A bill that the viewer may not see gets 404, as if it didn't exist.
+pub fn Viewer.bill(self, state: State, id: Str) -> Bill {
+  bill = error.found(state.bills.get(id))
+  if not @may_read(state, bill) { fail error.not_found() }
+  bill
 }
 
 fn allow_if(is_allowed: Bool) {

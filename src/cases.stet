@@ -255,6 +255,14 @@ pub fn Case.deny(edit self, take denial: Denial, is_object_paid: Bool, ruled_out
   @outcome = :denied(denial)
 }
 
+// If the claim has been paid and an operator is finally responsible, who that is and what was paid.
+pub fn Case.debt(self) -> (Naming, Payment)? {
+  match (@responsibility, @outcome) {
+    (:accepted(naming) | :upheld(naming), :paid(payment)) => (naming, payment)
+    else => none
+  }
+}
+
 // Each job that has a step to take, and from when. One that only has to wait for time to pass is
 // listed already, so nothing has to run when an answer becomes overdue.
 pub fn Case.waits_for(self) -> List<(Job, Moment)> {

@@ -12,6 +12,7 @@ pub type Step =
   | released
   | paid
   | denied
+  | billed
 
 // `truck` and `operator` are the ones that the step was about, if any.
 pub data Entry is Json {

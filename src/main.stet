@@ -13,6 +13,7 @@ import server/saved_state_disk
 import ./privacy
 import ./routes/accounts
 import ./routes/answers
+import ./routes/bills
 import ./routes/claims
 import ./routes/dispatch
 import ./routes/evidence
@@ -40,6 +41,7 @@ fn add_routes(edit router: http.Router<Text>, has_log_routes: Bool) {
   schedules.add_routes(edit router)
   settlement.add_routes(edit router)
   queues.add_routes(edit router)
+  bills.add_routes(edit router)
   router.health("/healthz", () => true)
 }
 

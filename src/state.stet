@@ -1,10 +1,11 @@
 // The stored data, and the rules that every change has to follow.
-part stored_logs
+part stored_bills, stored_logs
 
 import error
 import time
 import server/saved_state { Tx }
 import server/store
+import ./bills { Bill, Line }
 import ./case_rules
 import ./cases { Case, Damage, Naming }
 import ./fleet { Operator, Truck }
@@ -41,12 +42,14 @@ pub data CaseIndexes {
   claimant: store.Index<Text>,
   storm: store.Index<Text>,
   waiting: store.Index<(Text, Moment)>,
+  debtor: store.Index<Text>,
 }
 
 pub CaseIndexes is store.Indexes<Text, Case> {
   fn add_keys(edit self, _id: Text, case: Case) {
     @claimant.add(case.claimant)
     @storm.add(case.report.storm)
+    if case.debt() is some((naming, _)) { @debtor.add(naming.operator) }
     for (job, since) in case.waits_for() { @waiting.add((job.desk(), since)) }
   }
 }
@@ -64,6 +67,7 @@ pub type State {
   pub history: store.Table<(Text, Int), Entry> = store.Table(),  // by claim, in order
   pub schedules: store.Table<time.Date, Schedule> = store.Table(),  // by the day that each starts
   pub paid: store.Table<Damage, Text> = store.Table(),  // the claim that each was paid on
+  pub bills: store.Table<Text, Bill, store.InMemory, BillIndexes> = store.Table(),
 }
 
 pub State is store.Tables
@@ -88,6 +92,7 @@ pub State is saved_state.Stored {
       history,
       schedules,
       paid,
+      bills: _,
     } = after
 
     is_admin = tx.role >= admin_role
@@ -338,6 +343,10 @@ pub fn State.record(
   }
 
   @cases.put(id, case)
+  @add_to_history(id, entry)
+}
+
+fn State.add_to_history(edit self, id: Str, take entry: Entry) {
   @history.insert((id, @history.count_under(id)), entry)
 }
 

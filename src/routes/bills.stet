@@ -1,0 +1,58 @@
+// Billing a contractor, and what happens to the bill afterward.
+import error
+import json { Json }
+import server/http { Created, Reply, Request, Response, SignedIn }
+import server/verbs { Verbs }
+import /src/access
+import /src/bills { Bill, Line, Status }
+import /src/schedule { Usd }
+import /src/state { database }
+
+pub fn add_routes(edit router: http.Router<Text>) {
+  router.write("POST /operators/:id/bills", issue)
+  router.read("GET /bills/:id", show)
+}
+
+data BillView is Json {
+  id: Text,
+  operator: Text,
+  issued_at: Moment,
+  due_at: Moment,
+  lines: List<Line>,
+  total: Usd,
+  status: Status,
+}
+
+fn view(id: Str, bill: Bill, now: Moment) -> BillView {
+  BillView {
+    id,
+    operator: bill.operator,
+    issued_at: bill.issued_at,
+    due_at: bill.due_at,
+    lines: bill.lines,
+    total: bill.total(),
+    status: bill.status(now),
+  }
+}
+
+fn issue(caller: SignedIn<Text>, request: Request, id: Str) -> Response {
+  database.write(request, caller, (state, tx) => {
+    viewer = access.writer_for(state, tx)
+    viewer.permit(:adjuster)
+    _ = error.found(state.operators.get(id))
+    lines = state.lines_to_bill(id, viewer.id)
+    if lines.is_empty() {
+      fail error.conflict("That operator has no claim to be billed for.", code: "nothing_to_bill")
+    }
+
+    (bill_id, bill) = (tx.new_id(), Bill(id, lines, tx.now))
+    state.bills.insert(bill_id, bill)
+    state.record_for_lines(tx, bill, :billed)
+    Created(view(bill_id, bill, tx.now)).respond()
+  })
+}
+
+fn show(caller: SignedIn<Text>, request: Request, id: Str) -> BillView {
+  now = Clock.now()
+  database.read(request, state => view(id, access.viewer_for(state, caller).bill(state, id), now))
+}
