@@ -131,6 +131,11 @@ pub fn Viewer.bill(self, state: State, id: Str) -> Bill {
   bill
 }
 
+pub fn Viewer.bill_to_work_on(self, state: State, id: Str, job: Job) -> Bill {
+  @permit(job)
+  @bill(state, id)
+}
+
 fn allow_if(is_allowed: Bool) {
   if not is_allowed {
     fail error.forbidden("That isn't part of your job.", code: "not_your_job")

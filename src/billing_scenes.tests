@@ -79,6 +79,17 @@ pub fn Office.bill(self, operator: Str = "acme") -> Reply {
   @county.adjuster.post("/operators/{operator}/bills", "")
 }
 
+pub fn send_repayment(member: TestClient, path: Str, amount: Str, reference: Str) -> Reply {
+  member.post("{path}/repay", "\{\"amount\":{amount},\"reference\":\"{reference}\"}")
+}
+
+pub fn send_reversal(member: TestClient, path: Str, reference: Str) -> Reply {
+  member.post(
+    "{path}/reverse",
+    json.object().put("reference", reference).put("note", "It bounced.").finish(),
+  )
+}
+
 pub fn path_of(bill: Reply) -> Text { "/bills/{bill.text_at("id")}" }
 
 pub fn refusal(reply: Reply) -> Text { "{reply.status()} {reply.text_at("error")}" }

@@ -1,8 +1,9 @@
 // What the county charges a contractor for the claims that it answers for.
+import error
 import json { Json }
 import server/store
 import ./schedule { Dollars, ObjectKind, Usd }
-import ./text { Label, Name }
+import ./text { Label, Name, Note }
 
 // One claim on a bill. Its operator is shown all of this.
 pub data Line {
@@ -17,7 +18,32 @@ pub data Line {
 
 pub Line is Json { case as "claim" }
 
-pub type Status = open | overdue
+pub type RepaidAmount = Usd where it > 0, "must be over 0"
+
+// Who reversed a repayment, when and why.
+pub data Cancellation is Json { at: Moment, by: Text, note: Note }
+
+pub data Repayment is Json {
+  at: Moment,
+  by: Text,
+  amount: RepaidAmount,
+  reference: Name,
+  reversed: Cancellation? = none,
+}
+
+// One that has been reversed is only listed.
+fn Repayment.counts(self) -> Bool { @reversed is none }
+
+// Why a step can't be taken on a bill. The name is the error's code.
+pub table BillRefusal | message: Literal {
+  duplicate_reference | "The bill already has a repayment with that reference."
+  over_balance        | "That's more than the bill's balance."
+  no_such_repayment   | "The bill has no repayment with that reference to reverse."
+}
+
+pub fn BillRefusal.error(self) -> error.Error { error.conflict("{@message}", code: "{self}") }
+
+pub type Status = open | overdue | repaid
 pub Status is Json
 
 const time_to_repay = 30 * 24h
@@ -27,6 +53,7 @@ pub type Bill {
   pub readonly issued_at: Moment,
   pub readonly due_at: Moment,
   pub readonly lines: List<Line>,
+  pub readonly repayments: List<Repayment> = [],
 }
 
 pub Bill is store.Row
@@ -37,6 +64,26 @@ pub fn Bill.new(operator: Str, take lines: List<Line>, now: Moment) -> Bill {
 
 pub fn Bill.total(self) -> Usd { @lines.sum(line => line.amount) }
 
+pub fn Bill.balance(self) -> Usd {
+  @total() - @repayments.sum(repayment => if repayment.counts() { repayment.amount } else { 0 })
+}
+
 pub fn Bill.status(self, now: Moment) -> Status {
+  if @balance() == 0 { return :repaid }
   if now >= @due_at { :overdue } else { :open }
+}
+
+fn Bill.find_repayment(self, reference: Str) -> Size? {
+  @repayments.find_where(repayment => repayment.counts() and repayment.reference == reference)
+}
+
+pub fn Bill.repay(edit self, amount: RepaidAmount, reference: Name, by: Str, now: Moment) {
+  if @find_repayment(reference) is not none { fail BillRefusal.duplicate_reference }
+  if amount > @balance() { fail BillRefusal.over_balance }
+  @repayments.push(Repayment { at: now, by, amount, reference })
+}
+
+pub fn Bill.reverse_repayment(edit self, reference: Str, take reversal: Cancellation) {
+  position = @find_repayment(reference) else fail BillRefusal.no_such_repayment
+  @repayments[position].reversed = reversal
 }

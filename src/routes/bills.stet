@@ -1,16 +1,19 @@
 // Billing a contractor, and what happens to the bill afterward.
 import error
 import json { Json }
-import server/http { Created, Reply, Request, Response, SignedIn }
+import server/http { Created, Later, Reply, Request, Response, SignedIn }
 import server/verbs { Verbs }
 import /src/access
-import /src/bills { Bill, Line, Status }
+import /src/bills { Bill, Cancellation, Line, RepaidAmount, Repayment, Status }
 import /src/schedule { Usd }
 import /src/state { database }
+import /src/text { Name, Note }
 
 pub fn add_routes(edit router: http.Router<Text>) {
   router.write("POST /operators/:id/bills", issue)
   router.read("GET /bills/:id", show)
+  router.write("POST /bills/:id/repay", repay)
+  router.write("POST /bills/:id/reverse", reverse_repayment)
 }
 
 data BillView is Json {
@@ -20,6 +23,8 @@ data BillView is Json {
   due_at: Moment,
   lines: List<Line>,
   total: Usd,
+  repayments: List<Repayment>,
+  balance: Usd,
   status: Status,
 }
 
@@ -31,6 +36,8 @@ fn view(id: Str, bill: Bill, now: Moment) -> BillView {
     due_at: bill.due_at,
     lines: bill.lines,
     total: bill.total(),
+    repayments: bill.repayments,
+    balance: bill.balance(),
     status: bill.status(now),
   }
 }
@@ -55,4 +62,40 @@ fn issue(caller: SignedIn<Text>, request: Request, id: Str) -> Response {
 fn show(caller: SignedIn<Text>, request: Request, id: Str) -> BillView {
   now = Clock.now()
   database.read(request, state => view(id, access.viewer_for(state, caller).bill(state, id), now))
+}
+
+data Receipt is Json { amount: RepaidAmount, reference: Name }
+
+// These steps read their bodies `Later`, since the wrong job gets 403 whatever it sends.
+fn repay(caller: SignedIn<Text>, request: Request, id: Str, body: Later<Receipt>) -> Response {
+  database.write(request, caller, (state, tx) => {
+    viewer = access.writer_for(state, tx)
+    var bill = viewer.bill_to_work_on(state, id, :adjuster)
+    receipt = body.read()
+    bill.repay(receipt.amount, receipt.reference, viewer.id, tx.now) catch refusal {
+      fail refusal.error()
+    }
+
+    state.bills.put(id, bill)
+    http.json_of(200, view(id, bill, tx.now))
+  })
+}
+
+data Reversal is Json { reference: Name, note: Note }
+
+fn reverse_repayment(
+  caller: SignedIn<Text>,
+  request: Request,
+  id: Str,
+  body: Later<Reversal>,
+) -> Response {
+  database.write(request, caller, (state, tx) => {
+    viewer = access.writer_for(state, tx)
+    var bill = viewer.bill_to_work_on(state, id, :supervisor)
+    reversal = body.read()
+    cancellation = Cancellation { at: tx.now, by: viewer.id, note: reversal.note }
+    bill.reverse_repayment(reversal.reference, cancellation) catch refusal { fail refusal.error() }
+    state.bills.put(id, bill)
+    http.json_of(200, view(id, bill, tx.now))
+  })
 }

@@ -1,6 +1,9 @@
 import tasks
 import server/scenarios { kill, start }
-import /src/billing_scenes { Office, amounts, column, last_step, path_of, refusal, set_up_office }
+import /src/billing_scenes {
+  Office, amounts, column, last_step, path_of, refusal, send_repayment, send_reversal,
+  set_up_office,
+}
 import /src/scenes { hire, reasons, with_server }
 
 with scenarios
@@ -26,7 +29,7 @@ test "a contractor is billed once for its claims, in order of payment" {
       == "\{\"claim\":\"{paths[1].trim_prefix("/claims/")}\","
         + `"storm":"feb-1","address":"1 Oak Road","kind":"fence","truck":"acme-1",`
         + `"paid":250.00,"amount":250.00}`
-    expect bill.json_at("total") == "385.00"
+    for field in ["total", "balance"] { expect bill.json_at(field) == "385.00" }
     expect bill.text_at("status") == "open"
     for path in paths {
       expect last_step(each(office.county.adjuster, office.county.acme), path) == "billed"
@@ -95,5 +98,77 @@ test "of two adjusters who bill at once, one finds nothing to bill" {
     )
     expect replies.map(reply => reply.status()).sorted() == [201, 409]
     expect replies.any(reply => reply.contains("nothing_to_bill"))
+  })
+}
+
+test "a bill is repaid in parts, and a repayment that's reversed no longer counts" {
+  with_server(() => {
+    office = set_up_office()
+    (adjuster, supervisor) = (office.county.adjuster, office.county.supervisor)
+    _ = pay_three_claims(office)
+    path = path_of(office.bill())
+    expect send_repayment(adjuster, path, "100", "A").json_at("balance") == "285.00"
+    expect refusal(send_repayment(adjuster, path, "300", "A")) == "409 duplicate_reference"
+    for amount in ["285.01", "2000000"] {
+      expect refusal(send_repayment(adjuster, path, amount, "B")) == "409 over_balance"
+    }
+
+    for amount in ["0", "-1", "0.001"] {
+      expect send_repayment(adjuster, path, amount, "B").status() == 400
+    }
+
+    expect send_repayment(office.county.acme, path, "285", "B").status() == 403
+    expect send_repayment(adjuster, path, "285", "B").text_at("status") == "repaid"
+
+    reopened = send_reversal(supervisor, path, "A")
+    expect reopened.text_at("status") == "open"
+    expect reopened.json_at("balance") == "100.00"
+    expect column(reopened, "repayments", "reference") == ["A", "B"]
+    expect reopened.text_at("repayments.0.by") == adjuster.get("/me").text_at("id")
+    expect reopened.text_at("repayments.0.reversed.by") == supervisor.get("/me").text_at("id")
+    expect reopened.text_at("repayments.0.reversed.note") == "It bounced."
+    expect not reopened.json_at("repayments.1").contains("reversed")
+
+    expect refusal(send_reversal(supervisor, path, "A")) == "409 no_such_repayment"
+    expect send_repayment(adjuster, path, "100", "A").text_at("status") == "repaid"
+  })
+}
+
+test "a step by the wrong job gets 403, whatever its bill or its body" {
+  with_server(() => {
+    office = set_up_office()
+    county = office.county
+    _ = office.paid_claim(1, 75)
+    path = path_of(office.bill())
+    for (step, right, wrong) in [
+      ("repay", county.adjuster, county.supervisor),
+      ("reverse", county.supervisor, county.adjuster),
+    ] {
+      for other in [wrong, county.dispatcher, county.acme, office.birch, office.resident] {
+        for bill in [path, "/bills/none"] {
+          expect other.post("{bill}/{step}", `{}`).status() == 403
+        }
+      }
+
+      expect right.post("/bills/none/{step}", `{}`).status() == 404
+      expect right.post("{path}/{step}", `{}`).status() == 400
+    }
+  })
+}
+
+test "of two repayments at once that would be too much together, one is refused" {
+  with_server(() => {
+    office = set_up_office()
+    _ = office.paid_claim(1, 75)
+    path = path_of(office.bill())
+    replies = simulate(
+      only: [],
+      () => tasks.map_index(
+        2,
+        i => send_repayment(office.county.adjuster, path, "50", "check {i}"),
+      ),
+    )
+    expect replies.map(reply => reply.status()).sorted() == [200, 409]
+    expect office.county.acme.get(path).json_at("balance") == "25.00"
   })
 }
