@@ -20,7 +20,7 @@ pub Line is Json { case as "claim" }
 
 pub type RepaidAmount = Usd where it > 0, "must be over 0"
 
-// Who reversed a repayment, when and why.
+// Who reversed a repayment or voided a bill, when and why.
 pub data Cancellation is Json { at: Moment, by: Text, note: Note }
 
 pub data Repayment is Json {
@@ -36,14 +36,16 @@ fn Repayment.counts(self) -> Bool { @reversed is none }
 
 // Why a step can't be taken on a bill. The name is the error's code.
 pub table BillRefusal | message: Literal {
+  bill_void           | "The bill is void."
   duplicate_reference | "The bill already has a repayment with that reference."
   over_balance        | "That's more than the bill's balance."
   no_such_repayment   | "The bill has no repayment with that reference to reverse."
+  has_repayments      | "Reverse the bill's repayments before voiding it."
 }
 
 pub fn BillRefusal.error(self) -> error.Error { error.conflict("{@message}", code: "{self}") }
 
-pub type Status = open | overdue | repaid
+pub type Status = open | overdue | repaid | void
 pub Status is Json
 
 const time_to_repay = 30 * 24h
@@ -54,6 +56,7 @@ pub type Bill {
   pub readonly due_at: Moment,
   pub readonly lines: List<Line>,
   pub readonly repayments: List<Repayment> = [],
+  pub readonly voided: Cancellation? = none,
 }
 
 pub Bill is store.Row
@@ -62,13 +65,17 @@ pub fn Bill.new(operator: Str, take lines: List<Line>, now: Moment) -> Bill {
   Bill { operator, issued_at: now, due_at: now + time_to_repay, lines }
 }
 
+pub fn Bill.is_live(self) -> Bool { @voided is none }
+
 pub fn Bill.total(self) -> Usd { @lines.sum(line => line.amount) }
 
 pub fn Bill.balance(self) -> Usd {
+  if not @is_live() { return 0 }
   @total() - @repayments.sum(repayment => if repayment.counts() { repayment.amount } else { 0 })
 }
 
 pub fn Bill.status(self, now: Moment) -> Status {
+  if not @is_live() { return :void }
   if @balance() == 0 { return :repaid }
   if now >= @due_at { :overdue } else { :open }
 }
@@ -78,12 +85,20 @@ fn Bill.find_repayment(self, reference: Str) -> Size? {
 }
 
 pub fn Bill.repay(edit self, amount: RepaidAmount, reference: Name, by: Str, now: Moment) {
+  if not @is_live() { fail BillRefusal.bill_void }
   if @find_repayment(reference) is not none { fail BillRefusal.duplicate_reference }
   if amount > @balance() { fail BillRefusal.over_balance }
   @repayments.push(Repayment { at: now, by, amount, reference })
 }
 
 pub fn Bill.reverse_repayment(edit self, reference: Str, take reversal: Cancellation) {
+  if not @is_live() { fail BillRefusal.bill_void }
   position = @find_repayment(reference) else fail BillRefusal.no_such_repayment
   @repayments[position].reversed = reversal
+}
+
+pub fn Bill.void(edit self, take voiding: Cancellation) {
+  if not @is_live() { fail BillRefusal.bill_void }
+  if @repayments.any(repayment => repayment.counts()) { fail BillRefusal.has_repayments }
+  @voided = voiding
 }

@@ -13,6 +13,7 @@ pub type Step =
   | paid
   | denied
   | billed
+  | bill_voided
 
 // `truck` and `operator` are the ones that the step was about, if any.
 pub data Entry is Json {

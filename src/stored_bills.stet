@@ -1,11 +1,13 @@
 // Finding what to bill, and saving a bill.
 part of state
 
-pub data BillIndexes { case: store.Index<Text> }
+// `live_line` finds the live bills that have a line for a claim.
+pub data BillIndexes { live_line: store.Index<Text> }
 
 pub BillIndexes is store.Indexes<Text, Bill> {
   fn add_keys(edit self, _id: Text, bill: Bill) {
-    for line in bill.lines { @case.add(line.case) }
+    if not bill.is_live() { return }
+    for line in bill.lines { @live_line.add(line.case) }
   }
 }
 
@@ -16,7 +18,7 @@ pub fn State.lines_to_bill(self, operator: Str, adjuster: Str) -> List<Line> {
 
   var billable = List<(Moment, Line)>()
   for id in @cases.all_with_key(it => it.debtor, operator).keys() {
-    if @bills.count_by(it => it.case, id) > 0 { continue }
+    if @bills.count_by(it => it.live_line, id) > 0 { continue }
     case = @cases.get(id) else panic("the index has it")
     if case.claimant == adjuster { continue }
     (naming, payment) = case.debt() else panic("the index has only claims with a debt")
@@ -38,7 +40,8 @@ pub fn State.lines_to_bill(self, operator: Str, adjuster: Str) -> List<Line> {
   billable.map(((_, line)) => line)
 }
 
-// Adds a step that was taken on a bill to the history of each of its claims.
+// Adds a step that was taken on a bill to the history of each of its claims. It has no note,
+// since someone who can't see the bill may read that history.
 pub fn State.record_for_lines(edit self, tx: Tx, bill: Bill, step: Step) {
   for line in bill.lines {
     @add_to_history(line.case, Entry {

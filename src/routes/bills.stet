@@ -8,12 +8,14 @@ import /src/bills { Bill, Cancellation, Line, RepaidAmount, Repayment, Status }
 import /src/schedule { Usd }
 import /src/state { database }
 import /src/text { Name, Note }
+import ./answers { Reasons }
 
 pub fn add_routes(edit router: http.Router<Text>) {
   router.write("POST /operators/:id/bills", issue)
   router.read("GET /bills/:id", show)
   router.write("POST /bills/:id/repay", repay)
   router.write("POST /bills/:id/reverse", reverse_repayment)
+  router.write("POST /bills/:id/void", void)
 }
 
 data BillView is Json {
@@ -26,6 +28,7 @@ data BillView is Json {
   repayments: List<Repayment>,
   balance: Usd,
   status: Status,
+  voided: Cancellation?,
 }
 
 fn view(id: Str, bill: Bill, now: Moment) -> BillView {
@@ -39,6 +42,7 @@ fn view(id: Str, bill: Bill, now: Moment) -> BillView {
     repayments: bill.repayments,
     balance: bill.balance(),
     status: bill.status(now),
+    voided: bill.voided,
   }
 }
 
@@ -96,6 +100,18 @@ fn reverse_repayment(
     cancellation = Cancellation { at: tx.now, by: viewer.id, note: reversal.note }
     bill.reverse_repayment(reversal.reference, cancellation) catch refusal { fail refusal.error() }
     state.bills.put(id, bill)
+    http.json_of(200, view(id, bill, tx.now))
+  })
+}
+
+fn void(caller: SignedIn<Text>, request: Request, id: Str, body: Later<Reasons>) -> Response {
+  database.write(request, caller, (state, tx) => {
+    viewer = access.writer_for(state, tx)
+    var bill = viewer.bill_to_work_on(state, id, :supervisor)
+    cancellation = Cancellation { at: tx.now, by: viewer.id, note: body.read().note }
+    bill.void(cancellation) catch refusal { fail refusal.error() }
+    state.bills.put(id, bill)
+    state.record_for_lines(tx, bill, :bill_voided)
     http.json_of(200, view(id, bill, tx.now))
   })
 }

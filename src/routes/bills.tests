@@ -118,6 +118,7 @@ test "a bill is repaid in parts, and a repayment that's reversed no longer count
     }
 
     expect send_repayment(office.county.acme, path, "285", "B").status() == 403
+    expect refusal(supervisor.post("{path}/void", reasons)) == "409 has_repayments"
     expect send_repayment(adjuster, path, "285", "B").text_at("status") == "repaid"
 
     reopened = send_reversal(supervisor, path, "A")
@@ -143,6 +144,7 @@ test "a step by the wrong job gets 403, whatever its bill or its body" {
     for (step, right, wrong) in [
       ("repay", county.adjuster, county.supervisor),
       ("reverse", county.supervisor, county.adjuster),
+      ("void", county.supervisor, county.adjuster),
     ] {
       for other in [wrong, county.dispatcher, county.acme, office.birch, office.resident] {
         for bill in [path, "/bills/none"] {
@@ -170,5 +172,50 @@ test "of two repayments at once that would be too much together, one is refused"
     )
     expect replies.map(reply => reply.status()).sorted() == [200, 409]
     expect office.county.acme.get(path).json_at("balance") == "25.00"
+  })
+}
+
+test "a void bill keeps its lines, takes no more steps, and frees its claims to be billed again" {
+  with_server(() => {
+    office = set_up_office()
+    (adjuster, supervisor) = (office.county.adjuster, office.county.supervisor)
+    claim_path = office.paid_claim(1, 75)
+    bill = office.bill()
+    path = path_of(bill)
+    expect send_repayment(adjuster, path, "75", "A").status() == 200
+    expect send_reversal(supervisor, path, "A").status() == 200
+
+    voided = supervisor.post("{path}/void", reasons)
+    expect voided.text_at("status") == "void"
+    for field in ["lines", "total"] { expect voided.json_at(field) == bill.json_at(field) }
+    expect voided.json_at("balance") == "0.00"
+    expect voided.text_at("voided.by") == supervisor.get("/me").text_at("id")
+    expect voided.text_at("voided.note") == "I have my reasons."
+    expect last_step(office.county.acme, claim_path) == "bill_voided"
+    expect not adjuster.get("{claim_path}/history").contains("I have my reasons.")
+
+    expect refusal(send_repayment(adjuster, path, "75", "A")) == "409 bill_void"
+    expect refusal(send_reversal(supervisor, path, "A")) == "409 bill_void"
+    expect refusal(supervisor.post("{path}/void", reasons)) == "409 bill_void"
+    expect amounts(office.bill()) == "75.00"
+    expect last_step(office.county.acme, claim_path) == "billed"
+  })
+}
+
+test "of a repayment and a voiding at once, one is refused" {
+  with_server(() => {
+    office = set_up_office()
+    _ = office.paid_claim(1, 75)
+    path = path_of(office.bill())
+    steps = [
+      (office.county.adjuster, "repay", `{"amount":10,"reference":"A"}`),
+      (office.county.supervisor, "void", reasons),
+    ]
+
+    replies = simulate(
+      only: [],
+      () => tasks.map_index(2, i => steps[i].0.post("{path}/{steps[i].1}", steps[i].2)),
+    )
+    expect replies.map(reply => reply.status()).sorted() == [200, 409]
   })
 }
