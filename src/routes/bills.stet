@@ -9,9 +9,11 @@ import /src/schedule { Usd }
 import /src/state { database }
 import /src/text { Name, Note }
 import ./answers { Reasons }
+import ./paging { Page, PageSize }
 
 pub fn add_routes(edit router: http.Router<Text>) {
   router.write("POST /operators/:id/bills", issue)
+  router.read("GET /bills", list)
   router.read("GET /bills/:id", show)
   router.write("POST /bills/:id/repay", repay)
   router.write("POST /bills/:id/reverse", reverse_repayment)
@@ -66,6 +68,29 @@ fn issue(caller: SignedIn<Text>, request: Request, id: Str) -> Response {
 fn show(caller: SignedIn<Text>, request: Request, id: Str) -> BillView {
   now = Clock.now()
   database.read(request, state => view(id, access.viewer_for(state, caller).bill(state, id), now))
+}
+
+data Filter is http.Query {
+  operator: Text?,
+  status: Status?,
+  cursor: Text = "",
+  limit: PageSize = 50,
+}
+
+// The latest comes first.
+fn list(caller: SignedIn<Text>, request: Request, query: Later<Filter>) -> Page<BillView> {
+  now = Clock.now()
+  database.read(request, state => {
+    viewer = access.viewer_for(state, caller)
+    viewer.permit_listing_bills()
+    filter = query.read()
+    if filter.operator is some(operator) { _ = error.found(state.operators.get(operator)) }
+    Page.of(state.bills.all().reversed().page(filter.cursor, filter.limit, (id, bill) => {
+      is_wanted = (filter.operator is none or filter.operator == bill.operator)
+        and (filter.status is none or filter.status == bill.status(now))
+      if is_wanted and viewer.may_read(state, bill) { some(view(id, bill, now)) } else { none }
+    }))
+  })
 }
 
 data Receipt is Json { amount: RepaidAmount, reference: Name }

@@ -1,10 +1,11 @@
 import tasks
-import server/scenarios { kill, start }
+import time
+import server/scenarios { TestClient, day, kill, start, wait }
 import /src/billing_scenes {
   Office, amounts, column, last_step, path_of, refusal, send_repayment, send_reversal,
   set_up_office,
 }
-import /src/scenes { hire, reasons, with_server }
+import /src/scenes { hire, log_in, reasons, sign_up, with_server }
 
 with scenarios
 
@@ -15,6 +16,10 @@ fn pay_three_claims(office: Office) -> List<Text> {
   office.pay(mailbox, 75)
   office.pay(fence, 250, "fence")
   [mailbox, fence, office.paid_claim(3, 60, "feb-9")]
+}
+
+fn lists(member: TestClient, query: Str, bills: [scenarios.Reply]) -> Bool {
+  column(member.get("/bills{query}"), "items", "id") == bills.map(bill => bill.text_at("id"))
 }
 
 test "a contractor is billed once for its claims, in order of payment" {
@@ -64,6 +69,12 @@ test "a claim that's paid while contested is billed to whoever answers for it in
     for outsider in [office.county.acme, office.resident, office.county.admin] {
       expect outsider.get(path_of(bill)).status() == 404
       expect outsider.get(path_of(bill)).body == outsider.get("/bills/none").body
+    }
+
+    expect lists(office.birch, "", [bill])
+    for query in ["", "?operator=birch"] { expect lists(office.county.acme, query, []) }
+    for query in ["", "?operator=nobody", "?status=lost"] {
+      expect office.resident.get("/bills{query}").status() == 403
     }
   })
 }
@@ -217,5 +228,95 @@ test "of a repayment and a voiding at once, one is refused" {
       () => tasks.map_index(2, i => steps[i].0.post("{path}/{steps[i].1}", steps[i].2)),
     )
     expect replies.map(reply => reply.status()).sorted() == [200, 409]
+  })
+}
+
+test "bills are listed newest first, by operator and by status" {
+  with_server(() => {
+    office = set_up_office()
+    reader = office.county.dispatcher
+    var bills = List<scenarios.Reply>()
+    for house, operator in ["acme", "birch", "acme"] {
+      _ = office.paid_claim(house, 75, operator: operator)
+      bills.push(office.bill(operator))
+    }
+
+    expect office.county.supervisor.post("{path_of(bills[0])}/void", reasons).status() == 200
+    expect lists(reader, "?operator=&status=", bills.reversed())
+    expect lists(reader, "?operator=acme", [bills[2], bills[0]])
+    expect lists(office.county.acme, "", [bills[2], bills[0]])
+    expect lists(reader, "?status=open", [bills[2], bills[1]])
+    expect lists(reader, "?operator=acme&status=void", [bills[0]])
+    expect lists(reader, "?cursor={reader.get("/bills?limit=2").text_at("next")}", [bills[0]])
+    expect reader.get("/bills?operator=nobody").status() == 404
+    expect reader.get("/bills?status=lost").status() == 400
+  })
+}
+
+test "a bill is overdue from 30 days after it's issued, until it's repaid" {
+  with_server(() => {
+    office = set_up_office()
+    _ = office.paid_claim(1, 75)
+    bill = office.bill()
+    due_at = time.parse(bill.text_at("due_at")) else panic("it's a time")
+    expect time.parse(bill.text_at("issued_at")) == due_at - 30 * day
+
+    wait(30 * day - 1m)
+    adjuster = log_in("ada")
+    wait(due_at - 1s - Clock.now())
+    expect adjuster.get(path_of(bill)).text_at("status") == "open"
+    expect lists(adjuster, "?status=overdue", [])
+    wait(due_at - Clock.now())
+    expect adjuster.get(path_of(bill)).text_at("status") == "overdue"
+    expect lists(adjuster, "?status=overdue", [bill])
+    expect send_repayment(adjuster, path_of(bill), "75", "A").text_at("status") == "repaid"
+  })
+}
+
+test "an adjuster doesn't bill their own claim, or see the bill that it's on" {
+  with_server(() => {
+    office = set_up_office()
+    (first, second) = (hire("abe", `{"job":"adjuster"}`), office.county.adjuster)
+    own = office.file(1, by: first)
+    office.ask(own)
+    office.pay(own, 75)
+    _ = office.paid_claim(2, 60)
+
+    residents = first.post("/operators/acme/bills", "")
+    expect amounts(residents) == "60.00"
+    expect refusal(first.post("/operators/acme/bills", "")) == "409 nothing_to_bill"
+    hidden = office.bill()
+    expect amounts(hidden) == "75.00"
+    expect first.get(path_of(hidden)).status() == 404
+    expect send_repayment(first, path_of(hidden), "75", "A").status() == 404
+    expect lists(first, "", [residents])
+    expect lists(second, "", [hidden, residents])
+  })
+}
+
+test "whoever filed one of a bill's claims can't see it or act on it, whatever their job" {
+  with_server(() => {
+    office = set_up_office()
+    county = office.county
+    neighbors = office.file(1, by: sign_up("bo"))
+    office.ask(neighbors)
+    office.pay(neighbors, 60)
+    _ = office.paid_claim(2, 75)
+    path = path_of(office.bill())
+    expect send_repayment(county.adjuster, path, "10", "A").status() == 200
+
+    ann = office.resident
+    staff_path = "/staff/{ann.get("/me").text_at("id")}"
+    for job in [`{"job":"operator","operator":"acme"}`, `{"job":"supervisor"}`] {
+      expect county.admin.put(staff_path, job).status() == 200
+      expect ann.get(path).status() == 404
+      expect lists(ann, "", [])
+    }
+
+    expect send_reversal(ann, path, "A").status() == 404
+    expect send_reversal(county.supervisor, path, "A").status() == 200
+    expect ann.post("{path}/void", reasons).status() == 404
+    expect county.supervisor.post("{path}/void", reasons).status() == 200
+    expect ann.get(path).status() == 404
   })
 }
