@@ -24,6 +24,11 @@ pub fn Viewer.permit(self, job: Job) { allow_if(@job == job) }
 
 pub fn Viewer.permit_seeing_fleet(self) { allow_if(@is_admin or @job is not :resident) }
 
+// One operator isn't shown another's terms.
+pub fn Viewer.may_see_cap(self, operator: Str) -> Bool {
+  @is_admin or @job.is_county_staff() or @job.speaks_for(operator)
+}
+
 // A dispatcher may upload for an operator that hands over its logs some other way.
 pub fn Viewer.permit_adding_to_log(self, state: State, truck: Str) {
   allow_if(@job is :dispatcher or @runs(state, truck))

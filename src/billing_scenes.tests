@@ -75,6 +75,11 @@ pub fn Office.paid_claim(
   path
 }
 
+pub fn Office.set_cap(self, dollars: Int) {
+  terms = json.object().put("name", "acme").put("kind", "contractor").put("storm_cap", dollars)
+  expect @county.admin.put("/operators/acme", terms.finish()).json_at("storm_cap") == "{dollars}.00"
+}
+
 pub fn Office.bill(self, operator: Str = "acme") -> Reply {
   @county.adjuster.post("/operators/{operator}/bills", "")
 }

@@ -2,6 +2,7 @@
 import error
 import json { Json }
 import server/store
+import ./fleet { Cap }
 import ./schedule { Dollars, ObjectKind, Usd }
 import ./text { Label, Name, Note }
 
@@ -17,6 +18,20 @@ pub data Line {
 }
 
 pub Line is Json { case as "claim" }
+
+// Charges for each line in turn what was paid, or what's left of the cap for its storm if that's
+// less. `charged` is what the operator's live bills already charge for each storm.
+pub fn cut_to_cap(lines: [Line], cap: Cap, charged: Map<Text, Usd>) -> List<Line> {
+  var capped = List<Line>(), used = copy charged
+  for line in lines {
+    so_far = used.get(line.storm) else 0
+    amount = min(line.paid, max(cap - so_far, 0))
+    used[line.storm] = so_far + amount
+    capped.push(Line { ..line, amount })
+  }
+
+  capped
+}
 
 pub type RepaidAmount = Usd where it > 0, "must be over 0"
 

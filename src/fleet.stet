@@ -1,9 +1,13 @@
 // Those who plow the county's roads, and their trucks.
 import json { Json }
+import ./schedule { Usd }
 import ./text { Label, Name }
 
 pub type OperatorKind = county_garage | contractor
-pub data Operator is Json { name: Name, kind: OperatorKind }
+pub type Cap = Usd where it >= 0, "can't be negative"
+
+// `storm_cap` is the most that it's billed for any one storm.
+pub data Operator is Json { name: Name, kind: OperatorKind, storm_cap: Cap? = none }
 
 // A truck never changes hands, so that an old log still leads to whoever ran it then. One that's
 // sold is retired, and registered again under a new id.

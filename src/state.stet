@@ -5,14 +5,14 @@ import error
 import time
 import server/saved_state { Tx }
 import server/store
-import ./bills { Bill, Line }
+import ./bills { Bill, Line, cut_to_cap }
 import ./case_rules
 import ./cases { Case, Damage, Naming }
 import ./fleet { Operator, Truck }
 import ./history { Entry, Step }
 import ./jobs { Job }
 import ./properties { Property, address_key }
-import ./schedule { Schedule }
+import ./schedule { Schedule, Usd }
 import ./storms { Storm }
 import ./text { Note }
 import ./tracking/logs { Fix, piece_of }

@@ -3,7 +3,7 @@
 import ./cases { Denial, Payee, Report }
 import ./jobs { Employer }
 import ./naming { Examination, Proposal }
-import ./schedule { Assessment, Usd }
+import ./schedule { Assessment }
 import ./tracking/findings { Finding }
 import ./tracking/sketch { at, fix, road, second, seconds }
 

@@ -1,21 +1,29 @@
 // Finding what to bill, and saving a bill.
 part of state
 
-// `live_line` finds the live bills that have a line for a claim.
-pub data BillIndexes { live_line: store.Index<Text> }
+// These find only live bills: by their operator, and by the claim on any of their lines.
+pub data BillIndexes { live_operator: store.Index<Text>, live_line: store.Index<Text> }
 
 pub BillIndexes is store.Indexes<Text, Bill> {
   fn add_keys(edit self, _id: Text, bill: Bill) {
     if not bill.is_live() { return }
+    @live_operator.add(bill.operator)
     for line in bill.lines { @live_line.add(line.case) }
   }
 }
 
-// A line for each of an operator's billable claims, apart from the adjuster's own, in order of
-// payment and then of filing.
+// The lines of the bill that an adjuster would make now. Fails with 404 for an unknown operator.
 pub fn State.lines_to_bill(self, operator: Str, adjuster: Str) -> List<Line> {
-  if @operators.get(operator)?.kind is not some(:contractor) { return [] }
+  terms = error.found(@operators.get(operator))
+  if terms.kind is not :contractor { return [] }
+  lines = @unbilled_lines(operator, adjuster)
+  cap = terms.storm_cap else return lines
+  cut_to_cap(lines, cap, @charged_by_storm(operator))
+}
 
+// An uncut line for each debt of an operator that's on no live bill, apart from the adjuster's own
+// claims, in order of payment and then of filing.
+fn State.unbilled_lines(self, operator: Str, adjuster: Str) -> List<Line> {
   var billable = List<(Moment, Line)>()
   for id in @cases.all_with_key(it => it.debtor, operator).keys() {
     if @bills.count_by(it => it.live_line, id) > 0 { continue }
@@ -38,6 +46,15 @@ pub fn State.lines_to_bill(self, operator: Str, adjuster: Str) -> List<Line> {
   // Ids are in the order of filing, and the sort is stable.
   billable.sort_by(((paid_at, _)) => paid_at)
   billable.map(((_, line)) => line)
+}
+
+fn State.charged_by_storm(self, operator: Str) -> Map<Text, Usd> {
+  var charged = Map<Text, Usd>()
+  for row in @bills.all_with_key(it => it.live_operator, operator) {
+    for line in row.value().lines { charged.get_or_insert(line.storm, 0) += line.amount }
+  }
+
+  charged
 }
 
 // Adds a step that was taken on a bill to the history of each of its claims. It has no note,

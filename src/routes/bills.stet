@@ -52,7 +52,6 @@ fn issue(caller: SignedIn<Text>, request: Request, id: Str) -> Response {
   database.write(request, caller, (state, tx) => {
     viewer = access.writer_for(state, tx)
     viewer.permit(:adjuster)
-    _ = error.found(state.operators.get(id))
     lines = state.lines_to_bill(id, viewer.id)
     if lines.is_empty() {
       fail error.conflict("That operator has no claim to be billed for.", code: "nothing_to_bill")

@@ -320,3 +320,48 @@ test "whoever filed one of a bill's claims can't see it or act on it, whatever t
     expect ann.get(path).status() == 404
   })
 }
+
+test "a cap is for each storm, counts every live bill, and changes no bill that's been made" {
+  with_server(() => {
+    office = set_up_office()
+    (adjuster, supervisor) = (office.county.adjuster, office.county.supervisor)
+    office.set_cap(300)
+    for house, (dollars, storm) in [(250, "feb-1"), (75, "feb-1"), (75, "feb-9"), (60, "feb-1")] {
+      _ = office.paid_claim(house, dollars, storm)
+    }
+
+    first = office.bill()
+    expect amounts(first) == "250.00 50.00 75.00 0.00"
+    expect column(first, "lines", "paid") == ["250.00", "75.00", "75.00", "60.00"]
+    expect first.json_at("total") == "375.00"
+
+    _ = office.paid_claim(4, 40)
+    second = office.bill()
+    expect amounts(second) == "0.00"
+    expect second.text_at("status") == "repaid"
+
+    office.set_cap(400)
+    for bill in [first, second] { expect adjuster.get(path_of(bill)).body == bill.body }
+    voided = supervisor.post("{path_of(first)}/void", reasons)
+    expect (voided.json_at("total"), voided.json_at("balance")) == ("375.00", "0.00")
+    expect refusal(send_repayment(adjuster, path_of(first), "1", "A")) == "409 bill_void"
+    expect refusal(supervisor.post("{path_of(first)}/void", reasons)) == "409 bill_void"
+
+    third = office.bill()
+    expect amounts(third) == "250.00 75.00 75.00 60.00"
+    expect third.json_at("total") == "460.00"
+  })
+}
+
+test "a cap that's lowered past what's been billed leaves lines of 0, and only for its operator" {
+  with_server(() => {
+    office = set_up_office()
+    _ = office.paid_claim(1, 75)
+    expect amounts(office.bill()) == "75.00"
+    office.set_cap(each(0, 74, 75))
+    _ = office.paid_claim(2, 60)
+    _ = office.paid_claim(3, 60, operator: "birch")
+    expect amounts(office.bill()) == "0.00"
+    expect amounts(office.bill("birch")) == "60.00"
+  })
+}

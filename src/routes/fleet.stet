@@ -25,8 +25,12 @@ fn list_operators(
   wanted: Wanted,
 ) -> Page<Listed<Operator>> {
   database.read(request, state => {
-    access.viewer_for(state, caller).permit_seeing_fleet()
-    Page.of(state.operators.all().page(wanted.cursor, wanted.limit, (id, row) => listed(id, row)))
+    viewer = access.viewer_for(state, caller)
+    viewer.permit_seeing_fleet()
+    Page.of(state.operators.all().page(wanted.cursor, wanted.limit, (id, row) => {
+      storm_cap = if viewer.may_see_cap(id) { row.storm_cap } else { none }
+      listed(id, Operator { ..row, storm_cap })
+    }))
   })
 }
 

@@ -1,5 +1,6 @@
 import json
 import server/scenarios { anonymous }
+import /src/billing_scenes { set_up_office }
 import /src/scenes { log_in, sign_up, with_server }
 
 with scenarios
@@ -53,5 +54,26 @@ test "the fleet is listed in pages, and not to residents" {
 
     ann = sign_up("ann")
     for path in ["/operators", "/trucks"] { expect ann.get(path).status() == 403 }
+  })
+}
+
+test "an operator's cap is hidden from other operators" {
+  with_server(() => {
+    office = set_up_office()
+    county = office.county
+    office.set_cap(each(300, 2_000_000))
+    for member in [county.admin, county.dispatcher, county.adjuster, county.acme] {
+      expect member.get("/operators").json_at("items.0").contains("storm_cap")
+    }
+
+    for member in [office.birch, county.garage] {
+      expect member.get("/operators").json_at("items.0")
+        == `{"id":"acme","name":"acme","kind":"contractor"}`
+    }
+
+    negative = `{"name":"acme","kind":"contractor","storm_cap":-0.01}`
+    expect county.admin.put("/operators/acme", negative).status() == 400
+    expect county.admin.put("/operators/acme", acme).status() == 200
+    expect not county.admin.get("/operators").contains("storm_cap")
   })
 }
