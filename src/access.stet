@@ -123,6 +123,8 @@ pub fn Viewer.may_see_entry(self, entry: Entry) -> Bool {
   @job.is_county_staff() or (entry.operator is some(operator) and @job.speaks_for(operator))
 }
 
+pub fn Viewer.permit_seeing_costs(self) { allow_if(@job.is_county_staff()) }
+
 pub fn Viewer.permit_listing_bills(self) { allow_if(@job is not :resident) }
 
 // Whoever filed one of a bill's claims is kept from it, whatever their job.

@@ -15,6 +15,7 @@ import ./routes/accounts
 import ./routes/answers
 import ./routes/bills
 import ./routes/claims
+import ./routes/costs
 import ./routes/dispatch
 import ./routes/evidence
 import ./routes/fleet
@@ -42,6 +43,7 @@ fn add_routes(edit router: http.Router<Text>, has_log_routes: Bool) {
   settlement.add_routes(edit router)
   queues.add_routes(edit router)
   bills.add_routes(edit router)
+  costs.add_routes(edit router)
   router.health("/healthz", () => true)
 }
 
