@@ -5,6 +5,7 @@ import error
 import time
 import server/saved_state { Tx }
 import server/store
+import ./bill_rules
 import ./bills { Bill, Line, cut_to_cap }
 import ./case_rules
 import ./cases { Case, Damage, Naming }
@@ -92,7 +93,7 @@ pub State is saved_state.Stored {
       history,
       schedules,
       paid,
-      bills: _,
+      bills,
     } = after
 
     is_admin = tx.role >= admin_role
@@ -256,6 +257,45 @@ pub State is saved_state.Stored {
     kept_paid_once = tx.keeps_rule("an object is paid for at most once in a storm", is_paid_once)
     proved require kept_paid_once
 
+    is_as_issued = bills.all_changes(before.bills, (_, was, saved) => match (was, saved) {
+      (none, _) => true
+      (some(earlier), some(bill)) => bill_rules.is_as_issued(earlier, bill)
+      (some(_), none) => false
+    })
+
+    tx.guard_rule("a bill's lines never change, and a void bill stays void", is_as_issued)
+
+    is_owed = after.all_new_bills(before, bill => bill.lines.all(line => {
+      before.cases.get(line.case) is some(case) and bill_rules.is_owed(line, bill.operator, case)
+    }))
+
+    tx.guard_rule("a bill charges the responsible operator no more than was paid", is_owed)
+
+    is_billed_once = after.all_new_bills(before, bill => {
+      bill_rules.repeats_no_claim(bill)
+        and bill.lines.all(line => bills.count_by(it => it.live_line, line.case) == 1)
+    })
+
+    tx.guard_rule("a claim is on one live bill at most", is_billed_once)
+
+    is_on_terms = after.all_new_bills(before, bill => {
+      terms = before.operators.get(bill.operator) else return false
+      if terms.kind is not :contractor { return false }
+      cap = terms.storm_cap else return true
+      live = bills.all_with_key(it => it.live_operator, bill.operator).values()
+      bill_rules.is_within_cap(bill, cap, live)
+    })
+
+    tx.guard_rule("only a contractor is billed, and not past its cap", is_on_terms)
+
+    by_right_job = bills.all_changes(before.bills, (_, was, saved) => {
+      bill = saved else return true
+      bill_rules.is_by_right_job(was, bill, job)
+        and bill.lines.all(line => before.cases.get(line.case)?.claimant != tx.user_id)
+    })
+
+    tx.guard_rule("a step on a bill takes the right job, and never a claimant", by_right_job)
+
     if not tx.skips_proof {
       proved require if before.lists_every_payment() { after.lists_every_payment() }
     }
@@ -265,6 +305,13 @@ pub State is saved_state.Stored {
 inline fn State.all_edited_cases(self, before: State, rule: fn(Case, Case) -> Bool) -> Bool {
   @cases.all_changes(before.cases, (_, was, saved) => match (was, saved) {
     (some(earlier), some(case)) => rule(earlier, case)
+    else => true
+  })
+}
+
+inline fn State.all_new_bills(self, before: State, rule: fn(Bill) -> Bool) -> Bool {
+  @bills.all_changes(before.bills, (_, was, saved) => match (was, saved) {
+    (none, some(bill)) => rule(bill)
     else => true
   })
 }

@@ -1,5 +1,6 @@
 // These break each rule in `State.rules` on purpose. The routes never do, so nothing else would
 // notice if a rule were weakened or removed.
+import ./bills { Cancellation }
 import ./cases { Denial, Payee, Report }
 import ./jobs { Employer }
 import ./naming { Examination, Proposal }
@@ -313,4 +314,129 @@ test "a storm's schedule is the latest that's dated on or before its first day" 
 
   latest = days.filter(day => day <= 0).max()
   expect state.schedule_for("feb-1")?.fence_limit == latest.map(day => Usd(100 + day))
+}
+
+// A county that has paid 75 on each of Ann's claim "c" and Bo's claim "d", which acme has accepted.
+fn county_with_debts(storm_cap: Usd? = none) -> State {
+  var state = county_with(filed("ann"))
+  state.operators.put("acme", Operator { name: "Acme", kind: :contractor, storm_cap })
+  for (id, claimant) in [("c", "ann"), ("d", "bo")] {
+    var case = asked(claimant)
+    case.answer(:accept)
+    state.cases.put(id, case)
+    pay(edit state, id)
+  }
+
+  state
+}
+
+fn line_for(case: Str, amount: Usd = 75) -> Line {
+  Line {
+    case,
+    storm: "feb-1",
+    address: "12 Oak Road",
+    kind: :mailbox,
+    truck: "acme-1",
+    paid: 75,
+    amount,
+  }
+}
+
+fn billing_refusal(state: State, lines: List<Line>, operator: Str = "acme") -> Text {
+  refusal(state, "ada", after => after.bills.put("new", Bill(operator, lines, now)))
+}
+
+const mistake = Cancellation { at: now, by: "sue", note: "A mistake." }
+
+fn voided(take bill: Bill) -> Bill {
+  var changed = bill
+  changed.void(mistake)
+  changed
+}
+
+test "a bill charges the responsible operator no more than was paid" {
+  var state = county_with_debts(), unpaid = asked("cy")
+  unpaid.answer(:accept)
+  state.cases.put("unpaid", unpaid)
+  state.cases.put("contested", contested("di"))
+  pay(edit state, "contested")
+  state.operators.put("birch", Operator { name: "Birch", kind: :contractor })
+
+  expect billing_refusal(state, [line_for("c"), line_for("d")]) == ""
+  expect billing_refusal(state, [line_for("c")], "birch").contains("responsible")
+  for line in [
+    line_for("d", 75.01),
+    Line { ..line_for("d"), paid: 80 },
+    Line { ..line_for("d"), storm: "feb-9" },
+    line_for("unpaid"),
+    line_for("contested"),
+    line_for("unknown"),
+  ] {
+    expect billing_refusal(state, [line_for("c"), line]).contains("responsible")
+  }
+}
+
+test "a claim is on one live bill at most" {
+  var state = county_with_debts()
+  expect billing_refusal(state, [line_for("c"), line_for("c")]).contains("one live bill")
+  bill = Bill("acme", [line_for("c", 0)], now)
+  state.bills.put("old", bill)
+  expect billing_refusal(state, [line_for("d"), line_for("c")]).contains("one live bill")
+  state.bills.put("old", voided(bill))
+  expect billing_refusal(state, [line_for("d"), line_for("c")]) == ""
+}
+
+test "only a contractor is billed, and not past its cap" {
+  var state = county_with_debts(100)
+  expect billing_refusal(state, [line_for("c"), line_for("d", 25.01)]).contains("its cap")
+  bill = Bill("acme", [line_for("c")], now)
+  state.bills.put("old", bill)
+  expect billing_refusal(state, [line_for("d", 25)]) == ""
+  expect billing_refusal(state, [line_for("d", 25.01)]).contains("its cap")
+  state.bills.put("old", voided(bill))
+  expect billing_refusal(state, [line_for("d")]) == ""
+  state.operators.put("acme", Operator { name: "Acme", kind: :county_garage })
+  expect billing_refusal(state, [line_for("d")]).contains("only a contractor")
+}
+
+test "a bill's lines never change, and a void bill stays void" {
+  var state = county_with_debts()
+  bill = Bill("acme", [line_for("c")], now)
+  state.bills.put("b", bill)
+  for changed in [
+    Bill("acme", [line_for("c", 74)], now),
+    Bill("garage", bill.lines, now),
+    Bill("acme", bill.lines, now + 1s),
+  ] {
+    expect refusal(state, "sue", after => after.bills.put("b", changed)).contains("never change")
+  }
+
+  expect refusal(state, "sue", after => after.bills.remove("b")).contains("never change")
+  state.bills.put("b", voided(bill))
+  expect refusal(state, "sue", after => after.bills.put("b", bill)).contains("stays void")
+}
+
+test "a step on a bill takes the right job, and never a claimant" {
+  issued = Bill("acme", [line_for("c"), line_for("d")], now)
+  var repaid = copy issued
+  repaid.repay(10, "A", "ada", now)
+  var reversed = copy repaid
+  reversed.reverse_repayment("A", mistake)
+
+  steps: List<(Bill?, Bill, Text)> = [
+    (none, issued, "ada"),
+    (issued, repaid, "ada"),
+    (repaid, reversed, "sue"),
+    (issued, voided(issued), "sue"),
+  ]
+
+  for (was, bill, right) in steps {
+    var state = county_with_debts()
+    state.jobs.put("bo", state.job_of(right))
+    if was is some(earlier) { state.bills.put("b", earlier) }
+    for member in ["ann", "bo", "dana", "ada", "sue", "acme", "admin"] {
+      broken = refusal(state, member, after => after.bills.put("b", bill))
+      expect if member == right { broken == "" } else { broken.contains("right job") }
+    }
+  }
 }
