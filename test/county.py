@@ -1,76 +1,20 @@
 #!/usr/bin/env python3
-# Runs a county's storm through the built server, with the largest requests that it takes. PROGRAM is
-# the server's path, and PORT is a free port. Set TRUCKS and HOURS to try a larger fleet or storm.
-import http.client
-import json
+# Runs a county's storm through the built server, with the largest requests that it takes. Set TRUCKS and
+# HOURS to try a larger fleet or storm.
 import math
 import os
 import random
-import socket
-import subprocess
 import time
 from datetime import datetime, timezone
 
-PORT = int(os.environ["PORT"])
+from client import call, hire, start, timed, upload
+
 TRUCKS = int(os.environ.get("TRUCKS", 20))
 HOURS = int(os.environ.get("HOURS", 24))
 STORM_START = int(time.time()) // 3600 * 3600 - 32 * 24 * 3600
 STORM_HOURS = 31 * 24
 BLOCK = 400  # meters
 BLOCKS = 50  # from the middle of the county to each edge
-MAX_BODY = 2_000_000
-
-
-def start():
-    settings = {"ADMIN_NAME": "admin", "ADMIN_PASSWORD": "the admin's password"}
-    server = subprocess.Popen([os.environ["PROGRAM"]], env={**os.environ, **settings})
-    while server.poll() is None:
-        try:
-            socket.create_connection(("127.0.0.1", PORT)).close()
-            return server
-        except ConnectionRefusedError:
-            time.sleep(0.05)
-    raise AssertionError("the server didn't start")
-
-
-def call(token, method, path, body=None):
-    """Returns the response's JSON, and fails unless it's a success."""
-    headers = {"Content-Type": "application/json"}
-    if token:
-        headers["Authorization"] = f"Bearer {token}"
-    connection = http.client.HTTPConnection("127.0.0.1", PORT, timeout=120)
-    connection.request(method, path, None if body is None else json.dumps(body), headers)
-    response = connection.getresponse()
-    text = response.read()
-    connection.close()
-    assert response.status < 300, (method, path, response.status, text[:300])
-    return json.loads(text) if text else None
-
-
-def timed(token, method, path, body=None):
-    began = time.time()
-    reply = call(token, method, path, body)
-    print(f"{time.time() - began:6.2f} s  {method} {path}", flush=True)
-    return reply
-
-
-def upload(token, path, field, rows):
-    """Sends the rows in bodies that are as large as allowed."""
-    batch, size = [], 100
-    for row in rows:
-        length = len(json.dumps(row)) + 2
-        if size + length > MAX_BODY:
-            call(token, "POST", path, {field: batch})
-            batch, size = [], 100
-        batch.append(row)
-        size += length
-    call(token, "POST", path, {field: batch})
-
-
-def hire(admin, name, job):
-    member = call(None, "POST", "/join", {"name": name, "password": f"{name}'s long password"})
-    call(admin, "PUT", f"/staff/{member['id']}", job)
-    return member["token"]
 
 
 def at(x, y):
