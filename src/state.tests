@@ -440,3 +440,21 @@ test "a step on a bill takes the right job, and never a claimant" {
     }
   }
 }
+
+// In milliseconds, and few enough that payments often tie.
+type Delay = Int where 0 <= it <= 3
+
+test "a bill's lines go in order of payment, and then of filing" (delays: List<Delay>) {
+  var state = county_with_debts()
+  state.cases.clear()
+  payments = List.filled_by(delays.size, i => (delays[i], i.zero_pad(9)))
+  for (delay, id) in payments {
+    var case = asked("ann")
+    case.answer(:accept)
+    state.cases.put(id, case)
+    pay(edit state, id, when: now + 1ms * delay)
+  }
+
+  expect state.lines_to_bill("acme", "ada").map(line => line.case)
+    == payments.sorted().map(((_, id)) => id)
+}
