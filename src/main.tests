@@ -4,10 +4,13 @@ import tasks
 import server/access_test { Customer }
 import server/request_search
 import server/scenarios { Reply, TestClient }
+import ./billing_scenes { column, path_of, send_repayment, send_reversal, set_up_office }
 import ./scenes {
-  County, drive, file_against_acme, file_claim, log_in, reasons, repair, report_body, set_up_county,
-  sign_up, with_server,
+  County, drive, file_against_acme, file_claim, load_property, log_in, reasons, repair, report_body,
+  set_up_county, sign_up, with_server,
 }
+import ./tracking/roads { Site }
+import ./tracking/sketch { at }
 
 with scenarios
 
@@ -40,6 +43,29 @@ test "whatever fails, a payment that was acknowledged is kept, and retries pay a
   })
 }
 
+test "whatever fails, a bill that was acknowledged is kept whole, and retries bill a claim once" {
+  set_time_limit(5m)
+  with_server(() => {
+    office = set_up_office()
+    adjuster = office.county.adjuster
+    paths = [office.paid_claim(1, 75), office.paid_claim(2, 60)]
+    senders = ["first", "second"].map(key => adjuster.with_header("idempotency-key", key))
+    replies = simulate(() => tasks.map_index(2, i => senders[i].post("/operators/acme/bills", "")))
+
+    retries = senders.map(sender => sender.post("/operators/acme/bills", ""))
+    expect retries.map(retry => retry.status()).sorted() == [201, 409]
+    for i, reply in replies {
+      if reply.end is :status(201) { expect retries[i].body == reply.body }
+    }
+
+    expect column(adjuster.get("/bills"), "items", "total") == ["135.00"]
+    for path in paths {
+      expect column(adjuster.get("{path}/history"), "items", "step")
+        == ["confirmed", "accepted", "paid", "billed"]
+    }
+  })
+}
+
 test "a neighbor can't tell that Ann has filed a claim, or been paid" {
   with_server(() => {
     (county, ann, bo) = (set_up_county(), sign_up("ann"), sign_up("bo"))
@@ -57,7 +83,12 @@ test "a neighbor can't tell that Ann has filed a claim, or been paid" {
 
 fn with_county(scene: fn()) {
   with_server(() => {
-    _ = set_up_county()
+    admin = set_up_county().admin
+    site = Site { road: "oak", location: at(0, -5) }
+    for house, _ in access_test.names {
+      load_property(admin, "oak-{house}", "{house} Oak Road", site)
+    }
+
     scene()
   })
 }
@@ -78,6 +109,9 @@ fn set_up_resident(name: Str) -> Customer {
       .put("blade", blade)
     expect operator.post("/trucks/acme-1/log", "\{\"fixes\":[{fix.finish()}]}").status() == 204
   }
+
+  day = "from=2027-02-01T00:00:00Z&to=2027-02-02T00:00:00Z"
+  expect operator.get("/trucks/acme-1/log?{day}").status() == 200
 
   confirm = `{"truck":"acme-1"}`
   deny = `{"reason":"not_eligible","note":"It isn't theirs."}`
@@ -108,6 +142,8 @@ fn set_up_resident(name: Str) -> Customer {
   asked = file_as(resident, name, "oak-12", "mailbox")
   expect dispatcher.post("{asked}/confirm", confirm).status() == 200
 
+  take_through_billing(resident, name)
+
   Customer {
     people: [resident],
     staff: [dispatcher, adjuster, supervisor, operator, admin],
@@ -116,6 +152,8 @@ fn set_up_resident(name: Str) -> Customer {
       "/operators/*",
       "/trucks/*",
       "/queue",
+      "/bills/*",
+      "/costs",
       "/storms/:id/*",
       "POST /roads",
       "POST /properties",
@@ -124,6 +162,24 @@ fn set_up_resident(name: Str) -> Customer {
     ],
     leavers: [(spare, spare.new_request("POST", "/logout", ""))],
   }
+}
+
+// The resident has a house of their own for this, since an object is paid for only once.
+fn take_through_billing(resident: TestClient, name: Str) {
+  (admin, adjuster, supervisor) = (log_in("admin"), log_in("ada"), log_in("sue"))
+  house = access_test.names.find_where(each => each == name) else panic("it's a customer's name")
+  path = file_as(resident, name, "oak-{house}", "mailbox")
+  expect log_in("dana").post("{path}/confirm", `{"truck":"acme-1"}`).status() == 200
+  expect log_in("al").post("{path}/accept", "").status() == 200
+  expect adjuster.post("{path}/pay", repair).status() == 200
+  terms = `{"name":"acme","kind":"contractor","storm_cap":100}`
+  expect admin.put("/operators/acme", terms).status() == 200
+
+  bill = path_of(adjuster.post("/operators/acme/bills", ""))
+  expect send_repayment(adjuster, bill, "10", "A").status() == 200
+  expect send_reversal(supervisor, bill, "A").status() == 200
+  expect supervisor.post("{bill}/void", reasons).status() == 200
+  expect adjuster.post("/operators/acme/bills", "").status() == 201
 }
 
 fn file_as(resident: TestClient, name: Str, property: Str, kind: Str) -> Text {

@@ -106,3 +106,41 @@ test "the operator that has to answer can't tell who is to be paid" {
     expect county.acme.post("{path}/accept", "").status() == 409
   })
 }
+
+test "a claimant and another operator can't tell that acme has been given a cap, or billed" {
+  set_time_limit(10m)
+  two_worlds.run(without_logs, worlds => {
+    (county, ann) = (set_up_county(), sign_up("ann"))
+    path = file_claim(ann)
+    name_truck(county, path, "acme-1")
+    expect county.acme.post("{path}/accept", "").status() == 200
+    _ = pay(county, path)
+
+    _ = worlds.secretly(owner: county.acme, outsiders: [ann, county.garage], () => {
+      terms = `{"name":"acme","kind":"contractor","storm_cap":50}`
+      expect county.admin.put("/operators/acme", terms).status() == 200
+      county.adjuster.post("/operators/acme/bills", "")
+    })
+
+    expect county.garage.post("{path}/contest", reasons).status() == 404
+    expect ann.post("{path}/contest", reasons).status() == 403
+  })
+}
+
+test "a supervisor can't tell that their own claim has been billed, if it's alone on its bill" {
+  set_time_limit(10m)
+  two_worlds.run(without_logs, worlds => {
+    county = set_up_county()
+    path = file_claim(county.supervisor)
+    name_truck(county, path, "acme-1")
+    expect county.acme.post("{path}/accept", "").status() == 200
+    _ = pay(county, path)
+
+    _ = worlds.secretly(
+      owner: county.acme,
+      outsiders: [county.supervisor],
+      () => county.adjuster.post("/operators/acme/bills", ""),
+    )
+    expect county.supervisor.post("{path}/contest", reasons).status() == 403
+  })
+}
