@@ -127,14 +127,32 @@ pub fn Viewer.permit_seeing_costs(self) { allow_if(@job.is_county_staff()) }
 
 pub fn Viewer.permit_listing_bills(self) { allow_if(@job is not :resident) }
 
-// Whoever filed one of a bill's claims is kept from it, whatever their job.
+// A bill is seen only by county staff and its operator, and not by anyone who filed one of its
+// claims. This calls none of the code that it checks.
+pub spec fn may_see_bill(viewer: Viewer, state: State, bill: Bill) -> Bool {
+  is_concerned = match viewer.job {
+    :resident => false
+    :dispatcher | :adjuster | :supervisor => true
+    :operator(employer) => employer.operator == bill.operator
+  }
+
+  is_concerned and every line in bill.lines { state.cases.row(line.case)?.claimant != viewer.id }
+}
+
 pub fn Viewer.may_read(self, state: State, bill: Bill) -> Bool {
+  claim result == may_see_bill(self, state, bill)
+
   (@job.is_county_staff() or @job.speaks_for(bill.operator))
     and not bill.lines.any(line => state.cases.read(line.case, case => @has_filed(case)) == true)
 }
 
 // A bill that the viewer may not see gets 404, as if it didn't exist.
 pub fn Viewer.bill(self, state: State, id: Str) -> Bill {
+  claim succeeds == (state.bills.row(id) is some(saved) and may_see_bill(self, state, saved))
+  claim if succeeds {
+    state.bills.row(id) is some(saved) and identical(result, saved)
+  }
+
   bill = error.found(state.bills.get(id))
   if not @may_read(state, bill) { fail error.not_found() }
   bill

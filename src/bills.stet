@@ -22,8 +22,30 @@ pub Line is Json { case as "claim" }
 // Charges for each line in turn what was paid, or what's left of the cap for its storm if that's
 // less. `charged` is what the operator's live bills already charge for each storm.
 pub fn cut_to_cap(lines: [Line], cap: Cap, charged: Map<Text, Usd>) -> List<Line> {
+  claim result.size == lines.size
+  claim every i in 0..lines.size {
+    result[i] == Line { ..lines[i], amount: result[i].amount } and result[i].amount <= lines[i].paid
+  }
+
+  // No storm is charged past the cap, or any more if it's past it already.
+  claim every storm: Text {
+    charge_for(result, storm) <= max(cap - (charged.get(storm) else 0), 0)
+  }
+
+  // Each line is cut by no more than it has to be.
+  claim every i in 0..lines.size {
+    result[i].amount == lines[i].paid
+      or (charged.get(lines[i].storm) else 0) + charge_for(result[..i + 1], lines[i].storm) >= cap
+  }
+
   var capped = List<Line>(), used = copy charged
-  for line in lines {
+  for done, line in lines {
+    invariant capped.size == done
+    invariant every storm: Text {
+      (used.get(storm) else 0) == (charged.get(storm) else 0) + charge_for(capped, storm)
+        and charge_for(capped, storm) <= max(cap - (charged.get(storm) else 0), 0)
+    }
+
     so_far = used.get(line.storm) else 0
     amount = min(line.paid, max(cap - so_far, 0))
     used[line.storm] = so_far + amount
@@ -31,6 +53,10 @@ pub fn cut_to_cap(lines: [Line], cap: Cap, charged: Map<Text, Usd>) -> List<Line
   }
 
   capped
+}
+
+spec fn charge_for(lines: [Line], storm: Text) -> Usd {
+  lines.sum(line => if line.storm == storm { line.amount } else { 0 })
 }
 
 pub type RepaidAmount = Usd where it > 0, "must be over 0"
@@ -73,6 +99,10 @@ pub type Bill {
   pub readonly repayments: List<Repayment> = [],
   pub readonly voided: Cancellation? = none,
 }
+  // A bill is never repaid more than its total, and a void one holds none of the operator's money.
+  claim @repayments.sum(each => if each.reversed is none { each.amount } else { 0 })
+    <= @lines.sum(line => line.amount)
+  claim @voided is none or @repayments.all(each => each.reversed is not none)
 
 pub Bill is store.Row
 
@@ -84,7 +114,15 @@ pub fn Bill.is_live(self) -> Bool { @voided is none }
 
 pub fn Bill.total(self) -> Usd { @lines.sum(line => line.amount) }
 
+spec fn Bill.left_to_repay(self) -> Usd {
+  @lines.sum(line => line.amount)
+    - @repayments.sum(each => if each.reversed is none { each.amount } else { 0 })
+}
+
 pub fn Bill.balance(self) -> Usd {
+  claim result == if @voided is none { @left_to_repay() } else { 0 }
+  claim result >= 0
+
   if not @is_live() { return 0 }
   @total() - @repayments.sum(repayment => if repayment.counts() { repayment.amount } else { 0 })
 }
@@ -100,6 +138,15 @@ fn Bill.find_repayment(self, reference: Str) -> Size? {
 }
 
 pub fn Bill.repay(edit self, amount: RepaidAmount, reference: Name, by: Str, now: Moment) {
+  claim succeeds
+    == ((old @voided) is none
+      and amount <= (old self).left_to_repay()
+      and every each in old @repayments {
+        each.reference != reference or each.reversed is not none
+      })
+
+  claim if succeeds { @left_to_repay() == (old self).left_to_repay() - amount }
+
   if not @is_live() { fail BillRefusal.bill_void }
   if @find_repayment(reference) is not none { fail BillRefusal.duplicate_reference }
   if amount > @balance() { fail BillRefusal.over_balance }

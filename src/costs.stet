@@ -20,10 +20,19 @@ pub type Costs {
   undecided: Usd = 0,
   operators: List<Share> = [],  // in order of id
 }
+  // Every dollar is in exactly one part.
+  claim @paid
+    == @no_truck
+      + @undecided
+      + @operators.sum(share => share.billed + share.unbilled + share.absorbed)
+
+spec fn Share.whole(self) -> Usd { @billed + @unbilled + @absorbed }
 
 pub Costs is Json
 
 fn Costs.add(edit self, paid: Dollars, part: Part) {
+  claim @paid == old @paid + paid
+
   @paid += paid
   match part {
     :no_truck => @no_truck += paid
@@ -36,6 +45,9 @@ fn Costs.add(edit self, paid: Dollars, part: Part) {
 }
 
 fn add_share(edit shares: List<Share>, more: Share) {
+  claim shares.sum(share => share.whole())
+    == (old shares).sum(share => share.whole()) + more.whole()
+
   position = shares.partition_point(share => share.operator < more.operator)
   if position == shares.size or shares[position].operator != more.operator {
     return shares.insert(position, more)
@@ -49,22 +61,27 @@ fn add_share(edit shares: List<Share>, more: Share) {
 
 // The costs of one storm, or of all, without the claims that `member` filed.
 pub fn costs_of(state: State, storm: Text?, member: Str) -> Costs {
-  billed = billed_amounts(state)
-  ids = if storm is some(id) {
-    state.cases.all_with_key(it => it.storm, id).keys()
-  } else {
-    state.cases.all().keys()
-  }
+  claim result.paid == state.cases.entries().sum(((_, case)) => cost_of(case, storm, member))
 
+  billed = billed_amounts(state)
   var costs = Costs {}
-  for id in ids {
+  for done, id in state.cases.all().keys() {
+    invariant costs.paid
+      == state.cases.entries()[..done].sum(((_, case)) => cost_of(case, storm, member))
+
     case = state.cases.get(id) else panic("the table listed it")
-    if case.claimant != member and case.outcome is :paid(payment) {
+    if case.claimant == member or (storm is not none and storm != case.report.storm) { continue }
+    if case.outcome is :paid(payment) {
       costs.add(payment.amount, part_of(state, case, billed.get(id)))
     }
   }
 
   costs
+}
+
+spec fn cost_of(case: Case, storm: Text?, member: Text) -> Usd {
+  is_wanted = case.claimant != member and (storm is none or storm == case.report.storm)
+  if is_wanted and case.outcome is :paid(payment) { payment.amount } else { 0 }
 }
 
 // By claim, for those on live bills.

@@ -48,6 +48,12 @@ pub data CaseIndexes {
 
 pub CaseIndexes is store.Indexes<Text, Case> {
   fn add_keys(edit self, _id: Text, case: Case) {
+    claim every operator: Text {
+      @debtor.has(operator)
+        == ((old @debtor).has(operator)
+          or (case.debt() is some((naming, _)) and naming.operator == operator))
+    }
+
     @claimant.add(case.claimant)
     @storm.add(case.report.storm)
     if case.debt() is some((naming, _)) { @debtor.add(naming.operator) }
@@ -263,13 +269,17 @@ pub State is saved_state.Stored {
       (some(_), none) => false
     })
 
-    tx.guard_rule("a bill's lines never change, and a void bill stays void", is_as_issued)
+    kept_as_issued =
+      tx.keeps_rule("a bill's lines never change, and a void bill stays void", is_as_issued)
+    proved require kept_as_issued
 
     is_owed = after.all_new_bills(before, bill => bill.lines.all(line => {
       before.cases.get(line.case) is some(case) and bill_rules.is_owed(line, bill.operator, case)
     }))
 
-    tx.guard_rule("a bill charges the responsible operator no more than was paid", is_owed)
+    kept_owed =
+      tx.keeps_rule("a bill charges the responsible operator no more than was paid", is_owed)
+    proved require kept_owed
 
     is_billed_once = after.all_new_bills(before, bill => {
       bill_rules.repeats_no_claim(bill)
@@ -294,7 +304,9 @@ pub State is saved_state.Stored {
         and bill.lines.all(line => before.cases.get(line.case)?.claimant != tx.user_id)
     })
 
-    tx.guard_rule("a step on a bill takes the right job, and never a claimant", by_right_job)
+    kept_right_job =
+      tx.keeps_rule("a step on a bill takes the right job, and never a claimant", by_right_job)
+    proved require kept_right_job
 
     if not tx.skips_proof {
       proved require if before.lists_every_payment() { after.lists_every_payment() }

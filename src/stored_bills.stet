@@ -14,6 +14,10 @@ pub BillIndexes is store.Indexes<Text, Bill> {
 
 // The lines of the bill that an adjuster would make now. Fails with 404 for an unknown operator.
 pub fn State.lines_to_bill(self, operator: Str, adjuster: Str) -> List<Line> {
+  claim if succeeds {
+    every line in result { @may_bill(line, operator, adjuster) }
+  }
+
   terms = error.found(@operators.get(operator))
   if terms.kind is not :contractor { return [] }
   lines = @unbilled_lines(operator, adjuster)
@@ -21,11 +25,21 @@ pub fn State.lines_to_bill(self, operator: Str, adjuster: Str) -> List<Line> {
   cut_to_cap(lines, cap, @charged_by_storm(operator))
 }
 
+spec fn State.may_bill(self, line: Line, operator: Text, adjuster: Text) -> Bool {
+  @cases.row(line.case) is some(case)
+    and case.claimant != adjuster
+    and bill_rules.is_owed(line, operator, case)
+}
+
 // An uncut line for each debt of an operator that's on no live bill, apart from the adjuster's own
 // claims, in order of payment and then of filing.
 fn State.unbilled_lines(self, operator: Str, adjuster: Str) -> List<Line> {
+  claim every line in result { @may_bill(line, operator, adjuster) }
+
   var billable = List<(Moment, Line)>()
   for id in @cases.all_with_key(it => it.debtor, operator).keys() {
+    invariant every (_, line) in billable { @may_bill(line, operator, adjuster) }
+
     if @bills.count_by(it => it.live_line, id) > 0 { continue }
     case = @cases.get(id) else panic("the index has it")
     if case.claimant == adjuster { continue }

@@ -3,10 +3,10 @@ import error
 import json { Json }
 import server/http { Created, Later, Reply, Request, Response, SignedIn }
 import server/verbs { Verbs }
-import /src/access
+import /src/access { Viewer, may_see_bill }
 import /src/bills { Bill, Cancellation, Line, RepaidAmount, Repayment, Status }
 import /src/schedule { Usd }
-import /src/state { database }
+import /src/state { database, State }
 import /src/text { Name, Note }
 import ./answers { Reasons }
 import ./paging { Page, PageSize }
@@ -33,7 +33,10 @@ data BillView is Json {
   voided: Cancellation?,
 }
 
-fn view(id: Str, bill: Bill, now: Moment) -> BillView {
+fn view(viewer: Viewer, state: State, id: Str, bill: Bill, now: Moment) -> BillView {
+  // Every route that shows a bill has to prove this, whether it shows one or a list.
+  proved require may_see_bill(viewer, state, bill)
+
   BillView {
     id,
     operator: bill.operator,
@@ -60,13 +63,16 @@ fn issue(caller: SignedIn<Text>, request: Request, id: Str) -> Response {
     (bill_id, bill) = (tx.new_id(), Bill(id, lines, tx.now))
     state.bills.insert(bill_id, bill)
     state.record_for_lines(tx, bill, :billed)
-    Created(view(bill_id, bill, tx.now)).respond()
+    Created(view(viewer, state, bill_id, bill, tx.now)).respond()
   })
 }
 
 fn show(caller: SignedIn<Text>, request: Request, id: Str) -> BillView {
   now = Clock.now()
-  database.read(request, state => view(id, access.viewer_for(state, caller).bill(state, id), now))
+  database.read(request, state => {
+    viewer = access.viewer_for(state, caller)
+    view(viewer, state, id, viewer.bill(state, id), now)
+  })
 }
 
 data Filter is http.Query {
@@ -87,7 +93,11 @@ fn list(caller: SignedIn<Text>, request: Request, query: Later<Filter>) -> Page<
     Page.of(state.bills.all().reversed().page(filter.cursor, filter.limit, (id, bill) => {
       is_wanted = (filter.operator is none or filter.operator == bill.operator)
         and (filter.status is none or filter.status == bill.status(now))
-      if is_wanted and viewer.may_read(state, bill) { some(view(id, bill, now)) } else { none }
+      if is_wanted and viewer.may_read(state, bill) {
+        some(view(viewer, state, id, bill, now))
+      } else {
+        none
+      }
     }))
   })
 }
@@ -105,7 +115,7 @@ fn repay(caller: SignedIn<Text>, request: Request, id: Str, body: Later<Receipt>
     }
 
     state.bills.put(id, bill)
-    http.json_of(200, view(id, bill, tx.now))
+    http.json_of(200, view(viewer, state, id, bill, tx.now))
   })
 }
 
@@ -124,7 +134,7 @@ fn reverse_repayment(
     cancellation = Cancellation { at: tx.now, by: viewer.id, note: reversal.note }
     bill.reverse_repayment(reversal.reference, cancellation) catch refusal { fail refusal.error() }
     state.bills.put(id, bill)
-    http.json_of(200, view(id, bill, tx.now))
+    http.json_of(200, view(viewer, state, id, bill, tx.now))
   })
 }
 
@@ -136,6 +146,6 @@ fn void(caller: SignedIn<Text>, request: Request, id: Str, body: Later<Reasons>)
     bill.void(cancellation) catch refusal { fail refusal.error() }
     state.bills.put(id, bill)
     state.record_for_lines(tx, bill, :bill_voided)
-    http.json_of(200, view(id, bill, tx.now))
+    http.json_of(200, view(viewer, state, id, bill, tx.now))
   })
 }
