@@ -1,10 +1,10 @@
 # Notes
 
 ## Open questions
-1. **Does it matter that a claimant who has a job can work out that their claim was billed?** They can't see
-   its bill, but they do see `billed` in the history of that bill's other claims, and their claim's line uses
-   up the cap on bills that they can see. Either can tell them which operator answered for it. Both follow
-   from the rules for bills, so they're left as they are.
+1. **What should become of a paid claim whose right property has already been paid for?** Correcting it would
+   leave one object paid for twice in a storm, against rule 3. So it gets 409 `already_paid`, which isn't among
+   the refusals that were asked for. The claim then keeps its wrong address, and that address still counts as
+   paid for. The service has no way to take a payment back.
 
 ## Rules that must always hold
 1. A gap in the log of a truck that was in service is never taken as proof that it didn't pass.
@@ -25,6 +25,9 @@
 12. A bill's lines never change.
 13. A bill is seen only by county staff and its operator, and never by anyone who filed a claim that's on it.
 14. Every dollar paid is in exactly one part of the costs.
+15. A correction changes nothing that the resident reported but the property, and never what they were paid.
+16. Only a dispatcher corrects a claim's property, never on their own claim, and the history shows every
+    correction.
 
 ## Other rules
 - One damaged object is the mailbox, or the fence, of one property in the county's register. Two mailboxes
@@ -52,6 +55,13 @@
 - A site is 1 to 100 m from its road's center line. A claim starts with its property's site, which a
   dispatcher can correct while no truck is named. If the map changes so that a site no longer fits, its
   evidence gets 409.
+- Correcting a paid claim's property moves its payment to the new object, so the old one can be paid for again.
+  A claim that was denied as `already_paid` for the old one stays denied, and its resident may file again.
+- A pending claim can be corrected to an object that has been paid for, just as it could be filed for one. It
+  can't be paid while that payment stands there.
+- A corrected property's site isn't checked against the map, as at filing. It replaces a corrected site.
+- A correction of a property is refused for a malformed body (400), then the wrong job (403), then an unknown
+  claim (404) or the caller's own (403), then an unknown property (400), and only then with a 409.
 - A site doesn't fit where its road is drawn over itself the other way, as when a dead end is drawn out
   and back. Neither direction is the near side there, so it gets `side_unclear` until the road is redrawn.
 - A faulty map, such as one with a road drawn twice, isn't refused. README.md says what that can do.
@@ -110,4 +120,6 @@
   (400), and only then with a 409. A void bill stays hidden from those whose claims were on it.
 - `GET /bills?operator=` gets 404 for an unknown operator. An operator that asks for another's gets none.
 - A claim's history doesn't have the note for voiding its bill, since some who read it can't see that bill.
+- A claimant who has a job may work out that their claim was billed, and to whom, from the history of the
+  bill's other claims or from what a cap cut. The owner accepts that.
 - The costs count other people's claims on a bill that's hidden from the caller. Repayments don't change them.
