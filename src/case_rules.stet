@@ -1,7 +1,7 @@
 // How a stored claim may change, whichever route changes it. `State.rules` applies these to the
 // claim as it was and as it would be saved. They're written apart from Case's own methods, which
 // they check.
-import ./cases { Case, Naming, Payment }
+import ./cases { Case, Naming, Payment, Report }
 import ./fleet { Truck }
 import ./jobs { Job }
 import ./schedule { Schedule }
@@ -15,8 +15,10 @@ pub fn is_new_from(case: Case, member: Str) -> Bool {
     and case.released.is_empty()
 }
 
+// The property is the one part of a report that can be corrected.
 pub fn is_as_filed(was: Case, case: Case) -> Bool {
-  case.claimant == was.claimant and case.report == was.report
+  case.claimant == was.claimant
+    and case.report == Report { ..was.report, property: case.report.property }
 }
 
 pub fn is_within(part: Period, whole: Period) -> Bool {
@@ -97,12 +99,14 @@ fn has_been_disputed(case: Case) -> Bool {
 pub fn is_by_right_person(was: Case, case: Case, member: Str, job: Job) -> Bool {
   if member == was.claimant {
     return case.responsibility == was.responsibility
+      and case.report.property == was.report.property
       and case.site == was.site
       and case.released == was.released
       and (case.outcome == was.outcome or case.outcome is :withdrawn(_))
   }
 
   (case.outcome == was.outcome or (job is :adjuster and case.outcome is :paid(_) | :denied(_)))
+    and (case.report.property == was.report.property or job is :dispatcher)
     and (case.site == was.site or job is :dispatcher)
     and (case.released == was.released or job is :supervisor)
     and (case.responsibility == was.responsibility or may_set_responsibility(was, case, job))

@@ -16,7 +16,8 @@ import ./tracking/roads { Placement, Site }
 pub data Payee is Json { name: Name, contact: Name }
 
 // What the resident says. `period` is from when they last saw the object whole to when they found
-// it broken. A report never changes, so a resident withdraws a wrong one and files again.
+// it broken. A dispatcher may correct the property. Nothing else changes, so a resident withdraws a
+// report that's otherwise wrong, and files again.
 pub data Report is Json {
   storm: Label,
   property: Label,
@@ -165,6 +166,16 @@ pub fn Case.correct_site(edit self, take site: Site) {
   @check_unnamed()
   @site = site
   @responsibility = :open
+}
+
+// Makes it a claim for the property that the register has under `id`.
+pub fn Case.correct_property(edit self, id: Label, take property: Property) {
+  @check_unnamed()
+  if @outcome is not :pending { fail Refusal.closed }
+  if id == @report.property { fail Refusal.same_property }
+  @correct_site(property.site)
+  @report.property = id
+  @address = property.address
 }
 
 pub fn Case.answer(edit self, answer: Answer) {

@@ -14,8 +14,10 @@ pub type Step =
   | denied
   | billed
   | bill_voided
+  | corrected_property
 
-// `truck` and `operator` are the ones that the step was about, if any.
+// `truck` and `operator` are the ones that the step was about, if any. Only `corrected_property`
+// has the two properties.
 pub data Entry is Json {
   at: Moment,
   by: Text,
@@ -23,4 +25,6 @@ pub data Entry is Json {
   truck: Text?,
   operator: Text?,
   note: Note?,
+  old_property: Text? = none,
+  new_property: Text? = none,
 }

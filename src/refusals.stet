@@ -4,6 +4,8 @@ import error
 pub table Refusal      | message: Literal {
   closed               | "The claim is closed."
   already_named        | "A truck has already been named."
+  same_property        | "The claim is for that property already."
+  already_filed        | "Its resident has another pending claim for that damage."
   site_moved           | "The site has just been corrected. Look at the evidence again."
   road_redrawn         | "The site's road has just been redrawn. Look at the evidence again."
   wrong_side           | "Going that way, the truck had the object on its left."

@@ -355,6 +355,11 @@ pub proof fn no_object_is_paid_twice(state: State, first_id: Text, second_id: Te
 
 pub fn State.job_of(self, member: Str) -> Job { @jobs.get(member) else :resident }
 
+pub fn State.has_pending_claim(self, member: Str, damage: Damage) -> Bool {
+  own = @cases.all_with_key(it => it.claimant, member).values()
+  own.any(case => case.report.damage() == damage and case.outcome is :pending)
+}
+
 // How many properties have an address, however it's spelled.
 pub fn State.count_at(self, address: Str) -> Int {
   @properties.count_by(it => it.address, address_key(address))
@@ -403,6 +408,21 @@ pub fn State.record(
 
   @cases.put(id, case)
   @add_to_history(id, entry)
+}
+
+// Saves a claim whose property has been corrected, and adds that to its history.
+pub fn State.record_correction(edit self, tx: Tx, id: Str, was: Case, case: Case, note: Note) {
+  @cases.put(id, case)
+  @add_to_history(id, Entry {
+    at: tx.now,
+    by: tx.user_id,
+    step: :corrected_property,
+    truck: none,
+    operator: none,
+    note,
+    old_property: was.report.property,
+    new_property: case.report.property,
+  })
 }
 
 fn State.add_to_history(edit self, id: Str, take entry: Entry) {

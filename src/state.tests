@@ -11,11 +11,14 @@ import ./tracking/sketch { at, fix, road, second, seconds }
 const usual = Schedule { mailbox_limit: 75, fence_per_foot: 10, fence_limit: 600 }
 const now = second(1000)
 
-fn filed(claimant: Str, property: Str = "oak-12", earlier_claims: Size = 0) -> Case {
+const oak_12 = Property { address: "12 Oak Road", site: Site { road: "oak", location: at(0, -5) } }
+const oak_21 = Property { address: "21 Oak Road", site: Site { road: "oak", location: at(40, 5) } }
+
+fn filed(claimant: Str, earlier_claims: Size = 0) -> Case {
   payee = Payee { name: claimant, contact: "555-0100" }
   report = Report {
     storm: "feb-1",
-    property,
+    property: "oak-12",
     kind: :mailbox,
     period: seconds(0, 200),
     description: "Gone.",
@@ -23,8 +26,7 @@ fn filed(claimant: Str, property: Str = "oak-12", earlier_claims: Size = 0) -> C
     payee,
   }
 
-  site = Site { road: "oak", location: at(0, -5) }
-  Case(claimant, now, report, Property { address: "12 Oak Road", site }, earlier_claims)
+  Case(claimant, now, report, oak_12, earlier_claims)
 }
 
 const oak = road([(-100, 0), (100, 0)])
@@ -186,9 +188,41 @@ test "a claim stays as its resident filed it" {
   expect refusal(state, "bo", after => after.cases.put("new", filed("bo", earlier_claims: 1))) == ""
   expect refusal(state, "bo", after => after.cases.put("new", filed("ann", earlier_claims: 1)))
     .contains("as its resident")
-  expect refusal(state, "ann", after => after.cases.put("c", filed("ann", "oak-13")))
-    .contains("as its resident")
   expect refusal(state, "ann", after => after.cases.remove("c")).contains("as its resident")
+
+  report = filed("ann").report
+  member = each("ann", "dana")
+  for changed in [
+    Report { ..report, storm: "feb-9" },
+    Report { ..report, kind: :fence },
+    Report { ..report, period: seconds(0, 199) },
+    Report { ..report, description: "Bent." },
+    Report { ..report, amount_claimed: 121 },
+    Report { ..report, payee: Payee { ..report.payee, contact: "555-0199" } },
+  ] {
+    case = Case("ann", now, changed, oak_12, 0)
+    expect refusal(state, member, after => after.cases.put("c", case)).contains("as its resident")
+  }
+}
+
+// Corrects the claim "c" to oak-21 as `member`, without asking about their job.
+fn correct(edit state: State, member: Str, property: Property = oak_21) {
+  was = state.cases.get("c") else panic("the test added it")
+  var case = copy was
+  case.correct_property("oak-21", property)
+  state.record_correction(saved_state.fake_tx(member, now, 0), "c", was, case, "A slip.")
+}
+
+test "only a dispatcher corrects a property, and not on their own claim" {
+  // The site stays as it is, so that the rule about sites doesn't decide this.
+  next_door = Property { ..oak_21, site: oak_12.site }
+  var state = county_with(filed("ann"))
+  state.jobs.put("ann", :dispatcher)
+  state.properties.put("oak-21", next_door)
+  for member in ["ann", "bo", "dana", "ada", "sue", "acme", "admin"] {
+    broken = refusal(state, member, after => correct(edit after, member, next_door))
+    expect if member == "dana" { broken == "" } else { broken.contains("whose job") }
+  }
 }
 
 test "the registers, the storms and the history keep their rules" {

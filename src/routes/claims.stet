@@ -43,12 +43,11 @@ fn file(caller: SignedIn<Text>, request: Request, report: Report) -> Response {
 // Someone else's claim for the same object doesn't stop this one, or a stranger could shut out the
 // owner by filing first.
 fn check_room(state: State, member: Str, report: Report) {
-  own = state.cases.all_with_key(it => it.claimant, member).values()
-  if own.any(case => case.report.damage() == report.damage() and case.outcome is :pending) {
+  if state.has_pending_claim(member, report.damage()) {
     fail error.conflict("You already have a claim for that damage.", code: "already_filed")
   }
 
-  if own.size >= max_claims_per_member {
+  if state.cases.count_by(it => it.claimant, member) >= max_claims_per_member {
     fail error.conflict("You have filed too many claims.", code: "too_many_claims")
   }
 }

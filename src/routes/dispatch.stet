@@ -6,8 +6,9 @@ import server/verbs { Verbs }
 import /src/access
 import /src/evidence { examine_fleet, examine_truck, scene_of }
 import /src/naming { Proposal }
+import /src/refusals { Refusal }
 import /src/state { database }
-import /src/text { Note }
+import /src/text { Label, Note }
 import /src/tracking/roads { Site }
 import ./answers { Reasons }
 import ./evidence as evidence_routes { reads_logs }
@@ -16,6 +17,7 @@ import ./views { view }
 pub fn add_routes(edit router: http.Router<Text>) {
   // allow(mass-assignment): a dispatcher gives the whole site.
   router.write("POST /claims/:id/site", correct_site)
+  router.write("POST /claims/:id/property", correct_property)
   router.with(reads_logs, group => {
     group.write("POST /claims/:id/confirm", confirm)
     group.write("POST /claims/:id/no-truck", find_no_truck)
@@ -76,6 +78,34 @@ fn correct_site(
     _ = state.place(correction.site)
     case.correct_site(correction.site) catch refusal { fail refusal.error() }
     state.record(tx, id, case, :corrected_site, none, correction.note)
+    http.json_of(200, view(viewer, id, case))
+  })
+}
+
+data PropertyCorrection is Json { property: Label, note: Note }
+
+// For a claim that was filed for the wrong address.
+fn correct_property(
+  caller: SignedIn<Text>,
+  request: Request,
+  id: Str,
+  correction: PropertyCorrection,
+) -> Response {
+  database.write(request, caller, (state, tx) => {
+    viewer = access.writer_for(state, tx)
+    was = viewer.case_to_work_on(state, id, :dispatcher)
+    property = error.check_field(
+      "property",
+      state.properties.get(correction.property),
+      "isn't in the register",
+    )
+    var case = copy was
+    case.correct_property(correction.property, property) catch refusal { fail refusal.error() }
+    if case.outcome is :pending and state.has_pending_claim(case.claimant, case.report.damage()) {
+      fail Refusal.already_filed.error()
+    }
+
+    state.record_correction(tx, id, was, case, correction.note)
     http.json_of(200, view(viewer, id, case))
   })
 }

@@ -1,0 +1,170 @@
+// Correcting a claim that was filed for the wrong address.
+import json
+import server/scenarios { Reply, TestClient, kill, start }
+import ./billing_scenes { column, refusal }
+import ./scenes {
+  County, file_claim, load_property, load_road, reasons, repair, report_body, set_up_one_truck,
+  sign_up, upload_log, with_server,
+}
+import ./tracking/roads { Site }
+import ./tracking/sketch { at, fix }
+
+with scenarios
+
+const site_of_12 = Site { road: "oak", location: at(0, -6) }
+const site_of_21 = Site { road: "oak", location: at(40, 6) }
+const hour = 3_600
+const why = "The digits were swapped."
+
+// Acme-1 plows east past number 12, on its right, and then 21, on its left. Ann claims for the
+// mailbox at 21. Returns the county, Ann and her claim's path.
+fn set_up_slip() -> (County, TestClient, Text) {
+  (county, ann) = (set_up_one_truck(), sign_up("ann"))
+  load_road(county.admin, "oak", "Oak Road", [(-1_000, 0), (1_000, 0)])
+  load_property(county.admin, "oak-21", "21 Oak Road", site_of_21)
+  upload_log(county.acme, "acme-1", [fix(600, -150, 0), fix(630, 150, 0)])
+  (county, ann, file_claim(ann, "oak-21", until: hour))
+}
+
+fn correct(member: TestClient, path: Str, property: Str) -> Reply {
+  member.post("{path}/property", json.object().put("property", property).put("note", why).finish())
+}
+
+fn steps(reader: TestClient, path: Str) -> Text {
+  column(reader.get("{path}/history"), "items", "step").join(" ")
+}
+
+fn verdict(county: County, path: Str) -> Text {
+  county.dispatcher.get("{path}/evidence/acme-1").text_at("verdict")
+}
+
+fn listed(reader: TestClient, list: Str) -> List<Text> {
+  column(reader.get(list), "items", "id").map(id => "/claims/{id}")
+}
+
+test "a corrected claim is for the new property and not the old, also after a restart" {
+  with_server(() => {
+    (county, ann, path) = set_up_slip()
+    dana = county.dispatcher
+    filed = ann.get(path)
+    expect verdict(county, path) == "unknown"
+
+    corrected = correct(dana, path, "oak-12")
+    expect corrected.status() == 200
+    expect corrected.text_at("property") == "oak-12"
+    expect corrected.text_at("address") == "12 Oak Road"
+    expect corrected.json_at("site") == json.encode(site_of_12)
+
+    for is_restarted in [false, true] {
+      if is_restarted {
+        kill()
+        start([])
+      }
+
+      expect dana.get(path).body == corrected.body
+      expect verdict(county, path) == "likely"
+      history = dana.get("{path}/history")
+      expect column(history, "items", "step") == ["corrected_property"]
+      expect history.text_at("items.0.note") == why
+      expect history.text_at("items.0.old_property") == "oak-21"
+      expect history.text_at("items.0.new_property") == "oak-12"
+      expect listed(dana, "/storms/feb-1/claims?property=oak-12") == [path]
+      expect listed(dana, "/storms/feb-1/claims?property=oak-21").is_empty()
+
+      // Ann sees just those three things change.
+      expect ann.get(path).body
+        == filed.body
+          .replace("oak-21", "oak-12")
+          .replace("21 Oak Road", "12 Oak Road")
+          .replace(json.encode(site_of_21), json.encode(site_of_12))
+      expect ann.get("{path}/history").status() == 403
+    }
+  })
+}
+
+test "a property isn't corrected while a truck is named, and a released truck stays released" {
+  with_server(() => {
+    (county, _, path) = set_up_slip()
+    dana = county.dispatcher
+    westbound = `{"truck":"acme-1","direction":"backward","note":"It must have come back."}`
+    expect dana.post("{path}/confirm", westbound).status() == 200
+    for property in ["oak-12", "oak-21"] {
+      expect refusal(correct(dana, path, property)) == "409 already_named"
+    }
+
+    expect county.acme.post("{path}/contest", reasons).status() == 200
+    expect county.supervisor.post("{path}/release", reasons).status() == 200
+    expect correct(dana, path, "oak-12").status() == 200
+    expect refusal(dana.post("{path}/confirm", `{"truck":"acme-1"}`)) == "409 truck_released"
+    expect county.adjuster.post("{path}/pay", repair).json_at("outcome.amount") == "75.00"
+  })
+}
+
+test "a correction takes a dispatcher, a note, another known property and a live claim" {
+  with_server(() => {
+    (county, ann, path) = set_up_slip()
+    dana = county.dispatcher
+    for member in [ann, county.adjuster, county.supervisor, county.acme, county.admin] {
+      for property in ["oak-12", "oak-99"] {
+        expect refusal(correct(member, path, property)) == "403 not_your_job"
+      }
+    }
+
+    expect dana.post("{path}/property", `{"property":"oak-12"}`).status() == 400
+    expect refusal(correct(dana, file_claim(dana, "oak-21"), "oak-12")) == "403 own_claim"
+    expect correct(dana, "/claims/none", "oak-12").status() == 404
+    unknown = correct(dana, path, "oak-99")
+    expect unknown.status() == 400 and unknown.text_at("field") == "property"
+    expect refusal(correct(dana, path, "oak-21")) == "409 same_property"
+
+    expect ann.post("{path}/withdraw", "").status() == 200
+    expect correct(dana, path, "oak-99").status() == 400
+    for property in ["oak-12", "oak-21"] {
+      expect refusal(correct(dana, path, property)) == "409 closed"
+    }
+
+    expect steps(dana, path) == ""
+
+    // A denied claim is closed too, though its truck is still named.
+    denied = file_claim(ann, until: hour)
+    expect dana.post("{denied}/confirm", `{"truck":"acme-1"}`).status() == 200
+    expect county.acme.post("{denied}/accept", "").status() == 200
+    denial = `{"reason":"not_eligible","note":"It isn't hers."}`
+    expect county.adjuster.post("{denied}/deny", denial).status() == 200
+    expect refusal(correct(dana, denied, "oak-21")) == "409 closed"
+  })
+}
+
+test "a correction doesn't give a resident two pending claims for one damage" {
+  with_server(() => {
+    (county, ann, path) = set_up_slip()
+    second = file_claim(ann, until: hour)
+    expect refusal(correct(county.dispatcher, path, "oak-12")) == "409 already_filed"
+    expect ann.post("{second}/withdraw", "").status() == 200
+
+    // Neither her fence nor another member's claim is in the way.
+    _ = file_claim(ann, kind: "fence")
+    _ = file_claim(county.dispatcher)
+    expect correct(county.dispatcher, path, "oak-12").status() == 200
+    expect refusal(ann.post("/claims", report_body("oak-12"))) == "409 already_filed"
+    expect ann.post("/claims", report_body("oak-21")).status() == 201
+  })
+}
+
+test "a correction replaces a corrected site, and the history has every correction in order" {
+  with_server(() => {
+    (county, _, path) = set_up_slip()
+    dana = county.dispatcher
+    moved = json.object().put("site", Site { road: "oak", location: at(140, 6) }).put("note", why)
+    expect dana.post("{path}/site", moved.finish()).status() == 200
+    expect correct(dana, path, "oak-12").status() == 200
+    expect correct(dana, path, "oak-21").json_at("site") == json.encode(site_of_21)
+
+    expect steps(dana, path) == "corrected_site corrected_property corrected_property"
+    history = dana.get("{path}/history")
+    for (entry, from, to) in [(1, "oak-21", "oak-12"), (2, "oak-12", "oak-21")] {
+      expect history.text_at("items.{entry}.old_property") == from
+      expect history.text_at("items.{entry}.new_property") == to
+    }
+  })
+}
