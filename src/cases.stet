@@ -171,7 +171,6 @@ pub fn Case.correct_site(edit self, take site: Site) {
 // Makes it a claim for the property that the register has under `id`.
 pub fn Case.correct_property(edit self, id: Label, take property: Property) {
   @check_unnamed()
-  if @outcome is not :pending { fail Refusal.closed }
   if id == @report.property { fail Refusal.same_property }
   @correct_site(property.site)
   @report.property = id
@@ -264,6 +263,11 @@ pub fn Case.deny(edit self, take denial: Denial, is_object_paid: Bool, ruled_out
   }
 
   @outcome = :denied(denial)
+}
+
+// Its object and storm, if it has been paid.
+pub fn Case.paid_for(self) -> Damage? {
+  if @outcome is :paid(_) { @report.damage() } else { none }
 }
 
 // If the claim has been paid and an operator is finally responsible, who that is and what was paid.

@@ -1,5 +1,6 @@
 // Correcting a claim that was filed for the wrong address.
 import json
+import tasks
 import server/scenarios { Reply, TestClient, kill, start }
 import ./billing_scenes { column, refusal }
 import ./scenes {
@@ -165,6 +166,101 @@ test "a correction replaces a corrected site, and the history has every correcti
     for (entry, from, to) in [(1, "oak-21", "oak-12"), (2, "oak-12", "oak-21")] {
       expect history.text_at("items.{entry}.old_property") == from
       expect history.text_at("items.{entry}.new_property") == to
+    }
+  })
+}
+
+fn pay_with_no_truck(county: County, path: Str) -> Reply {
+  expect county.dispatcher.post("{path}/no-truck", reasons).status() == 200
+  county.adjuster.post("{path}/pay", repair)
+}
+
+test "a corrected claim keeps its payment, and its contractor is billed with the new address" {
+  with_server(() => {
+    (county, _, path) = set_up_slip()
+    dana = county.dispatcher
+    paid = pay_with_no_truck(county, path)
+    expect paid.json_at("outcome.amount") == "75.00"
+    expect dana.get("/costs").json_at("no_truck") == "75.00"
+
+    corrected = correct(dana, path, "oak-12")
+    expect corrected.text_at("responsibility.status") == "open"
+    expect corrected.json_at("outcome") == paid.json_at("outcome")
+    expect listed(dana, "/queue") == [path]
+    costs = dana.get("/costs")
+    expect costs.json_at("undecided") == "75.00" and costs.json_at("no_truck") == "0.00"
+
+    expect dana.post("{path}/confirm", `{"truck":"acme-1"}`).status() == 200
+    expect county.acme.post("{path}/accept", "").status() == 200
+    bill = county.adjuster.post("/operators/acme/bills", "")
+    expect column(bill, "lines", "amount") == ["75.00"]
+    expect column(bill, "lines", "address") == ["12 Oak Road"]
+    expect steps(county.acme, path) == "confirmed accepted billed"
+    expect steps(dana, path) == "found_no_truck paid corrected_property confirmed accepted billed"
+    expect refusal(correct(dana, path, "oak-21")) == "409 already_named"
+  })
+}
+
+const duplicate = `{"reason":"already_paid","note":"Ann was paid for it."}`
+
+test "a corrected claim's payment counts for the new object, and the old can be paid for again" {
+  with_server(() => {
+    (county, ann, path) = set_up_slip()
+    (dana, ada, bo) = (county.dispatcher, county.adjuster, sign_up("bo"))
+    expect pay_with_no_truck(county, path).status() == 200
+    denied = file_claim(bo, "oak-21")
+    expect ada.post("{denied}/deny", duplicate).status() == 200
+
+    // A pending claim of her own doesn't stop a paid one from being corrected.
+    second = file_claim(ann)
+    expect correct(dana, path, "oak-12").status() == 200
+    expect refusal(pay_with_no_truck(county, second)) == "409 already_paid"
+    expect ada.post("{second}/deny", duplicate).status() == 200
+
+    expect bo.get(denied).text_at("outcome.status") == "denied"
+    again = file_claim(bo, "oak-21")
+    expect refusal(ada.post("{again}/deny", duplicate)) == "409 not_paid"
+    expect pay_with_no_truck(county, again).status() == 200
+  })
+}
+
+test "a paid claim isn't corrected to an object that has been paid for, though a pending one is" {
+  with_server(() => {
+    (county, ann, path) = set_up_slip()
+    dana = county.dispatcher
+    expect pay_with_no_truck(county, file_claim(sign_up("bo"))).status() == 200
+    paid = pay_with_no_truck(county, path)
+    expect refusal(correct(dana, path, "oak-12")) == "409 already_paid"
+    expect refusal(correct(dana, path, "oak-21")) == "409 same_property"
+    expect dana.get(path).body == paid.body and steps(dana, path) == "found_no_truck paid"
+
+    pending = file_claim(ann, "oak-21")
+    expect refusal(pay_with_no_truck(county, pending)) == "409 already_paid"
+    expect correct(dana, pending, "oak-12").text_at("responsibility.status") == "open"
+    expect refusal(pay_with_no_truck(county, pending)) == "409 already_paid"
+  })
+}
+
+test "of two corrections and a payment that race for one object, just one gets it" {
+  with_server(() => {
+    (county, ann, path) = set_up_slip()
+    (across, rival) = (file_claim(ann, "oak-13"), file_claim(sign_up("bo")))
+    paths = [path, across, rival]
+    for paid in paths[..2] { expect pay_with_no_truck(county, paid).status() == 200 }
+    expect county.dispatcher.post("{rival}/no-truck", reasons).status() == 200
+
+    replies = simulate(only: [], () => tasks.map_index(3, i => {
+      if i == 2 { return county.adjuster.post("{rival}/pay", repair) }
+      correct(county.dispatcher, paths[i], "oak-12")
+    }))
+
+    expect replies.count(reply => reply.status() == 200) == 1
+    for i, reply in replies {
+      has_won = reply.status() == 200
+      expect has_won or refusal(reply) == "409 already_paid"
+      case = county.dispatcher.get(paths[i])
+      expect has_won
+        == (case.text_at("property") == "oak-12" and case.text_at("outcome.status") == "paid")
     }
   })
 }

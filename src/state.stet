@@ -254,14 +254,28 @@ pub State is saved_state.Stored {
     kept_schedule = tx.keeps_rule("nobody is paid more than the schedule allows", is_by_schedule)
     proved require kept_schedule
 
-    is_paid_once = paid.all_old_rows(before.paid, _ => false)
-      and cases.all_changes(before.cases, (id, was, saved) => {
-        is_paid_now = saved?.outcome is some(:paid(_)) and was?.outcome is not some(:paid(_))
-        not is_paid_now or (saved is some(case) and paid.get(case.report.damage()) == some(id))
-      })
+    // An object stays listed as paid for, unless its claim has been corrected to another.
+    stays_listed = paid.all_changes(before.paid, (damage, listed, _) => {
+      id = listed else return true
+      cases.get(id) is some(case) and case.report.damage() != damage
+    })
 
+    is_listed = cases.all_changes(before.cases, (id, was, saved) => {
+      damage = saved?.paid_for() else return true
+      was?.paid_for() == damage or paid.get(damage) == some(id)
+    })
+
+    is_paid_once = stays_listed and is_listed
     kept_paid_once = tx.keeps_rule("an object is paid for at most once in a storm", is_paid_once)
     proved require kept_paid_once
+
+    is_freed = cases.all_changes(before.cases, (id, was, saved) => {
+      damage = was?.paid_for() else return true
+      saved?.paid_for() == damage or paid.get(damage) != some(id)
+    })
+
+    kept_freed = tx.keeps_rule("a corrected claim's payment leaves its old object", is_freed)
+    proved require kept_freed
 
     is_as_issued = bills.all_changes(before.bills, (_, was, saved) => match (was, saved) {
       (none, _) => true
@@ -423,6 +437,13 @@ pub fn State.record_correction(edit self, tx: Tx, id: Str, was: Case, case: Case
     old_property: was.report.property,
     new_property: case.report.property,
   })
+}
+
+// A claim's payment now counts for the object `to`, and `from` can be paid for again.
+pub fn State.move_payment(edit self, id: Str, from: Damage, to: Damage) {
+  if @paid.get(from) != some(id) { panic("every payment is listed for its object") }
+  @paid.remove(from)
+  @paid.insert(to, id)
 }
 
 fn State.add_to_history(edit self, id: Str, take entry: Entry) {

@@ -492,3 +492,40 @@ test "a bill's lines go in order of payment, and then of filing" (delays: List<D
   expect state.lines_to_bill("acme", "ada").map(line => line.case)
     == payments.sorted().map(((_, id)) => id)
 }
+
+test "a corrected claim's payment moves with it, and never to an object that has been paid for" {
+  var state = county_with(filed("ann")), case = filed("ann")
+  state.properties.put("oak-21", oak_21)
+  case.find_no_truck(case.site, [])
+  state.cases.put("c", case)
+  pay(edit state, "c")
+  old_object: Damage = ("feb-1", "oak-12", "mailbox")
+  new_object: Damage = ("feb-1", "oak-21", "mailbox")
+
+  // Whether the old object is freed, whether the new one is listed, and the rule that's broken.
+  (is_freed, is_listed, rule) = each(
+    (true, true, ""),
+    (true, false, "at most once"),
+    (false, false, "at most once"),
+    (false, true, "leaves its old object"),
+  )
+  broken = refusal(state, "dana", after => {
+    correct(edit after, "dana")
+    if is_freed { after.paid.remove(old_object) }
+    if is_listed { after.paid.put(new_object, "c") }
+  })
+
+  expect if rule == "" { broken == "" } else { broken.contains(rule) }
+
+  case.correct_property("oak-21", oak_21)
+  case.find_no_truck(case.site, [])
+  state.cases.put("twin", case)
+  pay(edit state, "twin")
+  twice = refusal(state, "dana", after => {
+    correct(edit after, "dana")
+    after.paid.remove(old_object)
+    after.paid.put(new_object, "c")
+  })
+
+  expect twice.contains("at most once")
+}

@@ -101,7 +101,12 @@ fn correct_property(
     )
     var case = copy was
     case.correct_property(correction.property, property) catch refusal { fail refusal.error() }
-    if case.outcome is :pending and state.has_pending_claim(case.claimant, case.report.damage()) {
+    damage = case.report.damage()
+    if case.outcome is :paid(_) {
+      // Or the new object would have been paid for twice.
+      if state.paid.has(damage) { fail Refusal.already_paid.error() }
+      state.move_payment(id, was.report.damage(), damage)
+    } else if state.has_pending_claim(case.claimant, damage) {
       fail Refusal.already_filed.error()
     }
 
