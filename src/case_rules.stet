@@ -3,7 +3,9 @@
 // they check.
 import ./cases { Case, Naming, Payment, Report }
 import ./fleet { Truck }
+import ./history { Entry }
 import ./jobs { Job }
+import ./properties { Property }
 import ./schedule { Schedule }
 import ./tracking/period { Period }
 import ./tracking/roads { Road, Site }
@@ -19,6 +21,28 @@ pub fn is_new_from(case: Case, member: Str) -> Bool {
 pub fn is_as_filed(was: Case, case: Case) -> Bool {
   case.claimant == was.claimant
     and case.report == Report { ..was.report, property: case.report.property }
+}
+
+// A claim that's corrected to `property` starts its search for a truck again, and keeps the rest.
+pub fn is_corrected_to(was: Case, case: Case, property: Property) -> Bool {
+  was.outcome is :pending | :paid(_)
+    and was.responsibility is :open | :no_truck
+    and case.address == property.address
+    and case.site == property.site
+    and case.responsibility is :open
+    and case.outcome == was.outcome
+    and case.released == was.released
+    and case.filed_at == was.filed_at
+}
+
+// `member` made the correction. An entry that names no operator is seen only by staff.
+pub fn shows_correction(entry: Entry, was: Case, case: Case, member: Str) -> Bool {
+  entry.step is :corrected_property
+    and entry.by == member
+    and entry.old_property == was.report.property
+    and entry.new_property == case.report.property
+    and entry.note is not none
+    and entry.operator is none
 }
 
 pub fn is_within(part: Period, whole: Period) -> Bool {

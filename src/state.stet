@@ -193,6 +193,26 @@ pub State is saved_state.Stored {
     kept_as_filed = tx.keeps_rule("a claim stays as its resident filed it", is_as_filed)
     proved require kept_as_filed
 
+    is_from_register = after.all_edited_cases(before, (was, case) => {
+      if case.report.property == was.report.property { return case.address == was.address }
+      before.properties.get(case.report.property) is some(property)
+        and case_rules.is_corrected_to(was, case, property)
+    })
+
+    kept_from_register =
+      tx.keeps_rule("a correction only moves a claim to a property's own site", is_from_register)
+    proved require kept_from_register
+
+    is_in_history = cases.all_changes(before.cases, (id, was, saved) => match (was, saved) {
+      (some(earlier), some(case)) if case.report.property != earlier.report.property => history.get(
+        (id, before.history.count_under(id))
+      ) is some(entry) and case_rules.shows_correction(entry, earlier, case, tx.user_id)
+      else => true
+    })
+
+    kept_in_history = tx.keeps_rule("the history shows every correction", is_in_history)
+    proved require kept_in_history
+
     is_final = after.all_edited_cases(before, (was, case) => case_rules.keeps_settlement(was, case))
     kept_final = tx.keeps_rule("a settlement never changes", is_final)
     proved require kept_final

@@ -225,6 +225,69 @@ test "only a dispatcher corrects a property, and not on their own claim" {
   }
 }
 
+test "a correction only moves a claim to a property's own site" {
+  var state = county_with(filed("ann"))
+  expect refusal(state, "dana", after => correct(edit after, "dana")).contains("own site")
+  state.properties.put("oak-21", oak_21)
+  expect refusal(state, "dana", after => correct(edit after, "dana")) == ""
+  for wrong in [
+    Property { ..oak_21, address: oak_12.address },
+    Property { ..oak_21, site: oak_12.site },
+  ] {
+    expect refusal(state, "dana", after => correct(edit after, "dana", wrong)).contains("own site")
+  }
+
+  renamed = Case("ann", now, filed("ann").report, Property { ..oak_12, address: "1 Elm" }, 0)
+  expect refusal(state, "dana", after => after.cases.put("c", renamed)).contains("own site")
+
+  // It isn't corrected from a claim that's named or closed, or into one.
+  var corrected = filed("ann"), withdrawn = filed("ann")
+  corrected.correct_property("oak-21", oak_21)
+  withdrawn.withdraw(now)
+  var no_truck = copy corrected, closed = copy corrected
+  no_truck.find_no_truck(no_truck.site, [])
+  closed.withdraw(now)
+  for (was, case) in [
+    (asked("ann"), corrected),
+    (withdrawn, closed),
+    (filed("ann"), no_truck),
+    (filed("ann"), closed),
+  ] {
+    state.cases.put("c", was)
+    expect refusal(state, "dana", after => after.cases.put("c", case)).contains("own site")
+  }
+}
+
+test "the history shows every correction" {
+  var state = county_with(filed("ann"))
+  state.properties.put("oak-21", oak_21)
+  var corrected = copy state
+  correct(edit corrected, "dana")
+  case = corrected.cases.get("c") else panic("the test added it")
+  entry = corrected.history.get(("c", 0)) else panic("the correction added it")
+  expect refusal(state, "dana", after => after.cases.put("c", case)).contains("every correction")
+
+  for wrong in [
+    Entry { ..entry, step: :corrected_site },
+    Entry { ..entry, by: "sue" },
+    Entry { ..entry, old_property: "oak-21" },
+    Entry { ..entry, new_property: none },
+    Entry { ..entry, note: none },
+    Entry { ..entry, operator: "acme" },
+  ] {
+    broken = refusal(state, "dana", after => {
+      after.cases.put("c", case)
+      after.history.put(("c", 0), wrong)
+    })
+
+    expect broken.contains("every correction")
+  }
+
+  // An earlier entry that says the same isn't enough.
+  state.history.put(("c", 0), entry)
+  expect refusal(state, "dana", after => after.cases.put("c", case)).contains("every correction")
+}
+
 test "the registers, the storms and the history keep their rules" {
   var state = county_with(filed("ann"))
   state.history.put(("c", 0), Entry {
