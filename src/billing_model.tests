@@ -1,10 +1,11 @@
-// Plays payments, disputes, caps and steps on bills in any order, and keeps a plain account of them
-// that shares no code with the server. After each step, the bills and the costs have to match it.
+// Plays payments, disputes, corrections, caps and steps on bills in any order, and keeps a plain
+// account of them that shares no code with the server. After each step, the bills and the costs
+// have to match it.
 import json
 import random
 import server/scenarios { Reply, TestClient }
 import ./billing_scenes { Office, column, path_of, send_repayment, send_reversal, set_up_office }
-import ./scenes { hire, reasons, with_server }
+import ./scenes { hire, reasons, send_correction, with_server }
 
 with scenarios
 
@@ -14,7 +15,15 @@ const storms = ["feb-1", "feb-9"]
 data Terms { is_contractor: Bool, cap: Int? = none }
 
 // `stage` is its responsibility's status, and `is_abes` says whether that adjuster filed it.
-data PaidClaim { id: Text, storm: Text, paid: Int, operator: Text, stage: Text, is_abes: Bool }
+data PaidClaim {
+  id: Text,
+  house: Int,
+  storm: Text,
+  paid: Int,
+  operator: Text,
+  stage: Text,
+  is_abes: Bool,
+}
 
 fn PaidClaim.is_owed_by(self, operator: Str) -> Bool {
   @operator == operator and (@stage == "accepted" or @stage == "upheld")
@@ -57,8 +66,8 @@ fn Books.pay_claim(edit self, office: Office, abe: TestClient, edit rng: random.
   (storm, operator) = (pick(edit rng, storms), pick(edit rng, operators + ["acme", "acme"]))
   stage = pick(edit rng, ["accepted", "accepted", "accepted", "contested", "no_truck"])
   (paid, is_abes) = (1 + rng.below(75), rng.below(5) == 0)
-  path =
-    office.file(100 + @claims.size, storm: storm, by: if is_abes { abe } else { office.resident })
+  house = 100 + @claims.size
+  path = office.file(house, storm: storm, by: if is_abes { abe } else { office.resident })
   if stage == "no_truck" {
     expect office.county.dispatcher.post("{path}/no-truck", reasons).status() == 200
   } else {
@@ -68,6 +77,7 @@ fn Books.pay_claim(edit self, office: Office, abe: TestClient, edit rng: random.
   office.pay(path, paid)
   @claims.push(PaidClaim {
     id: path.trim_prefix("/claims/"),
+    house,
     storm,
     paid,
     operator,
@@ -81,6 +91,26 @@ fn Books.end_dispute(edit self, office: Office, edit rng: random.Rng) {
   ruling = pick(edit rng, ["uphold", "uphold", "release"])
   expect office.county.supervisor.post("/claims/{case.id}/{ruling}", reasons).status() == 200
   case.stage = if ruling == "uphold" { "upheld" } else { "open" }
+}
+
+// Each house has had a claim, so it has often been paid for in the same storm.
+fn Books.correct_property(edit self, office: Office, edit rng: random.Rng) {
+  if @claims.is_empty() { return }
+  (chosen, house) = (rng.below(@claims.size), 100 + rng.below(@claims.size))
+  case = @claims[chosen]
+  expected = if case.stage != "open" and case.stage != "no_truck" {
+    "already_named"
+  } else if case.house == house {
+    "same_property"
+  } else if @claims.any(other => other.house == house and other.storm == case.storm) {
+    "already_paid"
+  } else {
+    "done"
+  }
+
+  reply = send_correction(office.county.dispatcher, "/claims/{case.id}", "house-{house}")
+  expect outcome(reply) == expected
+  if expected == "done" { @claims[chosen] = PaidClaim { ..case, house, stage: "open" } }
 }
 
 fn Books.change_terms(edit self, office: Office, edit rng: random.Rng) {
@@ -200,6 +230,7 @@ test "bills and costs match a plain account of them" (seed: u64) {
     var rng = random.new(seed), books = Books { terms: Map() }
     for id in operators { books.terms[id] = Terms { is_contractor: id != "garage" } }
     for _ in 0..150 {
+      if rng.below(4) == 0 { books.correct_property(office, edit rng) }
       is_abe = rng.below(2) == 0
       adjuster = if is_abe { abe } else { office.county.adjuster }
       match rng.below(10) {

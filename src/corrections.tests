@@ -4,8 +4,8 @@ import tasks
 import server/scenarios { Reply, TestClient, kill, start }
 import ./billing_scenes { column, refusal }
 import ./scenes {
-  County, file_claim, load_property, load_road, reasons, repair, report_body, set_up_one_truck,
-  sign_up, upload_log, with_server,
+  County, correction_note, file_claim, load_property, load_road, reasons, repair, report_body,
+  send_correction, set_up_one_truck, sign_up, upload_log, with_server,
 }
 import ./tracking/roads { Site }
 import ./tracking/sketch { at, fix }
@@ -15,7 +15,6 @@ with scenarios
 const site_of_12 = Site { road: "oak", location: at(0, -6) }
 const site_of_21 = Site { road: "oak", location: at(40, 6) }
 const hour = 3_600
-const why = "The digits were swapped."
 
 // Acme-1 plows east past number 12, on its right, and then 21, on its left. Ann claims for the
 // mailbox at 21. Returns the county, Ann and her claim's path.
@@ -25,10 +24,6 @@ fn set_up_slip() -> (County, TestClient, Text) {
   load_property(county.admin, "oak-21", "21 Oak Road", site_of_21)
   upload_log(county.acme, "acme-1", [fix(600, -150, 0), fix(630, 150, 0)])
   (county, ann, file_claim(ann, "oak-21", until: hour))
-}
-
-fn correct(member: TestClient, path: Str, property: Str) -> Reply {
-  member.post("{path}/property", json.object().put("property", property).put("note", why).finish())
 }
 
 fn steps(reader: TestClient, path: Str) -> Text {
@@ -50,7 +45,7 @@ test "a corrected claim is for the new property and not the old, also after a re
     filed = ann.get(path)
     expect verdict(county, path) == "unknown"
 
-    corrected = correct(dana, path, "oak-12")
+    corrected = send_correction(dana, path, "oak-12")
     expect corrected.status() == 200
     expect corrected.text_at("property") == "oak-12"
     expect corrected.text_at("address") == "12 Oak Road"
@@ -66,7 +61,7 @@ test "a corrected claim is for the new property and not the old, also after a re
       expect verdict(county, path) == "likely"
       history = dana.get("{path}/history")
       expect column(history, "items", "step") == ["corrected_property"]
-      expect history.text_at("items.0.note") == why
+      expect history.text_at("items.0.note") == correction_note
       expect history.text_at("items.0.old_property") == "oak-21"
       expect history.text_at("items.0.new_property") == "oak-12"
       expect listed(dana, "/storms/feb-1/claims?property=oak-12") == [path]
@@ -90,12 +85,12 @@ test "a property isn't corrected while a truck is named, and a released truck st
     westbound = `{"truck":"acme-1","direction":"backward","note":"It must have come back."}`
     expect dana.post("{path}/confirm", westbound).status() == 200
     for property in ["oak-12", "oak-21"] {
-      expect refusal(correct(dana, path, property)) == "409 already_named"
+      expect refusal(send_correction(dana, path, property)) == "409 already_named"
     }
 
     expect county.acme.post("{path}/contest", reasons).status() == 200
     expect county.supervisor.post("{path}/release", reasons).status() == 200
-    expect correct(dana, path, "oak-12").status() == 200
+    expect send_correction(dana, path, "oak-12").status() == 200
     expect refusal(dana.post("{path}/confirm", `{"truck":"acme-1"}`)) == "409 truck_released"
     expect county.adjuster.post("{path}/pay", repair).json_at("outcome.amount") == "75.00"
   })
@@ -107,21 +102,21 @@ test "a correction takes a dispatcher, a note, another known property and a live
     dana = county.dispatcher
     for member in [ann, county.adjuster, county.supervisor, county.acme, county.admin] {
       for property in ["oak-12", "oak-99"] {
-        expect refusal(correct(member, path, property)) == "403 not_your_job"
+        expect refusal(send_correction(member, path, property)) == "403 not_your_job"
       }
     }
 
     expect dana.post("{path}/property", `{"property":"oak-12"}`).status() == 400
-    expect refusal(correct(dana, file_claim(dana, "oak-21"), "oak-12")) == "403 own_claim"
-    expect correct(dana, "/claims/none", "oak-12").status() == 404
-    unknown = correct(dana, path, "oak-99")
+    expect refusal(send_correction(dana, file_claim(dana, "oak-21"), "oak-12")) == "403 own_claim"
+    expect send_correction(dana, "/claims/none", "oak-12").status() == 404
+    unknown = send_correction(dana, path, "oak-99")
     expect unknown.status() == 400 and unknown.text_at("field") == "property"
-    expect refusal(correct(dana, path, "oak-21")) == "409 same_property"
+    expect refusal(send_correction(dana, path, "oak-21")) == "409 same_property"
 
     expect ann.post("{path}/withdraw", "").status() == 200
-    expect correct(dana, path, "oak-99").status() == 400
+    expect send_correction(dana, path, "oak-99").status() == 400
     for property in ["oak-12", "oak-21"] {
-      expect refusal(correct(dana, path, property)) == "409 closed"
+      expect refusal(send_correction(dana, path, property)) == "409 closed"
     }
 
     expect steps(dana, path) == ""
@@ -132,7 +127,7 @@ test "a correction takes a dispatcher, a note, another known property and a live
     expect county.acme.post("{denied}/accept", "").status() == 200
     denial = `{"reason":"not_eligible","note":"It isn't hers."}`
     expect county.adjuster.post("{denied}/deny", denial).status() == 200
-    expect refusal(correct(dana, denied, "oak-21")) == "409 closed"
+    expect refusal(send_correction(dana, denied, "oak-21")) == "409 closed"
   })
 }
 
@@ -140,13 +135,13 @@ test "a correction doesn't give a resident two pending claims for one damage" {
   with_server(() => {
     (county, ann, path) = set_up_slip()
     second = file_claim(ann, until: hour)
-    expect refusal(correct(county.dispatcher, path, "oak-12")) == "409 already_filed"
+    expect refusal(send_correction(county.dispatcher, path, "oak-12")) == "409 already_filed"
     expect ann.post("{second}/withdraw", "").status() == 200
 
     // Neither her fence nor another member's claim is in the way.
     _ = file_claim(ann, kind: "fence")
     _ = file_claim(county.dispatcher)
-    expect correct(county.dispatcher, path, "oak-12").status() == 200
+    expect send_correction(county.dispatcher, path, "oak-12").status() == 200
     expect refusal(ann.post("/claims", report_body("oak-12"))) == "409 already_filed"
     expect ann.post("/claims", report_body("oak-21")).status() == 201
   })
@@ -156,10 +151,11 @@ test "a correction replaces a corrected site, and the history has every correcti
   with_server(() => {
     (county, _, path) = set_up_slip()
     dana = county.dispatcher
-    moved = json.object().put("site", Site { road: "oak", location: at(140, 6) }).put("note", why)
+    moved =
+      json.object().put("site", Site { road: "oak", location: at(140, 6) }).put("note", "I looked.")
     expect dana.post("{path}/site", moved.finish()).status() == 200
-    expect correct(dana, path, "oak-12").status() == 200
-    expect correct(dana, path, "oak-21").json_at("site") == json.encode(site_of_21)
+    expect send_correction(dana, path, "oak-12").status() == 200
+    expect send_correction(dana, path, "oak-21").json_at("site") == json.encode(site_of_21)
 
     expect steps(dana, path) == "corrected_site corrected_property corrected_property"
     history = dana.get("{path}/history")
@@ -183,7 +179,7 @@ test "a corrected claim keeps its payment, and its contractor is billed with the
     expect paid.json_at("outcome.amount") == "75.00"
     expect dana.get("/costs").json_at("no_truck") == "75.00"
 
-    corrected = correct(dana, path, "oak-12")
+    corrected = send_correction(dana, path, "oak-12")
     expect corrected.text_at("responsibility.status") == "open"
     expect corrected.json_at("outcome") == paid.json_at("outcome")
     expect listed(dana, "/queue") == [path]
@@ -197,7 +193,7 @@ test "a corrected claim keeps its payment, and its contractor is billed with the
     expect column(bill, "lines", "address") == ["12 Oak Road"]
     expect steps(county.acme, path) == "confirmed accepted billed"
     expect steps(dana, path) == "found_no_truck paid corrected_property confirmed accepted billed"
-    expect refusal(correct(dana, path, "oak-21")) == "409 already_named"
+    expect refusal(send_correction(dana, path, "oak-21")) == "409 already_named"
   })
 }
 
@@ -213,7 +209,7 @@ test "a corrected claim's payment counts for the new object, and the old can be 
 
     // A pending claim of her own doesn't stop a paid one from being corrected.
     second = file_claim(ann)
-    expect correct(dana, path, "oak-12").status() == 200
+    expect send_correction(dana, path, "oak-12").status() == 200
     expect refusal(pay_with_no_truck(county, second)) == "409 already_paid"
     expect ada.post("{second}/deny", duplicate).status() == 200
 
@@ -230,13 +226,13 @@ test "a paid claim isn't corrected to an object that has been paid for, though a
     dana = county.dispatcher
     expect pay_with_no_truck(county, file_claim(sign_up("bo"))).status() == 200
     paid = pay_with_no_truck(county, path)
-    expect refusal(correct(dana, path, "oak-12")) == "409 already_paid"
-    expect refusal(correct(dana, path, "oak-21")) == "409 same_property"
+    expect refusal(send_correction(dana, path, "oak-12")) == "409 already_paid"
+    expect refusal(send_correction(dana, path, "oak-21")) == "409 same_property"
     expect dana.get(path).body == paid.body and steps(dana, path) == "found_no_truck paid"
 
     pending = file_claim(ann, "oak-21")
     expect refusal(pay_with_no_truck(county, pending)) == "409 already_paid"
-    expect correct(dana, pending, "oak-12").text_at("responsibility.status") == "open"
+    expect send_correction(dana, pending, "oak-12").text_at("responsibility.status") == "open"
     expect refusal(pay_with_no_truck(county, pending)) == "409 already_paid"
   })
 }
@@ -251,7 +247,7 @@ test "of two corrections and a payment that race for one object, just one gets i
 
     replies = simulate(only: [], () => tasks.map_index(3, i => {
       if i == 2 { return county.adjuster.post("{rival}/pay", repair) }
-      correct(county.dispatcher, paths[i], "oak-12")
+      send_correction(county.dispatcher, paths[i], "oak-12")
     }))
 
     expect replies.count(reply => reply.status() == 200) == 1

@@ -7,7 +7,7 @@ import server/scenarios { Reply, TestClient }
 import ./billing_scenes { column, path_of, send_repayment, send_reversal, set_up_office }
 import ./scenes {
   County, drive, file_against_acme, file_claim, load_property, log_in, reasons, repair, report_body,
-  set_up_county, sign_up, with_server,
+  send_correction, set_up_county, sign_up, with_server,
 }
 import ./tracking/roads { Site }
 import ./tracking/sketch { at }
@@ -149,6 +149,12 @@ fn set_up_resident(name: Str) -> Customer {
   expect operator.post("{owed}/accept", "").status() == 200
   expect adjuster.post("{owed}/pay", repair).status() == 200
   take_each_billing_step(admin, adjuster, supervisor)
+
+  // This payment moves to that house, which frees the fence at 13 for the next resident.
+  slip = file_as(resident, name, "oak-13", "fence")
+  expect dispatcher.post("{slip}/no-truck", reasons).status() == 200
+  expect adjuster.post("{slip}/pay", `{"repair_cost":95,"fence_feet":8}`).status() == 200
+  expect send_correction(dispatcher, slip, "oak-{house}").status() == 200
 
   Customer {
     people: [resident],

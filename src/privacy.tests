@@ -5,7 +5,8 @@ import server/scenarios { Reply, anonymous }
 import server/two_worlds
 import ./main as service
 import ./scenes {
-  County, admin_settings, file_claim, reasons, repair, report_body, set_up_county, sign_up,
+  County, admin_settings, file_claim, reasons, repair, report_body, send_correction, set_up_county,
+  sign_up,
 }
 
 with scenarios
@@ -60,6 +61,10 @@ test "an operator whose truck is released can't tell what becomes of the claim" 
     expect county.supervisor.post("{path}/release", reasons).status() == 200
 
     _ = worlds.secretly(owner: ann, outsiders: [county.acme], () => {
+      for property in ["oak-13", "oak-12"] {
+        expect send_correction(county.dispatcher, path, property).status() == 200
+      }
+
       name_truck(county, path, "garage-1")
       pay(county, path)
     })

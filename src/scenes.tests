@@ -1,6 +1,6 @@
 // Helpers for the tests that run the real server on a simulated network, disk and clock.
 import json
-import server/scenarios { TestClient, anonymous, as_user }
+import server/scenarios { Reply, TestClient, anonymous, as_user }
 import ./main
 import ./tracking/logs { Fix }
 import ./tracking/roads { Site }
@@ -148,6 +148,13 @@ pub fn file_against_acme(county: County, resident: TestClient, kind: Str = "mail
   path = file_claim(resident, kind: kind)
   expect county.dispatcher.post("{path}/confirm", `{"truck":"acme-1"}`).status() == 200
   path
+}
+
+pub const correction_note = "The digits were swapped."
+
+pub fn send_correction(member: TestClient, path: Str, property: Str) -> Reply {
+  body = json.object().put("property", property).put("note", correction_note)
+  member.post("{path}/property", body.finish())
 }
 
 pub const reasons = `{"note":"I have my reasons."}`
