@@ -1,6 +1,6 @@
 #!/usr/bin/env python3
 # Puts a great many claims on one bill through the built server, with the longest texts that it takes.
-# Set CLAIMS to try more.
+# Each is filed for the wrong address, and corrected. Set CLAIMS to try more.
 import os
 from concurrent.futures import ThreadPoolExecutor
 
@@ -15,6 +15,10 @@ OPERATOR, TRUCK, STORM = "o" * 64, "t" * 64, "s" * 64
 NOTE = "x" * 4000
 
 
+def slip(n):
+    return f"{n}".ljust(64, "x")
+
+
 def set_up(admin, dispatcher):
     call(admin, "PUT", f"/operators/{OPERATOR}", {"name": "Acme", "kind": "contractor", "storm_cap": CAP})
     call(admin, "PUT", f"/trucks/{TRUCK}", {"operator": OPERATOR})
@@ -25,6 +29,8 @@ def set_up(admin, dispatcher):
     site = {"road": "oak", "location": {"lat": 44.99995, "lon": -93}}
     houses = ({"id": f"p{n}", "address": f"{n} Oak".ljust(200, "x"), "site": site} for n in range(CLAIMS))
     upload(admin, "/properties", "properties", houses)
+    slips = ({"id": slip(n), "address": f"{n} Elm".ljust(200, "x"), "site": site} for n in range(CLAIMS))
+    upload(admin, "/properties", "properties", slips)
 
 
 def run_billing():
@@ -39,10 +45,12 @@ def run_billing():
 
     def pay_claim(n):
         report = {
-            "storm": STORM, "property": f"p{n}", "kind": "mailbox", "period": PERIOD,
+            "storm": STORM, "property": slip(n), "kind": "mailbox", "period": PERIOD,
             "description": NOTE, "amount_claimed": PAID, "payee": {"name": "Ann", "contact": "555-0100"},
         }
         id = call(residents[n // CLAIMS_PER_MEMBER], "POST", "/claims", report)["id"]
+        send = timed if n == CLAIMS - 1 else call
+        send(dispatcher, "POST", f"/claims/{id}/property", {"property": f"p{n}", "note": NOTE})
         call(dispatcher, "POST", f"/claims/{id}/confirm", {"truck": TRUCK, "direction": "forward", "note": "x"})
         call(operator, "POST", f"/claims/{id}/accept")
         return call(adjuster, "POST", f"/claims/{id}/pay", {"repair_cost": PAID})["outcome"]["at"], id
@@ -52,6 +60,7 @@ def run_billing():
 
     bill = timed(adjuster, "POST", f"/operators/{OPERATOR}/bills")
     assert [line["claim"] for line in bill["lines"]] == [id for _, id in payments]
+    assert all(" Oak" in line["address"] for line in bill["lines"])
     assert bill["total"] == CAP
     path = f"/bills/{bill['id']}"
     reference = "r" * 200
