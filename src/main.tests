@@ -200,6 +200,7 @@ test "each route keeps residents apart, and out of the staff's work" {
 }
 
 // A search takes about a minute, so all 128 seeds would take over half an hour on four cores.
+// slow/search.sh runs the other 64, by changing the next line.
 type SearchSeed = request_search.Seed where it < 64
 
 // This fails if a request breaks a rule in state.stet, causes a panic or gets a 500.
