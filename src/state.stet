@@ -203,11 +203,11 @@ pub State is saved_state.Stored {
       tx.keeps_rule("a correction only moves a claim to a property's own site", is_from_register)
     proved require kept_from_register
 
-    is_in_history = cases.all_changes(before.cases, (id, was, saved) => match (was, saved) {
-      (some(earlier), some(case)) if case.report.property != earlier.report.property => history.get(
-        (id, before.history.count_under(id))
-      ) is some(entry) and case_rules.shows_correction(entry, earlier, case, tx.user_id)
-      else => true
+    is_in_history = cases.all_changes(before.cases, (id, was, saved) => {
+      (some(earlier), some(case)) = (was, saved) else return true
+      if case.report.property == earlier.report.property { return true }
+      entry = history.get((id, before.history.count_under(id))) else return false
+      case_rules.shows_correction(entry, earlier, case, tx.user_id)
     })
 
     kept_in_history = tx.keeps_rule("the history shows every correction", is_in_history)
