@@ -61,3 +61,52 @@ Each of these follows the ticket or NOTES.md, but could hurt someone. I saw each
    direction gets `wrong_side`. Does the county plow both curbs of such roads?
 8. **A short dead end can hide a pass.** A truck that plowed a 50 m one, with an exact fix every second, was
    `nearby` with no pass listed. A dispatcher may then find no truck, and the county bears the cost.
+
+## 2027-01-09, at 0d702ed
+This review looked where the one above didn't. I read the code, and tried:
+- Honest fleets of 100 trucks in a city, logging every 10, 60 and 120 seconds, and eight readers at once.
+- 2,200 drives with known passes, on divided and frontage roads, rotaries, forks, hairpins and dead ends. No truck
+  that passed on the near side was `far_side` or `elsewhere`. Just two that didn't were `likely`, both on a road 12 m away.
+- The 10-day and 30-day deadlines, on a simulated clock, with kills, a late answer, a second naming and a reversal.
+- Data from three earlier releases (9bedf9e, 43819a8 and 375b447), read and worked on by this one.
+- Data files that were cut short, altered or missing, and a second server on the same data.
+- Changing storms and registers under live claims, repeated keys, sessions, misspelled fields and odd addresses.
+
+I found no fault in the deadlines, the upgrades, the stored data or the accounts.
+
+### Bugs
+**1. For an honest fleet that logs every two minutes in a city, the evidence takes minutes or fails.** Unlike
+the first review's bug 1, this needs no flood and no late fix.
+- *Input:* A grid of streets 12 km square, with 100 m blocks and a point every 25 m. The mailbox is 6 m south of a
+  block's side, in the middle of the grid. Each of 100 trucks plows its own 2 km square, placed at random, at 10 m/s
+  for seven days, and turns at one corner in five. It logs every 120 seconds, which isn't a gap, with 8 m of scatter.
+  A dispatcher sends those 504,000 fixes, and Ann then files for the seven days.
+- *Right answer:* The evidence comes in seconds. With a fix every 10 seconds, the same drives have 12 times as many
+  fixes, and it takes 5 s. README.md gives about a second for 100 trucks and a week.
+- *What it did:* The evidence got 504 after two minutes, and `no-truck` got 503 after two more. `pay` got 409
+  `not_answered`. A claim for one day took 30 s or more, and one for three days took 109 s. A release build failed
+  in the same way. One truck's evidence and `confirm` still worked, in 4 s each, so a dispatcher can only try the
+  trucks one at a time. A like fleet that logged every 60 seconds took 19 s for three days.
+
+### For the owner to decide
+The county may accept these, but each could hurt someone. I saw each one happen.
+1. **A dispatcher can change which schedule pays a storm's claims, their own included.** The mailbox limit falls
+   from 200 to 75 on December 1, when the storm starts. Ann claims 120, and is paid 75. A dispatcher with a claim of
+   120 moves the storm's start back one second, and is paid 120. It can't be moved forward again, and no history shows
+   who moved it. Should a storm keep its schedule once it has claims?
+2. **Any claim makes a mistake in a storm's dates permanent, even if it's withdrawn.** A storm is entered as ending on
+   January 4, and not December 7. Someone files and withdraws. Shortening it gets `storm_has_claims`, and declaring
+   the storm of December 21 gets `storms_overlap`. A mailbox that's broken in both is paid for once, and the second
+   claim gets `already_paid`.
+3. **An upload that has one id twice drops a row without warning.** Two pieces of Oak Road, both with the id `oak`,
+   get 200 with `saved: 2`, and only the last is kept. A claim beside the first then gets `far_from_road` for its
+   evidence. Of two properties with one id, the first likewise isn't in the register. Should such an upload be refused?
+4. **A contractor may have nobody who can see its bill.** If its only member filed one of the bill's claims, the
+   whole bill is hidden from them, with the other residents' lines. The adjuster who makes it isn't warned.
+5. **Renumbering a street can be refused, though no two properties would share an address.** One upload that changes
+   14 Oak Road to 16, and 16 to 18, gets `address_taken`. So does one that swaps the two.
+6. **A repeated `Idempotency-Key` can mislead.** An operator whose truck was released gets the claim again, as it was,
+   by repeating its contest. A `confirm` that succeeded gets 409 when it's repeated, if its road has since been moved
+   away from the site.
+7. **An upload of properties can be refused well under 2 MB.** 3,000 along one road of 10,000 points got 422
+   `over_cpu`, as did 12,000 along one of 3,000. Nothing was saved, and smaller uploads worked.
