@@ -4,6 +4,8 @@ import /src/scenes {
   County, denial_by_logs, drive, eastbound_log, file_claim, parked_log, reasons, set_up_county,
   set_up_one_truck, sign_up, upload_log, with_server,
 }
+import /src/tracking/geo { Position }
+import /src/tracking/logs { Fix }
 import /src/tracking/sketch { fix }
 
 with scenarios
@@ -219,5 +221,75 @@ test "an operator can't erase a pass by adding fixes after the claim is filed" {
 
     refused = county.dispatcher.post("{path}/no-truck", reasons)
     expect refused.status() == 409 and refused.text_at("error") == "truck_is_likely"
+  })
+}
+
+// Acme-1 logs this before Ann files for the hour from 08:00, and a dispatcher finds no truck.
+// Returns the claim's path.
+fn file_after(county: County, log: [Fix]) -> Text {
+  upload_log(county.acme, "acme-1", log)
+  path = file_claim(sign_up("ann"), until: 3_600)
+  expect county.dispatcher.post("{path}/no-truck", reasons).status() == 200
+  path
+}
+
+fn expect_gap_for_the_hour(county: County, path: Str) {
+  expect_verdict(county, path, "unknown")
+  found = county.dispatcher.get("{path}/evidence/acme-1")
+  expect found.int_at("gaps.size") == 1
+  expect found.text_at("gaps.0.from") == "2027-02-01T08:00:00.000Z"
+  expect found.text_at("gaps.0.to") == "2027-02-01T09:00:00.000Z"
+  expect county.adjuster.post("{path}/deny", denial_by_logs).text_at("error") == "not_ruled_out"
+  expect county.dispatcher.post("{path}/confirm", witnessed).status() == 200
+}
+
+test "a receiver that logs 0, 0 all hour doesn't clear its truck" {
+  lost =
+    List.filled_by(361, i => Fix { ..fix(i * 10, 0, 0), position: Position { lat: 0, lon: 0 } })
+  on_road = if each(false, true) { [fix(-10, -900, 0), fix(3_610, 900, 0)] } else { List<Fix>() }
+  with_server(() => {
+    county = set_up_one_truck()
+    expect_gap_for_the_hour(county, file_after(county, lost + on_road))
+  })
+}
+
+// One position, 900 m west of the mailbox, from 07:59:50 to 11:00:00.
+const repeats = List.filled_by(1_082, i => fix(i * 10 - 10, -900, 0))
+
+test "a receiver that repeats a position and then jumps doesn't clear its truck" {
+  with_server(() => {
+    county = set_up_one_truck()
+    expect_gap_for_the_hour(county, file_after(county, repeats + [fix(10_810, 900, 0)]))
+  })
+}
+
+test "a truck that repeats a position and then drives off, or logs no more, was parked" {
+  next: List<Fix> = if each(false, true) { [fix(10_810, -800, 0)] } else { [] }
+  with_server(() => {
+    county = set_up_one_truck()
+    path = file_after(county, repeats + next)
+    expect_verdict(county, path, "elsewhere")
+    expect county.adjuster.post("{path}/deny", denial_by_logs).status() == 200
+  })
+}
+
+test "a jump shows that a receiver was stuck only if it comes by a day after the period's end" {
+  (delay, verdict) = each((0us, "unknown"), (1us, "elsewhere"))
+  jumped = fix(90_000, 900, 0)
+  log = repeats + [fix(89_990, -900, 0), Fix { ..jumped, at: jumped.at + delay }]
+  with_server(() => {
+    county = set_up_one_truck()
+    expect_verdict(county, file_after(county, log), verdict)
+  })
+}
+
+test "late fixes can't smooth over the jump that shows a receiver was stuck" {
+  // The first ends the run just after the period, and the second just before the jump.
+  late = each(fix(4_195, -901, 0), fix(10_801, -901, 0))
+  with_server(() => {
+    county = set_up_one_truck()
+    path = file_after(county, repeats + [fix(10_810, 900, 0)])
+    upload_log(county.acme, "acme-1", [late])
+    expect_verdict(county, path, "unknown", with_late_fixes: "elsewhere")
   })
 }
