@@ -8,7 +8,7 @@ import ./refusals { Refusal }
 import ./state { State }
 import ./tracking/findings { Finding, Scene, Verdict, margin }
 import ./tracking/fitting { Gate }
-import ./tracking/gaps { could_visit, is_fully_logged, is_jump }
+import ./tracking/gaps { could_visit, is_at_zero, is_fully_logged, is_jump }
 import ./tracking/geo { Position }
 import ./tracking/logs { Fix }
 import ./tracking/network { Network }
@@ -213,13 +213,16 @@ spec fn is_excused(truck: Truck, log: [Fix], period: Period) -> Bool {
     or (was_bought_later and every fix in log { fix.at >= period.to })
 }
 
-// The log has no silence or jump in the period, and never leaves time to get to the place.
+// The log has no silence, jump or fix at 0, 0 in the period, and never leaves time to get to the
+// place.
 spec fn is_alibi(log: [Fix], place: Position, radius: F64, period: Period) -> Bool {
   is_fully_logged(log, period) and every i in 1..log.size {
     (first, second) = (log[i - 1], log[i])
     if first.at < period.to and second.at > period.from {
       not could_visit(first, second, place, radius)
-        and not (second.at - first.at <= 120s and is_jump(first, second))
+        and if second.at - first.at <= 120s {
+          not is_jump(first, second) and not is_at_zero(first) and not is_at_zero(second)
+        }
     }
   }
 }

@@ -4,8 +4,8 @@ import ./properties { Property }
 import ./tracking/logs { piece_of }
 import ./tracking/sketch { at, fix, road, second, seconds }
 
-// Each truck logs every minute, from minute 0 to 40, and is parked 9 km from the site. Its story
-// says what's different about that.
+// Each truck logs every minute, from minute 0 to 40, and is parked 9 km from the site, where its
+// fixes drift by a meter. Its story says what's different about that.
 type Minute = Int where 0 <= it <= 40
 
 type Story =
@@ -16,6 +16,10 @@ type Story =
   | loses_one_at(Minute)  // which leaves two minutes between fixes
   | loses_two_at(Minute)  // that minute's and the next
   | wild_at(Minute)       // One fix is 50 km off.
+  | zero_from(Minute)     // Its fixes are at 0, 0 from then on.
+  | zero_until(Minute)
+  | stuck_until(Minute)   // Its fixes don't drift, until one is 50 km off. So are all the rest.
+  | still_until(Minute)   // Its fixes don't drift until then.
   | visits_at(Minute)     // It turns back 100 m short of the site, at 25 m/s.
   | passes_after(Minute)  // on the far side, before its next fix
   | retired_at(Minute)    // with no log
@@ -26,7 +30,8 @@ type Story =
 
 fn log_of(story: Story) -> List<Fix> {
   List.filled_by(41, minute => minute).filter_map(minute => {
-    parked = fix(minute * 60, 9_000, 0)
+    parked = fix(minute * 60, 9_000, minute % 2)
+    at_zero = Fix { ..parked, position: Position { lat: 0, lon: 0 } }
     match story {
       :away => parked
       :no_log | :retired_at(_) | :bought_at(_) => none
@@ -39,6 +44,10 @@ fn log_of(story: Story) -> List<Fix> {
       :loses_one_at(lost) => if minute == lost { none } else { parked }
       :loses_two_at(lost) => if lost <= minute <= lost + 1 { none } else { parked }
       :wild_at(wild) => if minute == wild { fix(minute * 60, 59_000, 0) } else { parked }
+      :zero_from(start) => if minute >= start { at_zero } else { parked }
+      :zero_until(end) => if minute <= end { at_zero } else { parked }
+      :stuck_until(jump) => fix(minute * 60, if minute < jump { 9_000 } else { 59_000 }, 0)
+      :still_until(end) => if minute < end { fix(minute * 60, 9_001, 0) } else { parked }
       :visits_at(there) | :retired_but_visits_at(there) | :bought_later_but_visits_at(there) =>
         fix(minute * 60, min(100 + (minute - there).abs() * 1_500, 9_000), 0)
       :passes_after(last) =>
@@ -50,11 +59,14 @@ fn log_of(story: Story) -> List<Fix> {
 // Whether the story leaves no doubt that the truck was away from minute `from` to minute `to`.
 fn is_cleared(story: Story, from: Int, to: Int) -> Bool {
   match story {
-    :away | :loses_one_at(_) => true
+    :away | :loses_one_at(_) | :still_until(_) => true
     :no_log => false
     :starts_at(start) => start <= from
     :ends_at(end) => end >= to
     :loses_two_at(lost) => lost + 2 <= from or lost - 1 >= to
+    :zero_from(start) => start > to
+    :zero_until(end) => end < from
+    :stuck_until(jump) => jump <= from
     :wild_at(odd)
       | :visits_at(odd)
       | :retired_but_visits_at(odd)
@@ -134,6 +146,10 @@ test "one truck stops a denial by the logs just if its gap or visit touches the 
       :loses_one_at(minute),
       :loses_two_at(minute),
       :wild_at(minute),
+      :zero_from(minute),
+      :zero_until(minute),
+      :stuck_until(minute),
+      :still_until(minute),
       :visits_at(minute),
       :passes_after(minute),
       :retired_at(minute),

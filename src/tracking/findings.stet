@@ -1,7 +1,7 @@
 // What one truck's log says about one damaged object.
 import json { Json }
 import ./fitting { Crossing, Gate, fit }
-import ./gaps { could_visit, is_fully_logged, is_jump, max_silence, silences }
+import ./gaps { could_visit, is_at_zero, is_fully_logged, is_jump, is_stuck, max_silence, silences }
 import ./geo { Heading, Position }
 import ./logs { Blade, Fix }
 import ./network { Network }
@@ -80,6 +80,15 @@ spec fn Scene.is_doubtful_leg(
     and (is_jump(first, second) or (@is_near_leg(first, second, period) and not is_fitted))
 }
 
+// Whether the receiver didn't know where it was between the fixes at `i - 1` and `i`, which have no
+// silence between them, during a period.
+spec fn is_lost_leg(log: [Fix], i: Int, period: Period) -> Bool {
+  1 <= i < log.size
+    and is_during(log[i - 1], log[i], period)
+    and log[i].at - log[i - 1].at <= 120s
+    and (is_at_zero(log[i - 1]) or is_at_zero(log[i]) or is_stuck(log, i, period.to + 24h))
+}
+
 // The log is in order of time, and no two of its fixes have the same time.
 pub fn Scene.examine(self, log: [Fix], period: Period) -> Finding {
   // A gap is never proof that a truck didn't pass.
@@ -96,6 +105,11 @@ pub fn Scene.examine(self, log: [Fix], period: Period) -> Finding {
     if @is_doubtful_leg(log[i - 1], log[i], is_fitted.get(i) else false, period) {
       not result.gaps.is_empty()
     }
+  }
+
+  // So is any time for which the log doesn't say where the truck was.
+  claim every i in 1..log.size {
+    if is_lost_leg(log, i, period) { not result.gaps.is_empty() }
   }
 
   claim if not result.gaps.is_empty() { result.verdict is :likely | :blade_up | :unknown }

@@ -30,6 +30,18 @@ pub spec fn is_fully_logged(log: [Fix], period: Period) -> Bool {
   }
 }
 
+pub spec fn is_at_zero(fix: Fix) -> Bool { fix.position.lat == 0.0 and fix.position.lon == 0.0 }
+
+// Whether the fixes from `i - 1` on repeat one position, until a jump that comes by `deadline`.
+pub spec fn is_stuck(log: [Fix], i: Int, deadline: Moment) -> Bool {
+  1 <= i and any jump in i + 1..log.size {
+    log[jump].at <= deadline
+      and log[jump - 1].position != log[jump].position
+      and is_jump(log[jump - 1], log[jump])
+      and every k in i..jump { log[k - 1].position == log[k].position }
+  }
+}
+
 // The parts of a period in which a truck recorded nothing. That includes the time before its log
 // starts and after it ends, and all of the period if it has no log.
 pub fn silences(log: [Fix], period: Period) -> List<Period> {
