@@ -7,7 +7,8 @@
    paid for. The service has no way to take a payment back.
 
 ## Rules that must always hold
-1. A gap in the log of a truck that was in service is never taken as proof that it didn't pass.
+1. A gap in the log of a truck that was in service is never taken as proof that it didn't pass. A stretch in
+   which a log doesn't say where the truck was never clears it.
 2. A truck is named only as going the way that has the object on its right.
 3. One damaged object is paid for at most once per storm.
 4. Nobody is paid more than the schedule allows, and a settlement never changes.
@@ -75,8 +76,9 @@
   `likely`, more late fixes can bring it back to what it was without any, such as `unknown`. A dispatcher
   keeps the pass by sending that log again.
 - An upload of roads, properties or fixes may be 2 MB, and is saved whole or not at all.
-- A gap is a silence, a jump that's too fast to be real, or fixes near the site that don't fit the roads.
-  A truck with no log is all gap, unless it was out of service.
+- A truck with no log is all gap, unless it was out of service.
+- Two fixes at one position are enough for a run. A jump's time is that of the fix that it ends at, which may
+  be exactly 24 hours after the period's end. A silence in the run, or before the jump, doesn't end the run.
 - A truck is out of service if it was retired at or before the period's start, or went into service at or
   after its end. It's left out of the evidence, and naming it or asking for its own evidence gets 409
   `truck_retired` or `truck_not_in_service`.

@@ -8,7 +8,7 @@ import ./refusals { Refusal }
 import ./state { State }
 import ./tracking/findings { Finding, Scene, Verdict, margin }
 import ./tracking/fitting { Gate }
-import ./tracking/gaps { could_visit, is_at_zero, is_fully_logged, is_jump }
+import ./tracking/gaps { could_visit, is_at_zero, is_fully_logged, is_jump, look_ahead }
 import ./tracking/geo { Position }
 import ./tracking/logs { Fix }
 import ./tracking/network { Network }
@@ -42,6 +42,22 @@ fn log_around(state: State, truck: Str, period: Period) -> List<Fix> {
   state.log_during(truck, Period { from: period.from - margin, to: period.to + margin })
 }
 
+// The rest of a truck's log for a day, which may show that its receiver was stuck. It's only read
+// if `log` ends on a repeated position, with or without its late fixes.
+fn log_after(state: State, truck: Str, case: Case, log: [Fix]) -> List<Fix> {
+  if not ends_on_repeat(log, _ => true) and not ends_on_repeat(log, fix => not case.is_late(fix)) {
+    return []
+  }
+
+  end = case.report.period.to + margin
+  state.log_during(truck, Period { from: end, to: end + look_ahead })
+}
+
+fn ends_on_repeat(log: [Fix], counts: fn(Fix) -> Bool) -> Bool {
+  last = log.find_last_where(counts) else return false
+  log[..last].last_where(counts)?.position == log[last].position
+}
+
 // Why a truck is left out of the evidence, if it is. A log counts for more than the register, which
 // may have its dates wrong. What a new truck logs once it's in service casts no doubt on them.
 fn absence(truck: Truck, log: [Fix], period: Period) -> Refusal? {
@@ -56,33 +72,37 @@ fn absence(truck: Truck, log: [Fix], period: Period) -> Refusal? {
 // `nearest_meters` is from the site to the nearest of the fixes that were judged, if there are any.
 data Judgment { finding: Finding, nearest_meters: Int?, with_late_fixes: Verdict? = none }
 
-fn judge_log(scene: Scene, log: [Fix], period: Period) -> Judgment {
+fn judge_log(scene: Scene, log: [Fix], later: [Fix], period: Period) -> Judgment {
   nearest = log.map(fix => scene.location.distance_to(fix.position)).min_by(meters => meters)
   Judgment {
-    finding: scene.examine(log, period),
+    finding: scene.examine(log, period, later),
     nearest_meters: nearest.map(meters => meters.round().to_int() else panic("it's on the Earth")),
   }
 }
 
 // Judges a truck with and without its late fixes, and gives the stronger judgment, so that an
 // operator can't clear its own truck once it's been claimed against. A tie uses the whole log.
-fn judge(scene: Scene, case: Case, truck: Truck, log: [Fix]) -> Judgment {
+fn judge(scene: Scene, case: Case, truck: Truck, log: [Fix], later: [Fix]) -> Judgment {
   // Late fixes count against a truck, and never for it. The strongest verdict is numbered 0.
-  claim Int(result.finding.verdict) <= Int(scene.examine(log, case.report.period).verdict)
+  claim Int(result.finding.verdict) <= Int(scene.examine(log, case.report.period, later).verdict)
   claim if not is_excused(truck, on_time(log, case), case.report.period) {
     Int(result.finding.verdict)
-      <= Int(scene.examine(on_time(log, case), case.report.period).verdict)
+      <= Int(scene.examine(on_time(log, case), case.report.period, on_time(later, case)).verdict)
   }
 
   period = case.report.period
-  whole = judge_log(scene, log, period)
+  whole = judge_log(scene, log, later, period)
   verdict = whole.finding.verdict
 
   // A long log near the site is slow to fit, and no verdict is stronger than `likely`.
-  if verdict is :likely or not log.any(fix => case.is_late(fix)) { return whole }
+  if verdict is :likely { return whole }
+  if not log.any(fix => case.is_late(fix)) and not later.any(fix => case.is_late(fix)) {
+    return whole
+  }
+
   timely_log = log.filter(fix => not case.is_late(fix))
   if absence(truck, timely_log, period) is not none { return whole }
-  timely = judge_log(scene, timely_log, period)
+  timely = judge_log(scene, timely_log, later.filter(fix => not case.is_late(fix)), period)
   if not timely.finding.verdict.is_stronger_than(verdict) { return whole }
   Judgment { ..timely, with_late_fixes: verdict }
 }
@@ -93,7 +113,7 @@ pub fn examine_truck(state: State, case: Case, id: Str) -> Examination {
   truck = state.trucks.get(id) else panic("the truck is registered")
   log = log_around(state, id, period)
   if absence(truck, log, period) is some(refusal) { fail refusal.error() }
-  judgment = judge(scene, case, truck, log)
+  judgment = judge(scene, case, truck, log, log_after(state, id, case, log))
   Examination {
     site: case.site,
     placement: scene.placement,
@@ -143,7 +163,7 @@ fn summarize(state: State, scene: Scene, case: Case, id: Text, truck: Truck) -> 
 
   log = log_around(state, id, case.report.period)
   if absence(truck, log, case.report.period) is not none { return none }
-  judgment = judge(scene, case, truck, log)
+  judgment = judge(scene, case, truck, log, log_after(state, id, case, log))
   finding = judgment.finding
   Summary {
     truck: id,

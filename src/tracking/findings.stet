@@ -1,7 +1,7 @@
 // What one truck's log says about one damaged object.
 import json { Json }
 import ./fitting { Crossing, Gate, fit }
-import ./gaps { could_visit, is_at_zero, is_fully_logged, is_jump, is_stuck, max_silence, silences }
+import ./gaps { could_visit, is_at_zero, is_fully_logged, is_jump, is_stuck, lost_legs, max_silence, silences }
 import ./geo { Heading, Position }
 import ./logs { Blade, Fix }
 import ./network { Network }
@@ -23,6 +23,7 @@ pub type GapKind =
   | silent    // Nothing was recorded.
   | jumped    // The fixes are too far apart to be right.
   | unfitted  // The truck was near the site, but its fixes don't fit the roads.
+  | lost      // The receiver had lost its position.
 
 pub data Gap is Json { from: Moment, to: Moment, kind: GapKind }
 
@@ -82,15 +83,16 @@ spec fn Scene.is_doubtful_leg(
 
 // Whether the receiver didn't know where it was between the fixes at `i - 1` and `i`, which have no
 // silence between them, during a period.
-spec fn is_lost_leg(log: [Fix], i: Int, period: Period) -> Bool {
+spec fn is_lost_leg(log: [Fix], later: [Fix], i: Int, period: Period) -> Bool {
   1 <= i < log.size
     and is_during(log[i - 1], log[i], period)
     and log[i].at - log[i - 1].at <= 120s
-    and (is_at_zero(log[i - 1]) or is_at_zero(log[i]) or is_stuck(log, i, period.to + 24h))
+    and (is_at_zero(log[i - 1]) or is_at_zero(log[i]) or is_stuck(log + later, i, period.to + 24h))
 }
 
-// The log is in order of time, and no two of its fixes have the same time.
-pub fn Scene.examine(self, log: [Fix], period: Period) -> Finding {
+// The log is in order of time, and no two of its fixes have the same time. `later` continues it,
+// and is only searched for the jump that shows a receiver was stuck.
+pub fn Scene.examine(self, log: [Fix], period: Period, later: [Fix] = []) -> Finding {
   // A gap is never proof that a truck didn't pass.
   claim if result.verdict is :far_side | :elsewhere { is_fully_logged(log, period) }
 
@@ -109,7 +111,7 @@ pub fn Scene.examine(self, log: [Fix], period: Period) -> Finding {
 
   // So is any time for which the log doesn't say where the truck was.
   claim every i in 1..log.size {
-    if is_lost_leg(log, i, period) { not result.gaps.is_empty() }
+    if is_lost_leg(log, later, i, period) { not result.gaps.is_empty() }
   }
 
   claim if not result.gaps.is_empty() { result.verdict is :likely | :blade_up | :unknown }
@@ -137,7 +139,8 @@ pub fn Scene.examine(self, log: [Fix], period: Period) -> Finding {
   fitted = fit(@network, @gate, log)
   passes = @passes_during(period, log, fitted.crossings)
   silent = silences(log, period)
-  Legs { doubtful, visits, is_dense } = @check_legs(log, fitted.is_fitted, period)
+  is_lost = lost_legs(log, later, period)
+  Legs { doubtful, visits, is_dense } = @check_legs(log, fitted.is_fitted, is_lost, period)
   has_gaps = not silent.is_empty() or not doubtful.is_empty()
   var verdict = verdict_on(passes, has_gaps, visits, is_dense)
   if verdict is :far_side and @may_have_passed_near_side(log, period) { verdict = :nearby }
@@ -200,7 +203,7 @@ data Legs {
 }
 
 // Looks at each leg that overlaps the period.
-fn Scene.check_legs(self, log: [Fix], is_fitted: [Bool], period: Period) -> Legs {
+fn Scene.check_legs(self, log: [Fix], is_fitted: [Bool], is_lost: [Bool], period: Period) -> Legs {
   claim if result.is_dense {
     every i in 1..log.size { not @is_sparse_leg(log[i - 1], log[i], period) }
   }
@@ -212,6 +215,14 @@ fn Scene.check_legs(self, log: [Fix], is_fitted: [Bool], period: Period) -> Legs
   claim if result.doubtful.is_empty() {
     every i in 1..log.size {
       not @is_doubtful_leg(log[i - 1], log[i], is_fitted.get(i) else false, period)
+    }
+  }
+
+  claim if result.doubtful.is_empty() {
+    every i in 1..log.size {
+      if is_during(log[i - 1], log[i], period) and log[i].at - log[i - 1].at <= 120s {
+        is_lost.get(i) == false
+      }
     }
   }
 
@@ -231,6 +242,8 @@ fn Scene.check_legs(self, log: [Fix], is_fitted: [Bool], period: Period) -> Legs
       :jumped
     } else if is_near and not is_fitted[i] {
       :unfitted
+    } else if is_lost[i] {
+      :lost
     } else {
       continue
     }

@@ -245,28 +245,31 @@ test "a noisy log still clears a truck that drove through a town on the far side
   expect verdict_for(town(), way, interval, seed) == :far_side
 }
 
-// How long after the fix before it a fix comes, and whether it's 10 km from where the truck is.
-data Report { after: Delay, is_wild: Bool }
+// How long after the fix before it a fix comes, whether it's 10 km from where the truck is, and
+// whether it has drifted by a meter.
+data Report { after: Delay, is_wild: Bool, has_drifted: Bool }
 type Delay = Int where 1 <= it <= 5
 
-test "the gaps that are listed are just the silences and the jumps, for a truck that's far away" (
+test "a truck that's far away has gaps just where it's silent, jumps or is stuck" (
   reports: List<Report>,
 ) {
   var log: List<Fix> = [fix(-30, 0, 20_000)], kinds = Map<Int, GapKind?>()
-  var time = -30, was_wild = false
+  var time = -30, was_wild = false, had_drifted = false, still_since = -30
   for report in reports {
     wait = report.after * 30
-    kind: GapKind? = if wait > 120 {
-      :silent
-    } else if report.is_wild != was_wild {
-      :jumped
-    } else {
-      none
+    is_wild_move = report.is_wild != was_wild
+    kind: GapKind? = if wait > 120 { :silent } else if is_wild_move { :jumped } else { none }
+    for covered in time..time + wait by 30 { kinds[covered] = kind }
+    if is_wild_move {
+      for covered in still_since..time by 30 {
+        if kinds.get(covered) != some(some(:silent)) { kinds[covered] = :lost }
+      }
     }
 
-    for covered in time..time + wait by 30 { kinds[covered] = kind }
-    (time, was_wild) = (time + wait, report.is_wild)
-    log.push(fix(time, 0, if report.is_wild { 30_000 } else { 20_000 }))
+    time += wait
+    if is_wild_move or report.has_drifted != had_drifted { still_since = time }
+    (was_wild, had_drifted) = (report.is_wild, report.has_drifted)
+    log.push(fix(time, if had_drifted { 1 } else { 0 }, if was_wild { 30_000 } else { 20_000 }))
   }
 
   finding = examined(log, until: 300)
@@ -277,4 +280,15 @@ test "the gaps that are listed are just the silences and the jumps, for a truck 
   }
 
   expect finding.verdict == if finding.gaps.is_empty() { :elsewhere } else { :unknown }
+}
+
+test "only a fix at exactly 0, 0 has no position" {
+  (lat, lon, verdict) = each(
+    (0.0, 0.0, Verdict.unknown),
+    (-0.0, -0.0, Verdict.unknown),
+    (0.0, 0.000_000_1, Verdict.elsewhere),
+    (0.000_000_1, 0.0, Verdict.elsewhere),
+  )
+  log = drive(10).map(entry => Fix { ..entry, position: Position { lat, lon } })
+  expect examined(log).verdict == verdict
 }

@@ -8,6 +8,9 @@ import ./period { Period }
 // Any longer between two fixes is a gap.
 pub const max_silence = 2m
 
+// A jump shows that a receiver was stuck during a period if it comes at most this long after it.
+pub const look_ahead = 24h
+
 // How far a fix may be from where the truck was, in meters.
 pub const position_error = 60.0
 
@@ -72,6 +75,51 @@ pub fn is_jump(first: Fix, second: Fix) -> Bool {
   claim result == (first.position.distance_to(second.position) > 35.0 * seconds + 120.0)
 
   first.position.distance_to(second.position) > reach(second.at - first.at)
+}
+
+// For each fix, whether the receiver had lost its position since the one before. It then gives
+// 0, 0, or repeats its last position until it jumps to the right one. `later` continues the log.
+pub fn lost_legs(log: [Fix], later: [Fix], period: Period) -> List<Bool> {
+  claim result.size == log.size
+  claim every i in 1..log.size {
+    if is_at_zero(log[i - 1]) or is_at_zero(log[i]) or is_stuck(log + later, i, period.to + 24h) {
+      result[i]
+    }
+  }
+
+  spec whole = log + later
+  size = log.size + later.size
+
+  // `next_move` is the next fix that has a new position.
+  var is_lost = List.filled(log.size, false), next_move = size
+  for i in reverse 1..size {
+    invariant next_move <= size and if next_move < size {
+      i <= next_move and whole[next_move - 1].position != whole[next_move].position
+    }
+
+    invariant every k in i..next_move { whole[k - 1].position == whole[k].position }
+    invariant every k in i..log.size {
+      if is_at_zero(log[k - 1]) or is_at_zero(log[k]) or is_stuck(whole, k, period.to + 24h) {
+        is_lost[k]
+      }
+    }
+
+    if fix_of(log, later, i - 1).position != fix_of(log, later, i).position { next_move = i }
+    if i >= log.size { continue }
+    is_lost[i] = log[i - 1].position == no_position
+      or log[i].position == no_position
+      or (i < next_move < size
+        and fix_of(log, later, next_move).at <= period.to + look_ahead
+        and is_jump(fix_of(log, later, next_move - 1), fix_of(log, later, next_move)))
+  }
+
+  is_lost
+}
+
+const no_position = Position { lat: 0.0, lon: 0.0 }
+
+fn fix_of(log: [Fix], later: [Fix], index: Size) -> Fix {
+  if index < log.size { log[index] } else { later[index - log.size] }
 }
 
 // Whether a truck had time, between two fixes, to come within `radius` meters of a place. It goes
