@@ -23,8 +23,8 @@ def start():
     raise AssertionError("the server didn't start")
 
 
-def call(token, method, path, body=None):
-    """Returns the response's JSON, and fails unless it's a success."""
+def call(token, method, path, body=None, status=None):
+    """Returns the response's JSON, and fails unless it has that status, or with none, is a success."""
     headers = {"Content-Type": "application/json"}
     if token:
         headers["Authorization"] = f"Bearer {token}"
@@ -33,14 +33,17 @@ def call(token, method, path, body=None):
     response = connection.getresponse()
     text = response.read()
     connection.close()
-    assert response.status < 300, (method, path, response.status, text[:300])
+    is_expected = response.status == status if status else response.status < 300
+    assert is_expected, (method, path, response.status, text[:300])
     return json.loads(text) if text else None
 
 
-def timed(token, method, path, body=None):
+def timed(token, method, path, body=None, status=None, within=None):
     began = time.time()
-    reply = call(token, method, path, body)
-    print(f"{time.time() - began:6.2f} s  {method} {path}", flush=True)
+    reply = call(token, method, path, body, status)
+    seconds = time.time() - began
+    print(f"{seconds:6.2f} s  {method} {path}", flush=True)
+    assert within is None or seconds <= within, f"{method} {path} took over {within} s"
     return reply
 
 
