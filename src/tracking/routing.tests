@@ -1,3 +1,4 @@
+import random
 import ./roads { Road }
 import ./sketch { at, road }
 
@@ -43,4 +44,111 @@ test "a finely drawn road has one spot each way, and none from over 60 meters of
   network = network_of([road(List.filled_by(100, i => (i * 5, 0)))])
   expect network.spots_near(network.point_of(at(252, 59))).size == 2
   expect network.spots_near(network.point_of(at(252, 61))).size == 0
+}
+
+// A city 3 km square, with 100 m blocks and a point every 25 m. So many routes tie.
+fn city_streets() -> List<Road> {
+  range_of(-15, 15).flat_map(n => {
+    along = range_of(-60, 60).map(step => step * 25)
+    [road(along.map(x => (x, n * 100))), road(along.map(y => (n * 100, y)))]
+  })
+}
+
+fn range_of(low: Int, high: Int) -> List<Int> { List.filled_by(high - low + 1, i => low + i) }
+
+const city = network_of(city_streets())
+
+type Meters = Int where -600 <= it <= 600
+
+test "a search keeps to the lanes that could be on its way" (
+  from: (Meters, Meters),
+  to: (Meters, Meters),
+) {
+  (here, there) = (city.point_of(at(from.0, from.1)), city.point_of(at(to.0, to.1)))
+  starts = city.spots_near(here).map(spot => Start { spot, cost: 0 })
+  var search = new_search(city)
+  routes = cheapest_routes(city, edit search, starts, city.spots_near(there), 50_000)
+  longest = routes.filter_map(route => route?.cost).max() else panic("the streets connect")
+
+  // That allows for each fix being 60 m from its spots, and for a look beyond the last lanes.
+  for i, lane in city.lanes {
+    by_way_of_lane = here.distance_to(lane.line.start) + lane.line.start.distance_to(there)
+    if search.paths.cost(max_starts + i) is not none {
+      expect by_way_of_lane <= F64(longest) / 10.0 + 350.0
+    }
+  }
+}
+
+// Dijkstra's algorithm, with nothing left out. A node is a start, or the beginning of a lane.
+fn plain_route(network: Network, starts: [Start], target: Spot, max_cost: Decimeters) -> Route? {
+  spots = starts.map(start => start.spot)
+    + List.filled_by(network.lanes.size, lane => Spot { lane, offset: 0 })
+  var search = graph.Search.new(spots.size), best: (Decimeters, Size)? = none
+  search.start(List.filled_by(starts.size, i => graph.Step { to: i, cost: u32(starts[i].cost) }))
+  while search.next() is some((node, cost)) {
+    Spot { lane, offset } = spots[node]
+    total = cost + target.offset - offset
+    if lane == target.lane and offset <= target.offset and total < (best?.0 else max_cost + 1) {
+      best = (total, node)
+    }
+
+    for exit in network.exits_of(lane) {
+      is_turn = exit == opposite(lane) and network.exits_of(lane).size > 1
+      length = network.lanes[lane].length - offset + if is_turn { 1_500 } else { 0 }
+      _ = search.relax(graph.Step { to: starts.size + exit, cost: u32(length) })
+    }
+  }
+
+  (cost, last) = try best
+  nodes = (try search.paths.path(last)).nodes
+  stretches = nodes.map(node => {
+    Spot { lane, offset } = spots[node]
+    to = if node == last { target.offset } else { network.lanes[lane].length }
+    Stretch { lane, from: offset, to }
+  })
+
+  Route { start: nodes[0], stretches, cost }
+}
+
+// A grid of blocks with some sides missing, one-way or bent, and some short dead ends.
+fn rough_town(edit rng: random.Rng) -> List<Road> {
+  var roads: List<Road> = [road([(0, 0), (100, 0)])]
+  for x in -300..300 by 100 {
+    for y in -300..300 by 100 {
+      for (dx, dy) in [(1, 0), (0, 1)] {
+        start = (x, y)
+        end = (x + 100 * dx, y + 100 * dy)
+        match rng.below(10) {
+          0 => {}
+          1 => roads.push(Road { ..road([start, end]), is_one_way: true })
+          2 => roads.push(Road { ..road([end, start]), is_one_way: true })
+          3 => roads.push(road([start, (x + 10 + rng.below(80), y + 10 + rng.below(80)), end]))
+          4 => roads.push(road([start, (x + 20 * dx, y + 20 * dy)]))
+          else => roads.push(road(range_of(0, 4).map(i => (x + 25 * i * dx, y + 25 * i * dy))))
+        }
+      }
+    }
+  }
+
+  roads
+}
+
+// They're at the ends and the middles of lanes, so that costs often tie.
+fn spots_around(network: Network, edit rng: random.Rng) -> List<Spot> {
+  point = network.point_of(at(rng.below(601) - 300, rng.below(601) - 300))
+  network.spots_near(point).map(spot => {
+    Spot { ..spot, offset: network.lanes[spot.lane].length * rng.below(3) / 2 }
+  })
+}
+
+test "each route is the one that a plain search finds, even where routes tie" (seed: u64) {
+  var rng = random.new(seed)
+  network = network_of(rough_town(edit rng))
+  var search = new_search(network)
+  for _ in 0..5 {
+    starts = spots_around(network, edit rng).map(spot => Start { spot, cost: 250 * rng.below(8) })
+    (targets, max_cost) = (spots_around(network, edit rng), 250 * rng.below(60))
+    expect cheapest_routes(network, edit search, starts, targets, max_cost)
+      == targets.map(target => plain_route(network, starts, target, max_cost))
+  }
 }
