@@ -1,7 +1,9 @@
 // What one truck's log says about one damaged object.
 import json { Json }
 import ./fitting { Crossing, Gate, fit }
-import ./gaps { could_visit, is_at_zero, is_fully_logged, is_jump, is_stuck, lost_legs, max_silence, silences }
+import ./gaps {
+  could_visit, is_at_zero, is_fully_logged, is_jump, is_stuck, lost_legs, max_silence, silences,
+}
 import ./geo { Heading, Position }
 import ./logs { Blade, Fix }
 import ./network { Network }

@@ -4,14 +4,13 @@
 // each fix is from where the route puts the truck, and the fixes that it ignores. It's found by
 // Viterbi's algorithm, which keeps the cheapest guesses at where the truck is, and moves them on
 // one fix at a time.
-import graph
 import ./gaps { max_silence, position_error, reach }
 import ./geo { origin, Point }
 import ./logs { Fix }
 import ./network { Decimeters, Network, Spot, decimeters, lane_of }
 import ./roads { Direction }
 import ./routing {
-  Route, Start, cheapest_routes, cheapest_routes_via, max_starts, new_search, turn_cost,
+  Route, Search, Start, cheapest_routes, cheapest_routes_via, max_starts, turn_cost,
 }
 
 // A line across the road beside the site, just after `offset` along the segment's forward lane.
@@ -61,7 +60,7 @@ type Fitter {
   gate: Gate,
   log: [Fix],
   suspected: Direction?,
-  search: graph.Search,
+  search: Search,
   trails: List<(Event, Size?)> = [],  // each with the index of the one before it
   fit: Fit,
 }
@@ -72,7 +71,11 @@ type Fitter {
 // best route leaves out, if another route fits nearly as well.
 pub fn fit(network: Network, gate: Gate, log: [Fix], suspected: Direction? = none) -> Fit {
   nothing = Fit { crossings: [], is_fitted: List.filled(log.size, false) }
-  var fitter = Fitter { network, gate, log, suspected, search: new_search(network), fit: nothing }
+
+  // A truck that could have reached the site between two fixes was within half its reach at one.
+  halfway = reach(max_silence) / 2.0 + lead_in
+  if log.all(fix => network.point_of(fix.position).distance_to(origin) > halfway) { return nothing }
+  var fitter = Fitter { network, gate, log, suspected, search: Search(network), fit: nothing }
   var start = 0
   while start < log.size { start = fitter.follow(start) + 1 }
   fitter.fit

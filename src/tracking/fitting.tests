@@ -130,3 +130,8 @@ test "however a truck stops and starts, its pass is timed by the fixes around th
   expect past[first] < 0 < past[last]
   expect past[first + 1..last].all(meters => meters.abs() <= 60)
 }
+
+test "a pass is found between two fixes that are as far from the site as they can be" {
+  (west, east) = each((-2_170, 2_170), (-4_330, 10), (-10, 4_330))
+  expect passes([road([(-9000, 0), (9000, 0)])], 120, [(west, 59), (east, 59)]) == [:forward]
+}

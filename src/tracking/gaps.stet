@@ -93,9 +93,10 @@ pub fn lost_legs(log: [Fix], later: [Fix], period: Period) -> List<Bool> {
   // `next_move` is the next fix that has a new position.
   var is_lost = List.filled(log.size, false), next_move = size
   for i in reverse 1..size {
-    invariant next_move <= size and if next_move < size {
-      i <= next_move and whole[next_move - 1].position != whole[next_move].position
-    }
+    invariant next_move <= size
+      and if next_move < size {
+        i <= next_move and whole[next_move - 1].position != whole[next_move].position
+      }
 
     invariant every k in i..next_move { whole[k - 1].position == whole[k].position }
     invariant every k in i..log.size {

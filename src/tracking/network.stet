@@ -10,8 +10,9 @@ pub fn decimeters(meters: F64) -> Decimeters {
   (meters * 10.0).round().to_int() else panic("distances are on the Earth")
 }
 
-// One direction of a road's segment. Segment n has the lanes 2n, going forward, and 2n + 1.
-pub data Lane { line: Line, length: Decimeters, from: Junction, to: Junction, is_legal: Bool }
+// One direction of a road's segment. Segment n has the lanes 2n, going forward, and 2n + 1. `from`
+// and `to` are junctions' numbers.
+pub data Lane { line: Line, length: Decimeters, from: Size, to: Size, is_legal: Bool }
 
 pub fn lane_of(segment: Size, direction: Direction) -> Size {
   2 * segment + if direction is :forward { 0 } else { 1 }
@@ -31,7 +32,8 @@ const cell_size = 200.0
 pub type Network {
   center: Position,
   pub readonly lanes: List<Lane> = [],
-  exits: Map<Junction, List<Size>> = Map(),
+  junctions: Map<Junction, Size> = Map(),
+  exits: List<List<Size>> = [],  // by junction's number
   cells: Map<(Int, Int), List<Size>> = Map(),
 }
 
@@ -46,7 +48,7 @@ pub fn Network.add(edit self, road: Road) {
   segments = road.segments(@center)
   if segments.all(segment => segment.line.nearest_to(origin).distance > radius) { return }
   for segment in segments {
-    (line, from, to) = (segment.line, segment.from, segment.to)
+    (line, from, to) = (segment.line, @number_of(segment.from), @number_of(segment.to))
     length = max(decimeters(line.length()), 1)
     back = Line { start: line.end, end: line.start }
     @add_to_cells(@segment_count(), line)
@@ -55,8 +57,14 @@ pub fn Network.add(edit self, road: Road) {
   }
 }
 
+fn Network.number_of(edit self, junction: Junction) -> Size {
+  number = @junctions.get_or_insert(junction, @exits.size)
+  if number == @exits.size { @exits.push([]) }
+  number
+}
+
 fn Network.add_lane(edit self, take lane: Lane) {
-  if lane.is_legal { @exits.get_or_insert(lane.from, []).push(@lanes.size) }
+  if lane.is_legal { @exits[lane.from].push(@lanes.size) }
   @lanes.push(lane)
 }
 
@@ -86,7 +94,12 @@ fn cell_at(coordinate: F64) -> Int {
 }
 
 // The lanes that a truck can take from the end of this one, including the way back.
-pub fn Network.exits_of(self, lane: Size) -> [Size] { @exits.get(@lanes[lane].to) else [] }
+pub fn Network.exits_of(self, lane: Size) -> [Size] { @exits[@lanes[lane].to] }
+
+// Whether there's more than one way on from the end of a lane, apart from the way back.
+pub fn Network.ends_in_fork(self, lane: Size) -> Bool {
+  @exits_of(lane).size > 1 + Int(@lanes[opposite(lane)].is_legal)
+}
 
 // The same place, facing the other way. It's none on a one-way road.
 pub fn Network.turned(self, spot: Spot) -> Spot? {
@@ -98,9 +111,13 @@ pub fn Network.turned(self, spot: Spot) -> Spot? {
   }
 }
 
-pub fn Network.distance(self, spot: Spot, point: Point) -> F64 {
+pub fn Network.point_at(self, spot: Spot) -> Point {
   lane = @lanes[spot.lane]
-  lane.line.point_at(F64(spot.offset) / F64(lane.length)).distance_to(point)
+  lane.line.point_at(F64(spot.offset) / F64(lane.length))
+}
+
+pub fn Network.distance(self, spot: Spot, point: Point) -> F64 {
+  @point_at(spot).distance_to(point)
 }
 
 // Where a truck may be if it reports this point: the nearest place on each stretch of road that's

@@ -1,6 +1,6 @@
 // The shortest ways to drive between spots.
-import graph
-import ./network { Decimeters, Network, Spot, opposite }
+import ./geo { Point }
+import ./network { Decimeters, Network, Spot, decimeters, opposite }
 
 // Turning round counts as this much driving, except at a dead end. That keeps an error in a fix
 // from being explained as a turn.
@@ -19,55 +19,161 @@ pub fn Route.length(self) -> Decimeters { @stretches.sum(stretch => stretch.to -
 
 pub const max_starts = 64
 
-// A search's first nodes stand for the starts, and the rest for the beginning of each lane.
-pub fn new_search(network: Network) -> graph.Search {
-  graph.Search.new(max_starts + network.lanes.size)
+// A cost, and a node that's reached at that cost. A search's first nodes stand for the starts, and
+// the rest for the beginning of each lane.
+type Reached = (Decimeters, Size)
+
+// What it costs to get somewhere, and from which node. The least way is taken, so a tie doesn't
+// depend on the order in which lanes are tried.
+type Way = (Decimeters, Reached)
+
+const no_way: Way = (Int.max_value(), (0, 0))
+
+// It's kept from one search to the next, so that each costs only as much as it visits.
+pub type Search {
+  ways: List<Way>,           // by node
+  visited: List<Size> = [],  // the nodes that have a way
+  is_target: List<Bool>,     // by lane
+
+  // The nodes to drive on from. One that ends in a fork waits its turn, by the least that a route
+  // through it can cost. Most have just one way on, and needn't.
+  forks: Heap<(Decimeters, Size)> = Heap(),
+  bends: List<Size> = [],
+}
+
+pub fn Search.new(network: Network) -> Search {
+  Search {
+    ways: List.filled(max_starts + network.lanes.size, no_way),
+    is_target: List.filled(network.lanes.size, false),
+  }
 }
 
 // The cheapest route to each target from any of the starts, or none if it would cost over
-// `max_cost`.
+// `max_cost`. It's found by A*, which heads for the targets.
 pub fn cheapest_routes(
   network: Network,
-  edit search: graph.Search,
+  edit search: Search,
   starts: [Start],
   targets: [Spot],
   max_cost: Decimeters,
 ) -> List<Route?> {
   require starts.size <= max_starts
 
-  // For each target, the cost so far and the node that it's reached from.
-  var best: List<(Decimeters, Size?)> = List.filled(targets.size, (max_cost + 1, none))
+  goal = Goal.around(targets.map(target => network.point_at(target))) else return []
+  search.begin(starts)
+  for target in targets { search.is_target[target.lane] = true }
+  var best = List.filled(targets.size, no_way), bound = max_cost
+  for i, start in starts {
+    bound = min(bound, arrive(edit best, targets, start.spot, (start.cost, i)))
+  }
 
-  // allow(slow-guard): there are at most `max_starts` to check.
-  search.start(List.filled_by(starts.size, i => graph.Step { to: i, cost: u32(starts[i].cost) }))
-  while search.next() is some((node, cost)) {
-    if best.all(((lowest, _)) => lowest <= cost) { break }
-    here = spot_of(starts, node)
-    for i, target in targets {
-      total = cost + target.offset - here.offset
-      is_ahead = target.lane == here.lane and target.offset >= here.offset
-      if is_ahead and total < best[i].0 { best[i] = (total, node) }
-    }
-
+  while search.next(bound) is some(node) {
+    (here, cost) = (spot_of(starts, node), search.ways[node].0)
     exits = network.exits_of(here.lane)
     rest = network.lanes[here.lane].length - here.offset
     for exit in exits {
-      penalty = if exit == opposite(here.lane) and exits.size > 1 { turn_cost } else { 0 }
-      _ = search.relax(graph.Step { to: max_starts + exit, cost: u32(rest + penalty) })
+      // Anywhere but at a start or a target, it would have been cheaper to turn a lane sooner.
+      is_turn = exit == opposite(here.lane) and exits.size > 1
+      if is_turn and node >= max_starts and not search.is_target[exit] { continue }
+      (next, total) = (max_starts + exit, cost + rest + if is_turn { turn_cost } else { 0 })
+      if total > bound or not search.offer(next, (total, (cost, node))) { continue }
+      if search.is_target[exit] {
+        bound = min(bound, arrive(edit best, targets, spot_of(starts, next), (total, next)))
+      }
+
+      if network.ends_in_fork(exit) {
+        lane = network.lanes[exit]
+        search.forks.push((total + lane.length + goal.least_cost(lane.line.end), next), is_cheaper)
+      } else {
+        search.bends.push(next)
+      }
     }
   }
 
+  for target in targets { search.is_target[target.lane] = false }
   List.filled_by(targets.size, i => {
-    path = search.paths.path(try best[i].1) else panic("the search has reached that node")
-    stretches = stretches_along(network, path.nodes.map(node => spot_of(starts, node)), targets[i])
-    Route { start: path.nodes[0], stretches, cost: best[i].0 }
+    (cost, (_, last)) = best[i]
+    if cost > max_cost { return none }
+    nodes = search.nodes_up_to(last)
+    stretches = stretches_along(network, nodes.map(node => spot_of(starts, node)), targets[i])
+    Route { start: nodes[0], stretches, cost }
   })
+}
+
+// Tries the targets that are ahead on the same lane. Returns what the dearest target now costs.
+fn arrive(edit best: [Way], targets: [Spot], here: Spot, from: Reached) -> Decimeters {
+  var dearest = 0
+  for i, target in targets {
+    if target.lane == here.lane and target.offset >= here.offset {
+      best[i] = min(best[i], (from.0 + target.offset - here.offset, from))
+    }
+
+    dearest = max(dearest, best[i].0)
+  }
+
+  dearest
+}
+
+fn is_cheaper(a: (Decimeters, Size), b: (Decimeters, Size)) -> Bool { a.0 < b.0 }
+
+fn Search.begin(edit self, starts: [Start]) {
+  for node in @visited { @ways[node] = no_way }
+  @visited.clear()
+  @forks.clear()
+  for i, start in starts {
+    _ = @offer(i, (start.cost, (start.cost, i)))
+    @forks.push((start.cost, i), is_cheaper)
+  }
+}
+
+// The next node to drive on from, unless every route that's left would cost over `bound`.
+fn Search.next(edit self, bound: Decimeters) -> Size? {
+  if @bends.pop() is some(node) { return node }
+  (least, node) = try @forks.pop(is_cheaper)
+  if least <= bound { node } else { none }
+}
+
+// Returns whether the way is cheaper than any before it.
+inline fn Search.offer(edit self, node: Size, way: Way) -> Bool {
+  known = @ways[node]
+  if way.0 > known.0 { return false }
+  if known.0 == no_way.0 { @visited.push(node) }
+  if way < known { @ways[node] = way }
+  way.0 < known.0
+}
+
+fn Search.nodes_up_to(self, last: Size) -> List<Size> {
+  var nodes: List<Size> = [last], node = last
+  while node >= max_starts {
+    (_, (_, before)) = @ways[node]
+    nodes.push(before)
+    node = before
+  }
+
+  nodes.reversed()
+}
+
+// The box that holds a search's targets.
+data Goal { low: Point, high: Point }
+
+fn Goal.around(points: [Point]) -> Goal? {
+  (xs, ys) = (points.map(point => point.x), points.map(point => point.y))
+  Goal {
+    low: Point { x: try xs.min_by(x => x), y: try ys.min_by(y => y) },
+    high: Point { x: try xs.max_by(x => x), y: try ys.max_by(y => y) },
+  }
+}
+
+// It's a little under the straight line, since the lanes' lengths are rounded.
+fn Goal.least_cost(self, point: Point) -> Decimeters {
+  nearest = Point { x: point.x.clamp(@low.x, @high.x), y: point.y.clamp(@low.y, @high.y) }
+  max(decimeters(0.98 * point.distance_to(nearest)) - 2, 0)
 }
 
 // The same, but each route has to drive on from the spot `via`.
 pub fn cheapest_routes_via(
   network: Network,
-  edit search: graph.Search,
+  edit search: Search,
   starts: [Start],
   via: Spot,
   targets: [Spot],

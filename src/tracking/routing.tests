@@ -1,3 +1,4 @@
+import graph
 import random
 import ./roads { Road }
 import ./sketch { at, road }
@@ -13,7 +14,7 @@ fn cost(roads: [Road], from: (Int, Int), to: (Int, Int)) -> Int? {
   network = network_of(roads)
   start = Start { spot: network.spots_near(network.point_of(at(from.0, from.1)))[0], cost: 0 }
   targets = network.spots_near(network.point_of(at(to.0, to.1)))
-  var search = new_search(network)
+  var search = Search(network)
   routes = cheapest_routes(network, edit search, [start], targets, 20_000)
   (try routes.filter_map(route => route?.cost).min() + 5) / 10
 }
@@ -66,14 +67,14 @@ test "a search keeps to the lanes that could be on its way" (
 ) {
   (here, there) = (city.point_of(at(from.0, from.1)), city.point_of(at(to.0, to.1)))
   starts = city.spots_near(here).map(spot => Start { spot, cost: 0 })
-  var search = new_search(city)
+  var search = Search(city)
   routes = cheapest_routes(city, edit search, starts, city.spots_near(there), 50_000)
   longest = routes.filter_map(route => route?.cost).max() else panic("the streets connect")
 
   // That allows for each fix being 60 m from its spots, and for a look beyond the last lanes.
   for i, lane in city.lanes {
     by_way_of_lane = here.distance_to(lane.line.start) + lane.line.start.distance_to(there)
-    if search.paths.cost(max_starts + i) is not none {
+    if search.ways[max_starts + i] != no_way {
       expect by_way_of_lane <= F64(longest) / 10.0 + 350.0
     }
   }
@@ -144,7 +145,7 @@ fn spots_around(network: Network, edit rng: random.Rng) -> List<Spot> {
 test "each route is the one that a plain search finds, even where routes tie" (seed: u64) {
   var rng = random.new(seed)
   network = network_of(rough_town(edit rng))
-  var search = new_search(network)
+  var search = Search(network)
   for _ in 0..5 {
     starts = spots_around(network, edit rng).map(spot => Start { spot, cost: 250 * rng.below(8) })
     (targets, max_cost) = (spots_around(network, edit rng), 250 * rng.below(60))
