@@ -119,6 +119,14 @@ pub fn file_claim(
 }
 
 pub fn upload_log(uploader: TestClient, truck: Str, log: [Fix]) {
+  expect send_log(uploader, truck, log).status() == 204
+}
+
+pub fn send_log(uploader: TestClient, truck: Str, log: [Fix]) -> Reply {
+  uploader.post("/trucks/{truck}/log", "\{\"fixes\":{fixes_json(log)}}")
+}
+
+pub fn fixes_json(log: [Fix]) -> Text {
   fixes = log.map(entry => {
     json.object()
       .put("at", entry.at)
@@ -128,7 +136,7 @@ pub fn upload_log(uploader: TestClient, truck: Str, log: [Fix]) {
       .finish()
   })
 
-  expect uploader.post("/trucks/{truck}/log", "\{\"fixes\":[{fixes.join(",")}]}").status() == 204
+  "[{fixes.join(",")}]"
 }
 
 // Uploads a fix for every 20 seconds of the reported period. The truck goes east at `speed` meters
