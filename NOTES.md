@@ -19,7 +19,8 @@
 8. A truck is never `far_side` if it was within reach between two fixes over 20 seconds apart
    during the period.
 9. Nothing that an operator sends after a claim is filed weakens its truck's verdict for that claim, unless
-   a dispatcher has sent it too. The verdict is at least what it would be had none of that been sent.
+   a dispatcher has sent it too. The verdict is at least what it would be had none of that been sent, whatever
+   a dispatcher loads later.
 10. No claim is on two live bills, or billed for more than was paid, or to anyone but the operator that's
     finally responsible.
 11. No bill charges past the cap that was in force when it was made, or is repaid more than its total.
@@ -67,8 +68,12 @@
   and back. Neither direction is the near side there, so it gets `side_unclear` until the road is redrawn.
 - A faulty map, such as one with a road drawn twice, isn't refused. README.md says what that can do.
 - Roads, properties, trucks and operators can be replaced, but not removed.
-- A fix can be sent again, but not changed or removed, or be over ten minutes in the future. A log holds
-  1,200 fixes for each ten minutes, and is read a day at a time.
+- A fix can be sent again, but not removed, or be over ten minutes in the future. It can't be changed, unless
+  it's late and a dispatcher overrules it. A log is read a day at a time.
+- An upload that adds a fix gets `log_full` if its ten minutes would then have over 1,200. For an operator, all
+  but the overruled ones count. For a dispatcher, late ones don't, until they're vouched for.
+- A fix that differs only in its blade is a different fix. An overruled one counts for no claim, not even one
+  that it was on time for, and can't be brought back.
 - Whether a fix is late goes by the order in which it and the claim were saved, and not by the clock. A
   dispatcher vouches only for the fixes that they send, and for good. Fixes that were stored before the
   service kept track of this aren't late for any claim.

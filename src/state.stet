@@ -16,7 +16,7 @@ import ./properties { Property, address_key }
 import ./schedule { Schedule, Usd }
 import ./storms { Storm }
 import ./text { Note }
-import ./tracking/logs { Fix, piece_of }
+import ./tracking/logs { Fix, combined, fix_at, is_combined, lists, overruled, piece_of }
 import ./tracking/period { Period }
 import ./tracking/roads { Placement, Road, Site }
 
@@ -68,8 +68,9 @@ pub type State {
   pub roads: store.Table<Text, Road> = store.Table(),
   pub properties: store.Table<Text, Property, store.InMemory, PropertyIndexes> = store.Table(),
   pub storms: store.Table<Text, Storm, store.InMemory, StormIndexes> = store.Table(),
-  // by truck and piece
-  pub logs: store.Table<(Text, Moment), List<Fix>, store.OnDisk> = store.Table(),
+  pub logs: Logs = store.Table(),  // from operators, and from dispatchers before `vouched` was kept
+  // from dispatchers, whose uploads then never rewrite a late fix
+  pub vouched: Logs = store.Table(),
   pub cases: store.Table<Text, Case, store.InMemory, CaseIndexes> = store.Table(),
   pub history: store.Table<(Text, Int), Entry> = store.Table(),  // by claim, in order
   pub schedules: store.Table<time.Date, Schedule> = store.Table(),  // by the day that each starts
@@ -95,6 +96,7 @@ pub State is saved_state.Stored {
       properties,
       storms,
       logs,
+      vouched,
       cases,
       history,
       schedules,
@@ -154,25 +156,37 @@ pub State is saved_state.Stored {
     kept_claims = tx.keeps_rule("a storm that has claims only grows", keeps_claims)
     proved require kept_claims
 
-    by_keeper = logs.all_changes(before.logs, ((id, _), _, _) => {
-      before.trucks.get(id) is some(truck)
-        and (job is :dispatcher or job.speaks_for(truck.operator))
+    by_operator = logs.all_changes(before.logs, ((id, _), _, _) => {
+      before.trucks.get(id) is some(truck) and job.speaks_for(truck.operator)
+    })
+
+    by_keeper = by_operator and vouched.all_changes(before.vouched, ((id, _), _, _) => {
+      before.trucks.has(id) and job is :dispatcher
     })
 
     tx.guard_rule("only a dispatcher or its operator adds to a truck's log", by_keeper)
 
-    only_grows = logs.all_changes(before.logs, ((_, start), was, saved) => {
-      saved is some(piece) and is_in_order(start, piece) and keeps_fixes(was else [], piece)
+    keeps_fixes = only_grows(before.logs, logs) and only_grows(before.vouched, vouched)
+    tx.guard_rule("a log is in order, and its fixes never change", keeps_fixes)
+
+    spares_timely = vouched.all_changes(before.vouched, (key, _, saved) => {
+      overruled(logs.get(key) else [], saved else []).all(fix => fix.is_late_for_any())
     })
 
-    tx.guard_rule("a log is in order, and its fixes never change", only_grows)
+    spares_vouched = logs.all_changes(before.logs, (key, was, saved) => {
+      checked = vouched.get(key) else return true
+      overruled(saved else [], checked) == overruled(was else [], checked)
+    })
+
+    tx.guard_rule(
+      "only a late fix is overruled, and only afterward",
+      spares_timely and spares_vouched,
+    )
 
     // With these two, `Case.is_late` can be trusted, whichever route saves a fix or a claim.
     claim_count = before.cases.size()
-    is_marked = logs.all_changes(before.logs, (_, was, saved) => {
-      marks_late_fixes(was else [], saved else [], job is :dispatcher, claim_count)
-    })
-
+    is_marked = all_new_fixes(before.logs, logs, fix => fix.late_for == claim_count)
+      and all_new_fixes(before.vouched, vouched, fix => fix.late_for == 0)
     tx.guard_rule("a fix is late for earlier claims until a dispatcher sends it", is_marked)
 
     is_counted = cases.all_changes(before.cases, (_, was, saved) => {

@@ -318,21 +318,37 @@ test "a property has an address of its own" {
   expect refusal(state, "admin", after => after.properties.put("p2", twin)).contains("of its own")
 }
 
+const first_piece: (Text, Moment) = ("acme-1", second(0))
+
+// Edits the dispatchers' fixes, or the operators'.
+fn edit_logs(edit state: State, is_vouched: Bool, make_edit: fn(edit Logs)) {
+  if is_vouched { make_edit(edit state.vouched) } else { make_edit(edit state.logs) }
+}
+
+fn log_refusal(state: State, member: Str, is_vouched: Bool, piece: [Fix]) -> Text {
+  refusal(
+    state,
+    member,
+    after => edit_logs(edit after, is_vouched, logs => logs.put(first_piece, piece)),
+  )
+}
+
 test "a log only grows, in order, and by a dispatcher or the truck's operator" {
+  (is_vouched, keeper) = each((false, "acme"), (true, "dana"))
   var state = county_with(filed("ann"))
   state.cases.clear()  // so that no fix is late
-  key: (Text, Moment) = ("acme-1", second(0))
   (first, middle, last) = (fix(0, 0, 0), fix(5, 50, 0), fix(599, 100, 0))
-  state.logs.put(key, [middle])
+  edit_logs(edit state, is_vouched, logs => logs.put(first_piece, [middle]))
   for member in ["ann", "dana", "ada", "sue", "acme", "garage", "admin"] {
-    expect (refusal(state, member, after => after.logs.put(key, [first, middle, last])) == "")
-      == (member is "dana" | "acme")
+    expect (log_refusal(state, member, is_vouched, [first, middle, last]) == "")
+      == (member == keeper)
   }
 
   spoiled: List<List<Fix>> = [
     [first, last],
     [Fix { ..middle, blade: :up }],
     [Fix { ..middle, position: last.position }],
+    [Fix { ..middle, late_for: 1 }],
     [middle, first],
     [middle, middle],
     [fix(-1, 0, 0), middle],
@@ -340,30 +356,51 @@ test "a log only grows, in order, and by a dispatcher or the truck's operator" {
   ]
 
   for piece in spoiled {
-    expect refusal(state, "acme", after => after.logs.put(key, piece)).contains("in order")
+    expect log_refusal(state, keeper, is_vouched, piece).contains("in order")
   }
 
-  expect refusal(state, "acme", after => after.logs.remove(key)).contains("never change")
-  expect refusal(state, "acme", after => after.logs.put(("acme-1", second(1)), [middle]))
-    .contains("in order")
+  removed = refusal(
+    state,
+    keeper,
+    after => edit_logs(edit after, is_vouched, logs => logs.remove(first_piece)),
+  )
+  expect removed.contains("never change")
+  misplaced = refusal(state, keeper, after => {
+    edit_logs(edit after, is_vouched, logs => logs.put(("acme-1", second(1)), [middle]))
+  })
+
+  expect misplaced.contains("in order")
 }
 
 test "a new fix is late for every claim so far, and only a dispatcher makes one on time" {
   var state = county_with(filed("ann"))
   state.cases.put("d", filed("bo", earlier_claims: 1))
-  key: (Text, Moment) = ("acme-1", second(0))
-  state.logs.put(key, [Fix { ..fix(5, 0, 0), late_for: 1 }])
+  saved = Fix { ..fix(5, 0, 0), late_for: 1 }
+  state.logs.put(first_piece, [saved])
 
-  (member, kept, added) = (each("acme", "dana"), each(0..4), each(0..4))
-  piece = [Fix { ..fix(0, 0, 0), late_for: added }, Fix { ..fix(5, 0, 0), late_for: kept }]
-  broken = refusal(state, member, after => after.logs.put(key, piece))
-  is_right = if member == "dana" {
-    added is 0 | 2 and kept is 0 | 1
+  (kept, late_for) = (each(0..4), each(0..4))
+  added = Fix { ..fix(0, 0, 0), late_for }
+  expect (log_refusal(state, "acme", false, [added, Fix { ..saved, late_for: kept }]) == "")
+    == (late_for == 2 and kept == 1)
+  broken = log_refusal(state, "dana", true, [added, Fix { ..saved, late_for: kept }])
+  expect if late_for == 0 and kept == 0 {
+    broken == ""
   } else {
-    added == 2 and kept == 1
+    broken.contains("late for earlier claims")
   }
+}
 
-  expect if is_right { broken == "" } else { broken.contains("late for earlier claims") }
+test "only a late fix is overruled, and only afterward" {
+  (late, true_fix) = (Fix { ..fix(5, 0, 0), late_for: 1 }, fix(5, 50, 0))
+  var state = county_with(filed("ann"))
+  state.logs.put(first_piece, [late])
+  expect log_refusal(state, "dana", true, [true_fix]) == ""
+  state.logs.put(first_piece, [Fix { ..late, late_for: 0 }])
+  expect log_refusal(state, "dana", true, [true_fix]).contains("overruled")
+
+  state.logs.clear()
+  state.vouched.put(first_piece, [true_fix])
+  expect log_refusal(state, "acme", false, [late]).contains("overruled")
 }
 
 test "a claim keeps its place in the order of filing" {

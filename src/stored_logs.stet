@@ -1,29 +1,43 @@
 // Reading a truck's log from the store, and what each piece of one has to be like.
 part of state
 
+// Fixes, by truck and piece.
+pub type Logs = store.Table<(Text, Moment), List<Fix>, store.OnDisk>
+
 // A truck's fixes during a period, in order of time.
 pub fn State.log_during(self, truck: Str, period: Period) -> List<Fix> {
   claim @is_log_of(truck, period, result)
 
+  combined(fixes_during(@logs, truck, period), fixes_during(@vouched, truck, period))
+}
+
+// The fixes that a dispatcher's have taken the place of.
+pub fn State.overruled_during(self, truck: Str, period: Period) -> List<Fix> {
+  overruled(fixes_during(@logs, truck, period), fixes_during(@vouched, truck, period))
+}
+
+fn fixes_during(logs: Logs, truck: Str, period: Period) -> List<Fix> {
+  claim is_read_from(logs, truck, period, result)
+
   var fixes = List<Fix>()
-  for piece in @logs.all().from((truck, piece_of(period.from))).before((truck, period.to)) {
-    invariant @has_every_fix(truck, fixes)
+  for piece in logs.all().from((truck, piece_of(period.from))).before((truck, period.to)) {
+    invariant has_every_fix(logs, truck, fixes)
     invariant every key: (Text, Moment) {
       if _rest.rows_left().get(key) is some(left) {
-        key.0 == truck and identical(@logs.row(key), some(left))
+        key.0 == truck and identical(logs.row(key), some(left))
       }
     }
 
     invariant every start: Moment {
       if period.from.round_down(10m) <= start < period.to
-          and @logs.row((truck, start)) is some(saved) {
+          and logs.row((truck, start)) is some(saved) {
         _rest.rows_left().has((truck, start)) or misses_none(fixes, saved, period)
       }
     }
 
     add_fixes_during(edit fixes, piece.value(), period)
-    prove identical(@logs.row((truck, piece.key().1)), some(piece.value()))
-    prove every fix in piece.value() { @has_fix(truck, piece.key().1, fix) }
+    prove identical(logs.row((truck, piece.key().1)), some(piece.value()))
+    prove every fix in piece.value() { has_fix(logs, truck, piece.key().1, fix) }
   }
 
   fixes
@@ -39,29 +53,35 @@ fn add_fixes_during(edit log: List<Fix>, piece: [Fix], period: Period) {
   }
 }
 
-// Whether a list has only this truck's fixes, and all of those that are in a period. It relies on
-// each fix being in the right piece, which `State.rules` checks.
+// Whether a list has only this truck's fixes, and all of those that are in a period, except where a
+// dispatcher has sent one for the same time.
 pub spec fn State.is_log_of(self, truck: Text, period: Period, log: [Fix]) -> Bool {
-  @has_every_fix(truck, log) and every start: Moment {
+  any own: List<Fix>, vouched: List<Fix> {
+    is_read_from(@logs, truck, period, own)
+      and is_read_from(@vouched, truck, period, vouched)
+      and is_combined(log, own, vouched)
+  }
+}
+
+// The same for one table. It relies on each fix being in the right piece, which `State.rules`
+// checks.
+spec fn is_read_from(logs: Logs, truck: Text, period: Period, log: [Fix]) -> Bool {
+  has_every_fix(logs, truck, log) and every start: Moment {
     if period.from.round_down(10m) <= start < period.to
-        and @logs.row((truck, start)) is some(piece) {
+        and logs.row((truck, start)) is some(piece) {
       misses_none(log, piece, period)
     }
   }
 }
 
-spec fn lists(fixes: [Fix], fix: Fix) -> Bool {
-  any each in fixes { identical(each, fix) }
-}
-
 // Whether a fix is saved in one piece of a truck's log.
-spec fn State.has_fix(self, truck: Text, piece: Moment, fix: Fix) -> Bool {
-  @logs.row((truck, piece)) is some(fixes) and lists(fixes, fix)
+spec fn has_fix(logs: Logs, truck: Text, piece: Moment, fix: Fix) -> Bool {
+  logs.row((truck, piece)) is some(fixes) and lists(fixes, fix)
 }
 
-spec fn State.has_every_fix(self, truck: Text, log: [Fix]) -> Bool {
+spec fn has_every_fix(logs: Logs, truck: Text, log: [Fix]) -> Bool {
   every fix in log {
-    any piece: Moment { @has_fix(truck, piece, fix) }
+    any piece: Moment { has_fix(logs, truck, piece, fix) }
   }
 }
 
@@ -78,31 +98,16 @@ fn is_in_order(start: Moment, piece: [Fix]) -> Bool {
     and every i in 1..piece.size { piece[i - 1].at < piece[i].at }
 }
 
-// Both are in order of time. `marks_late_fixes` checks the one field that may change.
-fn keeps_fixes(was: [Fix], piece: [Fix]) -> Bool {
-  var kept = 0
-  for fix in piece {
-    if was.get(kept) is some(earlier) and Fix { ..earlier, late_for: fix.late_for } == fix {
-      kept += 1
-    }
-  }
-
-  kept == was.size
+// Whether each piece that has changed is in order, and still has all of its fixes.
+fn only_grows(before: Logs, after: Logs) -> Bool {
+  after.all_changes(before, ((_, start), was, saved) => {
+    piece = saved else return false
+    is_in_order(start, piece) and (was else []).all(fix => fix_at(piece, fix.at) == fix)
+  })
 }
 
-// Whether each fix is still late for the same claims, or if it's new, for all that have been filed.
-// A dispatcher may also make one late for none. `piece` has all of the fixes in `was`.
-fn marks_late_fixes(was: [Fix], piece: [Fix], is_dispatcher: Bool, claim_count: Size) -> Bool {
-  var kept = 0
-  for fix in piece {
-    var late_for = claim_count
-    if was.get(kept) is some(earlier) and earlier.at == fix.at {
-      late_for = earlier.late_for
-      kept += 1
-    }
-
-    if fix.late_for != late_for and not (is_dispatcher and fix.late_for == 0) { return false }
-  }
-
-  true
+fn all_new_fixes(before: Logs, after: Logs, rule: fn(Fix) -> Bool) -> Bool {
+  after.all_changes(before, (_, was, saved) => {
+    (saved else []).all(fix => fix_at(was else [], fix.at) is not none or rule(fix))
+  })
 }

@@ -6,7 +6,7 @@ import server/verbs { Verbs }
 import /src/access
 import /src/state { database, State }
 import /src/tracking/geo { Latitude, Longitude, Position }
-import /src/tracking/logs { Blade, Fix, piece_of, max_fixes_per_piece, merged }
+import /src/tracking/logs { Blade, Fix, additions, combined, max_fixes_per_piece, piece_of }
 import /src/tracking/period { Period }
 
 pub fn add_routes(edit router: http.Router<Text>) {
@@ -27,7 +27,8 @@ fn add_to_log(caller: SignedIn<Text>, request: Request, id: Str, sent: Entries) 
   database.write(request, caller, (state, tx) => {
     sender = access.writer_for(state, tx)
     sender.permit_adding_to_log(state, id)
-    late_for = if sender.vouches_for_fixes() { 0 } else { state.cases.size() }
+    is_vouched = sender.vouches_for_fixes()
+    late_for = if is_vouched { 0 } else { state.cases.size() }
     fixes = sent.fixes.map(entry => Fix {
       at: entry.at,
       position: Position { lat: entry.lat, lon: entry.lon },
@@ -38,42 +39,57 @@ fn add_to_log(caller: SignedIn<Text>, request: Request, id: Str, sent: Entries) 
     is_past = fixes.all(fix => fix.at <= tx.now + clock_allowance)
     error.check(is_past, "A fix is in the future.", code: "in_the_future")
     for piece, batch in fixes.group_by(fix => piece_of(fix.at)) {
-      add_to_piece(edit state, id, piece, batch)
+      add_to_piece(edit state, (id, piece), batch, is_vouched)
     }
 
     http.empty(204)
   })
 }
 
-fn add_to_piece(edit state: State, truck: Str, piece: Moment, sent: [Fix]) {
-  fixes = merged(state.logs.get((truck, piece)) else [], sent) catch _ {
+fn add_to_piece(edit state: State, key: (Text, Moment), sent: [Fix], is_vouched: Bool) {
+  (own, vouched) = (state.logs.get(key) else [], state.vouched.get(key) else [])
+  if is_vouched {
+    // It's as if the late fixes had never been sent.
+    added = admitted(combined(own.filter(fix => not fix.is_late_for_any()), vouched), sent)
+    state.vouched.put(key, combined(vouched, added))
+  } else {
+    added = admitted(combined(own, vouched), sent)
+    state.logs.put(key, combined(own, added))
+  }
+}
+
+// The fixes that are new to a piece. Fails with 409 unless they agree with it, and it has room.
+fn admitted(piece: [Fix], sent: [Fix]) -> List<Fix> {
+  added = additions(piece, sent) catch _ {
     fail error.conflict("The log has a different fix for one of those times.", code: "log_differs")
   }
 
-  if fixes.size > max_fixes_per_piece {
+  if not added.is_empty() and piece.size + added.size > max_fixes_per_piece {
     fail error.conflict(
       "A log holds at most {max_fixes_per_piece} fixes for each ten minutes.",
       code: "log_full",
     )
   }
 
-  state.logs.put((truck, piece), fixes)
+  added
 }
 
 data Window is http.Query { from: Moment, to: Moment }
   where from < to and to - from <= 24h, "must be a period of up to a day"
 
-fn show_log(caller: SignedIn<Text>, request: Request, id: Str, window: Window) -> Entries {
+data LogView is Json { fixes: List<Entry>, overruled: List<Entry> }
+
+fn show_log(caller: SignedIn<Text>, request: Request, id: Str, window: Window) -> LogView {
   database.read(request, state => {
     access.viewer_for(state, caller).permit_seeing_log(state, id)
-    log = state.log_during(id, Period { from: window.from, to: window.to })
-    Entries {
-      fixes: log.map(fix => Entry {
-        at: fix.at,
-        lat: fix.position.lat,
-        lon: fix.position.lon,
-        blade: fix.blade,
-      }),
+    period = Period { from: window.from, to: window.to }
+    LogView {
+      fixes: state.log_during(id, period).map(entry_of),
+      overruled: state.overruled_during(id, period).map(entry_of),
     }
   })
+}
+
+fn entry_of(fix: Fix) -> Entry {
+  Entry { at: fix.at, lat: fix.position.lat, lon: fix.position.lon, blade: fix.blade }
 }

@@ -2,26 +2,48 @@ import ./sketch { at, second }
 
 type Tick = Int where 0 <= it <= 9
 
-fn fix_at(tick: Int, blade: Blade = :down) -> Fix {
+fn fix_for(tick: Int, blade: Blade = :down) -> Fix {
   Fix { at: second(tick), position: at(tick, 0), blade }
 }
 
-test "a merged log has each fix once and in order, however they arrive" (
+fn log_of(ticks: [Int], blade: Blade = :down) -> List<Fix> {
+  Set.of(ticks).keys().sorted().map(tick => fix_for(tick, blade))
+}
+
+test "a log has each fix once and in order, however they arrive" (
   first: List<Tick>,
   later: List<Tick>,
 ) {
-  log = merged(merged([], first.map(tick => fix_at(tick))), later.map(tick => fix_at(tick)))
-  expect log == Set.of(first + later).keys().sorted().map(tick => fix_at(tick))
+  log = additions([], first.map(tick => fix_for(tick)))
+  added = additions(log, later.map(tick => fix_for(tick)))
+  expect combined(log, added) == log_of(first + later)
+  expect log.size + added.size == log_of(first + later).size
 }
 
-test "a fix that's sent again is late for no more claims than either copy" {
+test "a fix that's sent again adds nothing, however late either copy is" {
   (saved, sent) = (each(0..3), each(0..3))
-  expect merged([Fix { ..fix_at(1), late_for: saved }], [Fix { ..fix_at(1), late_for: sent }])
-    == [Fix { ..fix_at(1), late_for: min(saved, sent) }]
+  expect additions([Fix { ..fix_for(1), late_for: saved }], [Fix { ..fix_for(1), late_for: sent }])
+    == []
 }
 
 test "a fix can't be changed" {
-  expect merged([fix_at(1), fix_at(2)], [fix_at(1, :up)]) fails Contradiction {}
-  moved = Fix { ..fix_at(1), position: at(9, 9), late_for: each(0, 1) }
-  expect merged([fix_at(1), fix_at(2)], [moved]) fails Contradiction {}
+  expect additions([fix_for(1), fix_for(2)], [fix_for(1, :up)]) fails Contradiction {}
+  moved = Fix { ..fix_for(1), position: at(9, 9), late_for: each(0, 1) }
+  expect additions([fix_for(1), fix_for(2)], [moved]) fails Contradiction {}
+  expect additions([], [fix_for(1), fix_for(2), moved]) fails Contradiction {}
+}
+
+test "of two fixes for one time, the upper stands, and overrules the other if they differ" (
+  lower: List<Tick>,
+  upper: List<Tick>,
+  blade: Blade,
+) {
+  (under, over) = (log_of(lower).map(fix => Fix { ..fix, late_for: 1 }), log_of(upper, blade))
+  (hidden, rest) = (
+    under.filter(fix => over.any(other => other.at == fix.at)),
+    under.filter(fix => over.all(other => other.at != fix.at)),
+  )
+
+  expect combined(under, over) == (rest + over).sorted_by(fix => fix.at)
+  expect overruled(under, over) == if blade is :down { [] } else { hidden }
 }
