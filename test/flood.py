@@ -31,6 +31,9 @@ def run_flood():
     call(city.operator, "POST", LOG, {"fixes": true_log})
     claim = file_claim(city, DAYS)
     upload(city.operator, LOG, "fixes", flood(random.Random(1)))
+    fleet = timed(city.dispatcher, "GET", f"{claim}/evidence", within=20)["trucks"]
+    assert [(found["verdict"], found["blade_down_passes"]) for found in fleet] == [("likely", 1)], fleet
+    timed(city.dispatcher, "POST", f"{claim}/confirm", {"truck": "acme-1"}, within=20)
 
     # One upload of a dispatcher's can overrule fixes in every piece of the log.
     times = [second for second in range(0, DAYS * DAY, 150) if not is_near_pass(second)]
