@@ -1,6 +1,6 @@
 // What one truck's log says about one damaged object.
 import json { Json }
-import ./fitting { Crossing, Gate, fit }
+import ./fitting { Crossing, Gate, fit, step_limit }
 import ./gaps {
   could_visit, is_at_zero, is_fully_logged, is_jump, is_stuck, lost_legs, max_silence, silences,
 }
@@ -44,8 +44,14 @@ pub fn Verdict.is_stronger_than(self, other: Verdict) -> Bool { Int(self) < Int(
 
 pub data Finding is Json { verdict: Verdict, passes: List<Pass>, gaps: List<Gap> }
 
-// A damaged object's place, and the roads around it.
-pub data Scene { location: Position, placement: Placement, network: Network, gate: Gate }
+// A damaged object's place, and the roads around it. `max_steps` is for each fit of a log to them.
+pub data Scene {
+  location: Position,
+  placement: Placement,
+  network: Network,
+  gate: Gate,
+  max_steps: Int = step_limit,
+}
 
 // How much of a log to look at on each side of a period. The fit needs it to tell which way a truck
 // was going as the period began or ended.
@@ -104,7 +110,7 @@ pub fn Scene.examine(self, log: [Fix], period: Period, later: [Fix] = []) -> Fin
   }
 
   // A jump is a gap too, and so is a stretch within reach that wasn't fitted to the roads.
-  spec is_fitted = fit(@network, @gate, log).is_fitted
+  spec is_fitted = fit(@network, @gate, log, @max_steps).is_fitted
   claim every i in 1..log.size {
     if @is_doubtful_leg(log[i - 1], log[i], is_fitted.get(i) else false, period) {
       not result.gaps.is_empty()
@@ -138,7 +144,7 @@ pub fn Scene.examine(self, log: [Fix], period: Period, later: [Fix] = []) -> Fin
 
   claim every pass in result.passes { pass.from < period.to and pass.to >= period.from }
 
-  fitted = fit(@network, @gate, log)
+  fitted = fit(@network, @gate, log, @max_steps)
   passes = @passes_during(period, log, fitted.crossings)
   silent = silences(log, period)
   is_lost = lost_legs(log, later, period)
@@ -169,7 +175,7 @@ fn verdict_on(passes: [Pass], has_gaps: Bool, visits: [Period], is_dense: Bool) 
 // Even a dense log may not tell which way a truck went round a small loop, or which of two roads it
 // was on where they run side by side.
 fn Scene.may_have_passed_near_side(self, log: [Fix], period: Period) -> Bool {
-  fitted = fit(@network, @gate, log, suspected: @placement.near_side())
+  fitted = fit(@network, @gate, log, @max_steps, suspected: @placement.near_side())
   @passes_during(period, log, fitted.crossings).any(pass => pass.side is :right)
 }
 

@@ -189,6 +189,28 @@ test "a truck that really passed on the object's side is never cleared, however 
   }
 }
 
+type FewSteps = Int where 0 <= it <= 10_000
+
+test "a log that's too much to fit is a gap from then on, and keeps the passes before that" (
+  turns: List<Turn>,
+  seed: u64,
+  max_steps: FewSteps,
+) {
+  // Each fix takes a step at least, so the drive back and forth is more than the limit allows.
+  driven = drive_through_town(turns, 10, seed)
+  flood =
+    List.filled_by(max_steps + 9, i => fix(driven.seconds + 200 + i * 60, -100 - i % 2 * 90, 0))
+  scene = Scene { ..scene_at(at(0, -5), town()), max_steps }
+  period = Period { from: second(0), to: flood[flood.size - 1].at }
+  finding = scene.examine(driven.log + flood, period)
+
+  last = finding.gaps.last() else panic("the log has a silence")
+  expect last.kind == :unfitted and last.to == period.to
+  if finding.gaps.all(gap => gap.kind is :silent or gap.from > second(driven.seconds)) {
+    expect finding.passes.map(pass => pass.direction) == driven.passes
+  }
+}
+
 type DenseInterval = Int where 1 <= it <= 20
 
 // The verdict on a drive, for a period that its log covers. The object is south of the origin, and
@@ -291,4 +313,25 @@ test "only a fix at exactly 0, 0 has no position" {
   )
   log = drive(10).map(entry => Fix { ..entry, position: Position { lat, lon } })
   expect examined(log).verdict == verdict
+}
+
+test "however soon the fit stops, a truck that passed on the object's side is never cleared" (
+  north: Offset,
+  seed: u64,
+) {
+  // Where the best route is along the other road, only a second fit finds the pass.
+  roads = [
+    road([(-2000, 0), (-400, 0), (200, 0), (2000, 0)]),
+    road([(-400, 0), (-380, north), (180, north), (200, 0)]),
+  ]
+  log = drive_along([(-500, -2), (200, -2), (200, 2), (-500, 2)], 20, seed)
+  whole = scene_at(at(0, -5), roads)
+  for max_steps in 0..4_000 by 50 {
+    finding = Scene { ..whole, max_steps }.examine(log, Period {
+      from: log[0].at,
+      to: log[log.size - 1].at,
+    })
+
+    expect finding.verdict is not :far_side | :elsewhere
+  }
 }

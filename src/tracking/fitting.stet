@@ -48,6 +48,10 @@ const max_extra_cost: Decimeters = 6_000
 // turns, or a truck could be made to double back through any gate that it passed.
 const benefit_of_doubt: Decimeters = 2 * turn_cost - 500
 
+// The most work that a fit may do. A step is one look at a piece of road. It's a count and not a time,
+// so that the same log always gives the same fit.
+pub const step_limit = 100_000_000
+
 // What has happened on the way to a guess.
 type Event = crossed(Crossing) | ignored(Size)
 
@@ -61,6 +65,8 @@ type Fitter {
   log: [Fix],
   suspected: Direction?,
   search: Search,
+  max_steps: Int,
+  steps: Int = 0,  // apart from the search's
   trails: List<(Event, Size?)> = [],  // each with the index of the one before it
   fit: Fit,
 }
@@ -69,13 +75,13 @@ type Fitter {
 //
 // Each crossing in the `suspected` direction gets the benefit of the doubt. That finds one that the
 // best route leaves out, if another route fits nearly as well.
-pub fn fit(network: Network, gate: Gate, log: [Fix], suspected: Direction? = none) -> Fit {
+pub fn fit(network: Network, gate: Gate, log: [Fix], max_steps: Int, suspected: Direction? = none) -> Fit {
   nothing = Fit { crossings: [], is_fitted: List.filled(log.size, false) }
 
   // A truck that could have reached the site between two fixes was within half its reach at one.
   halfway = reach(max_silence) / 2.0 + lead_in
   if log.all(fix => network.point_of(fix.position).distance_to(origin) > halfway) { return nothing }
-  var fitter = Fitter { network, gate, log, suspected, search: Search(network), fit: nothing }
+  var fitter = Fitter { network, gate, log, suspected, search: Search(network), max_steps, fit: nothing }
   var start = 0
   while start < log.size { start = fitter.follow(start) + 1 }
   fitter.fit
@@ -111,6 +117,16 @@ fn Fitter.follow(edit self, start: Size) -> Size {
   guesses[0].seen
 }
 
+fn Fitter.has_steps_left(self) -> Bool { @steps + @search.steps < @max_steps }
+
+// All of the work for a fix begins here.
+fn Fitter.spots_near(edit self, point: Point) -> List<Spot> {
+  proved require @has_steps_left()
+
+  @steps += @network.segments_near(point).size
+  @network.spots_near(point)
+}
+
 fn Fitter.point(self, index: Size) -> Point { @network.point_of(@log[index].position) }
 
 // Whether the truck could have been near the site between this fix and one beside it.
@@ -121,9 +137,12 @@ fn Fitter.is_near(self, index: Size) -> Bool {
   @point(index).distance_to(origin) <= reach(min(max(since, until), max_silence)) + lead_in
 }
 
-fn Fitter.first_guesses(self, index: Size) -> List<Guess> {
+fn Fitter.first_guesses(edit self, index: Size) -> List<Guess> {
+  proved require @has_steps_left()
+
   point = @point(index)
-  cheapest(@network.spots_near(point).map(spot => {
+  spots = @spots_near(point)
+  cheapest(spots.map(spot => {
     Guess { spot, cost: @misfit(spot, point), arrived: index, seen: index, trail: none }
   }))
 }
@@ -144,21 +163,26 @@ fn Fitter.ignoring(edit self, guess: Guess, index: Size) -> Guess {
 
 // Moves the guesses on to the fix at `next`. Returns none if the roads can't lead there in time.
 fn Fitter.advance(edit self, guesses: [Guess], next: Size) -> List<Guess> {
+  proved require @has_steps_left()
+
   point = @point(next)
 
   // The truck may also not have moved, which is how a fix can fall behind the one before it.
-  var targets = @network.spots_near(point)
+  var targets = @spots_near(point)
   for guess in guesses {
     if @network.distance(guess.spot, point) <= position_error { targets.push_unique(guess.spot) }
   }
 
   origins = @with_turns(guesses)
+  @steps += origins.size * targets.size
   var moved = List<Guess>()
   for i, found in @routes_between(origins, targets, next) {
     route = found else continue
     from = origins[route.start]
+    @steps += route.stretches.size
     var trail = from.trail
     for direction in @crossings_on(route) {
+      @steps += from.seen - from.arrived
       crossing = Crossing { direction, first: @last_fix_before_gate(from), last: next }
       trail = @extend_trail(trail, :crossed(crossing))
     }

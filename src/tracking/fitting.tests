@@ -7,7 +7,7 @@ fn fitted(roads: [Road], log: [Fix]) -> Fit {
   var network = Network.around(at(0, -5))
   for drawn in roads { network.add(drawn) }
   placement = roads[0].place(at(0, -5))
-  fit(network, Gate.on(network, placement.segment, placement.fraction), log)
+  fit(network, Gate.on(network, placement.segment, placement.fraction), log, step_limit)
 }
 
 // The directions of the passes of a truck that reports these points, `interval` seconds apart.

@@ -120,11 +120,16 @@ pub fn Network.distance(self, spot: Spot, point: Point) -> F64 {
   @point_at(spot).distance_to(point)
 }
 
+// The segments that may be within a fix's error of a point.
+pub fn Network.segments_near(self, point: Point) -> [Size] {
+  @cells.get((cell_at(point.x), cell_at(point.y))) else []
+}
+
 // Where a truck may be if it reports this point: the nearest place on each stretch of road that's
 // close enough, facing each legal way.
 pub fn Network.spots_near(self, point: Point) -> List<Spot> {
   var spots = List<Spot>()
-  for segment in @cells.get((cell_at(point.x), cell_at(point.y))) else return [] {
+  for segment in @segments_near(point) {
     lane = lane_of(segment, :forward)
     nearest = @lanes[lane].line.nearest_to(point)
     if nearest.distance > position_error or @leads_nearer(lane, nearest.fraction, point) {

@@ -39,6 +39,9 @@ pub type Search {
   // through it can cost. Most have just one way on, and needn't.
   forks: Heap<(Decimeters, Size)> = Heap(),
   bends: List<Size> = [],
+
+  // How many times it has looked at a lane, in all of its searches.
+  pub readonly steps: Int = 0,
 }
 
 pub fn Search.new(network: Network) -> Search {
@@ -128,6 +131,7 @@ fn Search.begin(edit self, starts: [Start]) {
 
 // The next node to drive on from, unless every route that's left would cost over `bound`.
 fn Search.next(edit self, bound: Decimeters) -> Size? {
+  @steps += 1
   if @bends.pop() is some(node) { return node }
   (least, node) = try @forks.pop(is_cheaper)
   if least <= bound { node } else { none }
