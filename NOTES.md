@@ -96,6 +96,7 @@
   and its fixes scatter. Its operator can contest.
 - A route fits nearly as well as the best one, and so stops a truck being `far_side`, if it's worse by less
   than 250 m of driving. Turning round counts as 150 m. Its pass isn't listed.
+- Looking for such a route is a second fit, with its own limit of steps. If it runs out, the truck is `nearby`.
 - The 20 seconds that `far_side` needs apply to two fixes if any of the time between them is in the period.
   They don't if the later fix is at the period's very start, or the earlier one at its very end.
 - Evidence is worked out afresh each time. A late log doesn't undo a naming, or reopen a claim that had no

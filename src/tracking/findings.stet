@@ -176,7 +176,8 @@ fn verdict_on(passes: [Pass], has_gaps: Bool, visits: [Period], is_dense: Bool) 
 // was on where they run side by side.
 fn Scene.may_have_passed_near_side(self, log: [Fix], period: Period) -> Bool {
   fitted = fit(@network, @gate, log, @max_steps, suspected: @placement.near_side())
-  @passes_during(period, log, fitted.crossings).any(pass => pass.side is :right)
+  fitted.is_cut_short
+    or @passes_during(period, log, fitted.crossings).any(pass => pass.side is :right)
 }
 
 inline fn Scene.passes_during(

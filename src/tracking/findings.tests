@@ -316,22 +316,15 @@ test "only a fix at exactly 0, 0 has no position" {
 }
 
 test "however soon the fit stops, a truck that passed on the object's side is never cleared" (
-  north: Offset,
   seed: u64,
 ) {
-  // Where the best route is along the other road, only a second fit finds the pass.
-  roads = [
-    road([(-2000, 0), (-400, 0), (200, 0), (2000, 0)]),
-    road([(-400, 0), (-380, north), (180, north), (200, 0)]),
-  ]
-  log = drive_along([(-500, -2), (200, -2), (200, 2), (-500, 2)], 20, seed)
-  whole = scene_at(at(0, -5), roads)
-  for max_steps in 0..4_000 by 50 {
-    finding = Scene { ..whole, max_steps }.examine(log, Period {
-      from: log[0].at,
-      to: log[log.size - 1].at,
-    })
-
-    expect finding.verdict is not :far_side | :elsewhere
+  // It comes back between the object's road and another, so it may take a second fit to find that
+  // pass.
+  beside = Road { ..road([(-400, 0), (-380, 20), (2000, 20)]), is_one_way: true }
+  whole = scene_at(at(0, -5), [road(List.filled_by(401, i => (i * 5 - 1000, 0))), beside])
+  log = drive_along([(400, 0), (-600, 0), (-400, 18), (200, 18)], 20, seed)
+  period = Period { from: log[0].at, to: log[log.size - 1].at }
+  for max_steps in 0..20_000 by 250 {
+    expect Scene { ..whole, max_steps }.examine(log, period).verdict is not :far_side | :elsewhere
   }
 }

@@ -32,7 +32,7 @@ fn Gate.spot(self, network: Network, direction: Direction) -> Spot {
 pub data Crossing { direction: Direction, first: Size, last: Size }
 
 // `is_fitted[i]` says whether the route accounts for the time from fix i - 1 to fix i.
-pub data Fit { crossings: List<Crossing>, is_fitted: List<Bool> }
+pub data Fit { crossings: List<Crossing>, is_fitted: List<Bool>, is_cut_short: Bool = false }
 
 // A smaller move than this, in meters, is more likely to be the receiver's drift.
 const min_move = 30.0
@@ -51,6 +51,9 @@ const benefit_of_doubt: Decimeters = 2 * turn_cost - 500
 // The most work that a fit may do. A step is one look at a piece of road. It's a count and not a time,
 // so that the same log always gives the same fit.
 pub const step_limit = 100_000_000
+
+// What else it takes to move the guesses on by one fix, which is most of the work on a plain map.
+const steps_per_move = 200
 
 // What has happened on the way to a guess.
 type Event = crossed(Crossing) | ignored(Size)
@@ -71,7 +74,8 @@ type Fitter {
   fit: Fit,
 }
 
-// The log is in order of time. Only its parts near the network's center are fitted.
+// The log is in order of time. Only its parts near the network's center are fitted, and only until
+// `max_steps` are used up.
 //
 // Each crossing in the `suspected` direction gets the benefit of the doubt. That finds one that the
 // best route leaves out, if another route fits nearly as well.
@@ -84,13 +88,14 @@ pub fn fit(network: Network, gate: Gate, log: [Fix], max_steps: Int, suspected: 
   var fitter = Fitter { network, gate, log, suspected, search: Search(network), max_steps, fit: nothing }
   var start = 0
   while start < log.size { start = fitter.follow(start) + 1 }
+  fitter.fit.is_cut_short = not fitter.has_steps_left()
   fitter.fit
 }
 
 // Follows the truck from one fix for as long as it can, and returns the last fix that it reached.
 // It steps over a single fix that fits nowhere, but never over a silence.
 fn Fitter.follow(edit self, start: Size) -> Size {
-  if not @is_near(start) { return start }
+  if not @has_steps_left() or not @is_near(start) { return start }
   var guesses = @first_guesses(start)
   if guesses.is_empty() { return start }
 
@@ -99,6 +104,7 @@ fn Fitter.follow(edit self, start: Size) -> Size {
   for next in start + 1..@log.size {
     Guess { arrived, seen, .. } = guesses[0]
     if next > seen + 2 or @log[next].at - @log[seen].at > max_silence { break }
+    if not @has_steps_left() { break }
     if not @is_near(next) { continue }
     if @point(next).distance_to(@point(arrived)) < min_move {
       for edit guess in guesses { guess.seen = next }
@@ -174,7 +180,7 @@ fn Fitter.advance(edit self, guesses: [Guess], next: Size) -> List<Guess> {
   }
 
   origins = @with_turns(guesses)
-  @steps += origins.size * targets.size
+  @steps += steps_per_move + origins.size * targets.size
   var moved = List<Guess>()
   for i, found in @routes_between(origins, targets, next) {
     route = found else continue
