@@ -1,8 +1,8 @@
 import tasks
-import server/scenarios { day, wait }
+import server/scenarios { TestClient, day, kill, start, wait }
 import /src/scenes {
-  drive, file_against_acme, file_claim, reasons, repair, report_body, set_up_county, sign_up,
-  storm_body, usual_schedule, with_server,
+  County, drive, file_against_acme, file_claim, hire, reasons, repair, report_body, set_up_county,
+  sign_up, storm_body, usual_schedule, with_server,
 }
 
 with scenarios
@@ -184,5 +184,58 @@ test "denying a stranger's claim leaves the owner's to be paid" {
 
     expect county.adjuster.post("{strangers}/deny", denial("not_eligible")).status() == 200
     expect county.adjuster.post("{owners}/pay", repair).status() == 200
+  })
+}
+
+// The mailbox limit is 200 from October 1, and 75 from the storm's first day.
+fn set_up_falling_limit() -> County {
+  county = set_up_county()
+  for (date, limit) in [("2026-10-01", "200"), ("2027-02-01", "75")] {
+    set_limit(county, date, limit)
+  }
+
+  county
+}
+
+fn set_limit(county: County, date: Str, limit: Str) {
+  expect county.admin.put("/schedules/{date}", usual_schedule.replace("75", limit)).status() == 200
+}
+
+fn move_start(dispatcher: TestClient, start: Str) {
+  moved = storm_body("02-01", "02-03").replace("2027-02-01T00:00:00Z", start)
+  expect dispatcher.put("/storms/feb-1", moved).status() == 200
+}
+
+const a_second_sooner = "2027-01-31T23:59:59Z"
+
+// What a claim is paid for a repair of 120.
+fn amount_paid(county: County, path: Str) -> Text {
+  expect county.dispatcher.post("{path}/no-truck", reasons).status() == 200
+  county.adjuster.post("{path}/pay", `{"repair_cost":120}`).json_at("outcome.amount")
+}
+
+test "moving a storm's start changes its schedule only before anyone has filed" {
+  (is_moved_first, amount) = each((false, "75.00"), (true, "120.00"))
+  with_server(() => {
+    (county, dee) = (set_up_falling_limit(), hire("dee", `{"job":"dispatcher"}`))
+    if is_moved_first { move_start(dee, a_second_sooner) }
+    expect amount_paid(county, file_claim(sign_up("ann"))) == amount
+    own = file_claim(dee, "oak-13")
+    move_start(dee, a_second_sooner)
+    kill()
+    start([])
+    expect amount_paid(county, own) == amount
+  })
+}
+
+test "a withdrawn claim fixes a storm's first day too, and the admin's changes still count" {
+  with_server(() => {
+    (county, ann) = (set_up_falling_limit(), sign_up("ann"))
+    expect ann.post("{file_claim(ann)}/withdraw", "").status() == 200
+    for start in [a_second_sooner, "2027-01-20T00:00:00Z"] { move_start(county.dispatcher, start) }
+    set_limit(county, "2027-01-31", "100")
+    expect amount_paid(county, file_claim(ann)) == "75.00"
+    set_limit(county, "2027-02-01", "80")
+    expect amount_paid(county, file_claim(ann, "oak-13")) == "80.00"
   })
 }
