@@ -156,6 +156,11 @@ pub State is saved_state.Stored {
     kept_claims = tx.keeps_rule("a storm that has claims only grows", keeps_claims)
     proved require kept_claims
 
+    // Or a dispatcher could choose which schedule pays its claims.
+    keeps_day = storms.all_changes(before.storms, (id, _, _) => after.keeps_first_day(before, id))
+    kept_day = tx.keeps_rule("a storm that has claims keeps its first day", keeps_day)
+    proved require kept_day
+
     by_operator = logs.all_changes(before.logs, ((id, _), _, _) => {
       before.trucks.get(id) is some(truck) and job.speaks_for(truck.operator)
     })
@@ -369,6 +374,12 @@ inline fn State.all_edited_cases(self, before: State, rule: fn(Case, Case) -> Bo
   })
 }
 
+inline fn State.keeps_first_day(self, before: State, storm: Str) -> Bool {
+  before.cases.count_by(it => it.storm, storm) == 0
+    or before.first_day_of(storm) is none
+    or @first_day_of(storm) == before.first_day_of(storm)
+}
+
 inline fn State.all_new_bills(self, before: State, rule: fn(Bill) -> Bool) -> Bool {
   @bills.all_changes(before.bills, (_, was, saved) => match (was, saved) {
     (none, some(bill)) => rule(bill)
@@ -484,9 +495,14 @@ fn State.add_to_history(edit self, id: Str, take entry: Entry) {
   @history.insert((id, @history.count_under(id)), entry)
 }
 
-// The schedule that was in force on the day that a storm began, in UTC.
+// The day that a storm's schedule goes by, in UTC.
+fn State.first_day_of(self, storm: Str) -> time.Date? {
+  time.date((try @storms.get(storm)).period.from)
+}
+
+// The schedule that was in force on a storm's first day.
 pub fn State.schedule_for(self, storm: Str) -> Schedule? {
-  period = @storms.get(storm)?.period else panic("a claim's storm is never removed")
-  latest = @schedules.all().through(time.date(period.from)).reversed().limit(1).values()
+  day = @first_day_of(storm) else panic("a claim's storm is never removed")
+  latest = @schedules.all().through(day).reversed().limit(1).values()
   latest.first()
 }

@@ -48,8 +48,8 @@ const max_extra_cost: Decimeters = 6_000
 // turns, or a truck could be made to double back through any gate that it passed.
 const benefit_of_doubt: Decimeters = 2 * turn_cost - 500
 
-// The most work that a fit may do. A step is one look at a piece of road. It's a count and not a time,
-// so that the same log always gives the same fit.
+// The most work that a fit may do. A step is one look at a piece of road. It's a count and not a
+// time, so that the same log always gives the same fit.
 pub const step_limit = 100_000_000
 
 // What else it takes to move the guesses on by one fix, which is most of the work on a plain map.
@@ -69,7 +69,7 @@ type Fitter {
   suspected: Direction?,
   search: Search,
   max_steps: Int,
-  steps: Int = 0,  // apart from the search's
+  steps: Int = 0,                     // apart from the search's
   trails: List<(Event, Size?)> = [],  // each with the index of the one before it
   fit: Fit,
 }
@@ -79,13 +79,28 @@ type Fitter {
 //
 // Each crossing in the `suspected` direction gets the benefit of the doubt. That finds one that the
 // best route leaves out, if another route fits nearly as well.
-pub fn fit(network: Network, gate: Gate, log: [Fix], max_steps: Int, suspected: Direction? = none) -> Fit {
+pub fn fit(
+  network: Network,
+  gate: Gate,
+  log: [Fix],
+  max_steps: Int,
+  suspected: Direction? = none,
+) -> Fit {
   nothing = Fit { crossings: [], is_fitted: List.filled(log.size, false) }
 
   // A truck that could have reached the site between two fixes was within half its reach at one.
   halfway = reach(max_silence) / 2.0 + lead_in
   if log.all(fix => network.point_of(fix.position).distance_to(origin) > halfway) { return nothing }
-  var fitter = Fitter { network, gate, log, suspected, search: Search(network), max_steps, fit: nothing }
+  var fitter = Fitter {
+    network,
+    gate,
+    log,
+    suspected,
+    search: Search(network),
+    max_steps,
+    fit: nothing,
+  }
+
   var start = 0
   while start < log.size { start = fitter.follow(start) + 1 }
   fitter.fit.is_cut_short = not fitter.has_steps_left()
