@@ -30,6 +30,7 @@
 15. A correction changes nothing that the resident reported but the property, and never what they were paid.
 16. Only a dispatcher corrects a claim's property, never on their own claim, and the history shows every
     correction.
+17. Once a storm has a claim, no change to the storm alters which schedule pays it.
 
 ## Other rules
 - One damaged object is the mailbox, or the fence, of one property in the county's register. Two mailboxes
@@ -110,8 +111,10 @@
 - Responsibility goes on being decided after a payment, but not after a denial or a withdrawal.
 - A claim is denied as `ruled_out_by_logs` only if every truck is `elsewhere`. The service doesn't check
   `not_plow_damage` or `not_eligible`.
-- A claim is paid by the latest schedule that's dated on or before its storm's first day, in UTC. One that
-  would get nothing has to be denied instead.
+- A claim is paid by the latest schedule that's dated on or before the first day, in UTC, that its storm had when
+  the storm's first claim was filed, even if that was withdrawn. A storm that had claims before the service kept
+  track of this goes by the first day that it had at the upgrade. The schedules are taken as they are when it's paid.
+- A claim that would get nothing has to be denied instead.
 - A resident sees the outcome and a denial's note, but not who was named, the evidence or the history. An
   operator doesn't see the payee, and loses sight of a claim once its truck is released. The admin sees no
   claims without a job.

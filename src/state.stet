@@ -68,6 +68,8 @@ pub type State {
   pub roads: store.Table<Text, Road> = store.Table(),
   pub properties: store.Table<Text, Property, store.InMemory, PropertyIndexes> = store.Table(),
   pub storms: store.Table<Text, Storm, store.InMemory, StormIndexes> = store.Table(),
+  // for each storm that has been changed since its first claim
+  pub first_days: store.Table<Text, time.Date> = store.Table(),
   pub logs: Logs = store.Table(),  // from operators, and from dispatchers before `vouched` was kept
   // from dispatchers, whose uploads then never rewrite a late fix
   pub vouched: Logs = store.Table(),
@@ -95,6 +97,7 @@ pub State is saved_state.Stored {
       roads,
       properties,
       storms,
+      first_days,
       logs,
       vouched,
       cases,
@@ -158,6 +161,10 @@ pub State is saved_state.Stored {
 
     // Or a dispatcher could choose which schedule pays its claims.
     keeps_day = storms.all_changes(before.storms, (id, _, _) => after.keeps_first_day(before, id))
+      and first_days.all_changes(before.first_days, (id, _, _) => {
+        before.has_claims(id) and after.keeps_first_day(before, id)
+      })
+
     kept_day = tx.keeps_rule("a storm that has claims keeps its first day", keeps_day)
     proved require kept_day
 
@@ -375,7 +382,7 @@ inline fn State.all_edited_cases(self, before: State, rule: fn(Case, Case) -> Bo
 }
 
 inline fn State.keeps_first_day(self, before: State, storm: Str) -> Bool {
-  before.cases.count_by(it => it.storm, storm) == 0
+  not before.has_claims(storm)
     or before.first_day_of(storm) is none
     or @first_day_of(storm) == before.first_day_of(storm)
 }
@@ -495,9 +502,17 @@ fn State.add_to_history(edit self, id: Str, take entry: Entry) {
   @history.insert((id, @history.count_under(id)), entry)
 }
 
-// The day that a storm's schedule goes by, in UTC.
+pub fn State.has_claims(self, storm: Str) -> Bool { @cases.count_by(it => it.storm, storm) > 0 }
+
+pub fn State.save_storm(edit self, id: Str, storm: Storm) {
+  if @has_claims(id) and @first_day_of(id) is some(day) { @first_days.put(id, day) }
+  @storms.put(id, storm)
+}
+
+// The day that a storm's schedule goes by, in UTC. Once it has a claim, that's the first day that it
+// had then.
 fn State.first_day_of(self, storm: Str) -> time.Date? {
-  time.date((try @storms.get(storm)).period.from)
+  @first_days.get(storm) else time.date((try @storms.get(storm)).period.from)
 }
 
 // The schedule that was in force on a storm's first day.

@@ -31,14 +31,13 @@ fn put_storm(caller: SignedIn<Text>, request: Request, id: Label, storm: Storm) 
     }
 
     // If it could shrink, another storm could take over the time that its claims are for.
-    has_claims = state.cases.count_by(it => it.storm, id) > 0
-    if has_claims
+    if state.has_claims(id)
         and state.storms.get(id) is some(known)
         and not storm.period.contains(known.period) {
       fail error.conflict("A storm that has claims can only grow.", code: "storm_has_claims")
     }
 
-    state.storms.put(id, storm)
+    state.save_storm(id, storm)
     http.json_of(200, listed(id, storm))
   })
 }
