@@ -1,10 +1,7 @@
 # Notes
 
 ## Open questions
-1. **What should become of a paid claim whose right property has already been paid for?** Correcting it would
-   leave one object paid for twice in a storm, against rule 3. So it gets 409 `already_paid`, which isn't among
-   the refusals that were asked for. The claim then keeps its wrong address, and that address still counts as
-   paid for. The service has no way to take a payment back.
+None.
 
 ## Rules that must always hold
 1. A gap in the log of a truck that was in service is never taken as proof that it didn't pass. A stretch in
@@ -60,6 +57,8 @@
   evidence gets 409.
 - Correcting a paid claim's property moves its payment to the new object, so the old one can be paid for again.
   A claim that was denied as `already_paid` for the old one stays denied, and its resident may file again.
+- A paid claim whose right property has been paid for can't be corrected. It keeps its wrong address, which
+  still counts as paid for. The service has no way to take a payment back.
 - A pending claim can be corrected to an object that has been paid for, just as it could be filed for one. It
   can't be paid while that payment stands there.
 - A corrected property's site isn't checked against the map, as at filing. It replaces a corrected site.

@@ -1,4 +1,6 @@
 # Reviews
+The three bugs below have been fixed, and so has the first of each review's cases for the owner. The other cases stay
+as they are.
 
 ## 2027-01-09, at c6822a7
 I read the code, and tried the built server:

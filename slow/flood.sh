@@ -1,5 +1,5 @@
 #!/bin/sh
-# Runs test/flood.py for the longest storm, on a free port. It takes about two minutes.
+# Runs test/flood.py for the longest storm, on a free port. It takes about a minute.
 set -eu
 cd "$(dirname "$0")/.."
 project=$PWD

@@ -140,7 +140,7 @@ fn Fitter.follow(edit self, start: Size) -> Size {
 
 fn Fitter.has_steps_left(self) -> Bool { @steps + @search.steps < @max_steps }
 
-// All of the work for a fix begins here.
+// No route can be looked for without these, so the limit covers every search.
 fn Fitter.spots_near(edit self, point: Point) -> List<Spot> {
   proved require @has_steps_left()
 
