@@ -509,8 +509,8 @@ pub fn State.save_storm(edit self, id: Str, storm: Storm) {
   @storms.put(id, storm)
 }
 
-// The day that a storm's schedule goes by, in UTC. Once it has a claim, that's the first day that it
-// had then.
+// The day that a storm's schedule goes by, in UTC. Once it has a claim, that's the first day that
+// it had then.
 fn State.first_day_of(self, storm: Str) -> time.Date? {
   @first_days.get(storm) else time.date((try @storms.get(storm)).period.from)
 }

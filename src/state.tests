@@ -427,14 +427,17 @@ test "a claim's period is within its storm, which can't then shrink" {
 
 test "a storm that has claims keeps its first day" {
   var state = county_with(filed("ann"))
-  (grown, day_before) = (Storm { name: "A storm", period: seconds(-86_400, 500) }, time.date(second(-86_400)))
+  (grown, day_before) =
+    (Storm { name: "A storm", period: seconds(-86_400, 500) }, time.date(second(-86_400)))
   expect refusal(state, "dana", after => after.storms.put("feb-1", grown)).contains("first day")
-  expect refusal(state, "dana", after => after.first_days.put("feb-1", day_before)).contains("first day")
+  expect refusal(state, "dana", after => after.first_days.put("feb-1", day_before))
+    .contains("first day")
   expect refusal(state, "dana", after => after.save_storm("feb-1", grown)) == ""
 
   var unclaimed = copy state
   unclaimed.cases.clear()
-  expect refusal(unclaimed, "dana", after => after.first_days.put("feb-1", day_before)).contains("first day")
+  expect refusal(unclaimed, "dana", after => after.first_days.put("feb-1", day_before))
+    .contains("first day")
 
   state.save_storm("feb-1", grown)
   expect refusal(state, "dana", after => after.first_days.remove("feb-1")).contains("first day")

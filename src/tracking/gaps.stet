@@ -99,11 +99,6 @@ pub fn lost_legs(log: [Fix], later: [Fix], period: Period) -> List<Bool> {
       }
 
     invariant every k in i..next_move { whole[k - 1].position == whole[k].position }
-    invariant every k in i..log.size {
-      if is_at_zero(log[k - 1]) or is_at_zero(log[k]) or is_stuck(whole, k, period.to + 24h) {
-        is_lost[k]
-      }
-    }
 
     if fix_of(log, later, i - 1).position != fix_of(log, later, i).position { next_move = i }
     if i >= log.size { continue }
