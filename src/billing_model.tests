@@ -4,7 +4,8 @@
 import json
 import random
 import server/scenarios { Reply, TestClient }
-import ./billing_scenes { Office, column, path_of, send_repayment, send_reversal, set_up_office }
+import ./billing_scenes { Office, path_of, send_repayment, send_reversal, set_up_office }
+import ./replies { column, outcome }
 import ./scenes { hire, reasons, send_correction, with_server }
 
 with scenarios
@@ -56,10 +57,6 @@ fn Books.live_charges(self) -> List<Charge> {
   @bills.filter(bill => not bill.is_void).flat_map(bill => bill.charges)
 }
 
-fn outcome(reply: Reply) -> Text {
-  if reply.status() < 300 { "done" } else { reply.text_at("error") }
-}
-
 fn pick(edit rng: random.Rng, choices: [Str]) -> Text { choices[rng.below(choices.size)] }
 
 fn Books.pay_claim(edit self, office: Office, abe: TestClient, edit rng: random.Rng) {
@@ -99,18 +96,18 @@ fn Books.correct_property(edit self, office: Office, edit rng: random.Rng) {
   (chosen, house) = (rng.below(@claims.size), 100 + rng.below(@claims.size))
   case = @claims[chosen]
   expected = if case.stage != "open" and case.stage != "no_truck" {
-    "already_named"
+    "409 already_named"
   } else if case.house == house {
-    "same_property"
+    "409 same_property"
   } else if @claims.any(other => other.house == house and other.storm == case.storm) {
-    "already_paid"
+    "409 already_paid"
   } else {
-    "done"
+    "200"
   }
 
   reply = send_correction(office.county.dispatcher, "/claims/{case.id}", "house-{house}")
   expect outcome(reply) == expected
-  if expected == "done" { @claims[chosen] = PaidClaim { ..case, house, stage: "open" } }
+  if expected == "200" { @claims[chosen] = PaidClaim { ..case, house, stage: "open" } }
 }
 
 fn Books.change_terms(edit self, office: Office, edit rng: random.Rng) {
@@ -141,7 +138,7 @@ fn Books.bill(edit self, adjuster: TestClient, is_abe: Bool, operator: Str) {
   }
 
   reply = adjuster.post("/operators/{operator}/bills", "")
-  expect outcome(reply) == if charges.is_empty() { "nothing_to_bill" } else { "done" }
+  expect outcome(reply) == if charges.is_empty() { "409 nothing_to_bill" } else { "201" }
   if not charges.is_empty() {
     @bills.push(PlainBill { path: path_of(reply), operator, charges })
   }
@@ -149,25 +146,25 @@ fn Books.bill(edit self, adjuster: TestClient, is_abe: Bool, operator: Str) {
 
 fn PlainBill.take_step(edit self, office: Office, edit rng: random.Rng) {
   reference = pick(edit rng, ["A", "B"])
-  var expected: Text = if @is_void { "bill_void" } else { "done" }
+  var expected: Text = if @is_void { "409 bill_void" } else { "200" }
   reply = match rng.below(4) {
     0 | 1 => {
       amount = max(1, [10, @balance(), @balance() + 1][rng.below(3)])
-      if expected == "done" and @repaid.has(reference) { expected = "duplicate_reference" }
-      if expected == "done" and amount > @balance() { expected = "over_balance" }
-      if expected == "done" { @repaid[reference] = amount }
+      if expected == "200" and @repaid.has(reference) { expected = "409 duplicate_reference" }
+      if expected == "200" and amount > @balance() { expected = "409 over_balance" }
+      if expected == "200" { @repaid[reference] = amount }
       send_repayment(office.county.adjuster, @path, "{amount}", reference)
     }
     2 => {
-      if expected == "done" and @repaid.swap_remove(reference) is none {
-        expected = "no_such_repayment"
+      if expected == "200" and @repaid.swap_remove(reference) is none {
+        expected = "409 no_such_repayment"
       }
 
       send_reversal(office.county.supervisor, @path, reference)
     }
     else => {
-      if not @repaid.is_empty() { expected = "has_repayments" }
-      if expected == "done" { @is_void = true }
+      if not @repaid.is_empty() { expected = "409 has_repayments" }
+      if expected == "200" { @is_void = true }
       office.county.supervisor.post("{@path}/void", reasons)
     }
   }

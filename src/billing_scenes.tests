@@ -1,6 +1,7 @@
 // Helpers for the tests of bills and costs.
 import json
 import server/scenarios { Reply, TestClient, wait }
+import ./replies { column }
 import ./scenes {
   County, hire, load_property, reasons, report_body, set_up_county, sign_up, storm_body,
 }
@@ -96,18 +97,6 @@ pub fn send_reversal(member: TestClient, path: Str, reference: Str) -> Reply {
 }
 
 pub fn path_of(bill: Reply) -> Text { "/bills/{bill.text_at("id")}" }
-
-pub fn refusal(reply: Reply) -> Text { "{reply.status()} {reply.text_at("error")}" }
-
-// One field of each item in a reply's list, without its quotes.
-pub fn column(reply: Reply, list: Str, field: Str) -> List<Text> {
-  var values = List<Text>()
-  for i in 0..reply.int_at("{list}.size") {
-    values.push(reply.json_at("{list}.{i}.{field}").trim_chars("\""))
-  }
-
-  values
-}
 
 pub fn amounts(bill: Reply) -> Text { column(bill, "lines", "amount").join(" ") }
 

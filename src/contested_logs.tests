@@ -1,7 +1,10 @@
 // Plays uploads that contradict and crowd each other, with claims filed in between. They're checked
 // against a plain account of the log, and against a twin truck whose operator kept quiet.
 import server/scenarios { Reply, TestClient, kill, start }
-import ./scenes { County, file_claim, fixes_json, send_log, set_up_one_truck, sign_up, with_server }
+import ./replies { outcome, weakness }
+import ./scenes {
+  County, file_claim, fixes_json, send_log, set_up_one_truck, sign_up, verdict_of, with_server,
+}
 import ./tracking/logs { Fix }
 import ./tracking/sketch { fix }
 
@@ -41,12 +44,12 @@ data Account {
   overruled: List<Fix> = [],
 }
 
-// Returns the error's code, or "" if the fixes are saved.
+// Returns the outcome that the upload should have.
 fn Account.send(edit self, sent: [Fix], is_dispatcher: Bool, has_claims: Bool) -> Str {
   var after = copy self
   for entry in sent {
     if after.fixes.get(entry.at) is some(saved) and saved != entry {
-      if not is_dispatcher or not after.late.has(entry.at) { return "log_differs" }
+      if not is_dispatcher or not after.late.has(entry.at) { return "409 log_differs" }
       after.overruled.push(saved)
     }
 
@@ -64,19 +67,9 @@ fn Account.send(edit self, sent: [Fix], is_dispatcher: Bool, has_claims: Bool) -
       and not (is_dispatcher and after.late.has(time))
   })
 
-  if counted > 1_200 and (is_dispatcher or after.fixes.size > @fixes.size) { return "log_full" }
+  if counted > 1_200 and (is_dispatcher or after.fixes.size > @fixes.size) { return "409 log_full" }
   self = after
-  ""
-}
-
-fn code_of(reply: Reply) -> Text {
-  if reply.status() == 204 { "" } else { reply.text_at("error") }
-}
-
-fn weakness(county: County, path: Str, truck: Str) -> Int {
-  verdict = county.dispatcher.get("{path}/evidence/{truck}").text_at("verdict")
-  ["likely", "blade_up", "unknown", "nearby", "far_side", "elsewhere"].find(verdict)
-    else panic("README.md lists every verdict")
+  "204"
 }
 
 fn expect_log(reader: TestClient, account: Account) {
@@ -98,17 +91,17 @@ fn play(events: [Event]) {
     for event in events {
       match event {
         :operator_sends(batch) => {
-          code = code_of(send_log(county.acme, "acme-1", fixes_of(batch)))
+          got = outcome(send_log(county.acme, "acme-1", fixes_of(batch)))
           for twin in twins[claims.size..] { _ = send_log(county.acme, twin, fixes_of(batch)) }
-          expect code == account.send(fixes_of(batch), false, not claims.is_empty())
+          expect got == account.send(fixes_of(batch), false, not claims.is_empty())
         }
         :dispatcher_sends(batch) => {
-          code = code_of(send_log(county.dispatcher, "acme-1", fixes_of(batch)))
+          got = outcome(send_log(county.dispatcher, "acme-1", fixes_of(batch)))
           for twin in twins {
-            expect code == code_of(send_log(county.dispatcher, twin, fixes_of(batch)))
+            expect got == outcome(send_log(county.dispatcher, twin, fixes_of(batch)))
           }
 
-          expect code == account.send(fixes_of(batch), true, not claims.is_empty())
+          expect got == account.send(fixes_of(batch), true, not claims.is_empty())
         }
         :claim_is_filed => claims.push(file_claim(sign_up("ann{claims.size}"), until: 30))
         :restart => {
@@ -119,7 +112,8 @@ fn play(events: [Event]) {
     }
 
     for i, path in claims {
-      expect weakness(county, path, "acme-1") <= weakness(county, path, twins[i])
+      expect weakness(verdict_of(county, path, "acme-1"))
+        <= weakness(verdict_of(county, path, twins[i]))
     }
 
     expect_log(county.acme, account)

@@ -2,7 +2,7 @@
 // account of them that shares no code with the server. Each reply and each claim has to match it.
 import random
 import server/scenarios { Reply, TestClient, kill, start }
-import ./billing_scenes { column }
+import ./replies { column, outcome }
 import ./scenes {
   County, load_property, reasons, report_body, send_correction, set_up_county, sign_up, with_server,
 }
@@ -38,16 +38,13 @@ fn Ledger.is_pending(self, resident: Int, house: Int, kind: Str) -> Bool {
   })
 }
 
-fn outcome(reply: Reply) -> Text {
-  if reply.status() < 300 { "done" } else { reply.text_at("error") }
-}
-
 fn Ledger.file(edit self, residents: [TestClient], edit rng: random.Rng) {
   (resident, house) = (rng.below(residents.size), houses[rng.below(houses.size)])
   kind = ["mailbox", "fence"][rng.below(2)]
   reply = residents[resident].post("/claims", report_body("oak-{house}", kind))
-  expect outcome(reply) == if @is_pending(resident, house, kind) { "already_filed" } else { "done" }
-  if outcome(reply) == "done" {
+  expect outcome(reply)
+    == if @is_pending(resident, house, kind) { "409 already_filed" } else { "201" }
+  if outcome(reply) == "201" {
     @claims.push(PlainClaim { path: "/claims/{reply.text_at("id")}", resident, house, kind })
   }
 }
@@ -58,33 +55,33 @@ fn Ledger.pay(edit self, county: County, chosen: Int) {
   expect county.dispatcher.post("{case.path}/no-truck", reasons).status() == 200
   feet = if case.kind == "fence" { `,"fence_feet":8` } else { "" }
   reply = county.adjuster.post("{case.path}/pay", "\{\"repair_cost\":50{feet}}")
-  expect outcome(reply) == if @is_paid(case.house, case.kind) { "already_paid" } else { "done" }
-  if outcome(reply) == "done" { @claims[chosen].status = "paid" }
+  expect outcome(reply) == if @is_paid(case.house, case.kind) { "409 already_paid" } else { "200" }
+  if outcome(reply) == "200" { @claims[chosen].status = "paid" }
 }
 
 fn Ledger.withdraw(edit self, residents: [TestClient], chosen: Int) {
   edit case = @claims[chosen]
   reply = residents[case.resident].post("{case.path}/withdraw", "")
-  expect outcome(reply) == if case.status == "pending" { "done" } else { "closed" }
-  if outcome(reply) == "done" { case.status = "withdrawn" }
+  expect outcome(reply) == if case.status == "pending" { "200" } else { "409 closed" }
+  if outcome(reply) == "200" { case.status = "withdrawn" }
 }
 
 fn Ledger.correct(edit self, county: County, chosen: Int, house: Int) {
   case = @claims[chosen]
   expected = if case.status == "withdrawn" {
-    "closed"
+    "409 closed"
   } else if case.house == house {
-    "same_property"
+    "409 same_property"
   } else if case.status == "pending" and @is_pending(case.resident, house, case.kind) {
-    "already_filed"
+    "409 already_filed"
   } else if case.status == "paid" and @is_paid(house, case.kind) {
-    "already_paid"
+    "409 already_paid"
   } else {
-    "done"
+    "200"
   }
 
   expect outcome(send_correction(county.dispatcher, case.path, "oak-{house}")) == expected
-  if expected == "done" {
+  if expected == "200" {
     @claims[chosen] = PlainClaim { ..case, house, corrections: case.corrections + 1 }
   }
 }

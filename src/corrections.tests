@@ -2,10 +2,10 @@
 import json
 import tasks
 import server/scenarios { Reply, TestClient, kill, start }
-import ./billing_scenes { column, refusal }
+import ./replies { column, outcome }
 import ./scenes {
   County, correction_note, file_claim, load_property, load_road, reasons, repair, report_body,
-  send_correction, set_up_one_truck, sign_up, upload_log, with_server,
+  send_correction, set_up_one_truck, sign_up, upload_log, verdict_of, with_server,
 }
 import ./tracking/roads { Site }
 import ./tracking/sketch { at, fix }
@@ -30,10 +30,6 @@ fn steps(reader: TestClient, path: Str) -> Text {
   column(reader.get("{path}/history"), "items", "step").join(" ")
 }
 
-fn verdict(county: County, path: Str) -> Text {
-  county.dispatcher.get("{path}/evidence/acme-1").text_at("verdict")
-}
-
 fn listed(reader: TestClient, list: Str) -> List<Text> {
   column(reader.get(list), "items", "id").map(id => "/claims/{id}")
 }
@@ -43,7 +39,7 @@ test "a corrected claim is for the new property and not the old, also after a re
     (county, ann, path) = set_up_slip()
     dana = county.dispatcher
     filed = ann.get(path)
-    expect verdict(county, path) == "unknown"
+    expect verdict_of(county, path, "acme-1") == "unknown"
 
     corrected = send_correction(dana, path, "oak-12")
     expect corrected.status() == 200
@@ -58,7 +54,7 @@ test "a corrected claim is for the new property and not the old, also after a re
       }
 
       expect dana.get(path).body == corrected.body
-      expect verdict(county, path) == "likely"
+      expect verdict_of(county, path, "acme-1") == "likely"
       history = dana.get("{path}/history")
       expect column(history, "items", "step") == ["corrected_property"]
       expect history.text_at("items.0.note") == correction_note
@@ -85,13 +81,13 @@ test "a property isn't corrected while a truck is named, and a released truck st
     westbound = `{"truck":"acme-1","direction":"backward","note":"It must have come back."}`
     expect dana.post("{path}/confirm", westbound).status() == 200
     for property in ["oak-12", "oak-21"] {
-      expect refusal(send_correction(dana, path, property)) == "409 already_named"
+      expect outcome(send_correction(dana, path, property)) == "409 already_named"
     }
 
     expect county.acme.post("{path}/contest", reasons).status() == 200
     expect county.supervisor.post("{path}/release", reasons).status() == 200
     expect send_correction(dana, path, "oak-12").status() == 200
-    expect refusal(dana.post("{path}/confirm", `{"truck":"acme-1"}`)) == "409 truck_released"
+    expect outcome(dana.post("{path}/confirm", `{"truck":"acme-1"}`)) == "409 truck_released"
     expect county.adjuster.post("{path}/pay", repair).json_at("outcome.amount") == "75.00"
   })
 }
@@ -102,21 +98,21 @@ test "a correction takes a dispatcher, a note, another known property and a live
     dana = county.dispatcher
     for member in [ann, county.adjuster, county.supervisor, county.acme, county.admin] {
       for property in ["oak-12", "oak-99"] {
-        expect refusal(send_correction(member, path, property)) == "403 not_your_job"
+        expect outcome(send_correction(member, path, property)) == "403 not_your_job"
       }
     }
 
     expect dana.post("{path}/property", `{"property":"oak-12"}`).status() == 400
-    expect refusal(send_correction(dana, file_claim(dana, "oak-21"), "oak-12")) == "403 own_claim"
+    expect outcome(send_correction(dana, file_claim(dana, "oak-21"), "oak-12")) == "403 own_claim"
     expect send_correction(dana, "/claims/none", "oak-12").status() == 404
     unknown = send_correction(dana, path, "oak-99")
     expect unknown.status() == 400 and unknown.text_at("field") == "property"
-    expect refusal(send_correction(dana, path, "oak-21")) == "409 same_property"
+    expect outcome(send_correction(dana, path, "oak-21")) == "409 same_property"
 
     expect ann.post("{path}/withdraw", "").status() == 200
     expect send_correction(dana, path, "oak-99").status() == 400
     for property in ["oak-12", "oak-21"] {
-      expect refusal(send_correction(dana, path, property)) == "409 closed"
+      expect outcome(send_correction(dana, path, property)) == "409 closed"
     }
 
     expect steps(dana, path) == ""
@@ -127,7 +123,7 @@ test "a correction takes a dispatcher, a note, another known property and a live
     expect county.acme.post("{denied}/accept", "").status() == 200
     denial = `{"reason":"not_eligible","note":"It isn't hers."}`
     expect county.adjuster.post("{denied}/deny", denial).status() == 200
-    expect refusal(send_correction(dana, denied, "oak-21")) == "409 closed"
+    expect outcome(send_correction(dana, denied, "oak-21")) == "409 closed"
   })
 }
 
@@ -135,14 +131,14 @@ test "a correction doesn't give a resident two pending claims for one damage" {
   with_server(() => {
     (county, ann, path) = set_up_slip()
     second = file_claim(ann, until: hour)
-    expect refusal(send_correction(county.dispatcher, path, "oak-12")) == "409 already_filed"
+    expect outcome(send_correction(county.dispatcher, path, "oak-12")) == "409 already_filed"
     expect ann.post("{second}/withdraw", "").status() == 200
 
     // Neither her fence nor another member's claim is in the way.
     _ = file_claim(ann, kind: "fence")
     _ = file_claim(county.dispatcher)
     expect send_correction(county.dispatcher, path, "oak-12").status() == 200
-    expect refusal(ann.post("/claims", report_body("oak-12"))) == "409 already_filed"
+    expect outcome(ann.post("/claims", report_body("oak-12"))) == "409 already_filed"
     expect ann.post("/claims", report_body("oak-21")).status() == 201
   })
 }
@@ -193,7 +189,7 @@ test "a corrected claim keeps its payment, and its contractor is billed with the
     expect column(bill, "lines", "address") == ["12 Oak Road"]
     expect steps(county.acme, path) == "confirmed accepted billed"
     expect steps(dana, path) == "found_no_truck paid corrected_property confirmed accepted billed"
-    expect refusal(send_correction(dana, path, "oak-21")) == "409 already_named"
+    expect outcome(send_correction(dana, path, "oak-21")) == "409 already_named"
   })
 }
 
@@ -210,12 +206,12 @@ test "a corrected claim's payment counts for the new object, and the old can be 
     // A pending claim of her own doesn't stop a paid one from being corrected.
     second = file_claim(ann)
     expect send_correction(dana, path, "oak-12").status() == 200
-    expect refusal(pay_with_no_truck(county, second)) == "409 already_paid"
+    expect outcome(pay_with_no_truck(county, second)) == "409 already_paid"
     expect ada.post("{second}/deny", duplicate).status() == 200
 
     expect bo.get(denied).text_at("outcome.status") == "denied"
     again = file_claim(bo, "oak-21")
-    expect refusal(ada.post("{again}/deny", duplicate)) == "409 not_paid"
+    expect outcome(ada.post("{again}/deny", duplicate)) == "409 not_paid"
     expect pay_with_no_truck(county, again).status() == 200
   })
 }
@@ -226,14 +222,14 @@ test "a paid claim isn't corrected to an object that has been paid for, though a
     dana = county.dispatcher
     expect pay_with_no_truck(county, file_claim(sign_up("bo"))).status() == 200
     paid = pay_with_no_truck(county, path)
-    expect refusal(send_correction(dana, path, "oak-12")) == "409 already_paid"
-    expect refusal(send_correction(dana, path, "oak-21")) == "409 same_property"
+    expect outcome(send_correction(dana, path, "oak-12")) == "409 already_paid"
+    expect outcome(send_correction(dana, path, "oak-21")) == "409 same_property"
     expect dana.get(path).body == paid.body and steps(dana, path) == "found_no_truck paid"
 
     pending = file_claim(ann, "oak-21")
-    expect refusal(pay_with_no_truck(county, pending)) == "409 already_paid"
+    expect outcome(pay_with_no_truck(county, pending)) == "409 already_paid"
     expect send_correction(dana, pending, "oak-12").text_at("responsibility.status") == "open"
-    expect refusal(pay_with_no_truck(county, pending)) == "409 already_paid"
+    expect outcome(pay_with_no_truck(county, pending)) == "409 already_paid"
   })
 }
 
@@ -253,7 +249,7 @@ test "of two corrections and a payment that race for one object, just one gets i
     expect replies.count(reply => reply.status() == 200) == 1
     for i, reply in replies {
       has_won = reply.status() == 200
-      expect has_won or refusal(reply) == "409 already_paid"
+      expect has_won or outcome(reply) == "409 already_paid"
       case = county.dispatcher.get(paths[i])
       expect has_won
         == (case.text_at("property") == "oak-12" and case.text_at("outcome.status") == "paid")

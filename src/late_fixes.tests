@@ -3,6 +3,7 @@
 // real truck has to get the evidence of whichever has the stronger verdict.
 import json
 import server/scenarios { kill, move_clock, start }
+import ./replies { weakness }
 import ./scenes { County, file_claim, set_up_one_truck, sign_up, upload_log, with_server }
 import ./tracking/logs { Fix }
 import ./tracking/sketch { fix, second }
@@ -60,18 +61,12 @@ fn shown(county: County, path: Str, truck: Str) -> Shown? {
   }
 }
 
-fn weakness(found: Shown?) -> Int {
-  order = ["likely", "blade_up", "unknown", "nearby", "far_side", "elsewhere"]
-  known = found else return order.size
-  order.find(known.verdict) else panic("README.md lists every verdict")
-}
-
 fn with_field(object: Str, verdict: Str) -> Text {
   "{object.trim_suffix("}")},\"with_late_fixes\":\"{verdict}\"}"
 }
 
 fn stronger(whole: Shown?, timely: Shown?) -> Shown? {
-  if weakness(whole) <= weakness(timely) { return whole }
+  if weakness(whole?.verdict) <= weakness(timely?.verdict) { return whole }
   (weak, strong) = (try whole, try timely)
   Shown {
     verdict: strong.verdict,

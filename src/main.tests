@@ -4,7 +4,8 @@ import tasks
 import server/access_test { Customer }
 import server/request_search
 import server/scenarios { Reply, TestClient }
-import ./billing_scenes { column, path_of, send_repayment, send_reversal, set_up_office }
+import ./billing_scenes { path_of, send_repayment, send_reversal, set_up_office }
+import ./replies { column }
 import ./scenes {
   County, drive, file_against_acme, file_claim, load_property, log_in, reasons, repair, report_body,
   send_correction, set_up_county, sign_up, with_server,

@@ -158,6 +158,10 @@ pub fn file_against_acme(county: County, resident: TestClient, kind: Str = "mail
   path
 }
 
+pub fn verdict_of(county: County, path: Str, truck: Str) -> Text {
+  county.dispatcher.get("{path}/evidence/{truck}").text_at("verdict")
+}
+
 pub const correction_note = "The digits were swapped."
 
 pub fn send_correction(member: TestClient, path: Str, property: Str) -> Reply {

@@ -2,9 +2,9 @@ import tasks
 import time
 import server/scenarios { TestClient, day, kill, start, wait }
 import /src/billing_scenes {
-  Office, amounts, column, last_step, path_of, refusal, send_repayment, send_reversal,
-  set_up_office,
+  Office, amounts, last_step, path_of, send_repayment, send_reversal, set_up_office,
 }
+import /src/replies { column, outcome }
 import /src/scenes { hire, log_in, reasons, sign_up, with_server }
 
 with scenarios
@@ -43,7 +43,7 @@ test "a contractor is billed once for its claims, in order of payment" {
     kill()
     start([])
     expect office.county.adjuster.get(path_of(bill)).body == bill.body
-    expect refusal(office.bill()) == "409 nothing_to_bill"
+    expect outcome(office.bill()) == "409 nothing_to_bill"
   })
 }
 
@@ -53,10 +53,10 @@ test "a claim that's paid while contested is billed to whoever answers for it in
     path = office.file(1)
     office.ask(path, "acme", "contest")
     office.pay(path, 75)
-    expect refusal(office.bill()) == "409 nothing_to_bill"
+    expect outcome(office.bill()) == "409 nothing_to_bill"
     expect office.county.supervisor.post("{path}/release", reasons).status() == 200
     office.ask(path, "birch")
-    expect refusal(office.bill()) == "409 nothing_to_bill"
+    expect outcome(office.bill()) == "409 nothing_to_bill"
 
     bill = office.bill("birch")
     expect column(bill, "lines", "truck") == ["birch-1"]
@@ -91,7 +91,7 @@ test "only an adjuster bills, and only an operator that's now a contractor" {
     }
 
     expect office.bill("nobody").status() == 404
-    expect refusal(office.bill("garage")) == "409 nothing_to_bill"
+    expect outcome(office.bill("garage")) == "409 nothing_to_bill"
     expect county.admin.put("/operators/garage", `{"name":"Sold","kind":"contractor"}`).status()
       == 200
     expect amounts(office.bill("garage")) == "75.00"
@@ -119,9 +119,9 @@ test "a bill is repaid in parts, and a repayment that's reversed no longer count
     _ = pay_three_claims(office)
     path = path_of(office.bill())
     expect send_repayment(adjuster, path, "100", "A").json_at("balance") == "285.00"
-    expect refusal(send_repayment(adjuster, path, "300", "A")) == "409 duplicate_reference"
+    expect outcome(send_repayment(adjuster, path, "300", "A")) == "409 duplicate_reference"
     for amount in ["285.01", "2000000"] {
-      expect refusal(send_repayment(adjuster, path, amount, "B")) == "409 over_balance"
+      expect outcome(send_repayment(adjuster, path, amount, "B")) == "409 over_balance"
     }
 
     for amount in ["0", "-1", "0.001"] {
@@ -129,7 +129,7 @@ test "a bill is repaid in parts, and a repayment that's reversed no longer count
     }
 
     expect send_repayment(office.county.acme, path, "285", "B").status() == 403
-    expect refusal(supervisor.post("{path}/void", reasons)) == "409 has_repayments"
+    expect outcome(supervisor.post("{path}/void", reasons)) == "409 has_repayments"
     expect send_repayment(adjuster, path, "285", "B").text_at("status") == "repaid"
 
     reopened = send_reversal(supervisor, path, "A")
@@ -141,7 +141,7 @@ test "a bill is repaid in parts, and a repayment that's reversed no longer count
     expect reopened.text_at("repayments.0.reversed.note") == "It bounced."
     expect not reopened.json_at("repayments.1").contains("reversed")
 
-    expect refusal(send_reversal(supervisor, path, "A")) == "409 no_such_repayment"
+    expect outcome(send_reversal(supervisor, path, "A")) == "409 no_such_repayment"
     expect send_repayment(adjuster, path, "100", "A").text_at("status") == "repaid"
   })
 }
@@ -205,9 +205,9 @@ test "a void bill keeps its lines, takes no more steps, and frees its claims to 
     expect last_step(office.county.acme, claim_path) == "bill_voided"
     expect not adjuster.get("{claim_path}/history").contains("I have my reasons.")
 
-    expect refusal(send_repayment(adjuster, path, "75", "A")) == "409 bill_void"
-    expect refusal(send_reversal(supervisor, path, "A")) == "409 bill_void"
-    expect refusal(supervisor.post("{path}/void", reasons)) == "409 bill_void"
+    expect outcome(send_repayment(adjuster, path, "75", "A")) == "409 bill_void"
+    expect outcome(send_reversal(supervisor, path, "A")) == "409 bill_void"
+    expect outcome(supervisor.post("{path}/void", reasons)) == "409 bill_void"
     expect amounts(office.bill()) == "75.00"
     expect last_step(office.county.acme, claim_path) == "billed"
   })
@@ -284,7 +284,7 @@ test "an adjuster doesn't bill their own claim, or see the bill that it's on" {
 
     residents = first.post("/operators/acme/bills", "")
     expect amounts(residents) == "60.00"
-    expect refusal(first.post("/operators/acme/bills", "")) == "409 nothing_to_bill"
+    expect outcome(first.post("/operators/acme/bills", "")) == "409 nothing_to_bill"
     hidden = office.bill()
     expect amounts(hidden) == "75.00"
     expect first.get(path_of(hidden)).status() == 404
@@ -344,8 +344,8 @@ test "a cap is for each storm, counts every live bill, and changes no bill that'
     for bill in [first, second] { expect adjuster.get(path_of(bill)).body == bill.body }
     voided = supervisor.post("{path_of(first)}/void", reasons)
     expect (voided.json_at("total"), voided.json_at("balance")) == ("375.00", "0.00")
-    expect refusal(send_repayment(adjuster, path_of(first), "1", "A")) == "409 bill_void"
-    expect refusal(supervisor.post("{path_of(first)}/void", reasons)) == "409 bill_void"
+    expect outcome(send_repayment(adjuster, path_of(first), "1", "A")) == "409 bill_void"
+    expect outcome(supervisor.post("{path_of(first)}/void", reasons)) == "409 bill_void"
 
     third = office.bill()
     expect amounts(third) == "250.00 75.00 75.00 60.00"

@@ -1,5 +1,6 @@
 import server/scenarios { TestClient }
-import /src/billing_scenes { amounts, column, path_of, refusal, set_up_office }
+import /src/billing_scenes { amounts, path_of, set_up_office }
+import /src/replies { column, outcome }
 import /src/scenes { hire, reasons, with_server }
 
 with scenarios
@@ -26,7 +27,7 @@ test "a payment is undecided until its dispute ends, and can then be billed" {
     office.ask(pending)
     for path in [contested, no_truck] { office.pay(path, 75) }
     _ = office.paid_claim(4, 75, operator: "garage")
-    for id in ["acme", "garage"] { expect refusal(office.bill(id)) == "409 nothing_to_bill" }
+    for id in ["acme", "garage"] { expect outcome(office.bill(id)) == "409 nothing_to_bill" }
     expect summary(county.adjuster) == "paid 225, no_truck 75, undecided 75, garage 0/0/75"
 
     expect county.supervisor.post("{contested}/uphold", reasons).status() == 200

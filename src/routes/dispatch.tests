@@ -1,6 +1,7 @@
 import json
 import tasks
 import server/scenarios
+import /src/replies { outcome }
 import /src/scenes {
   County, drive, file_claim, load_property, load_road, set_up_county, set_up_one_truck, sign_up,
   reasons, upload_log, with_server,
@@ -80,7 +81,7 @@ test "a truck that had been retired can't be named, unless it has a log" {
 
     body = `{"truck":"acme-1","direction":"forward","note":"It's their route."}`
     refused = county.dispatcher.post("{path}/confirm", body)
-    expect refused.status() == 409 and refused.text_at("error") == "truck_retired"
+    expect outcome(refused) == "409 truck_retired"
     expect county.dispatcher.get("{path}/evidence/acme-1").text_at("error") == "truck_retired"
 
     drive(county.acme, "acme-1", 10)
@@ -179,7 +180,7 @@ test "a truck that doubled back past a mailbox can be named, though it's far_sid
       (`{"truck":"acme-1","direction":"backward","note":"It came back."}`, "wrong_side"),
     ] {
       refused = county.dispatcher.post("{path}/confirm", body)
-      expect refused.status() == 409 and refused.text_at("error") == refusal
+      expect outcome(refused) == "409 {refusal}"
     }
 
     body = `{"truck":"acme-1","direction":"forward","note":"It came back."}`

@@ -1,5 +1,6 @@
 import tasks
 import server/scenarios { kill, start }
+import /src/replies { outcome }
 import /src/scenes {
   County, denial_by_logs, drive, eastbound_log, file_claim, parked_log, reasons, set_up_county,
   set_up_one_truck, sign_up, upload_log, with_server,
@@ -74,7 +75,7 @@ test "a truck that went into service after the period isn't a suspect" {
       county.dispatcher.post("{path}/confirm", witnessed.replace("acme-1", "acme-2")),
       county.dispatcher.get("{path}/evidence/acme-2"),
     ] {
-      expect refused.status() == 409 and refused.text_at("error") == "truck_not_in_service"
+      expect outcome(refused) == "409 truck_not_in_service"
     }
 
     expect county.dispatcher.post("{path}/no-truck", reasons).status() == 200
@@ -144,7 +145,7 @@ test "an operator can't clear its truck by a log that it sends after the claim i
 
     expect county.dispatcher.post("{path}/no-truck", reasons).status() == 200
     refused = county.adjuster.post("{path}/deny", denial_by_logs)
-    expect refused.status() == 409 and refused.text_at("error") == "not_ruled_out"
+    expect outcome(refused) == "409 not_ruled_out"
     expect county.dispatcher.post("{path}/confirm", witnessed).status() == 200
   })
 }
@@ -159,7 +160,7 @@ test "a dispatcher vouches for a late log by sending it again" {
 
     expect_verdict(county, path, "elsewhere")
     refused = county.dispatcher.post("{path}/confirm", witnessed)
-    expect refused.status() == 409 and refused.text_at("error") == "truck_elsewhere"
+    expect outcome(refused) == "409 truck_elsewhere"
     expect county.dispatcher.post("{path}/no-truck", reasons).status() == 200
     expect county.adjuster.post("{path}/deny", denial_by_logs).status() == 200
   })
@@ -220,7 +221,7 @@ test "an operator can't erase a pass by adding fixes after the claim is filed" {
     expect county.dispatcher.get("{path}/evidence").int_at("trucks.0.blade_down_passes") == 1
 
     refused = county.dispatcher.post("{path}/no-truck", reasons)
-    expect refused.status() == 409 and refused.text_at("error") == "truck_is_likely"
+    expect outcome(refused) == "409 truck_is_likely"
   })
 }
 
