@@ -6,7 +6,7 @@ import random
 import server/scenarios { Reply, TestClient }
 import ./billing_scenes { Office, path_of, send_repayment, send_reversal, set_up_office }
 import ./replies { column, outcome }
-import ./scenes { hire, reasons, send_correction, with_server }
+import ./scenes { hire, reasons, record_no_truck, send_correction, with_server }
 
 with scenarios
 
@@ -66,7 +66,7 @@ fn Books.pay_claim(edit self, office: Office, abe: TestClient, edit rng: random.
   house = 100 + @claims.size
   path = office.file(house, storm: storm, by: if is_abes { abe } else { office.resident })
   if stage == "no_truck" {
-    expect office.county.dispatcher.post("{path}/no-truck", reasons).status() == 200
+    record_no_truck(office.county.dispatcher, path)
   } else {
     office.ask(path, operator, if stage == "accepted" { "accept" } else { "contest" })
   }

@@ -3,7 +3,7 @@ import json
 import server/scenarios { Reply, TestClient, wait }
 import ./replies { column }
 import ./scenes {
-  County, hire, load_property, reasons, report_body, set_up_county, sign_up, storm_body,
+  County, file_claim, hire, load_property, reasons, set_up_county, sign_up, storm_body,
 }
 import ./tracking/roads { Site }
 import ./tracking/sketch { at }
@@ -31,11 +31,7 @@ pub fn Office.file(
 ) -> Text {
   site = Site { road: "oak", location: at(0, -5) }
   load_property(@county.admin, "house-{house}", "{house} Oak Road", site)
-  report = report_body("house-{house}", kind)
-    .replace("120.00", "600")
-    .replace("feb-1", storm)
-    .replace("02-01", "02-0{storm.trim_prefix("feb-")}")
-  "/claims/{(by else @resident).post("/claims", report).text_at("id")}"
+  file_claim(by else @resident, "house-{house}", kind, storm: storm, dollars: 600)
 }
 
 // Names the operator's truck, and has the operator "accept" or "contest".

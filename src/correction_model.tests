@@ -4,7 +4,8 @@ import random
 import server/scenarios { Reply, TestClient, kill, start }
 import ./replies { column, outcome }
 import ./scenes {
-  County, load_property, reasons, report_body, send_correction, set_up_county, sign_up, with_server,
+  County, load_property, reasons, record_no_truck, report_body, send_correction, set_up_county,
+  sign_up, with_server,
 }
 import ./tracking/roads { Site }
 import ./tracking/sketch { at }
@@ -52,7 +53,7 @@ fn Ledger.file(edit self, residents: [TestClient], edit rng: random.Rng) {
 fn Ledger.pay(edit self, county: County, chosen: Int) {
   case = @claims[chosen]
   if case.status != "pending" { return }
-  expect county.dispatcher.post("{case.path}/no-truck", reasons).status() == 200
+  record_no_truck(county.dispatcher, case.path)
   feet = if case.kind == "fence" { `,"fence_feet":8` } else { "" }
   reply = county.adjuster.post("{case.path}/pay", "\{\"repair_cost\":50{feet}}")
   expect outcome(reply) == if @is_paid(case.house, case.kind) { "409 already_paid" } else { "200" }

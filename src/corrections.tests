@@ -4,8 +4,8 @@ import tasks
 import server/scenarios { Reply, TestClient, kill, start }
 import ./replies { column, outcome }
 import ./scenes {
-  County, correction_note, file_claim, load_property, load_road, reasons, repair, report_body,
-  send_correction, set_up_one_truck, sign_up, upload_log, verdict_of, with_server,
+  County, correction_note, file_claim, load_property, load_road, reasons, record_no_truck, repair,
+  report_body, send_correction, set_up_one_truck, sign_up, upload_log, verdict_of, with_server,
 }
 import ./tracking/roads { Site }
 import ./tracking/sketch { at, fix }
@@ -163,7 +163,7 @@ test "a correction replaces a corrected site, and the history has every correcti
 }
 
 fn pay_with_no_truck(county: County, path: Str) -> Reply {
-  expect county.dispatcher.post("{path}/no-truck", reasons).status() == 200
+  record_no_truck(county.dispatcher, path)
   county.adjuster.post("{path}/pay", repair)
 }
 
@@ -239,7 +239,7 @@ test "of two corrections and a payment that race for one object, just one gets i
     (across, rival) = (file_claim(ann, "oak-13"), file_claim(sign_up("bo")))
     paths = [path, across, rival]
     for paid in paths[..2] { expect pay_with_no_truck(county, paid).status() == 200 }
-    expect county.dispatcher.post("{rival}/no-truck", reasons).status() == 200
+    record_no_truck(county.dispatcher, rival)
 
     replies = simulate(only: [], () => tasks.map_index(3, i => {
       if i == 2 { return county.adjuster.post("{rival}/pay", repair) }

@@ -7,8 +7,8 @@ import server/scenarios { Reply, TestClient }
 import ./billing_scenes { path_of, send_repayment, send_reversal, set_up_office }
 import ./replies { column }
 import ./scenes {
-  County, drive, file_against_acme, file_claim, load_property, log_in, reasons, repair, report_body,
-  send_correction, set_up_county, sign_up, with_server,
+  County, drive, file_against_acme, file_claim, load_property, log_in, reasons, record_no_truck,
+  repair, report_body, send_correction, set_up_county, sign_up, with_server,
 }
 import ./tracking/roads { Site }
 import ./tracking/sketch { at }
@@ -25,9 +25,7 @@ test "whatever fails, a payment that was acknowledged is kept, and retries pay a
   with_server(() => {
     county = set_up_county()
     paths = ["ann", "bo"].map(name => file_claim(sign_up(name)))
-    for path in paths {
-      expect county.dispatcher.post("{path}/no-truck", reasons).status() == 200
-    }
+    for path in paths { record_no_truck(county.dispatcher, path) }
 
     replies = simulate(() => tasks.map_index(2, i => pay(county, paths[i])))
 
@@ -130,30 +128,30 @@ fn set_up_resident(name: Str) -> Customer {
       (resident, "withdraw", ""),
     ],
   ] {
-    path = file_as(resident, name, "oak-12", "fence")
+    path = file_claim(resident, "oak-12", "fence", payee: name)
     for (person, step, body) in steps { expect person.post("{path}/{step}", body).status() == 200 }
   }
 
-  unnamed = file_as(resident, name, "oak-13", "mailbox")
+  unnamed = file_claim(resident, "oak-13", "mailbox", payee: name)
   correction = `{"site":{"road":"oak","location":{"lat":45.0001,"lon":-93}},"note":"I looked."}`
   expect dispatcher.post("{unnamed}/site", correction).status() == 200
-  expect dispatcher.post("{unnamed}/no-truck", reasons).status() == 200
+  record_no_truck(dispatcher, unnamed)
 
   // The first resident gets it.
-  asked = file_as(resident, name, "oak-12", "mailbox")
+  asked = file_claim(resident, "oak-12", "mailbox", payee: name)
   expect dispatcher.post("{asked}/confirm", confirm).status() == 200
 
   // This is for a house of the resident's own, since an object is paid for only once.
   house = access_test.names.find_where(each => each == name) else panic("it's a customer's name")
-  owed = file_as(resident, name, "oak-{house}", "mailbox")
+  owed = file_claim(resident, "oak-{house}", "mailbox", payee: name)
   expect dispatcher.post("{owed}/confirm", confirm).status() == 200
   expect operator.post("{owed}/accept", "").status() == 200
   expect adjuster.post("{owed}/pay", repair).status() == 200
   take_each_billing_step(admin, adjuster, supervisor)
 
   // This payment moves to that house, which frees the fence at 13 for the next resident.
-  slip = file_as(resident, name, "oak-13", "fence")
-  expect dispatcher.post("{slip}/no-truck", reasons).status() == 200
+  slip = file_claim(resident, "oak-13", "fence", payee: name)
+  record_no_truck(dispatcher, slip)
   expect adjuster.post("{slip}/pay", `{"repair_cost":95,"fence_feet":8}`).status() == 200
   expect send_correction(dispatcher, slip, "oak-{house}").status() == 200
 
@@ -186,11 +184,6 @@ fn take_each_billing_step(admin: TestClient, adjuster: TestClient, supervisor: T
   expect send_reversal(supervisor, bill, "A").status() == 200
   expect supervisor.post("{bill}/void", reasons).status() == 200
   expect adjuster.post("/operators/acme/bills", "").status() == 201
-}
-
-fn file_as(resident: TestClient, name: Str, property: Str, kind: Str) -> Text {
-  id = resident.post("/claims", report_body(property, kind).replace("Ann", name)).text_at("id")
-  "/claims/{id}"
 }
 
 test "each route keeps residents apart, and out of the staff's work" {

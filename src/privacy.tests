@@ -102,7 +102,7 @@ test "the operator that has to answer can't tell who is to be paid" {
       owner: ann,
       outsiders: [county.acme],
       () => ann.post("/claims", report_body()),
-      () => ann.post("/claims", report_body().replace("Ann", "Ann's son").replace("0100", "0199")),
+      () => ann.post("/claims", report_body(payee: "Ann's son", contact: "555-0199")),
     )
 
     path = "/claims/{filed.text_at("id")}"

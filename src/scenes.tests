@@ -97,13 +97,24 @@ pub fn load_property(admin: TestClient, id: Str, address: Str, site: Site) {
   expect admin.post("/properties", "\{\"properties\":[{property.finish()}]}").status() == 200
 }
 
-// The period is from `sketch.second(0)` to `sketch.second(until)`.
-pub fn report_body(property: Str = "oak-12", kind: Str = "mailbox", until: Int = 200) -> Text {
+// The day of February 2027 that a storm begins on is in its id, as in "feb-9". The period begins at
+// 08:00 on that day, and lasts `until` seconds.
+pub fn report_body(
+  property: Str = "oak-12",
+  kind: Str = "mailbox",
+  until: Int = 200,
+  storm: Str = "feb-1",
+  dollars: Int = 120,
+  payee: Str = "Ann",
+  contact: Str = "555-0100",
+) -> Text {
+  day = storm.trim_prefix("feb-").to_int() else panic("a storm's id has its day")
+  to = second(until) + 24h * (day - 1)
   """
-    \{"storm":"feb-1","property":"{property}","kind":"{kind}",
-     "period":\{"from":"2027-02-01T08:00:00Z","to":"{second(until)}"},
-     "description":"It's in the ditch.","amount_claimed":120.00,
-     "payee":\{"name":"Ann","contact":"555-0100"}}
+    \{"storm":"{storm}","property":"{property}","kind":"{kind}",
+     "period":\{"from":"2027-02-{day.zero_pad(2)}T08:00:00Z","to":"{to}"},
+     "description":"It's in the ditch.","amount_claimed":{dollars}.00,
+     "payee":\{"name":"{payee}","contact":"{contact}"}}
     """
 }
 
@@ -113,9 +124,16 @@ pub fn file_claim(
   property: Str = "oak-12",
   kind: Str = "mailbox",
   until: Int = 200,
+  storm: Str = "feb-1",
+  dollars: Int = 120,
+  payee: Str = "Ann",
 ) -> Text {
-  id = resident.post("/claims", report_body(property, kind, until)).text_at("id")
-  "/claims/{id}"
+  report = report_body(property, kind, until, storm, dollars, payee)
+  "/claims/{resident.post("/claims", report).text_at("id")}"
+}
+
+pub fn record_no_truck(dispatcher: TestClient, path: Str) {
+  expect dispatcher.post("{path}/no-truck", reasons).status() == 200
 }
 
 pub fn upload_log(uploader: TestClient, truck: Str, log: [Fix]) {

@@ -1,7 +1,7 @@
 import server/scenarios { TestClient }
 import /src/billing_scenes { amounts, path_of, set_up_office }
 import /src/replies { column, outcome }
-import /src/scenes { hire, reasons, with_server }
+import /src/scenes { hire, reasons, record_no_truck, with_server }
 
 with scenarios
 
@@ -23,7 +23,7 @@ test "a payment is undecided until its dispute ends, and can then be billed" {
     county = office.county
     (contested, no_truck, pending) = (office.file(1), office.file(2), office.file(3))
     office.ask(contested, "acme", "contest")
-    expect county.dispatcher.post("{no_truck}/no-truck", reasons).status() == 200
+    record_no_truck(county.dispatcher, no_truck)
     office.ask(pending)
     for path in [contested, no_truck] { office.pay(path, 75) }
     _ = office.paid_claim(4, 75, operator: "garage")

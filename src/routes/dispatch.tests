@@ -3,8 +3,8 @@ import tasks
 import server/scenarios
 import /src/replies { outcome }
 import /src/scenes {
-  County, drive, file_claim, load_property, load_road, set_up_county, set_up_one_truck, sign_up,
-  reasons, upload_log, with_server,
+  County, drive, file_claim, load_property, load_road, reasons, record_no_truck, set_up_county,
+  set_up_one_truck, sign_up, upload_log, with_server,
 }
 import /src/tracking/sketch { at, fix }
 
@@ -218,7 +218,7 @@ test "a dispatcher can't pass over a likely truck, unless a supervisor has relea
     expect county.acme.post("{path}/contest", reasons).status() == 200
     expect county.dispatcher.post("{path}/no-truck", reasons).text_at("error") == "already_named"
     expect county.supervisor.post("{path}/release", reasons).status() == 200
-    expect county.dispatcher.post("{path}/no-truck", reasons).status() == 200
+    record_no_truck(county.dispatcher, path)
   })
 }
 
@@ -234,7 +234,7 @@ test "a corrected site is tested afresh, until a truck is named" {
     county = set_up_county()
     drive(county.garage, "garage-1", -10)
     path = file_claim(sign_up("ann"), kind: "fence")
-    expect county.dispatcher.post("{path}/no-truck", reasons).status() == 200
+    record_no_truck(county.dispatcher, path)
     expect county.dispatcher.post("{path}/site", site_at(0)).text_at("error") == "side_unclear"
     expect county.dispatcher.post("{path}/site", site_at(8)).text_at("responsibility.status")
       == "open"

@@ -2,8 +2,8 @@ import tasks
 import server/scenarios { kill, start }
 import /src/replies { outcome }
 import /src/scenes {
-  County, denial_by_logs, drive, eastbound_log, file_claim, parked_log, reasons, set_up_county,
-  set_up_one_truck, sign_up, upload_log, with_server,
+  County, denial_by_logs, drive, eastbound_log, file_claim, parked_log, reasons, record_no_truck,
+  set_up_county, set_up_one_truck, sign_up, upload_log, with_server,
 }
 import /src/tracking/geo { Position }
 import /src/tracking/logs { Fix }
@@ -78,7 +78,7 @@ test "a truck that went into service after the period isn't a suspect" {
       expect outcome(refused) == "409 truck_not_in_service"
     }
 
-    expect county.dispatcher.post("{path}/no-truck", reasons).status() == 200
+    record_no_truck(county.dispatcher, path)
     expect county.adjuster.post("{path}/deny", denial_by_logs).status() == 200
   })
 }
@@ -143,7 +143,7 @@ test "an operator can't clear its truck by a log that it sends after the claim i
       == `[{"from":"2027-02-01T08:00:00.000Z","to":"2027-02-01T08:10:00.000Z","kind":"silent"}]`
     expect not county.dispatcher.get("{path}/evidence").contains("nearest_meters")
 
-    expect county.dispatcher.post("{path}/no-truck", reasons).status() == 200
+    record_no_truck(county.dispatcher, path)
     refused = county.adjuster.post("{path}/deny", denial_by_logs)
     expect outcome(refused) == "409 not_ruled_out"
     expect county.dispatcher.post("{path}/confirm", witnessed).status() == 200
@@ -161,7 +161,7 @@ test "a dispatcher vouches for a late log by sending it again" {
     expect_verdict(county, path, "elsewhere")
     refused = county.dispatcher.post("{path}/confirm", witnessed)
     expect outcome(refused) == "409 truck_elsewhere"
-    expect county.dispatcher.post("{path}/no-truck", reasons).status() == 200
+    record_no_truck(county.dispatcher, path)
     expect county.adjuster.post("{path}/deny", denial_by_logs).status() == 200
   })
 }
@@ -230,7 +230,7 @@ test "an operator can't erase a pass by adding fixes after the claim is filed" {
 fn file_after(county: County, log: [Fix]) -> Text {
   upload_log(county.acme, "acme-1", log)
   path = file_claim(sign_up("ann"), until: 3_600)
-  expect county.dispatcher.post("{path}/no-truck", reasons).status() == 200
+  record_no_truck(county.dispatcher, path)
   path
 }
 

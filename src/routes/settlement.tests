@@ -1,8 +1,8 @@
 import tasks
 import server/scenarios { TestClient, day, kill, start, wait }
 import /src/scenes {
-  County, drive, file_against_acme, file_claim, hire, reasons, repair, report_body, set_up_county,
-  sign_up, storm_body, usual_schedule, with_server,
+  County, drive, file_against_acme, file_claim, hire, reasons, record_no_truck, repair, report_body,
+  set_up_county, sign_up, storm_body, usual_schedule, with_server,
 }
 
 with scenarios
@@ -37,7 +37,7 @@ test "a dispute doesn't hold up the resident, and goes on after they're paid" {
     expect county.adjuster.post("{path}/pay", repair).text_at("responsibility.status")
       == "contested"
     expect county.supervisor.post("{path}/release", reasons).text_at("outcome.status") == "paid"
-    expect county.dispatcher.post("{path}/no-truck", reasons).status() == 200
+    record_no_truck(county.dispatcher, path)
   })
 }
 
@@ -68,9 +68,7 @@ test "of two claims for one mailbox that are paid at the same time, one is refus
   with_server(() => {
     county = set_up_county()
     paths = ["ann", "bo"].map(name => file_claim(sign_up(name)))
-    for path in paths {
-      expect county.dispatcher.post("{path}/no-truck", reasons).status() == 200
-    }
+    for path in paths { record_no_truck(county.dispatcher, path) }
 
     replies = simulate(
       only: [],
@@ -85,18 +83,15 @@ test "a paid mailbox doesn't stop payment for the fence, the neighbor's mailbox 
   with_server(() => {
     (county, ann) = (set_up_county(), sign_up("ann"))
     expect county.dispatcher.put("/storms/feb-9", storm_body("02-09", "02-10")).status() == 200
-    next_storm = report_body().replace("feb-1", "feb-9").replace("02-01", "02-09")
     fence = `{"repair_cost":500,"fence_feet":8}`
-    for (report, assessment, amount) in [
-      (report_body(), repair, "75.00"),
-      (report_body(kind: "fence"), fence, "100.00"),
-      (report_body("oak-13"), `{"repair_cost":40.10}`, "40.10"),
-      (next_storm, repair, "75.00"),
+    for (path, assessment, amount) in [
+      (file_claim(ann), repair, "75.00"),
+      (file_claim(ann, kind: "fence"), fence, "100.00"),
+      (file_claim(ann, "oak-13"), `{"repair_cost":40.10}`, "40.10"),
+      (file_claim(ann, storm: "feb-9"), repair, "75.00"),
     ] {
-      id = ann.post("/claims", report).text_at("id")
-      expect county.dispatcher.post("/claims/{id}/no-truck", reasons).status() == 200
-      expect county.adjuster.post("/claims/{id}/pay", assessment).json_at("outcome.amount")
-        == amount
+      record_no_truck(county.dispatcher, path)
+      expect county.adjuster.post("{path}/pay", assessment).json_at("outcome.amount") == amount
     }
   })
 }
@@ -110,7 +105,7 @@ test "a claim is paid by the schedule in force when its storm began" {
     }
 
     path = file_claim(sign_up("ann"))
-    expect county.dispatcher.post("{path}/no-truck", reasons).status() == 200
+    record_no_truck(county.dispatcher, path)
     expect county.adjuster.post("{path}/pay", repair).json_at("outcome.amount") == "80.00"
   })
 }
@@ -119,7 +114,7 @@ test "an adjuster can't pay their own claim" {
   with_server(() => {
     county = set_up_county()
     path = file_claim(county.adjuster)
-    expect county.dispatcher.post("{path}/no-truck", reasons).status() == 200
+    record_no_truck(county.dispatcher, path)
     expect county.adjuster.post("{path}/pay", repair).text_at("error") == "own_claim"
   })
 }
@@ -133,7 +128,7 @@ test "the logs deny a claim only once every truck's is whole, and rules it out" 
     (county, ann) = (set_up_county(), sign_up("ann"))
     drive(county.acme, "acme-1", 10, north: -5000)
     path = file_claim(ann)
-    expect county.dispatcher.post("{path}/no-truck", reasons).status() == 200
+    record_no_truck(county.dispatcher, path)
     by_logs = denial("ruled_out_by_logs")
     expect county.adjuster.post("{path}/deny", by_logs).text_at("error") == "not_ruled_out"
 
@@ -151,7 +146,7 @@ test "the logs don't deny a claim if a truck came near, even on the far side" {
     drive(county.acme, "acme-1", -10, north)
     drive(county.garage, "garage-1", 10, north: 5000)
     path = file_claim(sign_up("ann"))
-    expect county.dispatcher.post("{path}/no-truck", reasons).status() == 200
+    record_no_truck(county.dispatcher, path)
     expect county.adjuster.post("{path}/deny", denial("ruled_out_by_logs")).text_at("error")
       == "not_ruled_out"
   })
@@ -178,9 +173,7 @@ test "denying a stranger's claim leaves the owner's to be paid" {
   with_server(() => {
     county = set_up_county()
     (strangers, owners) = (file_claim(sign_up("bo")), file_claim(sign_up("ann")))
-    for path in [strangers, owners] {
-      expect county.dispatcher.post("{path}/no-truck", reasons).status() == 200
-    }
+    for path in [strangers, owners] { record_no_truck(county.dispatcher, path) }
 
     expect county.adjuster.post("{strangers}/deny", denial("not_eligible")).status() == 200
     expect county.adjuster.post("{owners}/pay", repair).status() == 200
@@ -210,7 +203,7 @@ const a_second_sooner = "2027-01-31T23:59:59Z"
 
 // What a claim is paid for a repair of 120.
 fn amount_paid(county: County, path: Str) -> Text {
-  expect county.dispatcher.post("{path}/no-truck", reasons).status() == 200
+  record_no_truck(county.dispatcher, path)
   county.adjuster.post("{path}/pay", `{"repair_cost":120}`).json_at("outcome.amount")
 }
 
