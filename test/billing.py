@@ -4,7 +4,7 @@
 import os
 from concurrent.futures import ThreadPoolExecutor
 
-from client import call, hire, start, timed, upload
+from client import Server, call, hire, log_in_admin, timed, upload
 
 CLAIMS = int(os.environ.get("CLAIMS", 2_000))
 CLAIMS_PER_MEMBER = 1_000
@@ -33,9 +33,8 @@ def set_up(admin, dispatcher):
     upload(admin, "/properties", "properties", slips)
 
 
-def run_billing():
-    global server
-    admin = call(None, "POST", "/login", {"name": "admin", "password": "the admin's password"})["token"]
+def run_billing(server):
+    admin = log_in_admin()
     dispatcher, adjuster, supervisor = (
         hire(admin, job, {"job": job}) for job in ["dispatcher", "adjuster", "supervisor"]
     )
@@ -72,8 +71,7 @@ def run_billing():
 
     # It's all still there after a kill.
     server.kill()
-    server.wait()
-    server = start()
+    server.start()
     assert timed(operator, "GET", path) == voided
     assert timed(operator, "GET", "/bills")["items"][0] == again
     costs = timed(supervisor, "GET", "/costs")
@@ -81,12 +79,8 @@ def run_billing():
     assert costs["operators"] == [
         {"operator": OPERATOR, "billed": CAP, "unbilled": 0, "absorbed": CLAIMS * PAID - CAP}
     ]
-    server.terminate()
-    assert server.wait(30) == 0
+    server.stop()
 
 
-server = start()
-try:
-    run_billing()
-finally:
-    server.kill()
+with Server() as server:
+    run_billing(server)

@@ -4,8 +4,9 @@
 import os
 import random
 
-from client import call, start, timed, upload
-from grid_city import BLOCK, DAY, at, file_claim, moment, set_up_city
+from client import Server, call, timed, upload
+from grid_city import BLOCK, file_claim, set_up_city
+from sketch import DAY, at, moment
 
 SEED = int(os.environ.get("SEED", 1))
 DAYS = int(os.environ.get("DAYS", 7))
@@ -50,8 +51,5 @@ def run_city():
         call(city.resident, "POST", f"{claim}/withdraw")
 
 
-server = start()
-try:
+with Server():
     run_city()
-finally:
-    server.kill()

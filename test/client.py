@@ -9,18 +9,38 @@ import time
 
 PORT = int(os.environ["PORT"])
 MAX_BODY = 2_000_000
+ADMIN = {"name": "admin", "password": "the admin's password"}
 
 
-def start():
-    settings = {"ADMIN_NAME": "admin", "ADMIN_PASSWORD": "the admin's password"}
-    server = subprocess.Popen([os.environ["PROGRAM"]], env={**os.environ, **settings})
-    while server.poll() is None:
-        try:
-            socket.create_connection(("127.0.0.1", PORT)).close()
-            return server
-        except ConnectionRefusedError:
-            time.sleep(0.05)
-    raise AssertionError("the server didn't start")
+class Server:
+    """Runs the server for the length of a `with` block."""
+
+    def __enter__(self):
+        self.start()
+        return self
+
+    def __exit__(self, *_):
+        self.kill()
+
+    def start(self):
+        settings = {"ADMIN_NAME": ADMIN["name"], "ADMIN_PASSWORD": ADMIN["password"]}
+        self.process = subprocess.Popen([os.environ["PROGRAM"]], env={**os.environ, **settings})
+        while self.process.poll() is None:
+            try:
+                socket.create_connection(("127.0.0.1", PORT)).close()
+                return
+            except ConnectionRefusedError:
+                time.sleep(0.05)
+        raise AssertionError("the server didn't start")
+
+    def kill(self):
+        self.process.kill()
+        self.process.wait()
+
+    def stop(self):
+        """Asks it to stop, and fails unless it does so cleanly."""
+        self.process.terminate()
+        assert self.process.wait(30) == 0
 
 
 def call(token, method, path, body=None, status=None):
@@ -58,6 +78,10 @@ def upload(token, path, field, rows):
         batch.append(row)
         size += length
     call(token, "POST", path, {field: batch})
+
+
+def log_in_admin():
+    return call(None, "POST", "/login", ADMIN)["token"]
 
 
 def hire(admin, name, job):

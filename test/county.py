@@ -4,26 +4,15 @@
 import math
 import os
 import random
-import time
-from datetime import datetime, timezone
 
-from client import call, hire, start, timed, upload
+from client import Server, call, hire, log_in_admin, timed, upload
+from sketch import at, moment
 
 TRUCKS = int(os.environ.get("TRUCKS", 20))
 HOURS = int(os.environ.get("HOURS", 24))
-STORM_START = int(time.time()) // 3600 * 3600 - 32 * 24 * 3600
 STORM_HOURS = 31 * 24
 BLOCK = 400  # meters
 BLOCKS = 50  # from the middle of the county to each edge
-
-
-def at(x, y):
-    lon = -93 + x / 111_195 / math.cos(math.radians(45))
-    return {"lat": round(45 + y / 111_195, 7), "lon": round(lon, 7)}
-
-
-def moment(seconds):
-    return datetime.fromtimestamp(STORM_START + seconds, timezone.utc).isoformat()
 
 
 def roads():
@@ -66,10 +55,9 @@ def parked(rng):
         yield {"at": moment(half / 2), **at(rng.gauss(200, 10), rng.gauss(400, 10)), "blade": "up"}
 
 
-def run_storm():
-    global server
+def run_storm(server):
     rng = random.Random(1)
-    admin = call(None, "POST", "/login", {"name": "admin", "password": "the admin's password"})["token"]
+    admin = log_in_admin()
     call(admin, "PUT", "/operators/acme", {"name": "Acme", "kind": "contractor"})
     dispatcher = hire(admin, "dana", {"job": "dispatcher"})
     adjuster = hire(admin, "ada", {"job": "adjuster"})
@@ -128,16 +116,11 @@ def run_storm():
 
     # It's all still there after a kill.
     server.kill()
-    server.wait()
-    server = start()
+    server.start()
     assert call(resident, "GET", claim)["outcome"]["amount"] == 75
     assert timed(dispatcher, "GET", f"{claim}/evidence")["trucks"] == fleet
-    server.terminate()
-    assert server.wait(30) == 0
+    server.stop()
 
 
-server = start()
-try:
-    run_storm()
-finally:
-    server.kill()
+with Server() as server:
+    run_storm(server)

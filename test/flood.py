@@ -4,8 +4,9 @@
 import os
 import random
 
-from client import call, start, timed, upload
-from grid_city import DAY, MAILBOX, at, file_claim, moment, set_up_city
+from client import Server, call, timed, upload
+from grid_city import MAILBOX, file_claim, set_up_city
+from sketch import DAY, at, moment
 
 DAYS = int(os.environ.get("DAYS", 7))
 PASS = DAYS * DAY - 3_600  # It's near the end, so that most of the flood comes before it.
@@ -43,8 +44,5 @@ def run_flood():
     assert (len(first_day["fixes"]), len(first_day["overruled"])) == (2 * DAY, DAY // 150)
 
 
-server = start()
-try:
+with Server():
     run_flood()
-finally:
-    server.kill()

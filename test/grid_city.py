@@ -1,25 +1,12 @@
 # Sets up a city for the scripts beside this file. Its streets are a grid, and Ann's mailbox is 6 m south of
 # the middle of the block's side that runs east from the center.
-import math
-import time
-from datetime import datetime, timezone
 from types import SimpleNamespace
 
-from client import call, hire, upload
+from client import call, hire, log_in_admin, upload
+from sketch import DAY, at, moment
 
-DAY = 24 * 3600
-STORM_START = int(time.time()) // DAY * DAY - 33 * DAY
 BLOCK = 100  # meters
 MAILBOX = (BLOCK / 2, -6)
-
-
-def at(x, y):
-    lon = -93 + x / 111_195 / math.cos(math.radians(45))
-    return {"lat": round(45 + y / 111_195, 7), "lon": round(lon, 7)}
-
-
-def moment(seconds):
-    return datetime.fromtimestamp(STORM_START + seconds, timezone.utc).isoformat()
 
 
 def streets(half_width, step):
@@ -31,7 +18,7 @@ def streets(half_width, step):
 
 def set_up_city(half_width, step):
     """Returns each member's token. A street has a point every `step` meters."""
-    admin = call(None, "POST", "/login", {"name": "admin", "password": "the admin's password"})["token"]
+    admin = log_in_admin()
     call(admin, "PUT", "/operators/acme", {"name": "Acme", "kind": "contractor"})
     city = SimpleNamespace(
         admin=admin,
