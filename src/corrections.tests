@@ -4,8 +4,9 @@ import tasks
 import server/scenarios { Reply, TestClient, kill, start }
 import ./replies { column, outcome }
 import ./scenes {
-  County, correction_note, file_claim, load_property, load_road, reasons, record_no_truck, repair,
-  report_body, send_correction, set_up_one_truck, sign_up, upload_log, verdict_of, with_server,
+  County, correction_note, file_claim, load_property, load_road, reasons, record_no_truck,
+  redraw_oak_road, repair, report_body, send_correction, set_up_one_truck, sign_up, upload_log,
+  verdict_of, with_server,
 }
 import ./tracking/roads { Site }
 import ./tracking/sketch { at, fix }
@@ -20,7 +21,7 @@ const hour = 3_600
 // mailbox at 21. Returns the county, Ann and her claim's path.
 fn set_up_slip() -> (County, TestClient, Text) {
   (county, ann) = (set_up_one_truck(), sign_up("ann"))
-  load_road(county.admin, "oak", "Oak Road", [(-1_000, 0), (1_000, 0)])
+  redraw_oak_road(county)
   load_property(county.admin, "oak-21", "21 Oak Road", site_of_21)
   upload_log(county.acme, "acme-1", [fix(600, -150, 0), fix(630, 150, 0)])
   (county, ann, file_claim(ann, "oak-21", until: hour))

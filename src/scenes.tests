@@ -43,7 +43,10 @@ pub data County {
   garage: TestClient,
 }
 
-pub fn set_up_county(trucks: [Str] = ["acme-1", "garage-1"]) -> County {
+pub fn set_up_county(
+  trucks: [Str] = ["acme-1", "garage-1"],
+  schedule_from: Str = "2026-10-01",
+) -> County {
   admin = log_in("admin")
   for (id, kind) in [("acme", "contractor"), ("garage", "county_garage")] {
     operator = json.object().put("name", id).put("kind", kind).finish()
@@ -57,7 +60,7 @@ pub fn set_up_county(trucks: [Str] = ["acme-1", "garage-1"]) -> County {
 
   dispatcher = hire("dana", `{"job":"dispatcher"}`)
   expect dispatcher.put("/storms/feb-1", storm_body("02-01", "02-03")).status() == 200
-  expect admin.put("/schedules/2026-10-01", usual_schedule).status() == 200
+  expect admin.put("/schedules/{schedule_from}", usual_schedule).status() == 200
   load_map(admin)
   County {
     admin,
@@ -74,6 +77,11 @@ pub fn set_up_one_truck() -> County {
   county = set_up_county(["acme-1"])
   load_property(county.admin, "oak-12", "12 Oak Road", Site { road: "oak", location: at(0, -6) })
   county
+}
+
+// Draws Oak Road again, 2 km long and `north` meters from where it was at first.
+pub fn redraw_oak_road(county: County, north: Int = 0) {
+  load_road(county.admin, "oak", "Oak Road", [(-1_000, north), (1_000, north)])
 }
 
 // Oak Road runs east. Number 12 is on its south side, and 13 is across from it.
@@ -167,6 +175,9 @@ pub fn drive(uploader: TestClient, truck: Str, speed: Int, north: Int = 0) {
 // other plows past it after five and a half minutes.
 pub const parked_log = List.filled_by(11, i => fix(i * 60, -8_000, 0))
 pub const eastbound_log = List.filled_by(11, i => fix(i * 60, i * 600 - 3_300, 0))
+
+// A truck plows east past number 12 in the first 30 seconds.
+pub const true_log = [fix(0, -150, 0), fix(30, 150, 0)]
 
 // Files a claim for number 12, and has the dispatcher confirm acme-1.
 pub fn file_against_acme(county: County, resident: TestClient, kind: Str = "mailbox") -> Text {

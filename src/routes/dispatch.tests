@@ -3,9 +3,10 @@ import tasks
 import server/scenarios
 import /src/replies { outcome }
 import /src/scenes {
-  County, drive, file_claim, load_property, load_road, reasons, record_no_truck, set_up_county,
-  set_up_one_truck, sign_up, upload_log, with_server,
+  County, drive, file_claim, load_property, load_road, reasons, record_no_truck, redraw_oak_road,
+  set_up_county, set_up_one_truck, sign_up, true_log, upload_log, verdict_of, with_server,
 }
+import /src/tracking/logs { Fix }
 import /src/tracking/sketch { at, fix }
 
 with scenarios
@@ -69,6 +70,45 @@ test "a truck with a gap can be named, given a note and a direction that puts th
     expect county.dispatcher.post("{path}/confirm", body).text_at("responsibility.grounds.verdict")
       == "unknown"
     expect county.acme.get("{path}/history").text_at("items.0.note") == "It's their route."
+  })
+}
+
+test "a truck that passed with its blade up can be named, given just a note" {
+  with_server(() => {
+    county = set_up_one_truck()
+    redraw_oak_road(county)
+    upload_log(county.acme, "acme-1", true_log.map(entry => Fix { ..entry, blade: :up }))
+    path = file_claim(sign_up("ann"), until: 3_600)
+    expect verdict_of(county, path, "acme-1") == "blade_up"
+    expect outcome(county.dispatcher.post("{path}/confirm", `{"truck":"acme-1"}`))
+      == "409 needs_note"
+
+    confirmed = county.dispatcher.post("{path}/confirm", `{"truck":"acme-1","note":"It was seen."}`)
+    expect confirmed.status() == 200
+    expect confirmed.text_at("responsibility.grounds.verdict") == "blade_up"
+    expect confirmed.text_at("responsibility.grounds.direction") == "forward"
+    expect confirmed.text_at("responsibility.grounds.pass.blade") == "up"
+  })
+}
+
+test "a claim can't be examined while its road is drawn too far from its site" {
+  with_server(() => {
+    county = set_up_one_truck()
+    redraw_oak_road(county)
+    upload_log(county.acme, "acme-1", true_log)
+    path = file_claim(sign_up("ann"), until: 3_600)
+    redraw_oak_road(county, north: 200)
+    for refused in [
+      county.dispatcher.get("{path}/evidence"),
+      county.dispatcher.get("{path}/evidence/acme-1"),
+      county.dispatcher.post("{path}/confirm", `{"truck":"acme-1"}`),
+      county.dispatcher.post("{path}/no-truck", reasons),
+    ] {
+      expect outcome(refused) == "409 far_from_road"
+    }
+
+    redraw_oak_road(county)
+    expect verdict_of(county, path, "acme-1") == "likely"
   })
 }
 

@@ -1,9 +1,10 @@
 import tasks
 import server/scenarios { kill, start }
-import /src/replies { outcome }
+import /src/replies { column, outcome }
 import /src/scenes {
-  County, denial_by_logs, drive, eastbound_log, file_claim, parked_log, reasons, record_no_truck,
-  set_up_county, set_up_one_truck, sign_up, upload_log, with_server,
+  County, denial_by_logs, drive, eastbound_log, file_claim, fixes_json, parked_log, reasons,
+  record_no_truck, redraw_oak_road, set_up_county, set_up_one_truck, sign_up, true_log, upload_log,
+  with_server,
 }
 import /src/tracking/geo { Position }
 import /src/tracking/logs { Fix }
@@ -28,6 +29,28 @@ test "each side of the road has its own likely truck" {
 
     expect county.adjuster.get("{north}/evidence/garage-1").json_at("passes.0")
       == `{"from":"2027-02-01T08:01:40.000Z","to":"2027-02-01T08:02:00.000Z","direction":"backward","heading":"west","side":"right","blade":"down"}`
+  })
+}
+
+test "likely trucks go by their passes with the blade down, and then by their nearest fix" {
+  with_server(() => {
+    county = set_up_one_truck()
+    redraw_oak_road(county)
+    for truck in ["acme-2", "acme-3", "acme-4"] {
+      expect county.admin.put("/trucks/{truck}", `{"operator":"acme"}`).status() == 200
+    }
+
+    upload_log(county.acme, "acme-1", true_log)
+    upload_log(county.acme, "acme-2", [fix(0, -100, 0), fix(30, 100, 0)])
+    upload_log(county.acme, "acme-3", true_log + [fix(1_800, -150, 0), fix(1_830, 150, 0)])
+    no_blade = fixes_json([fix(0, -50, 0), fix(30, 50, 0)]).replace(`,"blade":"down"`, "")
+    expect county.acme.post("/trucks/acme-4/log", "\{\"fixes\":{no_blade}}").status() == 204
+
+    fleet = county.dispatcher.get("{file_claim(sign_up("ann"), until: 3_600)}/evidence")
+    expect column(fleet, "trucks", "verdict") == ["likely", "likely", "likely", "likely"]
+    expect column(fleet, "trucks", "truck") == ["acme-3", "acme-2", "acme-1", "acme-4"]
+    expect column(fleet, "trucks", "blade_down_passes") == ["2", "1", "1", "0"]
+    expect column(fleet, "trucks", "nearest_meters") == ["150", "100", "150", "50"]
   })
 }
 
@@ -271,6 +294,19 @@ test "a truck that repeats a position and then drives off, or logs no more, was 
     path = file_after(county, repeats + next)
     expect_verdict(county, path, "elsewhere")
     expect county.adjuster.post("{path}/deny", denial_by_logs).status() == 200
+  })
+}
+
+test "a jump that a dispatcher sends after the claim still shows that a receiver was stuck" {
+  with_server(() => {
+    county = set_up_one_truck()
+    redraw_oak_road(county)
+    path = file_after(county, repeats)
+    expect_verdict(county, path, "elsewhere")
+
+    upload_log(county.dispatcher, "acme-1", [fix(10_810, 900, 0)])
+    expect_gap_for_the_hour(county, path)
+    expect county.dispatcher.get("{path}/evidence/acme-1").text_at("gaps.0.kind") == "lost"
   })
 }
 

@@ -2,7 +2,7 @@ import tasks
 import server/scenarios { Reply, TestClient, kill, start }
 import /src/scenes {
   County, file_claim, fixes_json, reasons, send_log, set_up_county, set_up_one_truck, sign_up,
-  upload_log, with_server,
+  true_log, upload_log, with_server,
 }
 import /src/tracking/sketch { fix }
 
@@ -91,7 +91,22 @@ test "a fix timed to the microsecond can be sent again after a restart" {
   })
 }
 
-const true_log = [fix(0, -150, 0), fix(30, 150, 0)]
+test "a log is read for up to a day, without the fix at the end of that time" {
+  with_server(() => {
+    county = set_up_one_truck()
+    upload_log(county.acme, "acme-1", true_log)
+    query = "/trucks/acme-1/log?from=2027-02-01T08:00:00Z"
+    for (to, count) in [("02T08:00:00", 2), ("01T08:00:30", 1)] {
+      expect county.acme.get("{query}&to=2027-02-{to}Z").json_at("fixes")
+        == fixes_json(true_log[..count])
+    }
+
+    for to in ["02T08:00:01", "01T08:00:00"] {
+      expect county.acme.get("{query}&to=2027-02-{to}Z").status() == 400
+    }
+  })
+}
+
 const false_log = [fix(0, 9_000, 0)]
 const first_hour = "/trucks/acme-1/log?from=2027-02-01T08:00:00Z&to=2027-02-01T09:00:00Z"
 

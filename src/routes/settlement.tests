@@ -1,8 +1,9 @@
 import tasks
 import server/scenarios { TestClient, day, kill, start, wait }
+import /src/replies { column, outcome }
 import /src/scenes {
   County, drive, file_against_acme, file_claim, hire, reasons, record_no_truck, repair, report_body,
-  set_up_county, sign_up, storm_body, usual_schedule, with_server,
+  set_up_county, set_up_one_truck, sign_up, storm_body, usual_schedule, with_server,
 }
 
 with scenarios
@@ -107,6 +108,34 @@ test "a claim is paid by the schedule in force when its storm began" {
     path = file_claim(sign_up("ann"))
     record_no_truck(county.dispatcher, path)
     expect county.adjuster.post("{path}/pay", repair).json_at("outcome.amount") == "80.00"
+  })
+}
+
+test "a claim waits for a schedule that's dated on or before its storm's first day" {
+  with_server(() => {
+    county = set_up_county(schedule_from: "2027-02-02")
+    path = file_claim(sign_up("ann"), until: 3_600)
+    record_no_truck(county.dispatcher, path)
+    expect outcome(county.adjuster.post("{path}/pay", repair)) == "409 no_schedule"
+    set_limit(county, "2027-02-01", "60")
+    expect county.adjuster.post("{path}/pay", repair).json_at("outcome.amount") == "60.00"
+  })
+}
+
+test "a mailbox isn't paid for by the foot, or paid nothing, and a refusal leaves no trace" {
+  with_server(() => {
+    county = set_up_one_truck()
+    path = file_claim(sign_up("ann"), until: 3_600)
+    record_no_truck(county.dispatcher, path)
+    for (assessment, refusal) in [
+      (`{"repair_cost":95,"fence_feet":3}`, "409 wrong_feet"),
+      (`{"repair_cost":0}`, "409 nothing_due"),
+    ] {
+      expect outcome(county.adjuster.post("{path}/pay", assessment)) == refusal
+    }
+
+    expect column(county.adjuster.get("{path}/history"), "items", "step") == ["found_no_truck"]
+    expect county.adjuster.post("{path}/pay", repair).json_at("outcome.amount") == "75.00"
   })
 }
 
