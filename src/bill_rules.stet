@@ -1,4 +1,4 @@
-// How a stored bill may be made or changed, whichever route does it. `State.rules` applies these.
+// How a stored bill may be made or changed, whichever route does it. src/rules/ applies these.
 // They're written apart from the code that makes bills, which they check.
 import ./bills { Bill, Line }
 import ./cases { Case }

@@ -1,4 +1,4 @@
-// How a stored claim may change, whichever route changes it. `State.rules` applies these to the
+// How a stored claim may change, whichever route changes it. src/rules/ applies these to the
 // claim as it was and as it would be saved. They're written apart from Case's own methods, which
 // they check.
 import ./cases { Case, Naming, Payment, Report }

@@ -1,4 +1,4 @@
-// Reading a truck's log from the store, and what each piece of one has to be like.
+// Reading a truck's log from the store.
 part of state
 
 // Fixes, by truck and piece.
@@ -89,25 +89,4 @@ spec fn misses_none(log: [Fix], piece: [Fix], period: Period) -> Bool {
   every fix in piece {
     if period.from <= fix.at < period.to { lists(log, fix) }
   }
-}
-
-// Whether a piece has only the fixes of the ten minutes from `start`, in order of time.
-fn is_in_order(start: Moment, piece: [Fix]) -> Bool {
-  start == start.round_down(10m)
-    and piece.all(fix => start <= fix.at < start + 10m)
-    and every i in 1..piece.size { piece[i - 1].at < piece[i].at }
-}
-
-// Whether each piece that has changed is in order, and still has all of its fixes.
-fn only_grows(before: Logs, after: Logs) -> Bool {
-  after.all_changes(before, ((_, start), was, saved) => {
-    piece = saved else return false
-    is_in_order(start, piece) and (was else []).all(fix => fix_at(piece, fix.at) == fix)
-  })
-}
-
-fn all_new_fixes(before: Logs, after: Logs, rule: fn(Fix) -> Bool) -> Bool {
-  after.all_changes(before, (_, was, saved) => {
-    (saved else []).all(fix => fix_at(was else [], fix.at) is not none or rule(fix))
-  })
 }
