@@ -131,6 +131,6 @@ test "what an operator sends after a claim never hinders a dispatcher, or weaken
 // A scene is only drawn a few times, so this tries each pair of uploads as well.
 test "no late upload hinders any that a dispatcher sends next" {
   set_time_limit(5m)
-  (late, checked) = (each(Batch.all), each(Batch.all))
-  play([:claim_is_filed, :operator_sends(late), :dispatcher_sends(checked), :operator_sends(late)])
+  (late, sent) = (each(Batch.all), each(Batch.all))
+  play([:claim_is_filed, :operator_sends(late), :dispatcher_sends(sent), :operator_sends(late)])
 }

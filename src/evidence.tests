@@ -106,7 +106,7 @@ fn county_with(fleet: [Story]) -> State {
     id = "t".repeat(i + 1)
     state.trucks.put(id, Truck { operator: "acme", in_service_at, retired_at })
     for start, piece in log_of(story).group_by(entry => piece_of(entry.at)) {
-      state.logs.put((id, start), piece)
+      state.operator_fixes.put((id, start), piece)
     }
   }
 

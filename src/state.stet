@@ -18,7 +18,7 @@ import ./properties { Property, address_key }
 import ./schedule { Schedule, Usd }
 import ./storms { Storm }
 import ./text { Note }
-import ./tracking/logs { Fix, combined, fix_at, is_combined, lists, overruled, piece_of }
+import ./tracking/logs { Fix, additions, fix_at, max_fixes_per_piece, piece_of, with_additions }
 import ./tracking/period { Period }
 import ./tracking/roads { Placement, Road, Site }
 
@@ -72,9 +72,9 @@ pub type State {
   pub storms: store.Table<Text, Storm, store.InMemory, StormIndexes> = store.Table(),
   // for each storm that has been changed since its first claim
   pub first_days: store.Table<Text, time.Date> = store.Table(),
-  pub logs: Logs = store.Table(),  // from operators, and from dispatchers before `vouched` was kept
-  // from dispatchers, whose uploads then never rewrite a late fix
-  pub vouched: Logs = store.Table(),
+  // These two make up the trucks' logs, as stored_logs.stet explains.
+  pub operator_fixes: FixTable = store.Table(),
+  pub dispatcher_fixes: FixTable = store.Table(),
   pub cases: store.Table<Text, Case, store.InMemory, CaseIndexes> = store.Table(),
   pub history: store.Table<(Text, Int), Entry> = store.Table(),  // by claim, in order
   pub schedules: store.Table<time.Date, Schedule> = store.Table(),  // by the day that each starts
@@ -82,7 +82,10 @@ pub type State {
   pub bills: store.Table<Text, Bill, store.InMemory, BillIndexes> = store.Table(),
 }
 
-pub State is store.Tables
+pub State is store.Tables {
+  operator_fixes as "logs"
+  dispatcher_fixes as "vouched"
+}
 
 pub const database = saved_state.Database<State>.new()
 
@@ -103,8 +106,8 @@ pub State is saved_state.Stored {
       properties: _,
       storms: _,
       first_days: _,
-      logs: _,
-      vouched: _,
+      operator_fixes: _,
+      dispatcher_fixes: _,
       cases: _,
       history: _,
       schedules: _,

@@ -321,26 +321,30 @@ test "a property has an address of its own" {
 const first_piece: (Text, Moment) = ("acme-1", second(0))
 
 // Edits the dispatchers' fixes, or the operators'.
-fn edit_logs(edit state: State, is_vouched: Bool, make_edit: fn(edit Logs)) {
-  if is_vouched { make_edit(edit state.vouched) } else { make_edit(edit state.logs) }
+fn edit_logs(edit state: State, is_dispatchers: Bool, make_edit: fn(edit FixTable)) {
+  if is_dispatchers {
+    make_edit(edit state.dispatcher_fixes)
+  } else {
+    make_edit(edit state.operator_fixes)
+  }
 }
 
-fn log_refusal(state: State, member: Str, is_vouched: Bool, piece: [Fix]) -> Text {
+fn log_refusal(state: State, member: Str, is_dispatchers: Bool, piece: [Fix]) -> Text {
   refusal(
     state,
     member,
-    after => edit_logs(edit after, is_vouched, logs => logs.put(first_piece, piece)),
+    after => edit_logs(edit after, is_dispatchers, fixes => fixes.put(first_piece, piece)),
   )
 }
 
 test "a log only grows, in order, and by a dispatcher or the truck's operator" {
-  (is_vouched, keeper) = each((false, "acme"), (true, "dana"))
+  (is_dispatchers, keeper) = each((false, "acme"), (true, "dana"))
   var state = county_with(filed("ann"))
   state.cases.clear()  // so that no fix is late
   (first, middle, last) = (fix(0, 0, 0), fix(5, 50, 0), fix(599, 100, 0))
-  edit_logs(edit state, is_vouched, logs => logs.put(first_piece, [middle]))
+  edit_logs(edit state, is_dispatchers, fixes => fixes.put(first_piece, [middle]))
   for member in ["ann", "dana", "ada", "sue", "acme", "garage", "admin"] {
-    expect (log_refusal(state, member, is_vouched, [first, middle, last]) == "")
+    expect (log_refusal(state, member, is_dispatchers, [first, middle, last]) == "")
       == (member == keeper)
   }
 
@@ -356,17 +360,17 @@ test "a log only grows, in order, and by a dispatcher or the truck's operator" {
   ]
 
   for piece in spoiled {
-    expect log_refusal(state, keeper, is_vouched, piece).contains("in order")
+    expect log_refusal(state, keeper, is_dispatchers, piece).contains("in order")
   }
 
   removed = refusal(
     state,
     keeper,
-    after => edit_logs(edit after, is_vouched, logs => logs.remove(first_piece)),
+    after => edit_logs(edit after, is_dispatchers, fixes => fixes.remove(first_piece)),
   )
   expect removed.contains("never change")
   misplaced = refusal(state, keeper, after => {
-    edit_logs(edit after, is_vouched, logs => logs.put(("acme-1", second(1)), [middle]))
+    edit_logs(edit after, is_dispatchers, fixes => fixes.put(("acme-1", second(1)), [middle]))
   })
 
   expect misplaced.contains("in order")
@@ -376,7 +380,7 @@ test "a new fix is late for every claim so far, and only a dispatcher makes one 
   var state = county_with(filed("ann"))
   state.cases.put("d", filed("bo", earlier_claims: 1))
   saved = Fix { ..fix(5, 0, 0), late_for: 1 }
-  state.logs.put(first_piece, [saved])
+  state.operator_fixes.put(first_piece, [saved])
 
   (kept, late_for) = (each(0..4), each(0..4))
   added = Fix { ..fix(0, 0, 0), late_for }
@@ -393,13 +397,13 @@ test "a new fix is late for every claim so far, and only a dispatcher makes one 
 test "only a late fix is overruled, and only afterward" {
   (late, true_fix) = (Fix { ..fix(5, 0, 0), late_for: 1 }, fix(5, 50, 0))
   var state = county_with(filed("ann"))
-  state.logs.put(first_piece, [late])
+  state.operator_fixes.put(first_piece, [late])
   expect log_refusal(state, "dana", true, [true_fix]) == ""
-  state.logs.put(first_piece, [Fix { ..late, late_for: 0 }])
+  state.operator_fixes.put(first_piece, [Fix { ..late, late_for: 0 }])
   expect log_refusal(state, "dana", true, [true_fix]).contains("overruled")
 
-  state.logs.clear()
-  state.vouched.put(first_piece, [true_fix])
+  state.operator_fixes.clear()
+  state.dispatcher_fixes.put(first_piece, [true_fix])
   expect log_refusal(state, "acme", false, [late]).contains("overruled")
 }
 

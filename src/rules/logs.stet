@@ -1,42 +1,47 @@
-// The rules on trucks' logs.
+// The rules on trucks' logs, whose two tables src/stored_logs.stet explains.
 part of state
 
 fn check_logs(before: State, after: State, edit tx: Tx) {
   job = before.job_of(tx.user_id)
-  by_operator = after.logs.all_changes(before.logs, ((id, _), _, _) => {
+  by_operator = after.operator_fixes.all_changes(before.operator_fixes, ((id, _), _, _) => {
     before.trucks.get(id) is some(truck) and job.speaks_for(truck.operator)
   })
 
-  by_keeper = by_operator and after.vouched.all_changes(before.vouched, ((id, _), _, _) => {
+  by_dispatcher = after.dispatcher_fixes.all_changes(before.dispatcher_fixes, ((id, _), _, _) => {
     before.trucks.has(id) and job is :dispatcher
   })
 
-  tx.guard_rule("only a dispatcher or its operator adds to a truck's log", by_keeper)
+  tx.guard_rule(
+    "only a dispatcher or its operator adds to a truck's log",
+    by_operator and by_dispatcher,
+  )
 
-  keeps_fixes = only_grows(before.logs, after.logs) and only_grows(before.vouched, after.vouched)
+  keeps_fixes = only_grows(before.operator_fixes, after.operator_fixes)
+    and only_grows(before.dispatcher_fixes, after.dispatcher_fixes)
   tx.guard_rule("a log is in order, and its fixes never change", keeps_fixes)
 
-  spares_timely = after.vouched.all_changes(before.vouched, (key, _, saved) => {
-    overruled(after.logs.get(key) else [], saved else []).all(fix => fix.is_late_for_any())
+  is_late = after.dispatcher_fixes.all_changes(before.dispatcher_fixes, (key, _, saved) => {
+    operator_fixes = after.operator_fixes.get(key) else []
+    overruled(operator_fixes, saved else []).all(fix => fix.is_late_for_any())
   })
 
-  spares_vouched = after.logs.all_changes(before.logs, (key, was, saved) => {
-    checked = after.vouched.get(key) else return true
-    overruled(saved else [], checked) == overruled(was else [], checked)
+  is_afterward = after.operator_fixes.all_changes(before.operator_fixes, (key, was, saved) => {
+    dispatcher_fixes = after.dispatcher_fixes.get(key) else return true
+    overruled(saved else [], dispatcher_fixes) == overruled(was else [], dispatcher_fixes)
   })
 
-  tx.guard_rule(
-    "only a late fix is overruled, and only afterward",
-    spares_timely and spares_vouched,
-  )
+  tx.guard_rule("only a late fix is overruled, and only afterward", is_late and is_afterward)
 }
 
 // `Case.is_late` compares a fix's `late_for` with a claim's `earlier_claims`. These rules keep both
 // counts true, whichever route saves a fix or a claim.
 fn check_lateness(before: State, after: State, edit tx: Tx) {
   claim_count = before.cases.size()
-  is_marked = all_new_fixes(before.logs, after.logs, fix => fix.late_for == claim_count)
-    and all_new_fixes(before.vouched, after.vouched, fix => fix.late_for == 0)
+  is_marked = all_new_fixes(
+    before.operator_fixes,
+    after.operator_fixes,
+    fix => fix.late_for == claim_count,
+  ) and all_new_fixes(before.dispatcher_fixes, after.dispatcher_fixes, fix => fix.late_for == 0)
   tx.guard_rule("a fix is late for earlier claims until a dispatcher sends it", is_marked)
 
   is_counted = after.cases.all_changes(before.cases, (_, was, saved) => {
@@ -54,14 +59,14 @@ fn is_in_order(start: Moment, piece: [Fix]) -> Bool {
 }
 
 // Whether each piece that has changed is in order, and still has all of its fixes.
-fn only_grows(before: Logs, after: Logs) -> Bool {
+fn only_grows(before: FixTable, after: FixTable) -> Bool {
   after.all_changes(before, ((_, start), was, saved) => {
     piece = saved else return false
     is_in_order(start, piece) and (was else []).all(fix => fix_at(piece, fix.at) == fix)
   })
 }
 
-fn all_new_fixes(before: Logs, after: Logs, rule: fn(Fix) -> Bool) -> Bool {
+fn all_new_fixes(before: FixTable, after: FixTable, rule: fn(Fix) -> Bool) -> Bool {
   after.all_changes(before, (_, was, saved) => {
     (saved else []).all(fix => fix_at(was else [], fix.at) is not none or rule(fix))
   })

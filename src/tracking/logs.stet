@@ -17,7 +17,7 @@ pub data Fix { at: Moment, position: Position, blade: Blade, late_for: Size = 0 
 
 pub fn Fix.is_late_for_any(self) -> Bool { @late_for > 0 }
 
-fn Fix.differs_from(self, other: Fix) -> Bool {
+pub fn Fix.differs_from(self, other: Fix) -> Bool {
   @position != other.position or @blade != other.blade
 }
 
@@ -44,47 +44,12 @@ pub fn additions(log: [Fix], sent: [Fix]) -> List<Fix> {
   added
 }
 
-pub spec fn lists(fixes: [Fix], fix: Fix) -> Bool {
-  any each in fixes { identical(each, fix) }
-}
-
-// Whether a log has just the fixes of two others, apart from those of `under` whose times `over`
-// has.
-pub spec fn is_combined(log: [Fix], under: [Fix], over: [Fix]) -> Bool {
-  every fix in log { lists(under, fix) or lists(over, fix) }
-    and every fix in over { lists(log, fix) }
-    and every fix in under {
-      lists(log, fix) or any other in over { other.at == fix.at }
-    }
-}
-
-// Makes one log of two. Where both have a fix for the same time, the one in `over` is taken.
-pub fn combined(take under: List<Fix>, take over: List<Fix>) -> List<Fix> {
-  claim is_combined(result, old under, old over)
-
-  if over.is_empty() { return under }
-  if under.is_empty() { return over }
-  var log = List<Fix>(), next = 0
-  log.reserve(under.size + over.size)
-  for fix in under {
-    while next < over.size and over[next].at <= fix.at {
-      log.push(over[next])
-      next += 1
-    }
-
-    if next == 0 or over[next - 1].at != fix.at { log.push(fix) }
-  }
-
-  log.extend(over[next..])
+// `added` are `additions`, so the log has no fix for any of their times.
+pub fn with_additions(take log: List<Fix>, added: [Fix]) -> List<Fix> {
+  is_at_end = added.is_empty() or log.is_empty() or log[log.size - 1].at < added[0].at
+  log.extend(added)
+  if not is_at_end { log.sort_by(fix => fix.at) }
   log
-}
-
-// The fixes of `under` for whose times `over` has different ones.
-pub fn overruled(under: [Fix], over: [Fix]) -> List<Fix> {
-  over.filter_map(fix => {
-    other = try fix_at(under, fix.at)
-    if other.differs_from(fix) { other } else { none }
-  })
 }
 
 // A log is stored in pieces of ten minutes, since adding a fix rewrites its whole piece. This is

@@ -16,7 +16,7 @@ test "a log has each fix once and in order, however they arrive" (
 ) {
   log = additions([], first.map(tick => fix_for(tick)))
   added = additions(log, later.map(tick => fix_for(tick)))
-  expect combined(log, added) == log_of(first + later)
+  expect with_additions(log, added) == log_of(first + later)
   expect log.size + added.size == log_of(first + later).size
 }
 
@@ -31,19 +31,4 @@ test "a fix can't be changed" {
   moved = Fix { ..fix_for(1), position: at(9, 9), late_for: each(0, 1) }
   expect additions([fix_for(1), fix_for(2)], [moved]) fails Contradiction {}
   expect additions([], [fix_for(1), fix_for(2), moved]) fails Contradiction {}
-}
-
-test "of two fixes for one time, the upper stands, and overrules the other if they differ" (
-  lower: List<Tick>,
-  upper: List<Tick>,
-  blade: Blade,
-) {
-  (under, over) = (log_of(lower).map(fix => Fix { ..fix, late_for: 1 }), log_of(upper, blade))
-  (hidden, rest) = (
-    under.filter(fix => over.any(other => other.at == fix.at)),
-    under.filter(fix => over.all(other => other.at != fix.at)),
-  )
-
-  expect combined(under, over) == (rest + over).sorted_by(fix => fix.at)
-  expect overruled(under, over) == if blade is :down { [] } else { hidden }
 }
