@@ -1,9 +1,9 @@
 // A resident's claim. The code calls it a case, since `claim` is a word of the language.
 import json { Json }
 import server/store
-import ./evidence { RuledOut }
+import ./evidence { Examination, RuledOut }
 import ./jobs { Employer, Job }
-import ./naming { Examination, Grounds, Proposal, grounds_for }
+import ./naming { Grounds, Proposal, grounds_for }
 import ./properties { Property }
 import ./refusals { Refusal }
 import ./schedule { Assessment, Dollars, ObjectKind, Schedule }
@@ -89,7 +89,7 @@ pub type Case {
   pub readonly outcome: Outcome = :pending,
 
   // How many claims were filed before it. It's 0 for one that's older than this field, which is
-  // right for `is_late`, since every fix that has a count came after that claim.
+  // right for `is_timely`, since every fix that has a count came after that claim.
   pub readonly earlier_claims: Size = 0,
 }
   // There's no other way to be denied by the logs.
@@ -118,8 +118,9 @@ pub fn Case.new(
   }
 }
 
-// Whether a fix was first saved after this claim was filed, and no dispatcher has sent it.
-pub fn Case.is_late(self, fix: Fix) -> Bool { @earlier_claims < fix.late_for }
+// A fix is late for a claim if it was first saved after that was filed, and no dispatcher has sent
+// it. Any other is timely.
+pub fn Case.is_timely(self, fix: Fix) -> Bool { @earlier_claims >= fix.late_for }
 
 pub fn Case.withdraw(edit self, now: Moment) {
   if @outcome is not :pending { fail Refusal.closed }

@@ -3,17 +3,16 @@
 import json { Json }
 import ./cases { Case }
 import ./fleet { Truck }
-import ./naming { Examination }
 import ./refusals { Refusal }
 import ./state { State }
 import ./tracking/findings { Finding, Scene, Verdict, margin }
 import ./tracking/fitting { Gate }
 import ./tracking/gaps { could_visit, is_at_zero, is_fully_logged, is_jump, look_ahead }
 import ./tracking/geo { Position }
-import ./tracking/logs { Fix }
+import ./tracking/logs { Excerpt, Fix }
 import ./tracking/network { Network }
 import ./tracking/period { Period }
-import ./tracking/roads { Site }
+import ./tracking/roads { Placement, Site }
 
 // Fails with 409 if the map has changed so that the site is no longer beside its road.
 pub fn scene_of(state: State, case: Case) -> Scene {
@@ -36,26 +35,38 @@ pub fn scene_of(state: State, case: Case) -> Scene {
   Scene { location: case.site.location, placement, network, gate }
 }
 
-fn log_around(state: State, truck: Str, period: Period) -> List<Fix> {
+// What a truck's log says about a site.
+pub data Examination {
+  site: Site,
+  placement: Placement,
+  finding: Finding,
+  nearest_meters: Int? = none,       // from the site to the nearest fix that was examined
+  with_late_fixes: Verdict? = none,  // the whole log's verdict, if that's weaker than the finding's
+}
+
+// The truck has to be in the register. Fails with 409 if it was out of service.
+pub fn examine_truck(state: State, case: Case, id: Str) -> Examination {
+  scene = scene_of(state, case)
+  truck = state.trucks.get(id) else panic("the truck is registered")
+  read_and_judge(state, scene, case, id, truck) catch refusal { fail refusal.error() }
+}
+
+// Fails with a Refusal if the truck was out of service.
+fn read_and_judge(state: State, scene: Scene, case: Case, id: Text, truck: Truck) -> Examination {
+  claim if fails or result.finding.verdict is :elsewhere {
+    is_accounted_for(state, case, id, truck, scene.location, scene.placement.setback)
+  }
+
+  fixes = fixes_around(state, id, case.report.period)
+  if absence(truck, fixes, case.report.period) is some(refusal) { fail refusal }
+  sequel = sequel_to(fixes, state, id, case)
+  judge(scene, case, truck, Excerpt { fixes, sequel })
+}
+
+fn fixes_around(state: State, truck: Str, period: Period) -> List<Fix> {
   claim state.is_log_of(truck, period, result)
 
   state.log_during(truck, Period { from: period.from - margin, to: period.to + margin })
-}
-
-// The rest of a truck's log for a day, which may show that its receiver was stuck. It's only read
-// if `log` ends on a repeated position, with or without its late fixes.
-fn log_after(state: State, truck: Str, case: Case, log: [Fix]) -> List<Fix> {
-  if not ends_on_repeat(log, _ => true) and not ends_on_repeat(log, fix => not case.is_late(fix)) {
-    return []
-  }
-
-  end = case.report.period.to + margin
-  state.log_during(truck, Period { from: end, to: end + look_ahead })
-}
-
-fn ends_on_repeat(log: [Fix], counts: fn(Fix) -> Bool) -> Bool {
-  last = log.find_last_where(counts) else return false
-  log[..last].last_where(counts)?.position == log[last].position
 }
 
 // Why a truck is left out of the evidence, if it is. A log counts for more than the register, which
@@ -69,60 +80,63 @@ fn absence(truck: Truck, log: [Fix], period: Period) -> Refusal? {
   if start >= period.to and log.all(fix => fix.at >= start) { :truck_not_in_service } else { none }
 }
 
-// `nearest_meters` is from the site to the nearest of the fixes that were judged, if there are any.
-data Judgment { finding: Finding, nearest_meters: Int?, with_late_fixes: Verdict? = none }
-
-fn judge_log(scene: Scene, log: [Fix], later: [Fix], period: Period) -> Judgment {
-  nearest = log.map(fix => scene.location.distance_to(fix.position)).min_by(meters => meters)
-  Judgment {
-    finding: scene.examine(log, period, later),
-    nearest_meters: nearest.map(meters => meters.round().to_int() else panic("it's on the Earth")),
-  }
+// The next day of a truck's log, which may show that its receiver was stuck. It's only read if
+// `fixes` end on a repeated position, with or without the late ones.
+fn sequel_to(fixes: [Fix], state: State, truck: Str, case: Case) -> List<Fix> {
+  may_be_stuck =
+    ends_on_repeat(fixes, _ => true) or ends_on_repeat(fixes, fix => case.is_timely(fix))
+  if not may_be_stuck { return [] }
+  end = case.report.period.to + margin
+  state.log_during(truck, Period { from: end, to: end + look_ahead })
 }
 
-// Judges a truck with and without its late fixes, and gives the stronger judgment, so that an
+fn ends_on_repeat(fixes: [Fix], counts: fn(Fix) -> Bool) -> Bool {
+  last = fixes.find_last_where(counts) else return false
+  fixes[..last].last_where(counts)?.position == fixes[last].position
+}
+
+// Examines a log with and without its late fixes, and gives the stronger verdict, so that an
 // operator can't clear its own truck once it's been claimed against. A tie uses the whole log.
-fn judge(scene: Scene, case: Case, truck: Truck, log: [Fix], later: [Fix]) -> Judgment {
+fn judge(scene: Scene, case: Case, truck: Truck, log: Excerpt) -> Examination {
   // Late fixes count against a truck, and never for it. The strongest verdict is numbered 0.
-  claim Int(result.finding.verdict) <= Int(scene.examine(log, case.report.period, later).verdict)
-  claim if not is_excused(truck, on_time(log, case), case.report.period) {
-    Int(result.finding.verdict)
-      <= Int(scene.examine(on_time(log, case), case.report.period, on_time(later, case)).verdict)
+  spec without_late = Excerpt { fixes: on_time(log.fixes, case), sequel: on_time(log.sequel, case) }
+  claim Int(result.finding.verdict) <= Int(scene.examine(log, case.report.period).verdict)
+  claim if not is_excused(truck, without_late.fixes, case.report.period) {
+    Int(result.finding.verdict) <= Int(scene.examine(without_late, case.report.period).verdict)
   }
 
-  period = case.report.period
-  whole = judge_log(scene, log, later, period)
+  // So a truck is `elsewhere` only if its log clears it both ways.
+  spec place = scene.location
+  spec radius = scene.placement.setback
+  claim if result.finding.verdict is :elsewhere {
+    is_alibi(log.fixes, place, radius, case.report.period)
+      and (is_alibi(without_late.fixes, place, radius, case.report.period)
+        or is_excused(truck, without_late.fixes, case.report.period))
+  }
+
+  whole = examine_log(scene, case, log)
   verdict = whole.finding.verdict
 
   // A long log near the site is slow to fit, and no verdict is stronger than `likely`.
   if verdict is :likely { return whole }
-  if not log.any(fix => case.is_late(fix)) and not later.any(fix => case.is_late(fix)) {
-    return whole
-  }
-
-  timely_log = log.filter(fix => not case.is_late(fix))
-  if absence(truck, timely_log, period) is not none { return whole }
-  timely = judge_log(scene, timely_log, later.filter(fix => not case.is_late(fix)), period)
+  timely_log = log.narrowed(fix => case.is_timely(fix)) else return whole
+  if absence(truck, timely_log.fixes, case.report.period) is not none { return whole }
+  timely = examine_log(scene, case, timely_log)
   if not timely.finding.verdict.is_stronger_than(verdict) { return whole }
-  Judgment { ..timely, with_late_fixes: verdict }
+  Examination { ..timely, with_late_fixes: verdict }
 }
 
-// The truck has to be in the register. Fails with 409 if it was out of service.
-pub fn examine_truck(state: State, case: Case, id: Str) -> Examination {
-  (scene, period) = (scene_of(state, case), case.report.period)
-  truck = state.trucks.get(id) else panic("the truck is registered")
-  log = log_around(state, id, period)
-  if absence(truck, log, period) is some(refusal) { fail refusal.error() }
-  judgment = judge(scene, case, truck, log, log_after(state, id, case, log))
+fn examine_log(scene: Scene, case: Case, log: Excerpt) -> Examination {
+  nearest = log.fixes.map(fix => scene.location.distance_to(fix.position)).min_by(meters => meters)
   Examination {
     site: case.site,
     placement: scene.placement,
-    finding: judgment.finding,
-    with_late_fixes: judgment.with_late_fixes,
+    finding: scene.examine(log, case.report.period),
+    nearest_meters: nearest.map(meters => meters.round().to_int() else panic("it's on the Earth")),
   }
 }
 
-// A truck's judgment in brief.
+// A truck's examination in brief.
 pub data Summary is Json {
   truck: Text,
   operator: Text,
@@ -161,17 +175,15 @@ fn summarize(state: State, scene: Scene, case: Case, id: Text, truck: Truck) -> 
     is_accounted_for(state, case, id, truck, scene.location, scene.placement.setback)
   }
 
-  log = log_around(state, id, case.report.period)
-  if absence(truck, log, case.report.period) is not none { return none }
-  judgment = judge(scene, case, truck, log, log_after(state, id, case, log))
-  finding = judgment.finding
+  found = read_and_judge(state, scene, case, id, truck) catch Refusal(_) { return none }
+  finding = found.finding
   Summary {
     truck: id,
     operator: truck.operator,
     verdict: finding.verdict,
     blade_down_passes: finding.passes.count(pass => pass.side is :right and pass.blade is :down),
-    nearest_meters: judgment.nearest_meters,
-    with_late_fixes: judgment.with_late_fixes,
+    nearest_meters: found.nearest_meters,
+    with_late_fixes: found.with_late_fixes,
   }
 }
 

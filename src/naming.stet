@@ -1,21 +1,13 @@
 // When a dispatcher may name a truck.
 import json { Json }
+import ./evidence { Examination }
 import ./refusals { Refusal }
 import ./text { Label, Note }
-import ./tracking/findings { Finding, Pass, Verdict }
-import ./tracking/roads { Direction, Placement, Site }
+import ./tracking/findings { Pass, Verdict }
+import ./tracking/roads { Direction }
 
 // What a dispatcher says. `direction` is the way that they believe the truck went.
 pub data Proposal is Json { truck: Label, direction: Direction?, note: Note? }
-
-// What a truck's log says about a site. `with_late_fixes` is the whole log's verdict, if that's
-// weaker than the finding's.
-pub data Examination {
-  site: Site,
-  placement: Placement,
-  finding: Finding,
-  with_late_fixes: Verdict? = none,
-}
 
 // Why a truck was named. It's saved, since later logs and maps can change the finding. `pass` is
 // the strongest one that was found with the object on the truck's right.

@@ -2,8 +2,9 @@
 // notice if a rule were weakened or removed.
 import ./bills { Cancellation }
 import ./cases { Denial, Payee, Report }
+import ./evidence { Examination }
 import ./jobs { Employer }
-import ./naming { Examination, Proposal }
+import ./naming { Proposal }
 import ./schedule { Assessment }
 import ./tracking/findings { Finding }
 import ./tracking/sketch { at, fix, road, second, seconds }

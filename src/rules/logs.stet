@@ -33,8 +33,8 @@ fn check_logs(before: State, after: State, edit tx: Tx) {
   tx.guard_rule("only a late fix is overruled, and only afterward", is_late and is_afterward)
 }
 
-// `Case.is_late` compares a fix's `late_for` with a claim's `earlier_claims`. These rules keep both
-// counts true, whichever route saves a fix or a claim.
+// `Case.is_timely` compares a fix's `late_for` with a claim's `earlier_claims`. These rules keep
+// both counts true, whichever route saves a fix or a claim.
 fn check_lateness(before: State, after: State, edit tx: Tx) {
   claim_count = before.cases.size()
   is_marked = all_new_fixes(

@@ -5,7 +5,7 @@ import ./gaps {
   could_visit, is_at_zero, is_fully_logged, is_jump, is_stuck, lost_legs, max_silence, silences,
 }
 import ./geo { Heading, Position }
-import ./logs { Blade, Fix }
+import ./logs { Blade, Excerpt, Fix }
 import ./network { Network }
 import ./period { Period }
 import ./roads { Direction, Placement, Side, side_when_going }
@@ -91,16 +91,20 @@ spec fn Scene.is_doubtful_leg(
 
 // Whether the receiver didn't know where it was between the fixes at `i - 1` and `i`, which have no
 // silence between them, during a period.
-spec fn is_lost_leg(log: [Fix], later: [Fix], i: Int, period: Period) -> Bool {
+spec fn is_lost_leg(excerpt: Excerpt, i: Int, period: Period) -> Bool {
+  log = excerpt.fixes
   1 <= i < log.size
     and is_during(log[i - 1], log[i], period)
     and log[i].at - log[i - 1].at <= 120s
-    and (is_at_zero(log[i - 1]) or is_at_zero(log[i]) or is_stuck(log + later, i, period.to + 24h))
+    and (is_at_zero(log[i - 1])
+      or is_at_zero(log[i])
+      or is_stuck(excerpt.with_sequel(), i, period.to + 24h))
 }
 
-// The log is in order of time, and no two of its fixes have the same time. `later` continues it,
-// and is only searched for the jump that shows a receiver was stuck.
-pub fn Scene.examine(self, log: [Fix], period: Period, later: [Fix] = []) -> Finding {
+// The excerpt is in order of time, and no two of its fixes have the same time.
+pub fn Scene.examine(self, excerpt: Excerpt, period: Period) -> Finding {
+  spec log = excerpt.fixes
+
   // A gap is never proof that a truck didn't pass.
   claim if result.verdict is :far_side | :elsewhere { is_fully_logged(log, period) }
 
@@ -119,7 +123,7 @@ pub fn Scene.examine(self, log: [Fix], period: Period, later: [Fix] = []) -> Fin
 
   // So is any time for which the log doesn't say where the truck was.
   claim every i in 1..log.size {
-    if is_lost_leg(log, later, i, period) { not result.gaps.is_empty() }
+    if is_lost_leg(excerpt, i, period) { not result.gaps.is_empty() }
   }
 
   claim if not result.gaps.is_empty() { result.verdict is :likely | :blade_up | :unknown }
@@ -144,14 +148,15 @@ pub fn Scene.examine(self, log: [Fix], period: Period, later: [Fix] = []) -> Fin
 
   claim every pass in result.passes { pass.from < period.to and pass.to >= period.from }
 
-  fitted = fit(@network, @gate, log, @max_steps)
-  passes = @passes_during(period, log, fitted.crossings)
-  silent = silences(log, period)
-  is_lost = lost_legs(log, later, period)
-  Legs { doubtful, visits, is_dense } = @check_legs(log, fitted.is_fitted, is_lost, period)
+  fixes = excerpt.fixes
+  fitted = fit(@network, @gate, fixes, @max_steps)
+  passes = @passes_during(period, fixes, fitted.crossings)
+  silent = silences(fixes, period)
+  is_lost = lost_legs(excerpt, period)
+  Legs { doubtful, visits, is_dense } = @check_legs(fixes, fitted.is_fitted, is_lost, period)
   has_gaps = not silent.is_empty() or not doubtful.is_empty()
   var verdict = verdict_on(passes, has_gaps, visits, is_dense)
-  if verdict is :far_side and @may_have_passed_near_side(log, period) { verdict = :nearby }
+  if verdict is :far_side and @may_have_passed_near_side(fixes, period) { verdict = :nearby }
   gaps = silent.map(gap => Gap { from: gap.from, to: gap.to, kind: :silent }) + doubtful
   Finding { verdict, passes, gaps: gaps.sorted_by(gap => gap.from) }
 }

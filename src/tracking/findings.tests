@@ -15,7 +15,8 @@ fn scene_at(location: Position, roads: [Road]) -> Scene {
 
 // The object is south of the origin, so on an eastbound truck's right. The period is 200 seconds.
 fn examined(log: [Fix], north: Int = -5, until: Int = 200) -> Finding {
-  scene_at(at(0, north), [oak, road([(-9000, 200), (9000, 200)])]).examine(log, seconds(0, until))
+  scene_at(at(0, north), [oak, road([(-9000, 200), (9000, 200)])])
+    .examine(Excerpt { fixes: log }, seconds(0, until))
 }
 
 // A fix every 20 seconds for the whole period. The truck is level with the site at 110 seconds.
@@ -86,7 +87,7 @@ test "a pass on the far side doesn't clear a truck that came near again later" {
 fn examined_on_main(log: [Fix], period: Period = seconds(0, 420)) -> Finding {
   main_road = road([(-9000, 0), (-100, 0), (100, 0), (9000, 0)])
   crescent = road([(-100, 0), (-100, 100), (100, 100), (100, 0)])
-  scene_at(at(3000, -6), [main_road, crescent]).examine(log, period)
+  scene_at(at(3000, -6), [main_road, crescent]).examine(Excerpt { fixes: log }, period)
 }
 
 // The truck is level with that object at 210 seconds. It logs nothing at the `lost` times.
@@ -183,7 +184,7 @@ test "a truck that really passed on the object's side is never cleared, however 
   for interval in 10..=130 by 10 {
     driven = drive_through_town(turns, interval, seed)
     if driven.passes.has(near_side) {
-      finding = scene.examine(driven.log, seconds(0, driven.seconds))
+      finding = scene.examine(Excerpt { fixes: driven.log }, seconds(0, driven.seconds))
       expect finding.verdict is not :far_side | :elsewhere
     }
   }
@@ -202,7 +203,7 @@ test "a log that's too much to fit is a gap from then on, and keeps the passes b
     List.filled_by(max_steps + 9, i => fix(driven.seconds + 200 + i * 60, -100 - i % 2 * 90, 0))
   scene = Scene { ..scene_at(at(0, -5), town()), max_steps }
   period = Period { from: second(0), to: flood[flood.size - 1].at }
-  finding = scene.examine(driven.log + flood, period)
+  finding = scene.examine(Excerpt { fixes: driven.log + flood }, period)
 
   last = finding.gaps.last() else panic("the log has a silence")
   expect last.kind == :unfitted and last.to == period.to
@@ -218,7 +219,7 @@ type DenseInterval = Int where 1 <= it <= 20
 fn verdict_for(roads: [Road], way: [(Int, Int)], interval: Int, seed: u64) -> Verdict {
   log = drive_along(way, interval, seed)
   scene_at(at(0, -5), roads)
-    .examine(log, Period { from: log[0].at, to: log[log.size - 1].at }).verdict
+    .examine(Excerpt { fixes: log }, Period { from: log[0].at, to: log[log.size - 1].at }).verdict
 }
 
 fn drawn_either_way(points: [(Int, Int)]) -> Road {
@@ -325,6 +326,9 @@ test "however soon the fit stops, a truck that passed on the object's side is ne
   log = drive_along([(400, 0), (-600, 0), (-400, 18), (200, 18)], 20, seed)
   period = Period { from: log[0].at, to: log[log.size - 1].at }
   for max_steps in 0..20_000 by 250 {
-    expect Scene { ..whole, max_steps }.examine(log, period).verdict is not :far_side | :elsewhere
+    expect Scene { ..whole, max_steps }.examine(
+      Excerpt { fixes: log },
+      period,
+    ).verdict is not :far_side | :elsewhere
   }
 }

@@ -2,7 +2,7 @@
 part proofs/gaps
 
 import ./geo { Point, Position, detour_is_no_shorter, origin }
-import ./logs { Fix }
+import ./logs { Excerpt, Fix }
 import ./period { Period }
 
 // Any longer between two fixes is a gap.
@@ -78,17 +78,19 @@ pub fn is_jump(first: Fix, second: Fix) -> Bool {
 }
 
 // For each fix, whether the receiver had lost its position since the one before. It then gives
-// 0, 0, or repeats its last position until it jumps to the right one. `later` continues the log.
-pub fn lost_legs(log: [Fix], later: [Fix], period: Period) -> List<Bool> {
-  claim result.size == log.size
-  claim every i in 1..log.size {
-    if is_at_zero(log[i - 1]) or is_at_zero(log[i]) or is_stuck(log + later, i, period.to + 24h) {
+// 0, 0, or repeats its last position until it jumps to the right one.
+pub fn lost_legs(excerpt: Excerpt, period: Period) -> List<Bool> {
+  spec fixes = excerpt.fixes
+  spec whole = excerpt.with_sequel()
+  claim result.size == fixes.size
+  claim every i in 1..fixes.size {
+    if is_at_zero(fixes[i - 1]) or is_at_zero(fixes[i]) or is_stuck(whole, i, period.to + 24h) {
       result[i]
     }
   }
 
-  spec whole = log + later
-  size = log.size + later.size
+  log = excerpt.fixes
+  size = log.size + excerpt.sequel.size
 
   // `next_move` is the next fix that has a new position.
   var is_lost = List.filled(log.size, false), next_move = size
@@ -100,23 +102,19 @@ pub fn lost_legs(log: [Fix], later: [Fix], period: Period) -> List<Bool> {
 
     invariant every k in i..next_move { whole[k - 1].position == whole[k].position }
 
-    if fix_of(log, later, i - 1).position != fix_of(log, later, i).position { next_move = i }
+    if excerpt.fix(i - 1).position != excerpt.fix(i).position { next_move = i }
     if i >= log.size { continue }
     is_lost[i] = log[i - 1].position == no_position
       or log[i].position == no_position
       or (i < next_move < size
-        and fix_of(log, later, next_move).at <= period.to + look_ahead
-        and is_jump(fix_of(log, later, next_move - 1), fix_of(log, later, next_move)))
+        and excerpt.fix(next_move).at <= period.to + look_ahead
+        and is_jump(excerpt.fix(next_move - 1), excerpt.fix(next_move)))
   }
 
   is_lost
 }
 
 const no_position = Position { lat: 0.0, lon: 0.0 }
-
-fn fix_of(log: [Fix], later: [Fix], index: Size) -> Fix {
-  if index < log.size { log[index] } else { later[index - log.size] }
-}
 
 // Whether a truck had time, between two fixes, to come within `radius` meters of a place. It goes
 // by straight lines, so that a road that's missing from the map can't clear a truck.

@@ -27,6 +27,23 @@ pub fn fix_at(log: [Fix], at: Moment) -> Fix? {
   if found.at == at { found } else { none }
 }
 
+// What's read of a log to examine one period. `fixes` are those in and around the period. `sequel`
+// continues them, and is only searched for the jump that shows a receiver was stuck.
+pub data Excerpt { fixes: List<Fix>, sequel: List<Fix> = [] }
+
+pub spec fn Excerpt.with_sequel(self) -> [Fix] { @fixes + @sequel }
+
+// The index runs on from `fixes` into `sequel`.
+pub fn Excerpt.fix(self, index: Size) -> Fix {
+  if index < @fixes.size { @fixes[index] } else { @sequel[index - @fixes.size] }
+}
+
+// The excerpt with only the fixes that count, or none if they all do.
+pub fn Excerpt.narrowed(self, counts: fn(Fix) -> Bool) -> Excerpt? {
+  if @fixes.all(counts) and @sequel.all(counts) { return none }
+  Excerpt { fixes: @fixes.filter(counts), sequel: @sequel.filter(counts) }
+}
+
 // A log has another fix for that time.
 pub data Contradiction {}
 
