@@ -19,15 +19,23 @@ pub fn Route.length(self) -> Decimeters { @stretches.sum(stretch => stretch.to -
 
 pub const max_starts = 64
 
-// A cost, and a node that's reached at that cost. A search's first nodes stand for the starts, and
-// the rest for the beginning of each lane.
-type Reached = (Decimeters, Size)
+// A node, and what it costs to get there. A search's first nodes stand for the starts, and the rest
+// for the beginning of each lane.
+data Reached { cost: Decimeters, node: Size }
 
-// What it costs to get somewhere, and from which node. The least way is taken, so a tie doesn't
-// depend on the order in which lanes are tried.
-type Way = (Decimeters, Reached)
+// What it costs to get somewhere, and the node before it. Ways are ordered by their fields, and the
+// least is taken, so a tie doesn't depend on the order in which lanes are tried.
+data Way { cost: Decimeters, from: Reached }
 
-const no_way: Way = (Int.max_value(), (0, 0))
+Reached is Ordered
+Way is Ordered
+
+const no_way = Way { cost: Int.max_value(), from: Reached { cost: 0, node: 0 } }
+
+// A node that ends in a fork, and the least that a route through it can cost.
+data Fork { least_cost: Decimeters, node: Size }
+
+fn is_cheaper(a: Fork, b: Fork) -> Bool { a.least_cost < b.least_cost }
 
 // It's kept from one search to the next, so that each costs only as much as it visits.
 pub type Search {
@@ -35,9 +43,9 @@ pub type Search {
   visited: List<Size> = [],  // the nodes that have a way
   is_target: List<Bool>,     // by lane
 
-  // The nodes to drive on from. One that ends in a fork waits its turn, by the least that a route
-  // through it can cost. Most have just one way on, and needn't.
-  forks: Heap<(Decimeters, Size)> = Heap(),
+  // The nodes to drive on from. A fork waits its turn, with the cheapest first. Most nodes have
+  // just one way on, and needn't.
+  forks: Heap<Fork> = Heap(),
   bends: List<Size> = [],
 
   // How many times it has looked at a lane, in all of its searches.
@@ -67,11 +75,12 @@ pub fn cheapest_routes(
   for target in targets { search.is_target[target.lane] = true }
   var best = List.filled(targets.size, no_way), bound = max_cost
   for i, start in starts {
-    bound = min(bound, arrive(edit best, targets, start.spot, (start.cost, i)))
+    bound =
+      min(bound, arrive(edit best, targets, start.spot, Reached { cost: start.cost, node: i }))
   }
 
   while search.next(bound) is some(node) {
-    (here, cost) = (spot_of(starts, node), search.ways[node].0)
+    (here, cost) = (spot_of(starts, node), search.ways[node].cost)
     exits = network.exits_of(here.lane)
     rest = network.lanes[here.lane].length - here.offset
     for exit in exits {
@@ -79,14 +88,17 @@ pub fn cheapest_routes(
       is_turn = exit == opposite(here.lane) and exits.size > 1
       if is_turn and node >= max_starts and not search.is_target[exit] { continue }
       (next, total) = (max_starts + exit, cost + rest + if is_turn { turn_cost } else { 0 })
-      if total > bound or not search.offer(next, (total, (cost, node))) { continue }
+      way = Way { cost: total, from: Reached { cost, node } }
+      if total > bound or not search.offer(next, way) { continue }
       if search.is_target[exit] {
-        bound = min(bound, arrive(edit best, targets, spot_of(starts, next), (total, next)))
+        reached = Reached { cost: total, node: next }
+        bound = min(bound, arrive(edit best, targets, spot_of(starts, next), reached))
       }
 
       if network.ends_in_fork(exit) {
         lane = network.lanes[exit]
-        search.forks.push((total + lane.length + goal.least_cost(lane.line.end), next), is_cheaper)
+        least_cost = total + lane.length + goal.least_cost(lane.line.end)
+        search.forks.push(Fork { least_cost, node: next }, is_cheaper)
       } else {
         search.bends.push(next)
       }
@@ -95,9 +107,9 @@ pub fn cheapest_routes(
 
   for target in targets { search.is_target[target.lane] = false }
   List.filled_by(targets.size, i => {
-    (cost, (_, last)) = best[i]
+    Way { cost, from } = best[i]
     if cost > max_cost { return none }
-    nodes = search.nodes_up_to(last)
+    nodes = search.nodes_up_to(from.node)
     stretches = stretches_along(network, nodes.map(node => spot_of(starts, node)), targets[i])
     Route { start: nodes[0], stretches, cost }
   })
@@ -108,24 +120,22 @@ fn arrive(edit best: [Way], targets: [Spot], here: Spot, from: Reached) -> Decim
   var dearest = 0
   for i, target in targets {
     if target.lane == here.lane and target.offset >= here.offset {
-      best[i] = min(best[i], (from.0 + target.offset - here.offset, from))
+      best[i] = min(best[i], Way { cost: from.cost + target.offset - here.offset, from })
     }
 
-    dearest = max(dearest, best[i].0)
+    dearest = max(dearest, best[i].cost)
   }
 
   dearest
 }
-
-fn is_cheaper(a: (Decimeters, Size), b: (Decimeters, Size)) -> Bool { a.0 < b.0 }
 
 fn Search.begin(edit self, starts: [Start]) {
   for node in @visited { @ways[node] = no_way }
   @visited.clear()
   @forks.clear()
   for i, start in starts {
-    _ = @offer(i, (start.cost, (start.cost, i)))
-    @forks.push((start.cost, i), is_cheaper)
+    _ = @offer(i, Way { cost: start.cost, from: Reached { cost: start.cost, node: i } })
+    @forks.push(Fork { least_cost: start.cost, node: i }, is_cheaper)
   }
 }
 
@@ -133,25 +143,24 @@ fn Search.begin(edit self, starts: [Start]) {
 fn Search.next(edit self, bound: Decimeters) -> Size? {
   @steps += 1
   if @bends.pop() is some(node) { return node }
-  (least, node) = try @forks.pop(is_cheaper)
-  if least <= bound { node } else { none }
+  fork = try @forks.pop(is_cheaper)
+  if fork.least_cost <= bound { fork.node } else { none }
 }
 
 // Returns whether the way is cheaper than any before it.
 inline fn Search.offer(edit self, node: Size, way: Way) -> Bool {
   known = @ways[node]
-  if way.0 > known.0 { return false }
-  if known.0 == no_way.0 { @visited.push(node) }
+  if way.cost > known.cost { return false }
+  if known.cost == no_way.cost { @visited.push(node) }
   if way < known { @ways[node] = way }
-  way.0 < known.0
+  way.cost < known.cost
 }
 
 fn Search.nodes_up_to(self, last: Size) -> List<Size> {
   var nodes: List<Size> = [last], node = last
   while node >= max_starts {
-    (_, (_, before)) = @ways[node]
-    nodes.push(before)
-    node = before
+    node = @ways[node].from.node
+    nodes.push(node)
   }
 
   nodes.reversed()
@@ -168,7 +177,15 @@ fn Goal.around(points: [Point]) -> Goal? {
   }
 }
 
-// It's a little under the straight line, since the lanes' lengths are rounded.
+// The search is sure to find the cheapest route only if this is never more than a route from the
+// point costs. No route is shorter than the straight line, but its cost is made of rounded lengths:
+// - Each whole lane loses at most half a decimeter. That's 2% of one that's 2.5 m long, and less of
+//   a longer one, so they keep 0.98 of their length.
+// - The part of the last lane loses at most half a decimeter, and this answer's own rounding adds
+//   at most half. Taking off 2 covers those, with one to spare.
+//
+// So a road whose points are under 2.5 m apart can lose more than this allows for. The route that's
+// found may then cost a little more than the cheapest, or one near `max_cost` may be missed.
 fn Goal.least_cost(self, point: Point) -> Decimeters {
   nearest = Point { x: point.x.clamp(@low.x, @high.x), y: point.y.clamp(@low.y, @high.y) }
   max(decimeters(0.98 * point.distance_to(nearest)) - 2, 0)

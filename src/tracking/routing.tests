@@ -1,5 +1,6 @@
 import graph
 import random
+import ./geo { Position, meters_per_degree }
 import ./roads { Road }
 import ./sketch { at, road }
 
@@ -151,5 +152,26 @@ test "each route is the one that a plain search finds, even where routes tie" (s
     (targets, max_cost) = (spots_around(network, edit rng), 250 * rng.below(60))
     expect cheapest_routes(network, edit search, starts, targets, max_cost)
       == targets.map(target => plain_route(network, starts, target, max_cost))
+  }
+}
+
+// In millimeters. `Goal.least_cost` allows for lanes of 2.5 m and more.
+type LaneLength = Int where 2_500 <= it <= 5_000
+type LaneCount = Int where 1 <= it <= 200
+
+test "a route never costs less than the search expects, however its lanes' lengths are rounded" (
+  millimeters: LaneLength,
+  count: LaneCount,
+) {
+  points = List.filled_by(count + 1, i => {
+    Position { ..at(0, 0), lat: 45.0 + F64(i * millimeters) / 1_000.0 / meters_per_degree }
+  })
+
+  network = network_of([Road { name: "A road", points }])
+  last = 2 * (count - 1)
+  whole_lanes = range_of(0, count - 2).sum(segment => network.lanes[2 * segment].length)
+  for offset in 0..=network.lanes[last].length {
+    goal = Goal.around([network.point_at(Spot { lane: last, offset })]) else panic("it has a point")
+    expect goal.least_cost(network.lanes[0].line.start) <= whole_lanes + offset
   }
 }
