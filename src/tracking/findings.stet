@@ -44,7 +44,8 @@ pub fn Verdict.is_stronger_than(self, other: Verdict) -> Bool { Int(self) < Int(
 
 pub data Finding is Json { verdict: Verdict, passes: List<Pass>, gaps: List<Gap> }
 
-// A damaged object's place, and the roads around it. `max_steps` is for each fit of a log to them.
+// A damaged object's place, and the roads around it. `max_steps` limits each fit of a log to them.
+// Only tests set it, so that a short log can reach the limit.
 pub data Scene {
   location: Position,
   placement: Placement,

@@ -69,7 +69,7 @@ type Fitter {
   suspected: Direction?,
   search: Search,
   max_steps: Int,
-  steps: Int = 0,                     // apart from the search's
+  steps: Int = 0,
   trails: List<(Event, Size?)> = [],  // each with the index of the one before it
   fit: Fit,
 }
@@ -138,7 +138,7 @@ fn Fitter.follow(edit self, start: Size) -> Size {
   guesses[0].seen
 }
 
-fn Fitter.has_steps_left(self) -> Bool { @steps + @search.steps < @max_steps }
+fn Fitter.has_steps_left(self) -> Bool { @steps < @max_steps }
 
 // No route can be looked for without these, so the limit covers every search.
 fn Fitter.spots_near(edit self, point: Point) -> List<Spot> {
@@ -182,7 +182,8 @@ fn Fitter.ignoring(edit self, guess: Guess, index: Size) -> Guess {
   Guess { ..guess, cost, trail: @extend_trail(guess.trail, :ignored(index)) }
 }
 
-// Moves the guesses on to the fix at `next`. Returns none if the roads can't lead there in time.
+// Moves the guesses on to the fix at `next`. The list is empty if the roads can't lead there in
+// time.
 fn Fitter.advance(edit self, guesses: [Guess], next: Size) -> List<Guess> {
   proved require @has_steps_left()
 
@@ -224,11 +225,12 @@ fn Fitter.routes_between(edit self, origins: [Guess], targets: [Spot], next: Siz
     else panic("there's always a guess")
 
   var best: List<Route?> = List.filled(targets.size, none)
-  direct = cheapest_routes(@network, edit @search, starts, targets, max_cost)
+  direct = cheapest_routes(@network, edit @search, edit @steps, starts, targets, max_cost)
   @keep_cheaper(edit best, direct, origins, next, added_cost: lowest)
   if @suspected is some(direction) {
     via = @gate.spot(@network, direction)
-    passing = cheapest_routes_via(@network, edit @search, starts, via, targets, max_cost)
+    passing =
+      cheapest_routes_via(@network, edit @search, edit @steps, starts, via, targets, max_cost)
     @keep_cheaper(edit best, passing, origins, next, added_cost: lowest - benefit_of_doubt)
   }
 

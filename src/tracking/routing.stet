@@ -47,9 +47,6 @@ pub type Search {
   // just one way on, and needn't.
   forks: Heap<Fork> = Heap(),
   bends: List<Size> = [],
-
-  // How many times it has looked at a lane, in all of its searches.
-  pub readonly steps: Int = 0,
 }
 
 pub fn Search.new(network: Network) -> Search {
@@ -60,10 +57,12 @@ pub fn Search.new(network: Network) -> Search {
 }
 
 // The cheapest route to each target from any of the starts, or none if it would cost over
-// `max_cost`. It's found by A*, which heads for the targets.
+// `max_cost`. It's found by A*, which heads for the targets. Each look for a lane to drive on from
+// adds one to `steps`.
 pub fn cheapest_routes(
   network: Network,
   edit search: Search,
+  edit steps: Int,
   starts: [Start],
   targets: [Spot],
   max_cost: Decimeters,
@@ -79,7 +78,9 @@ pub fn cheapest_routes(
       min(bound, arrive(edit best, targets, start.spot, Reached { cost: start.cost, node: i }))
   }
 
-  while search.next(bound) is some(node) {
+  loop {
+    steps += 1
+    node = search.next(bound) else break
     (here, cost) = (spot_of(starts, node), search.ways[node].cost)
     exits = network.exits_of(here.lane)
     rest = network.lanes[here.lane].length - here.offset
@@ -141,7 +142,6 @@ fn Search.begin(edit self, starts: [Start]) {
 
 // The next node to drive on from, unless every route that's left would cost over `bound`.
 fn Search.next(edit self, bound: Decimeters) -> Size? {
-  @steps += 1
   if @bends.pop() is some(node) { return node }
   fork = try @forks.pop(is_cheaper)
   if fork.least_cost <= bound { fork.node } else { none }
@@ -195,6 +195,7 @@ fn Goal.least_cost(self, point: Point) -> Decimeters {
 pub fn cheapest_routes_via(
   network: Network,
   edit search: Search,
+  edit steps: Int,
   starts: [Start],
   via: Spot,
   targets: [Spot],
@@ -202,11 +203,11 @@ pub fn cheapest_routes_via(
 ) -> List<Route?> {
   require starts.size <= max_starts
 
-  there = cheapest_routes(network, edit search, starts, [via], max_cost)[0]
+  there = cheapest_routes(network, edit search, edit steps, starts, [via], max_cost)[0]
     else return List.filled(targets.size, none)
   step = Stretch { lane: via.lane, from: via.offset, to: via.offset + 1 }
   beyond = Start { spot: Spot { lane: via.lane, offset: step.to }, cost: there.cost + 1 }
-  cheapest_routes(network, edit search, [beyond], targets, max_cost).map(found => {
+  cheapest_routes(network, edit search, edit steps, [beyond], targets, max_cost).map(found => {
     onward = try found
     stretches = copy there.stretches + [step] + copy onward.stretches
     Route { start: there.start, stretches, cost: onward.cost }

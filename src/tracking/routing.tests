@@ -15,8 +15,8 @@ fn cost(roads: [Road], from: (Int, Int), to: (Int, Int)) -> Int? {
   network = network_of(roads)
   start = Start { spot: network.spots_near(network.point_of(at(from.0, from.1)))[0], cost: 0 }
   targets = network.spots_near(network.point_of(at(to.0, to.1)))
-  var search = Search(network)
-  routes = cheapest_routes(network, edit search, [start], targets, 20_000)
+  var search = Search(network), steps = 0
+  routes = cheapest_routes(network, edit search, edit steps, [start], targets, 20_000)
   (try routes.filter_map(route => route?.cost).min() + 5) / 10
 }
 
@@ -68,8 +68,8 @@ test "a search keeps to the lanes that could be on its way" (
 ) {
   (here, there) = (city.point_of(at(from.0, from.1)), city.point_of(at(to.0, to.1)))
   starts = city.spots_near(here).map(spot => Start { spot, cost: 0 })
-  var search = Search(city)
-  routes = cheapest_routes(city, edit search, starts, city.spots_near(there), 50_000)
+  var search = Search(city), steps = 0
+  routes = cheapest_routes(city, edit search, edit steps, starts, city.spots_near(there), 50_000)
   longest = routes.filter_map(route => route?.cost).max() else panic("the streets connect")
 
   // That allows for each fix being 60 m from its spots, and for a look beyond the last lanes.
@@ -146,11 +146,11 @@ fn spots_around(network: Network, edit rng: random.Rng) -> List<Spot> {
 test "each route is the one that a plain search finds, even where routes tie" (seed: u64) {
   var rng = random.new(seed)
   network = network_of(rough_town(edit rng))
-  var search = Search(network)
+  var search = Search(network), steps = 0
   for _ in 0..5 {
     starts = spots_around(network, edit rng).map(spot => Start { spot, cost: 250 * rng.below(8) })
     (targets, max_cost) = (spots_around(network, edit rng), 250 * rng.below(60))
-    expect cheapest_routes(network, edit search, starts, targets, max_cost)
+    expect cheapest_routes(network, edit search, edit steps, starts, targets, max_cost)
       == targets.map(target => plain_route(network, starts, target, max_cost))
   }
 }
