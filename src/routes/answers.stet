@@ -1,5 +1,4 @@
 // The operator's answer, and the supervisor's ruling if responsibility is disputed.
-import json { Json }
 import server/http { Request, Response, SignedIn }
 import server/verbs { Verbs }
 import /src/access
@@ -7,6 +6,7 @@ import /src/cases { Answer, Ruling }
 import /src/history { Step }
 import /src/state { database }
 import /src/text { Note }
+import ./reasons { Reasons }
 import ./views { view }
 
 pub fn add_routes(edit router: http.Router<Text>) {
@@ -15,8 +15,6 @@ pub fn add_routes(edit router: http.Router<Text>) {
   router.write("POST /claims/:id/uphold", uphold)
   router.write("POST /claims/:id/release", release)
 }
-
-pub data Reasons is Json { note: Note }
 
 fn accept(caller: SignedIn<Text>, request: Request, id: Str) -> Response {
   give_answer(caller, request, id, :accept, none)

@@ -8,8 +8,8 @@ import /src/bills { Bill, Cancellation, Line, RepaidAmount, Repayment, Status }
 import /src/schedule { Usd }
 import /src/state { database, State }
 import /src/text { Name, Note }
-import ./answers { Reasons }
 import ./paging { Page, PageSize }
+import ./reasons { Reasons }
 
 pub fn add_routes(edit router: http.Router<Text>) {
   router.write("POST /operators/:id/bills", issue)

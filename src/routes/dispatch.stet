@@ -10,8 +10,8 @@ import /src/refusals { Refusal }
 import /src/state { database }
 import /src/text { Label, Note }
 import /src/tracking/roads { Site }
-import ./answers { Reasons }
-import ./evidence as evidence_routes { reads_logs }
+import ./limits { reads_logs }
+import ./reasons { Reasons }
 import ./views { view }
 
 pub fn add_routes(edit router: http.Router<Text>) {

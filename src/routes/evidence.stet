@@ -9,9 +9,7 @@ import /src/state { database }
 import /src/tracking/findings { Finding, Verdict }
 import /src/tracking/geo { Heading }
 import /src/tracking/roads { Direction }
-
-// For a route that may go through days of the whole fleet's logs.
-pub const reads_logs = http.Options { time_limit: 2m, cpu: 60s, memory: 2 << 30 }
+import ./limits { reads_logs }
 
 pub fn add_routes(edit router: http.Router<Text>) {
   router.with(reads_logs, group => {

@@ -8,12 +8,11 @@ import /src/state { database }
 import /src/tracking/geo { Latitude, Longitude, Position }
 import /src/tracking/logs { Blade, Fix }
 import /src/tracking/period { Period }
+import ./limits { takes_uploads }
 
 pub fn add_routes(edit router: http.Router<Text>) {
   router.read("GET /trucks/:id/log", show_log)
-  router.with(http.Options { max_body: 2_000_000, cpu: 2s }, group => {
-    group.write("POST /trucks/:id/log", add_to_log)
-  })
+  router.with(takes_uploads, group => { group.write("POST /trucks/:id/log", add_to_log) })
 }
 
 data Entry { at: Moment, lat: Latitude, lon: Longitude, blade: Blade = :unknown }

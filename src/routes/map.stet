@@ -8,12 +8,13 @@ import /src/properties { Property, address_key }
 import /src/state { database }
 import /src/text { Label }
 import /src/tracking/roads { Road }
+import ./limits { takes_uploads }
 import ./paging { Listed, Page, PageSize, listed }
 
 pub fn add_routes(edit router: http.Router<Text>) {
   router.read("GET /roads/:id", show_road)
   router.read("GET /properties", find_properties)
-  router.with(http.Options { max_body: 2_000_000, cpu: 2s }, group => {
+  router.with(takes_uploads, group => {
     // allow(mass-assignment): the admin sets every field of a register's rows.
     group.write("POST /roads", put_roads)
 

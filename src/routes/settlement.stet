@@ -9,7 +9,7 @@ import /src/evidence { rule_out_fleet }
 import /src/schedule { Assessment }
 import /src/state { database }
 import /src/text { Note }
-import ./evidence as evidence_routes { reads_logs }
+import ./limits { reads_logs }
 import ./views { view }
 
 pub fn add_routes(edit router: http.Router<Text>) {
