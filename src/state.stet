@@ -1,5 +1,5 @@
 // The stored data, and the rules that every change has to follow.
-part stored_bills, stored_logs
+part stored_bills, stored_cases, stored_logs
 part rules/registers, rules/storms, rules/logs, rules/claims, rules/payments, rules/steps
 part rules/bills
 
@@ -15,6 +15,7 @@ import ./fleet { Operator, Truck }
 import ./history { Entry, Step }
 import ./jobs { Job }
 import ./properties { Property, address_key }
+import ./refusals { Refusal }
 import ./schedule { Schedule, Usd }
 import ./storms { Storm }
 import ./text { Note }
@@ -137,11 +138,6 @@ pub State is saved_state.Stored {
 
 pub fn State.job_of(self, member: Str) -> Job { @jobs.get(member) else :resident }
 
-pub fn State.has_pending_claim(self, member: Str, damage: Damage) -> Bool {
-  own = @cases.all_with_key(it => it.claimant, member).values()
-  own.any(case => case.report.damage() == damage and case.outcome is :pending)
-}
-
 // How many properties have an address, however it's spelled.
 pub fn State.count_at(self, address: Str) -> Int {
   @properties.count_by(it => it.address, address_key(address))
@@ -167,55 +163,6 @@ pub fn State.overlaps_other_storm(self, id: Str, period: Period) -> Bool {
   @storms.all()
     .to_list()
     .any(((other_id, other)) => other_id != id and other.period.overlaps(period))
-}
-
-// Saves a claim after a step by staff or an operator, and adds the step to its history.
-pub fn State.record(
-  edit self,
-  tx: Tx,
-  id: Str,
-  case: Case,
-  step: Step,
-  about: Naming?,
-  note: Note?,
-) {
-  entry = Entry {
-    at: tx.now,
-    by: tx.user_id,
-    step,
-    truck: about?.truck,
-    operator: about?.operator,
-    note,
-  }
-
-  @cases.put(id, case)
-  @add_to_history(id, entry)
-}
-
-// Saves a claim whose property has been corrected, and adds that to its history.
-pub fn State.record_correction(edit self, tx: Tx, id: Str, was: Case, case: Case, note: Note) {
-  @cases.put(id, case)
-  @add_to_history(id, Entry {
-    at: tx.now,
-    by: tx.user_id,
-    step: :corrected_property,
-    truck: none,
-    operator: none,
-    note,
-    old_property: was.report.property,
-    new_property: case.report.property,
-  })
-}
-
-// A claim's payment now counts for the object `to`, and `from` can be paid for again.
-pub fn State.move_payment(edit self, id: Str, from: Damage, to: Damage) {
-  if @paid.get(from) != some(id) { panic("every payment is listed for its object") }
-  @paid.remove(from)
-  @paid.insert(to, id)
-}
-
-fn State.add_to_history(edit self, id: Str, take entry: Entry) {
-  @history.insert((id, @history.count_under(id)), entry)
 }
 
 pub fn State.has_claims(self, storm: Str) -> Bool { @cases.count_by(it => it.storm, storm) > 0 }

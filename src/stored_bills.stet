@@ -75,13 +75,6 @@ fn State.charged_by_storm(self, operator: Str) -> Map<Text, Usd> {
 // since someone who can't see the bill may read that history.
 pub fn State.record_for_lines(edit self, tx: Tx, bill: Bill, step: Step) {
   for line in bill.lines {
-    @add_to_history(line.case, Entry {
-      at: tx.now,
-      by: tx.user_id,
-      step,
-      truck: line.truck,
-      operator: bill.operator,
-      note: none,
-    })
+    @add_to_history(tx, line.case, step, truck: line.truck, operator: bill.operator)
   }
 }

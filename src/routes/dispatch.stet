@@ -6,7 +6,6 @@ import server/verbs { Verbs }
 import /src/access
 import /src/evidence { examine_fleet, examine_truck, scene_of }
 import /src/naming { Proposal }
-import /src/refusals { Refusal }
 import /src/state { database }
 import /src/text { Label, Note }
 import /src/tracking/roads { Site }
@@ -101,15 +100,7 @@ fn correct_property(
     )
     var case = copy was
     case.correct_property(correction.property, property) catch refusal { fail refusal.error() }
-    damage = case.report.damage()
-    if case.outcome is :paid(_) {
-      // Or the new object would have been paid for twice.
-      if state.paid.has(damage) { fail Refusal.already_paid.error() }
-      state.move_payment(id, was.report.damage(), damage)
-    } else if state.has_pending_claim(case.claimant, damage) {
-      fail Refusal.already_filed.error()
-    }
-
+    state.move_to_new_object(id, was, case) catch refusal { fail refusal.error() }
     state.record_correction(tx, id, was, case, correction.note)
     http.json_of(200, view(viewer, id, case))
   })
