@@ -133,3 +133,17 @@ None.
 - A claimant who has a job may work out that their claim was billed, and to whom, from the history of the
   bill's other claims or from what a cap cut. The owner accepts that.
 - The costs count other people's claims on a bill that's hidden from the caller. Repayments don't change them.
+- A wrong address can't be corrected once an operator has accepted the claim or it has been upheld. If that claim
+  is paid, its resident can be paid again for the right address, and the other house's owner can't be paid.
+- Withdrawing a claim and filing it again makes the fixes that were late for it count as on time.
+- A dispatcher can send the fixes that decide their own claim. Neither the evidence nor the history shows who sent a fix.
+- On a one-way road, a truck can be named for an object on its left only as going the wrong way.
+- A short dead end can hide a pass, and leave its truck `nearby` with none listed.
+- Any claim, even a withdrawn one, stops a storm from shrinking. So dates that are too wide can't be mended, and can
+  keep out a later storm.
+- If an upload of roads or properties has one id twice, only the last is kept, though `saved` counts both.
+- An upload's properties are checked one at a time, so one that swaps or shifts addresses can get `address_taken`.
+- Thousands of properties along one finely drawn road can get 422 `over_cpu`, and have to be sent in smaller uploads.
+- A bill is hidden from its contractor if every member of theirs filed one of its claims. The adjuster isn't warned.
+- A repeated `Idempotency-Key` gets the first reply, even if the caller can no longer see that claim. A repeated
+  `confirm` can still get 409, if its road has since been moved away from the site.
