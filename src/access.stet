@@ -15,7 +15,7 @@ pub fn viewer_for(state: State, caller: http.SignedIn<Text>) -> Viewer {
   Viewer { id: caller.id, job: state.job_of(caller.id), is_admin: caller.role >= admin_role }
 }
 
-// The same inside a change, where it's who the rules in state.stet see.
+// The same inside a change, where it's who the rules in src/rules/ see.
 pub fn writer_for(state: State, tx: Tx) -> Viewer {
   Viewer { id: tx.user_id, job: state.job_of(tx.user_id), is_admin: tx.role >= admin_role }
 }

@@ -197,7 +197,7 @@ test "each route keeps residents apart, and out of the staff's work" {
 // slow/search.sh runs the other 64, by changing the next line.
 type SearchSeed = request_search.Seed where it < 64
 
-// This fails if a request breaks a rule in state.stet, causes a panic or gets a 500.
+// This fails if a request breaks a rule in src/rules/, causes a panic or gets a 500.
 test "no sequence of requests breaks a rule" (seed: SearchSeed) {
   set_time_limit(10m)
   request_search.run(with_county, seed, set_up_resident)

@@ -1,5 +1,5 @@
 // That a truck which really came to a site is never taken to be out of reach. The figures here are
-// those in NOTES.md, and not the code's constants, so that a change to one of those is noticed.
+// those in README.md, and not the code's constants, so that a change to one of those is noticed.
 part of gaps
 
 // The truck was really at `start` when it logged `first`, and at `end` when it logged `second`. In
